@@ -1,0 +1,18 @@
+# Notes
+
+## Open questions
+SPEC.md leaves these open. Each says what the package does today.
+
+- **Does strict mode look for another result, or refuse the lenient one?** It looks for another. It works as if the lossy widenings had never been declared, so its result may be a different kind from lenient mode's.
+- **What does "equally narrow" mean?** Kinds have no sizes, so one is narrower than another only if it widens to it. Two kinds that all operands reach are tied if nothing that they all reach is narrower than either, however many steps away each is.
+- **Does a special case cover kinds that widen to the ones it names?** No. Otherwise a case for `text + text` would capture `int + int` wherever numbers widen to text. Only literals adapt to a case.
+- **Is a triple reported if one grouping has no result?** Yes, if the other has one. If neither has, nothing changes and it isn't reported.
+- **Can a triple mix two operators?** No. The audit compares `(a + b) + c` with `a + (b + c)`, for one operator at a time.
+
+## Rules that must always hold
+1. Without a special case, I get the narrowest kind that all my operands widen to.
+2. If two kinds are equally narrow, I get an error and never a guess.
+3. Strict mode never gives me a lossy step, even for a special case or a literal.
+4. The steps that I'm given are ones that I declared, and they lead from my operand to the kind that it's needed as.
+5. Every triple whose grouping changes the result is reported, and no other is.
+6. A literal never widens a typed operand whose kind it can take, unless a special case says so.
