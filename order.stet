@@ -33,6 +33,24 @@ pub fn Order.route(self, from: Size, to: Size) -> List<Step> {
   steps
 }
 
+// Returns each kind that all the operands widen to, unless a narrower one would do too. If there's
+// more than one, they're equally narrow.
+pub fn Order.narrowest(self, operands: [Size]) -> List<Size> {
+  var found = List<Size>()
+  for kind in 0..@size {
+    // Anything narrower has a lower number, so it's been seen already.
+    if @is_common(operands, kind) and not found.any(narrower => @widens(narrower, kind)) {
+      found.push(kind)
+    }
+  }
+
+  found
+}
+
+fn Order.is_common(self, operands: [Size], kind: Size) -> Bool {
+  operands.all(operand => @widens(operand, kind))
+}
+
 fn routes_to(exits: [List<Step>], to: Size) -> List<Route?> {
   var routes = List<Route?>.filled(exits.size, none)
   routes[to] = Route { first: none, losses: 0, length: 0 }

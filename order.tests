@@ -26,3 +26,18 @@ test "of routes that cost the same, the one whose step was listed first wins" {
   order = order_of(4, [exact(0, 2), exact(0, 1), exact(1, 3), exact(2, 3)])
   expect order.route(0, 3) == [exact(0, 2), exact(2, 3)]
 }
+
+test "the narrowest common kind may be an operand, a third kind or missing" {
+  order = order_of(5, [exact(0, 2), exact(1, 2), exact(2, 3)])
+  expect order.narrowest([0, 0]) == [0]
+  expect order.narrowest([2, 0]) == [2]
+  expect order.narrowest([0, 1]) == [2]
+  expect order.narrowest([0, 4]) == []
+}
+
+test "kinds are equally narrow if neither widens to the other, even if one is nearer" {
+  order =
+    order_of(6, [exact(0, 3), exact(1, 3), exact(0, 2), exact(2, 4), exact(1, 4), exact(3, 5)])
+  expect order.narrowest([0, 1]) == [3, 4]
+  expect order.narrowest([0, 1, 2]) == [4]
+}
