@@ -17,13 +17,26 @@ pub data Conversion { from: Text, to: Text, steps: List<Widening> }
 
 pub fn Conversion.is_lossy(self) -> Bool { @steps.any(step => step.is_lossy) }
 
+// The kind of the result, and a conversion for each operand, in the order that they were given.
+pub data Promotion { kind: Text, operands: List<Conversion> }
+
+pub fn Promotion.is_lossy(self) -> Bool { @operands.any(operand => operand.is_lossy()) }
+
 // Why a question has no answer.
-pub type Refusal = unknown_kind(Text) | no_route(Text, Text)
+pub type Refusal =
+  | unknown_kind(Text)
+  | no_operands
+  | no_common_kind
+  | ambiguous(List<Text>)  // These kinds are equally narrow.
+  | no_route(Text, Text)
 
 Refusal is Shown {
   fn text(self) -> Text {
     match self {
       :unknown_kind(name) => "no kind is named {name}"
+      :no_operands => "there are no operands"
+      :no_common_kind => "there's no kind that all the operands widen to"
+      :ambiguous(kinds) => "these kinds are equally narrow: {kinds.join(", ")}"
       :no_route(from, to) => "no allowed steps lead from {from} to {to}"
     }
   }
@@ -45,6 +58,20 @@ pub fn Table.new(rules: Rules, mode: Mode) -> Table fails RulesError {
   Table { mode, kinds, numbers, order }
 }
 
+// Returns the narrowest kind that all the operands widen to, as for a column's cells or an if's
+// branches. They're considered all at once, so their order doesn't matter.
+pub fn Table.common(self, operands: [Text]) -> Promotion fails Refusal {
+  if operands.is_empty() { fail :no_operands }
+  numbers = operands.map(operand => @number_of(operand))
+  kind = match @order.narrowest(numbers) {
+    [] => fail :no_common_kind
+    [only] => only
+    tied => fail :ambiguous(@names_of(tied))
+  }
+
+  Promotion { kind: @kinds[kind], operands: numbers.map(number => @convert(number, kind)) }
+}
+
 // Returns the steps that turn one kind into another, such as a cell's into its column's. Of all the
 // routes, it takes the one with the fewest lossy steps, and then the one with the fewest steps.
 pub fn Table.conversion(self, from: Str, to: Str) -> Conversion fails Refusal {
@@ -54,6 +81,8 @@ pub fn Table.conversion(self, from: Str, to: Str) -> Conversion fails Refusal {
 fn Table.number_of(self, kind: Str) -> Size fails Refusal {
   @numbers.get(kind) else fail :unknown_kind(kind)
 }
+
+fn Table.names_of(self, kinds: [Size]) -> List<Text> { kinds.map(kind => @kinds[kind]) }
 
 fn Table.convert(self, from: Size, to: Size) -> Conversion fails Refusal {
   if not @order.widens(from, to) { fail :no_route(@kinds[from], @kinds[to]) }

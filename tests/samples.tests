@@ -12,3 +12,16 @@ pub fn numbers() -> Rules {
     ],
   }
 }
+
+// `int` and `unsigned` both fit in `long` and in `float`, and neither of those widens to the other.
+pub fn tied() -> Rules {
+  Rules {
+    kinds: ["int", "unsigned", "long", "float"],
+    widenings: [
+      exact("int", "long"),
+      exact("int", "float"),
+      exact("unsigned", "long"),
+      exact("unsigned", "float"),
+    ],
+  }
+}
