@@ -45,17 +45,22 @@ Refusal is Shown {
 pub type Table {
   pub readonly mode: Mode,
 
-  // Each kind comes after all that widen to it. A kind's position here is its number in `order`.
+  // The literals and typed kinds, each after all that widen to it. Positions here are the numbers
+  // that the other fields use.
   pub readonly kinds: List<Text>,
   numbers: Map<Text, Size>,
   order: Order,
+
+  // For each literal, the typed kinds that it can become in one step, with its default first.
+  adaptations: Map<Size, List<Size>>,
 }
 
 pub fn Table.new(rules: Rules, mode: Mode) -> Table fails RulesError {
   kinds = rules.kinds_narrow_first()
   numbers = number_by_name(kinds)
-  order = Order(exits_of(rules.widenings, numbers, mode))
-  Table { mode, kinds, numbers, order }
+  exits = exits_of(rules.steps(), numbers, mode)
+  literals = rules.literal_names().map(name => declared_number(numbers, name))
+  Table { mode, kinds, numbers, order: Order(exits), adaptations: adaptations_of(literals, exits) }
 }
 
 // Returns the narrowest kind that all the operands widen to, as for a column's cells or an if's
@@ -76,6 +81,17 @@ pub fn Table.common(self, operands: [Text]) -> Promotion fails Refusal {
 // routes, it takes the one with the fewest lossy steps, and then the one with the fewest steps.
 pub fn Table.conversion(self, from: Str, to: Str) -> Conversion fails Refusal {
   @convert(@number_of(from), @number_of(to))
+}
+
+// Gives a literal its default kind, and leaves a typed kind as it is. A result of literals alone is
+// still a literal, so call this at the end of a formula.
+pub fn Table.settle(self, kind: Str) -> Conversion fails Refusal {
+  number = @number_of(kind)
+  @convert(number, @default_of(number))
+}
+
+fn Table.default_of(self, kind: Size) -> Size {
+  if @adaptations.get(kind) is some(kinds) { kinds[0] } else { kind }
 }
 
 fn Table.number_of(self, kind: Str) -> Size fails Refusal {
@@ -106,4 +122,11 @@ fn exits_of(widenings: [Widening], numbers: Map<Text, Size>, mode: Mode) -> List
   }
 
   exits
+}
+
+fn adaptations_of(literals: [Size], exits: [List<Step>]) -> Map<Size, List<Size>> {
+  Map.of(literals, literal => {
+    targets = exits[literal].map(step => step.to)
+    (literal, targets.filter(kind => not literals.has(kind)))
+  })
 }

@@ -4,7 +4,7 @@ part of promotion
 
 import graph { Graph }
 
-pub data Rules { kinds: List<Text>, widenings: List<Widening> = [] }
+pub data Rules { kinds: List<Text>, widenings: List<Widening> = [], literals: List<Literal> = [] }
 
 // A value of one kind can be converted to a wider one. Widenings chain, so only declare each link.
 pub data Widening { from: Text, to: Text, is_lossy: Bool }
@@ -15,9 +15,23 @@ pub fn exact(from: Str, to: Str) -> Widening { Widening { from, to, is_lossy: fa
 // A widening that may lose information, as from a 64-bit integer to a float.
 pub fn lossy(from: Str, to: Str) -> Widening { Widening { from, to, is_lossy: true } }
 
+// A sort of untyped literal, such as a whole number in a formula. Its name can be used wherever a
+// kind's can. It becomes its default, or any kind that it adapts to, in one exact step. If it only
+// roughly fits a kind, declare a lossy widening from it.
+pub data Literal {
+  name: Text,
+
+  // The typed kind that it has when nothing else decides.
+  default_kind: Text,
+
+  // Its other kinds. One of them may be another literal, so that `1 + 0.5` stays adaptable.
+  adapts_to: List<Text> = [],
+}
+
 pub type RulesError =
   | duplicate_kind(Text)
   | undeclared_kind(Text)
+  | not_typed(Text)  // A literal is the default of another, or a typed kind widens to it.
   | both_exact_and_lossy(Text, Text)
   | cycle(List<Text>)  // Each kind widens to the next, and the last to the first.
 
@@ -26,30 +40,58 @@ RulesError is Shown {
     match self {
       :duplicate_kind(name) => "the kind {name} is declared twice"
       :undeclared_kind(name) => "the kind {name} isn't declared"
+      :not_typed(name) => "the literal {name} is used where a typed kind is needed"
       :both_exact_and_lossy(from, to) => "the widening from {from} to {to} is both exact and lossy"
       :cycle(kinds) => "these kinds widen in a circle: {kinds.join(", ")}"
     }
   }
 }
 
-// Checks the kinds and widenings, and puts each kind after all that widen to it.
-fn Rules.kinds_narrow_first(self) -> List<Text> fails RulesError {
-  if first_repeat(@kinds) is some(name) { fail :duplicate_kind(name) }
-  check_losses_agree(@widenings)
+// The literals' adaptations, each one's default first, and then the declared widenings.
+fn Rules.steps(self) -> List<Widening> {
+  adaptations = @literals.flat_map(literal => literal.steps())
+  adaptations + @widenings
+}
 
-  numbers = number_by_name(@kinds)
-  var narrower = List.filled(@kinds.size, List<Int>())
-  for widening in @widenings {
-    from = declared_number(numbers, widening.from)
-    narrower[declared_number(numbers, widening.to)].push(from)
+fn Literal.steps(self) -> List<Widening> {
+  [exact(@name, @default_kind)] + @adapts_to.map(kind => exact(@name, kind))
+}
+
+fn Rules.literal_names(self) -> List<Text> { @literals.map(literal => literal.name) }
+
+// Checks the kinds, literals and widenings, and puts each kind after all that widen to it.
+fn Rules.kinds_narrow_first(self) -> List<Text> fails RulesError {
+  names = @literal_names() + @kinds
+  steps = @steps()
+  if first_repeat(names) is some(name) { fail :duplicate_kind(name) }
+  check_losses_agree(steps)
+  @check_literals()
+
+  numbers = number_by_name(names)
+  var narrower = List.filled(names.size, List<Int>())
+  for step in steps {
+    from = declared_number(numbers, step.from)
+    narrower[declared_number(numbers, step.to)].push(from)
   }
 
   // In a cycle no kind is narrower than another, so none of them could ever be a result.
   sorted = Graph.of_lists(narrower).reverse_toposort() catch cycle {
-    fail :cycle(cycle.nodes.reversed().map(node => @kinds[node]))
+    fail :cycle(cycle.nodes.reversed().map(node => names[node]))
   }
 
-  sorted.map(node => @kinds[node])
+  sorted.map(node => names[node])
+}
+
+// A typed value that became a literal could then adapt to a narrower kind, with no loss reported.
+fn Rules.check_literals(self) fails RulesError {
+  literals = Set.of(@literal_names())
+  for literal in @literals {
+    if literals.has(literal.default_kind) { fail :not_typed(literal.default_kind) }
+  }
+
+  for widening in @widenings {
+    if literals.has(widening.to) and @kinds.has(widening.from) { fail :not_typed(widening.to) }
+  }
 }
 
 // A widening may be repeated, but strict mode has to know whether it can be used.

@@ -1,4 +1,4 @@
-import promotion { Rules, exact, lossy }
+import promotion { Literal, Rules, exact, lossy }
 
 // `int` fits in both `long` and `float`, and `long` only roughly in `float`.
 pub fn numbers() -> Rules {
@@ -11,6 +11,12 @@ pub fn numbers() -> Rules {
       lossy("long", "float"),
     ],
   }
+}
+
+// The same, with literals such as 7 and 0.5.
+pub fn numbers_and_literals() -> Rules {
+  whole = Literal { name: "whole", default_kind: "int", adapts_to: ["long", "byte", "fraction"] }
+  Rules { ..numbers(), literals: [whole, Literal { name: "fraction", default_kind: "float" }] }
 }
 
 // `int` and `unsigned` both fit in `long` and in `float`, and neither of those widens to the other.
