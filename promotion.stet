@@ -5,7 +5,7 @@
 
 pub module
 
-part rules
+part rules, special_cases
 
 import ./order { Order, Step }
 
@@ -25,18 +25,22 @@ pub fn Promotion.is_lossy(self) -> Bool { @operands.any(operand => operand.is_lo
 // Why a question has no answer.
 pub type Refusal =
   | unknown_kind(Text)
+  | unknown_operator(Text)
   | no_operands
   | no_common_kind
   | ambiguous(List<Text>)  // These kinds are equally narrow.
-  | no_route(Text, Text)
+  | forbidden              // A special case rules it out.
+  | no_route(Text, Text)   // From a special case, this means that strict mode refuses a lossy step.
 
 Refusal is Shown {
   fn text(self) -> Text {
     match self {
       :unknown_kind(name) => "no kind is named {name}"
+      :unknown_operator(name) => "no operator is named {name}"
       :no_operands => "there are no operands"
       :no_common_kind => "there's no kind that all the operands widen to"
       :ambiguous(kinds) => "these kinds are equally narrow: {kinds.join(", ")}"
+      :forbidden => "a special case forbids it"
       :no_route(from, to) => "no allowed steps lead from {from} to {to}"
     }
   }
@@ -53,6 +57,12 @@ pub type Table {
 
   // For each literal, the typed kinds that it can become in one step, with its default first.
   adaptations: Map<Size, List<Size>>,
+
+  // ordinary[left][right] has the narrowest kinds that both widen to.
+  ordinary: List<List<List<Size>>>,
+
+  // Every operator has an entry, which is empty if it always follows the ordinary rule.
+  exceptions: Map<Text, Exceptions>,
 }
 
 pub fn Table.new(rules: Rules, mode: Mode) -> Table fails RulesError {
@@ -60,7 +70,28 @@ pub fn Table.new(rules: Rules, mode: Mode) -> Table fails RulesError {
   numbers = number_by_name(kinds)
   exits = exits_of(rules.steps(), numbers, mode)
   literals = rules.literal_names().map(name => declared_number(numbers, name))
-  Table { mode, kinds, numbers, order: Order(exits), adaptations: adaptations_of(literals, exits) }
+  adaptations = adaptations_of(literals, exits)
+  order = Order(exits)
+  ordinary = List.filled_by(order.size, left => {
+    List.filled_by(order.size, right => order.narrowest([left, right]))
+  })
+
+  exceptions = rules.exceptions(numbers, Order(exits_of(rules.steps(), numbers, :lenient)))
+  Table { mode, kinds, numbers, order, adaptations, ordinary, exceptions }
+}
+
+pub fn Table.operators(self) -> List<Text> { @exceptions.keys() }
+
+// Returns the kind of `left operator right`, and how each operand is converted for it.
+pub fn Table.combine(self, left: Str, operator: Str, right: Str) -> Promotion fails Refusal {
+  exceptions = @exceptions.get(operator) else fail :unknown_operator(operator)
+  (left_number, right_number) = (@number_of(left), @number_of(right))
+  plan = @plan(exceptions, left_number, right_number)
+  operands: List<Conversion> = [
+    @convert(left_number, plan.left),
+    @convert(right_number, plan.right),
+  ]
+  Promotion { kind: @kinds[plan.gives], operands }
 }
 
 // Returns the narrowest kind that all the operands widen to, as for a column's cells or an if's
@@ -68,12 +99,7 @@ pub fn Table.new(rules: Rules, mode: Mode) -> Table fails RulesError {
 pub fn Table.common(self, operands: [Text]) -> Promotion fails Refusal {
   if operands.is_empty() { fail :no_operands }
   numbers = operands.map(operand => @number_of(operand))
-  kind = match @order.narrowest(numbers) {
-    [] => fail :no_common_kind
-    [only] => only
-    tied => fail :ambiguous(@names_of(tied))
-  }
-
+  kind = @only(@order.narrowest(numbers))
   Promotion { kind: @kinds[kind], operands: numbers.map(number => @convert(number, kind)) }
 }
 
@@ -90,6 +116,37 @@ pub fn Table.settle(self, kind: Str) -> Conversion fails Refusal {
   @convert(number, @default_of(number))
 }
 
+// Reads one cell of an operator's table.
+fn Table.plan(self, exceptions: Exceptions, left: Size, right: Size) -> Plan fails Refusal {
+  exception = exceptions.get((left, right)) else return @ordinary_plan(left, right)
+  match exception {
+    :planned(plan) => {
+      @check_route(left, plan.left)
+      @check_route(right, plan.right)
+      plan
+    }
+    :compares(kind) => Plan { ..@ordinary_plan(left, right), gives: kind }
+    :forbidden => fail :forbidden
+  }
+}
+
+fn Table.ordinary_plan(self, left: Size, right: Size) -> Plan fails Refusal {
+  kind = @only(@ordinary[left][right])
+  Plan { left: kind, right: kind, gives: kind }
+}
+
+fn Table.only(self, narrowest: [Size]) -> Size fails Refusal {
+  match narrowest {
+    [] => fail :no_common_kind
+    [kind] => kind
+    tied => fail :ambiguous(@names_of(tied))
+  }
+}
+
+fn Table.check_route(self, from: Size, to: Size) fails Refusal {
+  if not @order.widens(from, to) { fail :no_route(@kinds[from], @kinds[to]) }
+}
+
 fn Table.default_of(self, kind: Size) -> Size {
   if @adaptations.get(kind) is some(kinds) { kinds[0] } else { kind }
 }
@@ -101,7 +158,7 @@ fn Table.number_of(self, kind: Str) -> Size fails Refusal {
 fn Table.names_of(self, kinds: [Size]) -> List<Text> { kinds.map(kind => @kinds[kind]) }
 
 fn Table.convert(self, from: Size, to: Size) -> Conversion fails Refusal {
-  if not @order.widens(from, to) { fail :no_route(@kinds[from], @kinds[to]) }
+  @check_route(from, to)
   steps = @order.route(from, to).map(step => @widening_of(step))
   Conversion { from: @kinds[from], to: @kinds[to], steps }
 }

@@ -4,7 +4,13 @@ part of promotion
 
 import graph { Graph }
 
-pub data Rules { kinds: List<Text>, widenings: List<Widening> = [], literals: List<Literal> = [] }
+pub data Rules {
+  kinds: List<Text>,
+  widenings: List<Widening> = [],
+  literals: List<Literal> = [],
+  operators: List<Text> = [],
+  special_cases: List<SpecialCase> = [],
+}
 
 // A value of one kind can be converted to a wider one. Widenings chain, so only declare each link.
 pub data Widening { from: Text, to: Text, is_lossy: Bool }
@@ -34,6 +40,10 @@ pub type RulesError =
   | not_typed(Text)  // A literal is the default of another, or a typed kind widens to it.
   | both_exact_and_lossy(Text, Text)
   | cycle(List<Text>)  // Each kind widens to the next, and the last to the first.
+  | duplicate_operator(Text)
+  | undeclared_operator(Text)
+  | conflicting_cases(Text, Text, Text)  // The operator, and its left and right kinds.
+  | cannot_convert(Text, Text)  // A special case needs a conversion that no widenings make.
 
 RulesError is Shown {
   fn text(self) -> Text {
@@ -43,6 +53,12 @@ RulesError is Shown {
       :not_typed(name) => "the literal {name} is used where a typed kind is needed"
       :both_exact_and_lossy(from, to) => "the widening from {from} to {to} is both exact and lossy"
       :cycle(kinds) => "these kinds widen in a circle: {kinds.join(", ")}"
+      :duplicate_operator(name) => "the operator {name} is declared twice"
+      :undeclared_operator(name) => "the operator {name} isn't declared"
+      :conflicting_cases(operator, left, right) => {
+        "two special cases disagree about {left} {operator} {right}"
+      }
+      :cannot_convert(from, to) => "a special case needs {from} to widen to {to}, and it doesn't"
     }
   }
 }

@@ -1,4 +1,4 @@
-import promotion { Literal, Rules, exact, lossy }
+import promotion { Effect, Literal, Rules, SpecialCase, exact, lossy }
 
 // `int` fits in both `long` and `float`, and `long` only roughly in `float`.
 pub fn numbers() -> Rules {
@@ -30,4 +30,9 @@ pub fn tied() -> Rules {
       exact("unsigned", "float"),
     ],
   }
+}
+
+// A special case for one pair of kinds.
+pub fn special(left: Str, operator: Str, right: Str, effect: Effect) -> SpecialCase {
+  SpecialCase { operator, left: [left], right: [right], effect }
 }

@@ -1,0 +1,90 @@
+// The exceptions that particular operators make to the ordinary rule.
+
+part of promotion
+
+// Covers each pair of a kind in `left` and a kind in `right`, in that order. It doesn't cover kinds
+// that only widen to those, or `text + text` would capture every sum that could be turned to text.
+pub data SpecialCase { operator: Text, left: List<Text>, right: List<Text>, effect: Effect }
+
+pub type Effect =
+  // The operands stay as they are, and the result has this kind, as for `date - date`.
+  | gives(Text)
+  // The operands are widened to these kinds, as for an `int / int` that divides decimals.
+  | converts(Signature)
+  // The operands are widened by the ordinary rule, but the result has this kind, as for `a < b`.
+  | compares(Text)
+  | forbidden
+
+// The kinds that an operation takes, and the kind that it gives.
+pub data Signature { left: Text, right: Text, gives: Text }
+
+// Returns the same case with its operands swapped, as `days + date` is for `date + days`.
+pub fn SpecialCase.mirrored(self) -> SpecialCase {
+  effect: Effect = match @effect {
+    :converts(signature) => {
+      :converts(Signature { ..signature, left: signature.right, right: signature.left })
+    }
+    :gives(_) | :compares(_) | :forbidden => @effect
+  }
+
+  SpecialCase { operator: @operator, left: @right, right: @left, effect }
+}
+
+// A Signature, with numbers for its kinds.
+data Plan { left: Size, right: Size, gives: Size }
+
+// What an Effect means for one pair of operands.
+type Exception = planned(Plan) | compares(Size) | forbidden
+
+// One operator's exceptions, by the kinds of the left and right operands.
+type Exceptions = Map<(Size, Size), Exception>
+
+// Checks the operators and special cases, and works out each operator's exceptions. A conversion is
+// judged by the lenient order, so that the same rules are valid in both modes.
+fn Rules.exceptions(self, numbers: Map<Text, Size>, lenient: Order) -> Map<Text, Exceptions>
+    fails RulesError {
+  if first_repeat(@operators) is some(name) { fail :duplicate_operator(name) }
+  var by_operator = Map.of(@operators, operator => (operator, Exceptions()))
+  for case in @special_cases {
+    edit exceptions = by_operator.get(case.operator) else fail :undeclared_operator(case.operator)
+    for left in case.left {
+      for right in case.right {
+        pair = (declared_number(numbers, left), declared_number(numbers, right))
+        exception = case.effect.exception(left, right, numbers, lenient)
+        if exceptions.get_or_insert(pair, exception) != exception {
+          fail :conflicting_cases(case.operator, left, right)
+        }
+      }
+    }
+  }
+
+  by_operator
+}
+
+fn Effect.exception(
+  self,
+  left: Str,
+  right: Str,
+  numbers: Map<Text, Size>,
+  lenient: Order,
+) -> Exception fails RulesError {
+  signature = match self {
+    :gives(kind) => Signature { left, right, gives: kind }
+    :converts(signature) => signature
+    :compares(kind) => return :compares(declared_number(numbers, kind))
+    :forbidden => return :forbidden
+  }
+
+  :planned(Plan {
+    left: reachable_number(left, signature.left, numbers, lenient),
+    right: reachable_number(right, signature.right, numbers, lenient),
+    gives: declared_number(numbers, signature.gives),
+  })
+}
+
+fn reachable_number(from: Str, to: Str, numbers: Map<Text, Size>, order: Order) -> Size
+    fails RulesError {
+  number = declared_number(numbers, to)
+  if not order.widens(declared_number(numbers, from), number) { fail :cannot_convert(from, to) }
+  number
+}
