@@ -118,7 +118,7 @@ pub fn Table.settle(self, kind: Str) -> Conversion fails Refusal {
 
 // Reads one cell of an operator's table.
 fn Table.plan(self, exceptions: Exceptions, left: Size, right: Size) -> Plan fails Refusal {
-  exception = exceptions.get((left, right)) else return @ordinary_plan(left, right)
+  exception = @exception_for(exceptions, left, right) else return @ordinary_plan(left, right)
   match exception {
     :planned(plan) => {
       @check_route(left, plan.left)

@@ -4,6 +4,7 @@ part of promotion
 
 // Covers each pair of a kind in `left` and a kind in `right`, in that order. It doesn't cover kinds
 // that only widen to those, or `text + text` would capture every sum that could be turned to text.
+// A literal that no case names adapts to fit one, so `date + int` also covers `date + 1`.
 pub data SpecialCase { operator: Text, left: List<Text>, right: List<Text>, effect: Effect }
 
 pub type Effect =
@@ -87,4 +88,25 @@ fn reachable_number(from: Str, to: Str, numbers: Map<Text, Size>, order: Order) 
   number = declared_number(numbers, to)
   if not order.widens(declared_number(numbers, from), number) { fail :cannot_convert(from, to) }
   number
+}
+
+// Finds the special case that names these operands, or else the first that their literals fit.
+fn Table.exception_for(self, exceptions: Exceptions, left: Size, right: Size) -> Exception? {
+  if exceptions.get((left, right)) is some(named) { return named }
+  for left_reading in @readings(left, right) {
+    for right_reading in @readings(right, left) {
+      if exceptions.get((left_reading, right_reading)) is some(fitted) { return fitted }
+    }
+  }
+
+  none
+}
+
+// The typed kinds that an operand may stand for beside another, in order of preference.
+fn Table.readings(self, operand: Size, other: Size) -> List<Size> {
+  kinds = @adaptations.get(operand) else return [operand]
+  if @adaptations.has(other) { return [kinds[0]] }
+
+  // Trying the rest too would let a case for `int % float` capture `int % 2`.
+  if kinds.has(other) { [other] } else { kinds }
 }
