@@ -5,7 +5,7 @@
 
 pub module
 
-part rules, special_cases
+part rules, special_cases, audit
 
 import ./order { Order, Step }
 

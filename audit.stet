@@ -1,0 +1,99 @@
+// The full table of results, and the search of it for answers that can't be relied on.
+
+part of promotion
+
+import ./grouping { Grid }
+
+// `operator` is none for the ordinary rule, which is what `common` follows.
+pub data Ambiguity { operator: Text?, left: Text, right: Text, tied: List<Text> }
+
+// Three operands whose result depends on their grouping. A grouping's result is none if one of its
+// two operations is refused.
+pub data Regrouping {
+  operator: Text?,
+  first: Text,
+  second: Text,
+  third: Text,
+  left_first: Text?,   // The result of (first + second) + third.
+  right_first: Text?,  // The result of first + (second + third).
+}
+
+pub data Audit { ambiguities: List<Ambiguity>, regroupings: List<Regrouping> }
+
+pub fn Audit.is_clean(self) -> Bool { @ambiguities.is_empty() and @regroupings.is_empty() }
+
+// Returns the full table for an operator, or for the ordinary rule if it's none. There's a row for
+// each left operand and a column for each right one, in the order of `kinds`. A cell is none if
+// that pair is refused.
+pub fn Table.results(self, operator: Str?) -> List<List<Text?>> fails Refusal {
+  @grid(@exceptions_of(operator)).map(row => row.map(kind => @name_of(kind)))
+}
+
+// Audits the ordinary rule, and then each operator.
+pub fn Table.audit(self) -> Audit {
+  var audit = @findings(none, Exceptions())
+  for operator, exceptions in @exceptions {
+    more = @findings(operator, exceptions)
+    audit.ambiguities.append(more.ambiguities)
+    audit.regroupings.append(more.regroupings)
+  }
+
+  audit
+}
+
+// Audits one operator, or the ordinary rule if it's none.
+pub fn Table.audit_of(self, operator: Str?) -> Audit fails Refusal {
+  @findings(operator, @exceptions_of(operator))
+}
+
+fn Table.exceptions_of(self, operator: Str?) -> Exceptions fails Refusal {
+  name = operator else return Exceptions()
+  @exceptions.get(name) else fail :unknown_operator(name)
+}
+
+fn Table.findings(self, operator: Str?, exceptions: Exceptions) -> Audit {
+  Audit {
+    ambiguities: @ambiguities(operator, exceptions),
+    regroupings: @regroupings(operator, exceptions),
+  }
+}
+
+fn Table.ambiguities(self, operator: Str?, exceptions: Exceptions) -> List<Ambiguity> {
+  var found = List<Ambiguity>()
+  for left, left_name in @kinds {
+    for right, right_name in @kinds {
+      _ = @plan(exceptions, left, right) catch refusal {
+        if refusal is :ambiguous(tied) {
+          found.push(Ambiguity { operator, left: left_name, right: right_name, tied })
+        }
+      }
+    }
+  }
+
+  found
+}
+
+fn Table.regroupings(self, operator: Str?, exceptions: Exceptions) -> List<Regrouping> {
+  grid = @grid(exceptions)
+  grouping.changed_triples(grid).map(((a, b, c)) => Regrouping {
+    operator,
+    first: @kinds[a],
+    second: @kinds[b],
+    third: @kinds[c],
+    left_first: @name_of(grouping.left_first(grid, a, b, c)),
+    right_first: @name_of(grouping.right_first(grid, a, b, c)),
+  })
+}
+
+fn Table.grid(self, exceptions: Exceptions) -> Grid {
+  List.filled_by(@kinds.size, left => {
+    List.filled_by(@kinds.size, right => @result_of(exceptions, left, right))
+  })
+}
+
+fn Table.result_of(self, exceptions: Exceptions, left: Size, right: Size) -> Size? {
+  plan = @plan(exceptions, left, right) catch _ { return none }
+  plan.gives
+}
+
+fn Table.name_of(self, kind: Size?) -> Text? { @kinds[try kind] }
