@@ -5,7 +5,7 @@
 
 pub module
 
-part rules, special_cases, audit
+part rules, special_cases, audit, reports
 
 import ./order { Order, Step }
 
