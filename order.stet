@@ -3,29 +3,58 @@
 // Kinds are only numbers here. They're numbered so that every step goes up, which rules out cycles
 // and lets one pass from the top find every route.
 
+part proofs/order
+
 pub data Step { from: Size, to: Size, is_lossy: Bool } where from < to
 
 // What the best route from one kind to another costs, and how it starts. The rest of it is the best
 // route from where that step ends. A kind's route to itself has no first step.
 data Route { first: Step?, losses: Int, length: Int }
 
-// routes[to][from] is none if `from` doesn't widen to `to`.
-pub type Order { pub readonly size: Size, routes: List<List<Route?>> }
+pub type Order {
+  pub readonly size: Size,
 
-// exits[kind] has the steps that may be taken from that kind, in order of preference.
+  // exits[kind] has the steps that may be taken from that kind, in order of preference.
+  pub readonly exits: List<List<Step>>,
+
+  // routes[to][from] is none if `from` doesn't widen to `to`.
+  routes: List<List<Route?>>,
+}
+  claim @exits.size == @size and @routes.size == @size and are_exits(@exits)
+  claim every to in 0..@size { are_best(@exits, @routes[to], to, 0) }
+
 pub fn Order.new(exits: [List<Step>]) -> Order {
-  Order { size: exits.size, routes: List.filled_by(exits.size, to => routes_to(exits, to)) }
+  proved require are_exits(exits)
+  claim result.exits == exits
+
+  routes = List.filled_by(exits.size, to => routes_to(exits, to))
+  Order { size: exits.size, exits, routes }
 }
 
 // Whether some steps lead from one kind to the other. Every kind widens to itself.
-pub fn Order.widens(self, from: Size, to: Size) -> Bool { @routes[to][from] is not none }
+pub fn Order.widens(self, from: Size, to: Size) -> Bool {
+  require from < @size, to < @size
+
+  @routes[to][from] is not none
+}
 
 // Returns the steps of the route that has the fewest lossy steps, and then the fewest steps.
 pub fn Order.route(self, from: Size, to: Size) -> List<Step> {
-  require @widens(from, to)
+  require from < @size, to < @size, @widens(from, to)
+  claim is_route(@exits, result, from, to)
+  claim @routes[to][from] is some(best)
+    and best.losses == losses(result)
+    and best.length == result.size
 
   var steps = List<Step>(), at = from
   while @routes[to][at] is some(route) and route.first is some(step) {
+    invariant at < @size and is_route(@exits, steps, from, at)
+    invariant @routes[to][from] is some(best)
+      and @routes[to][at] is some(rest)
+      and best.losses == losses(steps) + rest.losses
+      and best.length == steps.size + rest.length
+    decreases @size - at
+
     steps.push(step)
     at = step.to
   }
@@ -36,6 +65,8 @@ pub fn Order.route(self, from: Size, to: Size) -> List<Step> {
 // Returns each kind that all the operands widen to, unless a narrower one would do too. If there's
 // more than one, they're equally narrow.
 pub fn Order.narrowest(self, operands: [Size]) -> List<Size> {
+  require every operand in operands { operand < @size }
+
   var found = List<Size>()
   for kind in 0..@size {
     // Anything narrower has a lower number, so it's been seen already.
@@ -52,16 +83,29 @@ fn Order.is_common(self, operands: [Size], kind: Size) -> Bool {
 }
 
 fn routes_to(exits: [List<Step>], to: Size) -> List<Route?> {
+  proved require are_exits(exits) and to < exits.size
+  claim are_best(exits, result, to, 0)
+
   var routes = List<Route?>.filled(exits.size, none)
   routes[to] = Route { first: none, losses: 0, length: 0 }
-  for from in reverse 0..to { routes[from] = best_route(exits[from], routes) }
+  for from in reverse 0..to {
+    invariant are_best(exits, routes, to, from)
+
+    routes[from] = best_route(exits[from], routes)
+  }
+
   routes
 }
 
 // Chooses among the steps out of one kind, given the routes from all the kinds above it.
 fn best_route(steps: [Step], routes: [Route?]) -> Route? {
+  proved require every step in steps { step.to < routes.size }
+  claim is_best(steps, routes, result)
+
   var best: Route? = none
-  for step in steps {
+  for at, step in steps {
+    invariant is_best(steps[..at], routes, best)
+
     rest = routes[step.to] else continue
     route = Route { first: step, losses: rest.losses + Int(step.is_lossy), length: rest.length + 1 }
     if best is some(rival) and not route.is_cheaper_than(rival) { continue }
@@ -74,3 +118,22 @@ fn best_route(steps: [Step], routes: [Route?]) -> Route? {
 fn Route.is_cheaper_than(self, other: Route) -> Bool {
   @losses < other.losses or (@losses == other.losses and @length < other.length)
 }
+
+// The claims above are written in terms of these definitions, which are never compiled.
+
+pub spec fn are_exits(exits: [List<Step>]) -> Bool {
+  every kind in 0..exits.size {
+    every step in exits[kind] { step.from == kind and step.to < exits.size }
+  }
+}
+
+// Each step is one of the exits and starts where the last ended, and they lead from `from` to `to`.
+pub spec fn is_route(exits: [List<Step>], steps: [Step], from: Int, to: Int) -> Bool {
+  if steps.size == 0 { return from == to }
+  steps[0].from == from
+    and steps[steps.size - 1].to == to
+    and (every step in steps { step.from < exits.size and exits[step.from].has(step) })
+    and every at in 1..steps.size { steps[at].from == steps[at - 1].to }
+}
+
+pub spec fn losses(steps: [Step]) -> Int { steps.count(step => step.is_lossy) }

@@ -7,7 +7,7 @@ pub module
 
 part rules, special_cases, audit, reports
 
-import ./order { Order, Step }
+import ./order { Order, Step, are_exits }
 
 // In strict mode, the lossy widenings are left out, as if they hadn't been declared.
 pub type Mode = lenient | strict
@@ -170,8 +170,13 @@ fn Table.widening_of(self, step: Step) -> Widening {
 // Lists the steps that the mode allows out of each kind, in the order that they were declared.
 fn exits_of(widenings: [Widening], numbers: Map<Text, Size>, mode: Mode) -> List<List<Step>>
     fails RulesError {
+  proved require every _, number in numbers { number < numbers.size }
+  claim if succeeds { result.size == numbers.size and are_exits(result) }
+
   var exits = List.filled(numbers.size, List<Step>())
   for widening in widenings {
+    invariant exits.size == numbers.size and are_exits(exits)
+
     if widening.is_lossy and mode == :strict { continue }
     from = declared_number(numbers, widening.from)
     to = declared_number(numbers, widening.to)

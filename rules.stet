@@ -79,11 +79,10 @@ fn Rules.literal_names(self) -> List<Text> { @literals.map(literal => literal.na
 fn Rules.kinds_narrow_first(self) -> List<Text> fails RulesError {
   names = @literal_names() + @kinds
   steps = @steps()
-  if first_repeat(names) is some(name) { fail :duplicate_kind(name) }
+  numbers = number_by_name(names)
   check_losses_agree(steps)
   @check_literals()
 
-  numbers = number_by_name(names)
   var narrower = List.filled(names.size, List<Int>())
   for step in steps {
     from = declared_number(numbers, step.from)
@@ -120,19 +119,25 @@ fn check_losses_agree(widenings: [Widening]) fails RulesError {
   }
 }
 
-fn first_repeat(names: [Text]) -> Text? {
-  var seen = Set<Text>()
-  for name in names {
-    if not seen.add(name) { return name }
+fn number_by_name(names: [Text]) -> Map<Text, Size> fails RulesError {
+  claim if succeeds { is_numbering(names, result) }
+
+  var numbers = Map<Text, Size>()
+  for number, name in names {
+    invariant is_numbering(names[..number], numbers)
+
+    if numbers.has(name) { fail :duplicate_kind(name) }
+    numbers[name] = number
   }
 
-  none
+  numbers
 }
 
-fn number_by_name(names: [Text]) -> Map<Text, Size> {
-  var numbers = Map<Text, Size>()
-  for number, name in names { numbers[name] = number }
-  numbers
+// The map takes each name to its position, and has nothing else.
+spec fn is_numbering(names: [Text], numbers: Map<Text, Size>) -> Bool {
+  numbers.size == names.size
+    and (every number in 0..names.size { numbers.get(names[number]) is some(n) and n == number })
+    and every name, number in numbers { number < names.size and names[number] == name }
 }
 
 fn declared_number(numbers: Map<Text, Size>, kind: Str) -> Size fails RulesError {

@@ -44,8 +44,12 @@ type Exceptions = Map<(Size, Size), Exception>
 // judged by the lenient order, so that the same rules are valid in both modes.
 fn Rules.exceptions(self, numbers: Map<Text, Size>, lenient: Order) -> Map<Text, Exceptions>
     fails RulesError {
-  if first_repeat(@operators) is some(name) { fail :duplicate_operator(name) }
-  var by_operator = Map.of(@operators, operator => (operator, Exceptions()))
+  var by_operator = Map<Text, Exceptions>()
+  for operator in @operators {
+    if by_operator.has(operator) { fail :duplicate_operator(operator) }
+    by_operator[operator] = Exceptions()
+  }
+
   for case in @special_cases {
     edit exceptions = by_operator.get(case.operator) else fail :undeclared_operator(case.operator)
     for left in case.left {

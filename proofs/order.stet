@@ -1,0 +1,66 @@
+// Why a route that's the best at each of its steps is the best of all routes.
+
+part of order
+
+// The routes to `to` are right for every kind from `lowest` up.
+spec fn are_best(exits: [List<Step>], routes: [Route?], to: Int, lowest: Int) -> Bool {
+  routes.size == exits.size
+    and 0 <= lowest <= to < exits.size
+    and routes[to] is some(own)
+    and own.first is none
+    and own.losses == 0
+    and own.length == 0
+    and (every from in to + 1..routes.size { routes[from] is none })
+    and every from in lowest..to { is_best(exits[from], routes, routes[from]) }
+}
+
+// `best` starts with one of the steps, and no other start would be cheaper.
+spec fn is_best(steps: [Step], routes: [Route?], best: Route?) -> Bool {
+  (if best is some(route) {
+    route.first is some(step)
+      and steps.has(step)
+      and step.to < routes.size
+      and routes[step.to] is some(rest)
+      and route.losses == rest.losses + Int(step.is_lossy)
+      and route.length == rest.length + 1
+  } else {
+    true
+  })
+    and every step in steps {
+      if step.to < routes.size and routes[step.to] is some(rest) {
+        best is some(route)
+          and route.costs_at_most(rest.losses + Int(step.is_lossy), rest.length + 1)
+      }
+    }
+}
+
+spec fn Route.costs_at_most(self, lossy_steps: Int, length: Int) -> Bool {
+  @losses < lossy_steps or (@losses == lossy_steps and @length <= length)
+}
+
+// No route is missed, and none is cheaper than the one that was found.
+proof fn no_route_is_better(order: Order, steps: [Step], from: Size, to: Size) {
+  require from < order.size, to < order.size, is_route(order.exits, steps, from, to)
+  claim order.routes[to][from] is some(best) and best.costs_at_most(losses(steps), steps.size)
+  decreases steps.size
+
+  if steps.size > 0 { no_route_is_better(order, steps[1..], steps[0].to, to) }
+}
+
+pub proof fn best_of_all_routes(order: Order, steps: [Step], from: Size, to: Size) {
+  require from < order.size, to < order.size, is_route(order.exits, steps, from, to)
+  claim order.widens(from, to)
+  claim (losses(order.route(from, to)), order.route(from, to).size) <= (losses(steps), steps.size)
+
+  no_route_is_better(order, steps, from, to)
+}
+
+pub proof fn widening_chains(order: Order, a: Size, b: Size, c: Size) {
+  require a < order.size, b < order.size, c < order.size, order.widens(a, b), order.widens(b, c)
+  claim order.widens(a, c)
+  decreases order.size - a
+
+  if order.routes[b][a] is some(route) and route.first is some(step) {
+    widening_chains(order, step.to, b, c)
+  }
+}
