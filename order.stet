@@ -66,9 +66,12 @@ pub fn Order.route(self, from: Size, to: Size) -> List<Step> {
 // more than one, they're equally narrow.
 pub fn Order.narrowest(self, operands: [Size]) -> List<Size> {
   require every operand in operands { operand < @size }
+  claim @are_narrowest(operands, result, @size)
 
   var found = List<Size>()
   for kind in 0..@size {
+    invariant @are_narrowest(operands, found, kind)
+
     // Anything narrower has a lower number, so it's been seen already.
     if @is_common(operands, kind) and not found.any(narrower => @widens(narrower, kind)) {
       found.push(kind)
@@ -79,6 +82,9 @@ pub fn Order.narrowest(self, operands: [Size]) -> List<Size> {
 }
 
 fn Order.is_common(self, operands: [Size], kind: Size) -> Bool {
+  require kind < @size, every operand in operands { operand < @size }
+  claim result == @all_reach(operands, kind)
+
   operands.all(operand => @widens(operand, kind))
 }
 
@@ -134,6 +140,29 @@ pub spec fn is_route(exits: [List<Step>], steps: [Step], from: Int, to: Int) -> 
     and steps[steps.size - 1].to == to
     and (every step in steps { step.from < exits.size and exits[step.from].has(step) })
     and every at in 1..steps.size { steps[at].from == steps[at - 1].to }
+}
+
+// `widens`, for any numbers at all.
+pub spec fn Order.reaches(self, from: Int, to: Int) -> Bool {
+  0 <= from < @size and 0 <= to < @size and @routes[to][from] is not none
+}
+
+pub spec fn Order.all_reach(self, operands: [Size], kind: Int) -> Bool {
+  0 <= kind < @size and every operand in operands { @reaches(operand, kind) }
+}
+
+// All the operands widen to each kind in `found`, and none of those widens to another. Any kind
+// below `end` that they all widen to is one of those, or is wider than one.
+pub spec fn Order.are_narrowest(self, operands: [Size], found: [Size], end: Int) -> Bool {
+  (every kind in found { kind < end and @all_reach(operands, kind) })
+    and (every i in 0..found.size {
+      every j in 0..found.size { i == j or not @reaches(found[i], found[j]) }
+    })
+    and every kind in 0..end {
+      if @all_reach(operands, kind) {
+        any narrow in found { @reaches(narrow, kind) }
+      }
+    }
 }
 
 pub spec fn losses(steps: [Step]) -> Int { steps.count(step => step.is_lossy) }
