@@ -5,7 +5,7 @@
 
 pub module
 
-part rules, special_cases, audit, reports
+part rules, special_cases, audit, reports, terms, proofs/table
 
 import ./order { Order, Step, are_exits }
 
@@ -53,6 +53,9 @@ pub type Table {
   // that the other fields use.
   pub readonly kinds: List<Text>,
   numbers: Map<Text, Size>,
+
+  // The declared widenings and adaptations that the mode allows.
+  pub readonly steps: List<Widening>,
   order: Order,
 
   // For each literal, the typed kinds that it can become in one step, with its default first.
@@ -64,11 +67,24 @@ pub type Table {
   // Every operator has an entry, which is empty if it always follows the ordinary rule.
   exceptions: Map<Text, Exceptions>,
 }
+  claim is_numbering(@kinds, @numbers) and @order.size == @kinds.size
+  claim are_numbered(@steps, @order.exits, @kinds, @numbers)
+  claim if @mode == :strict {
+    every step in @steps { not step.is_lossy }
+  }
 
 pub fn Table.new(rules: Rules, mode: Mode) -> Table fails RulesError {
+  // The table has the steps that were declared and no others, less the lossy ones if it's strict.
+  claim if succeeds {
+    result.mode == mode and every step: Widening {
+      result.steps.has(step) == (rules.declares(step) and (mode == :lenient or not step.is_lossy))
+    }
+  }
+
   kinds = rules.kinds_narrow_first()
   numbers = number_by_name(kinds)
-  exits = exits_of(rules.steps(), numbers, mode)
+  steps = rules.steps().filter(step => mode == :lenient or not step.is_lossy)
+  exits = exits_of(steps, kinds, numbers)
   literals = rules.literal_names().map(name => declared_number(numbers, name))
   adaptations = adaptations_of(literals, exits)
   order = Order(exits)
@@ -76,14 +92,21 @@ pub fn Table.new(rules: Rules, mode: Mode) -> Table fails RulesError {
     List.filled_by(order.size, right => order.narrowest([left, right]))
   })
 
-  exceptions = rules.exceptions(numbers, Order(exits_of(rules.steps(), numbers, :lenient)))
-  Table { mode, kinds, numbers, order, adaptations, ordinary, exceptions }
+  exceptions = rules.exceptions(numbers, Order(exits_of(rules.steps(), kinds, numbers)))
+  Table { mode, kinds, numbers, steps, order, adaptations, ordinary, exceptions }
 }
 
 pub fn Table.operators(self) -> List<Text> { @exceptions.keys() }
 
 // Returns the kind of `left operator right`, and how each operand is converted for it.
 pub fn Table.combine(self, left: Str, operator: Str, right: Str) -> Promotion fails Refusal {
+  claim if succeeds {
+    result.operands.size == 2
+      and result.operands[0].from == left
+      and result.operands[1].from == right
+      and every operand in result.operands { @allows(operand) }
+  }
+
   exceptions = @exceptions.get(operator) else fail :unknown_operator(operator)
   (left_number, right_number) = (@number_of(left), @number_of(right))
   plan = @plan(exceptions, left_number, right_number)
@@ -97,6 +120,12 @@ pub fn Table.combine(self, left: Str, operator: Str, right: Str) -> Promotion fa
 // Returns the narrowest kind that all the operands widen to, as for a column's cells or an if's
 // branches. They're considered all at once, so their order doesn't matter.
 pub fn Table.common(self, operands: [Text]) -> Promotion fails Refusal {
+  claim if succeeds {
+    result.operands.size == operands.size and every at, operand in result.operands {
+      operand.from == operands[at] and operand.to == result.kind and @allows(operand)
+    }
+  }
+
   if operands.is_empty() { fail :no_operands }
   numbers = operands.map(operand => @number_of(operand))
   kind = @only(@order.narrowest(numbers))
@@ -106,12 +135,17 @@ pub fn Table.common(self, operands: [Text]) -> Promotion fails Refusal {
 // Returns the steps that turn one kind into another, such as a cell's into its column's. Of all the
 // routes, it takes the one with the fewest lossy steps, and then the one with the fewest steps.
 pub fn Table.conversion(self, from: Str, to: Str) -> Conversion fails Refusal {
+  claim succeeds == @widens(from, to)
+  claim if succeeds { result.from == from and result.to == to and @allows(result) }
+
   @convert(@number_of(from), @number_of(to))
 }
 
 // Gives a literal its default kind, and leaves a typed kind as it is. A result of literals alone is
 // still a literal, so call this at the end of a formula.
 pub fn Table.settle(self, kind: Str) -> Conversion fails Refusal {
+  claim if succeeds { result.from == kind and @allows(result) }
+
   number = @number_of(kind)
   @convert(number, @default_of(number))
 }
@@ -158,6 +192,11 @@ fn Table.number_of(self, kind: Str) -> Size fails Refusal {
 fn Table.names_of(self, kinds: [Size]) -> List<Text> { kinds.map(kind => @kinds[kind]) }
 
 fn Table.convert(self, from: Size, to: Size) -> Conversion fails Refusal {
+  claim succeeds == @order.reaches(from, to)
+  claim if succeeds {
+    result.from == @kinds[from] and result.to == @kinds[to] and @allows(result)
+  }
+
   @check_route(from, to)
   steps = @order.route(from, to).map(step => @widening_of(step))
   Conversion { from: @kinds[from], to: @kinds[to], steps }
@@ -167,17 +206,18 @@ fn Table.widening_of(self, step: Step) -> Widening {
   Widening { from: @kinds[step.from], to: @kinds[step.to], is_lossy: step.is_lossy }
 }
 
-// Lists the steps that the mode allows out of each kind, in the order that they were declared.
-fn exits_of(widenings: [Widening], numbers: Map<Text, Size>, mode: Mode) -> List<List<Step>>
+// Lists the steps out of each kind, in the order that they were declared.
+fn exits_of(widenings: [Widening], kinds: [Text], numbers: Map<Text, Size>) -> List<List<Step>>
     fails RulesError {
-  proved require every _, number in numbers { number < numbers.size }
-  claim if succeeds { result.size == numbers.size and are_exits(result) }
+  proved require is_numbering(kinds, numbers)
+  claim if succeeds {
+    are_exits(result) and are_numbered(widenings, result, kinds, numbers)
+  }
 
-  var exits = List.filled(numbers.size, List<Step>())
-  for widening in widenings {
-    invariant exits.size == numbers.size and are_exits(exits)
+  var exits = List.filled(kinds.size, List<Step>())
+  for at, widening in widenings {
+    invariant are_exits(exits) and are_numbered(widenings[..at], exits, kinds, numbers)
 
-    if widening.is_lossy and mode == :strict { continue }
     from = declared_number(numbers, widening.from)
     to = declared_number(numbers, widening.to)
     exits[from].push(Step { from, to, is_lossy: widening.is_lossy })

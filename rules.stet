@@ -65,11 +65,15 @@ RulesError is Shown {
 
 // The literals' adaptations, each one's default first, and then the declared widenings.
 fn Rules.steps(self) -> List<Widening> {
+  claim every step: Widening { result.has(step) == @declares(step) }
+
   adaptations = @literals.flat_map(literal => literal.steps())
   adaptations + @widenings
 }
 
 fn Literal.steps(self) -> List<Widening> {
+  claim every step: Widening { result.has(step) == @declares(step) }
+
   [exact(@name, @default_kind)] + @adapts_to.map(kind => exact(@name, kind))
 }
 
