@@ -7,7 +7,7 @@ pub module
 
 part rules, special_cases, audit, reports, terms, proofs/table
 
-import ./order { Order, Step, are_exits }
+import ./order { Order, Step, are_exits, none_is_narrower }
 
 // In strict mode, the lossy widenings are left out, as if they hadn't been declared.
 pub type Mode = lenient | strict
@@ -69,6 +69,7 @@ pub type Table {
 }
   claim is_numbering(@kinds, @numbers) and @order.size == @kinds.size
   claim are_numbered(@steps, @order.exits, @kinds, @numbers)
+  claim are_pairs_of(@order, @ordinary)
   claim if @mode == :strict {
     every step in @steps { not step.is_lossy }
   }
@@ -107,8 +108,18 @@ pub fn Table.combine(self, left: Str, operator: Str, right: Str) -> Promotion fa
       and every operand in result.operands { @allows(operand) }
   }
 
+  claim if @is_ordinary(left, operator, right) {
+    succeeds == @has_narrowest([left, right])
+      and if succeeds {
+        @is_narrowest([left, right], result.kind)
+          and every operand in result.operands { operand.to == result.kind }
+      }
+  }
+
   exceptions = @exceptions.get(operator) else fail :unknown_operator(operator)
   (left_number, right_number) = (@number_of(left), @number_of(right))
+  spec narrowest = @ordinary[left_number][right_number]
+  proof narrowest_by_name(self, [left, right], [left_number, right_number], narrowest)
   plan = @plan(exceptions, left_number, right_number)
   operands: List<Conversion> = [
     @convert(left_number, plan.left),
@@ -126,9 +137,18 @@ pub fn Table.common(self, operands: [Text]) -> Promotion fails Refusal {
     }
   }
 
+  claim succeeds == (operands.size > 0 and @has_narrowest(operands))
+  claim if succeeds { @is_narrowest(operands, result.kind) }
+  claim if fails Refusal.ambiguous(tied) { @are_tied(operands, tied) }
+  claim if fails Refusal.no_common_kind {
+    every kind in @kinds { not @all_widen(operands, kind) }
+  }
+
   if operands.is_empty() { fail :no_operands }
   numbers = operands.map(operand => @number_of(operand))
-  kind = @only(@order.narrowest(numbers))
+  narrowest = @order.narrowest(numbers)
+  proof narrowest_by_name(self, operands, numbers, narrowest)
+  kind = @only(narrowest)
   Promotion { kind: @kinds[kind], operands: numbers.map(number => @convert(number, kind)) }
 }
 

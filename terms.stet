@@ -28,3 +28,37 @@ pub spec fn Table.allows(self, conversion: Conversion) -> Bool {
 pub spec fn Table.widens(self, from: Str, to: Str) -> Bool {
   @numbers.get(from) is some(a) and @numbers.get(to) is some(b) and @order.reaches(a, b)
 }
+
+pub spec fn Table.all_widen(self, operands: [Text], kind: Str) -> Bool {
+  every operand in operands { @widens(operand, kind) }
+}
+
+// All the operands widen to this kind, and it widens to every other kind that they all do.
+pub spec fn Table.is_narrowest(self, operands: [Text], kind: Str) -> Bool {
+  @all_widen(operands, kind) and every other in @kinds {
+    if @all_widen(operands, other) { @widens(kind, other) }
+  }
+}
+
+pub spec fn Table.has_narrowest(self, operands: [Text]) -> Bool {
+  any kind in @kinds { @is_narrowest(operands, kind) }
+}
+
+// All the operands widen to this kind, and to nothing that's narrower than it.
+pub spec fn Table.is_minimal(self, operands: [Text], kind: Str) -> Bool {
+  @all_widen(operands, kind) and every other in @kinds {
+    if @all_widen(operands, other) and @widens(other, kind) { other == kind }
+  }
+}
+
+pub spec fn Table.are_tied(self, operands: [Text], tied: [Text]) -> Bool {
+  tied.size >= 2 and tied[0] != tied[1] and every kind in tied { @is_minimal(operands, kind) }
+}
+
+// The operator and the kinds are this table's, and no special case applies to them.
+pub spec fn Table.is_ordinary(self, left: Str, operator: Str, right: Str) -> Bool {
+  @exceptions.get(operator) is some(exceptions)
+    and @numbers.get(left) is some(a)
+    and @numbers.get(right) is some(b)
+    and @exception_for(exceptions, a, b) is none
+}

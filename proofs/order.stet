@@ -64,3 +64,21 @@ pub proof fn widening_chains(order: Order, a: Size, b: Size, c: Size) {
     widening_chains(order, step.to, b, c)
   }
 }
+
+// Another common kind that widened to a found one would have a found one below it in turn.
+pub proof fn none_is_narrower(
+  order: Order,
+  operands: [Size],
+  found: [Size],
+  at: Size,
+  other: Size,
+) {
+  require order.are_narrowest(operands, found, order.size), at < found.size
+  require order.all_reach(operands, other), order.reaches(other, found[at])
+  claim other == found[at]
+
+  if found.find_where(kind => order.reaches(kind, other)) is some(below) {
+    widening_chains(order, found[below], other, found[at])
+    prove below == at
+  }
+}

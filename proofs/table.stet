@@ -28,3 +28,61 @@ spec fn is_named(step: Step, widening: Widening, kinds: [Text]) -> Bool {
     and kinds[step.to] == widening.to
     and step.is_lossy == widening.is_lossy
 }
+
+spec fn are_pairs_of(order: Order, ordinary: [List<List<Size>>]) -> Bool {
+  ordinary.size == order.size and every left in 0..order.size {
+    ordinary[left].size == order.size and every right in 0..order.size {
+      order.are_narrowest([left, right], ordinary[left][right], order.size)
+    }
+  }
+}
+
+spec fn Table.are_numbers_of(self, operands: [Text], numbers: [Size]) -> Bool {
+  numbers.size == operands.size and every at in 0..numbers.size {
+    numbers[at] < @kinds.size and @kinds[numbers[at]] == operands[at]
+  }
+}
+
+proof fn common_by_name(table: Table, operands: [Text], numbers: [Size], kind: Size) {
+  require table.are_numbers_of(operands, numbers), kind < table.kinds.size
+  claim table.all_widen(operands, table.kinds[kind]) == table.order.all_reach(numbers, kind)
+
+  prove every at in 0..numbers.size {
+    table.widens(operands[at], table.kinds[kind]) == table.order.reaches(numbers[at], kind)
+  }
+}
+
+// What it means, in names, for the order to find no narrowest kind, one or several.
+proof fn narrowest_by_name(table: Table, operands: [Text], numbers: [Size], found: [Size]) {
+  require table.are_numbers_of(operands, numbers)
+  require table.order.are_narrowest(numbers, found, table.order.size)
+  claim if found.size == 0 {
+    every kind in table.kinds { not table.all_widen(operands, kind) }
+  }
+
+  claim if found.size == 1 { table.is_narrowest(operands, table.kinds[found[0]]) }
+  claim table.has_narrowest(operands) == (found.size == 1)
+  claim every kind in found { table.is_minimal(operands, table.kinds[kind]) }
+
+  prove every kind in 0..table.kinds.size {
+    table.all_widen(operands, table.kinds[kind]) == table.order.all_reach(numbers, kind)
+  } by {
+    common_by_name(table, operands, numbers, kind)
+  }
+
+  prove every at in 0..found.size { table.is_minimal(operands, table.kinds[found[at]]) } by {
+    prove every other in 0..table.kinds.size {
+      if table.order.all_reach(numbers, other) and table.order.reaches(other, found[at]) {
+        other == found[at]
+      }
+    } by {
+      none_is_narrower(table.order, numbers, found, at, other)
+    }
+  }
+
+  if found.size >= 2 {
+    prove table.is_minimal(operands, table.kinds[found[0]])
+    prove table.is_minimal(operands, table.kinds[found[1]])
+    prove table.kinds[found[0]] != table.kinds[found[1]]
+  }
+}
