@@ -7,7 +7,7 @@ pub module
 
 part rules, special_cases, audit, reports, terms, proofs/table
 
-import ./order { Order, Step, are_exits, none_is_narrower }
+import ./order { Order, Step, are_exits, best_of_all_routes, losses, none_is_narrower }
 
 // In strict mode, the lossy widenings are left out, as if they hadn't been declared.
 pub type Mode = lenient | strict
@@ -213,6 +213,10 @@ fn Table.names_of(self, kinds: [Size]) -> List<Text> { kinds.map(kind => @kinds[
 
 fn Table.convert(self, from: Size, to: Size) -> Conversion fails Refusal {
   claim succeeds == @order.reaches(from, to)
+  claim if succeeds {
+    cost(result) == (losses(@order.route(from, to)), @order.route(from, to).size)
+  }
+
   claim if succeeds {
     result.from == @kinds[from] and result.to == @kinds[to] and @allows(result)
   }

@@ -24,6 +24,10 @@ pub spec fn Table.allows(self, conversion: Conversion) -> Bool {
     }
 }
 
+spec fn cost(conversion: Conversion) -> (Int, Int) {
+  (conversion.steps.count(step => step.is_lossy), conversion.steps.size)
+}
+
 // Both are kinds of this table, and it allows some conversion from one to the other.
 pub spec fn Table.widens(self, from: Str, to: Str) -> Bool {
   @numbers.get(from) is some(a) and @numbers.get(to) is some(b) and @order.reaches(a, b)

@@ -86,3 +86,28 @@ proof fn narrowest_by_name(table: Table, operands: [Text], numbers: [Size], foun
     prove table.kinds[found[0]] != table.kinds[found[1]]
   }
 }
+
+spec fn Table.numbered(self, widening: Widening) -> Step {
+  exits = @order.exits.get(@numbers.get(widening.from) else 0) else []
+  exits.first_where(step => is_named(step, widening, @kinds))
+    else Step { from: 0, to: 1, is_lossy: false }
+}
+
+// If any of the table's steps lead from one kind to another, then `conversion` finds a route, and
+// it has no more lossy steps than that one. If it has as many, it's no longer.
+pub proof fn no_conversion_is_better(table: Table, other: Conversion) {
+  require table.kinds.has(other.from), table.kinds.has(other.to), table.allows(other)
+  claim table.widens(other.from, other.to)
+  claim cost(table.conversion(other.from, other.to)) <= cost(other)
+
+  if table.numbers.get(other.from) is some(from) and table.numbers.get(other.to) is some(to) {
+    steps = other.steps.map(widening => table.numbered(widening))
+    prove every at in 0..steps.size {
+      is_named(steps[at], other.steps[at], table.kinds)
+        and table.order.exits[steps[at].from].has(steps[at])
+    }
+
+    prove losses(steps) == other.steps.count(step => step.is_lossy)
+    best_of_all_routes(table.order, steps, from, to)
+  }
+}
