@@ -31,8 +31,16 @@ pub fn Table.results(self, operator: Str?) -> List<List<Text?>> fails Refusal {
 
 // Audits the ordinary rule, and then each operator.
 pub fn Table.audit(self) -> Audit {
+  claim every found in result.regroupings { @confirms(found) }
+  claim @covers(none, result.regroupings)
+  claim every operator, _ in @exceptions { @covers(operator, result.regroupings) }
+
   var audit = @findings(none, Exceptions())
   for operator, exceptions in @exceptions {
+    invariant every found in audit.regroupings { @confirms(found) }
+    invariant @covers(none, audit.regroupings)
+    invariant every done, _ in @exceptions { _rest.has(done) or @covers(done, audit.regroupings) }
+
     more = @findings(operator, exceptions)
     audit.ambiguities.append(more.ambiguities)
     audit.regroupings.append(more.regroupings)
@@ -43,6 +51,13 @@ pub fn Table.audit(self) -> Audit {
 
 // Audits one operator, or the ordinary rule if it's none.
 pub fn Table.audit_of(self, operator: Str?) -> Audit fails Refusal {
+  claim succeeds == (operator is none or @exceptions.has(operator else ""))
+  claim if succeeds {
+    every found in result.regroupings { @confirms(found) }
+  }
+
+  claim if succeeds { @covers(operator, result.regroupings) }
+
   @findings(operator, @exceptions_of(operator))
 }
 
@@ -52,6 +67,8 @@ fn Table.exceptions_of(self, operator: Str?) -> Exceptions fails Refusal {
 }
 
 fn Table.findings(self, operator: Str?, exceptions: Exceptions) -> Audit {
+  proved require @are_exceptions_of(operator, exceptions)
+
   Audit {
     ambiguities: @ambiguities(operator, exceptions),
     regroupings: @regroupings(operator, exceptions),
@@ -74,7 +91,13 @@ fn Table.ambiguities(self, operator: Str?, exceptions: Exceptions) -> List<Ambig
 }
 
 fn Table.regroupings(self, operator: Str?, exceptions: Exceptions) -> List<Regrouping> {
+  proved require @are_exceptions_of(operator, exceptions)
+  claim every found in result { @confirms(found) }
+  claim @covers(operator, result)
+
   grid = @grid(exceptions)
+  prove @is_grid_of(operator, grid)
+  proof groupings_by_name(self, operator, grid)
   grouping.changed_triples(grid).map(((a, b, c)) => Regrouping {
     operator,
     first: @kinds[a],

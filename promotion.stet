@@ -5,7 +5,7 @@
 
 pub module
 
-part rules, special_cases, audit, reports, terms, proofs/table
+part rules, special_cases, audit, reports, terms, proofs/table, proofs/audit
 
 import ./order { Order, Step, are_exits, best_of_all_routes, losses, none_is_narrower }
 
@@ -69,6 +69,7 @@ pub type Table {
 }
   claim is_numbering(@kinds, @numbers) and @order.size == @kinds.size
   claim are_numbered(@steps, @order.exits, @kinds, @numbers)
+  claim every _, exceptions in @exceptions { give_kinds_below(exceptions, @kinds.size) }
   claim are_pairs_of(@order, @ordinary)
   claim if @mode == :strict {
     every step in @steps { not step.is_lossy }
@@ -108,6 +109,7 @@ pub fn Table.combine(self, left: Str, operator: Str, right: Str) -> Promotion fa
       and every operand in result.operands { @allows(operand) }
   }
 
+  claim @kind_of(left, operator, right) == if succeeds { some(result.kind) } else { none }
   claim if @is_ordinary(left, operator, right) {
     succeeds == @has_narrowest([left, right])
       and if succeeds {
@@ -139,6 +141,10 @@ pub fn Table.common(self, operands: [Text]) -> Promotion fails Refusal {
 
   claim succeeds == (operands.size > 0 and @has_narrowest(operands))
   claim if succeeds { @is_narrowest(operands, result.kind) }
+  claim if operands is [left, right] {
+    @kind_of(left, none, right) == if succeeds { some(result.kind) } else { none }
+  }
+
   claim if fails Refusal.ambiguous(tied) { @are_tied(operands, tied) }
   claim if fails Refusal.no_common_kind {
     every kind in @kinds { not @all_widen(operands, kind) }
@@ -148,6 +154,10 @@ pub fn Table.common(self, operands: [Text]) -> Promotion fails Refusal {
   numbers = operands.map(operand => @number_of(operand))
   narrowest = @order.narrowest(numbers)
   proof narrowest_by_name(self, operands, numbers, narrowest)
+  proof if numbers is [left, right] {
+    narrowest_by_name(self, operands, [left, right], @ordinary[left][right])
+  }
+
   kind = @only(narrowest)
   Promotion { kind: @kinds[kind], operands: numbers.map(number => @convert(number, kind)) }
 }

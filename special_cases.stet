@@ -44,6 +44,11 @@ type Exceptions = Map<(Size, Size), Exception>
 // judged by the lenient order, so that the same rules are valid in both modes.
 fn Rules.exceptions(self, numbers: Map<Text, Size>, lenient: Order) -> Map<Text, Exceptions>
     fails RulesError {
+  proved require every _, number in numbers { number < numbers.size }
+  claim if succeeds {
+    every _, exceptions in result { give_kinds_below(exceptions, numbers.size) }
+  }
+
   var by_operator = Map<Text, Exceptions>()
   for operator in @operators {
     if by_operator.has(operator) { fail :duplicate_operator(operator) }
@@ -51,19 +56,34 @@ fn Rules.exceptions(self, numbers: Map<Text, Size>, lenient: Order) -> Map<Text,
   }
 
   for case in @special_cases {
+    invariant every _, each in by_operator { give_kinds_below(each, numbers.size) }
+
     edit exceptions = by_operator.get(case.operator) else fail :undeclared_operator(case.operator)
-    for left in case.left {
-      for right in case.right {
-        pair = (declared_number(numbers, left), declared_number(numbers, right))
-        exception = case.effect.exception(left, right, numbers, lenient)
-        if exceptions.get_or_insert(pair, exception) != exception {
-          fail :conflicting_cases(case.operator, left, right)
-        }
-      }
-    }
+    case.add_to(edit exceptions, numbers, lenient)
   }
 
   by_operator
+}
+
+fn SpecialCase.add_to(self, edit exceptions: Exceptions, numbers: Map<Text, Size>, lenient: Order)
+    fails RulesError {
+  proved require every _, number in numbers { number < numbers.size }
+  proved require give_kinds_below(exceptions, numbers.size)
+  claim give_kinds_below(exceptions, numbers.size)
+
+  for left in @left {
+    invariant give_kinds_below(exceptions, numbers.size)
+
+    for right in @right {
+      invariant give_kinds_below(exceptions, numbers.size)
+
+      pair = (declared_number(numbers, left), declared_number(numbers, right))
+      exception = @effect.exception(left, right, numbers, lenient)
+      if exceptions.get_or_insert(pair, exception) != exception {
+        fail :conflicting_cases(@operator, left, right)
+      }
+    }
+  }
 }
 
 fn Effect.exception(
@@ -96,6 +116,7 @@ fn reachable_number(from: Str, to: Str, numbers: Map<Text, Size>, order: Order) 
 
 // Finds the special case that names these operands, or else the first that their literals fit.
 fn Table.exception_for(self, exceptions: Exceptions, left: Size, right: Size) -> Exception? {
+  if exceptions.is_empty() { return none }
   if exceptions.get((left, right)) is some(named) { return named }
   for left_reading in @readings(left, right) {
     for right_reading in @readings(right, left) {

@@ -66,3 +66,42 @@ pub spec fn Table.is_ordinary(self, left: Str, operator: Str, right: Str) -> Boo
     and @numbers.get(right) is some(b)
     and @exception_for(exceptions, a, b) is none
 }
+
+// The kind that `combine` gives, or none if it refuses. With no operator, it's the ordinary rule's.
+pub spec fn Table.kind_of(self, left: Text?, operator: Str?, right: Text?) -> Text? {
+  exceptions = if operator is some(name) { try @exceptions.get(name) } else { Exceptions() }
+  @name_of(@result_of(exceptions, try @numbers.get(try left), try @numbers.get(try right)))
+}
+
+// The finding gives the right result for each of its groupings, and they differ.
+pub spec fn Table.confirms(self, found: Regrouping) -> Bool {
+  found.left_first == @left_first(found.operator, found.first, found.second, found.third)
+    and found.right_first == @right_first(found.operator, found.first, found.second, found.third)
+    and found.left_first != found.right_first
+}
+
+// Each triple whose grouping changes this operator's result is among the findings.
+pub spec fn Table.covers(self, operator: Str?, findings: [Regrouping]) -> Bool {
+  every a in @kinds {
+    every b in @kinds {
+      every c in @kinds {
+        if @left_first(operator, a, b, c) != @right_first(operator, a, b, c) {
+          any found in findings {
+            found.operator == operator
+              and found.first == a
+              and found.second == b
+              and found.third == c
+          }
+        }
+      }
+    }
+  }
+}
+
+spec fn Table.left_first(self, operator: Str?, a: Text, b: Text, c: Text) -> Text? {
+  @kind_of(@kind_of(a, operator, b), operator, c)
+}
+
+spec fn Table.right_first(self, operator: Str?, a: Text, b: Text, c: Text) -> Text? {
+  @kind_of(a, operator, @kind_of(b, operator, c))
+}
