@@ -111,3 +111,19 @@ pub proof fn no_conversion_is_better(table: Table, other: Conversion) {
     best_of_all_routes(table.order, steps, from, to)
   }
 }
+
+// Beside a kind that it can take, a literal takes it, and the typed operand isn't widened.
+pub proof fn a_literal_adapts(rules: Rules, mode: Mode, literal: Literal, kind: Text) {
+  require rules.literals.has(literal), kind == literal.default_kind or literal.adapts_to.has(kind)
+  claim if Table(rules, mode) returns table { table.is_narrowest([kind, literal.name], kind) }
+
+  if Table(rules, mode) returns table {
+    prove rules.declares(exact(literal.name, kind))
+    a_step_widens(table, exact(literal.name, kind))
+  }
+}
+
+proof fn a_step_widens(table: Table, step: Widening) {
+  require table.steps.has(step)
+  claim table.widens(step.from, step.to) and table.widens(step.to, step.to)
+}

@@ -1,0 +1,25 @@
+import promotion { Rules, Table, exact }
+
+test "a route through hundreds of kinds is whole" {
+  kinds = List.filled_by(200, n => "k{n}")
+  widenings = List.filled_by(199, n => exact(kinds[n], kinds[n + 1]))
+  table = Table(Rules { kinds: kinds.reversed(), widenings }, :strict)
+  expect table.common(["k0", "k199"]).operands[0].steps == widenings
+}
+
+// Each narrow kind widens to both wide ones, so any two narrow kinds are tied. A grouping that
+// starts with such a pair is refused, and the other has a result if the third operand is wide.
+test "an audit isn't cut short when it finds thousands of triples" {
+  narrow = List.filled_by(60, n => "k{n}")
+  widenings = narrow.map(kind => exact(kind, "long")) + narrow.map(kind => exact(kind, "float"))
+  audit = Table(Rules { kinds: narrow + ["long", "float"], widenings }, :strict).audit()
+  expect audit.ambiguities.size == 60 * 59
+  expect audit.regroupings.size == 60 * 59 * 2 * 2
+}
+
+test "a column can have many cells" {
+  rules = Rules { kinds: ["int", "long"], widenings: [exact("int", "long")] }
+  cells: List<Text> = List.filled_by(100_000, n => if n == 99_999 { "long" } else { "int" })
+  answer = Table(rules, :strict).common(cells)
+  expect answer.kind == "long" and answer.operands.size == 100_000
+}
