@@ -97,7 +97,6 @@ fn Table.regroupings(self, operator: Str?, exceptions: Exceptions) -> List<Regro
 
   grid = @grid(exceptions)
   prove @is_grid_of(operator, grid)
-  proof groupings_by_name(self, operator, grid)
   grouping.changed_triples(grid).map(((a, b, c)) => Regrouping {
     operator,
     first: @kinds[a],

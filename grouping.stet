@@ -15,11 +15,7 @@ pub fn changed_triples(grid: Grid) -> List<(Size, Size, Size)> {
 
   var found = List<(Size, Size, Size)>()
   for a in 0..grid.size {
-    invariant are_changed(grid, found, (a, 0, 0))
-
     for b in 0..grid.size {
-      invariant are_changed(grid, found, (a, b, 0))
-
       for c in 0..grid.size {
         invariant are_changed(grid, found, (a, b, c))
 

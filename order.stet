@@ -95,6 +95,7 @@ fn routes_to(exits: [List<Step>], to: Size) -> List<Route?> {
   var routes = List<Route?>.filled(exits.size, none)
   routes[to] = Route { first: none, losses: 0, length: 0 }
   for from in reverse 0..to {
+    // Every step goes up, so the routes that this kind builds on are already final.
     invariant are_best(exits, routes, to, from)
 
     routes[from] = best_route(exits[from], routes)
@@ -109,9 +110,7 @@ fn best_route(steps: [Step], routes: [Route?]) -> Route? {
   claim is_best(steps, routes, result)
 
   var best: Route? = none
-  for at, step in steps {
-    invariant is_best(steps[..at], routes, best)
-
+  for step in steps {
     rest = routes[step.to] else continue
     route = Route { first: step, losses: rest.losses + Int(step.is_lossy), length: rest.length + 1 }
     if best is some(rival) and not route.is_cheaper_than(rival) { continue }

@@ -128,8 +128,6 @@ fn number_by_name(names: [Text]) -> Map<Text, Size> fails RulesError {
 
   var numbers = Map<Text, Size>()
   for number, name in names {
-    invariant is_numbering(names[..number], numbers)
-
     if numbers.has(name) { fail :duplicate_kind(name) }
     numbers[name] = number
   }

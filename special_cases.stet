@@ -75,8 +75,6 @@ fn SpecialCase.add_to(self, edit exceptions: Exceptions, numbers: Map<Text, Size
     invariant give_kinds_below(exceptions, numbers.size)
 
     for right in @right {
-      invariant give_kinds_below(exceptions, numbers.size)
-
       pair = (declared_number(numbers, left), declared_number(numbers, right))
       exception = @effect.exception(left, right, numbers, lenient)
       if exceptions.get_or_insert(pair, exception) != exception {

@@ -27,20 +27,3 @@ spec fn Table.is_grid_of(self, operator: Str?, grid: Grid) -> Bool {
     }
   }
 }
-
-proof fn groupings_by_name(table: Table, operator: Str?, grid: Grid) {
-  require table.is_grid_of(operator, grid)
-  claim every a in 0..grid.size {
-    every b in 0..grid.size {
-      every c in 0..grid.size { table.groups_as(operator, grid, a, b, c) }
-    }
-  }
-}
-
-spec fn Table.groups_as(self, operator: Str?, grid: Grid, a: Size, b: Size, c: Size) -> Bool {
-  left = grouping.left_first(grid, a, b, c)
-  right = grouping.right_first(grid, a, b, c)
-  @name_of(left) == @left_first(operator, @kinds[a], @kinds[b], @kinds[c])
-    and @name_of(right) == @right_first(operator, @kinds[a], @kinds[b], @kinds[c])
-    and (left == right) == (@name_of(left) == @name_of(right))
-}

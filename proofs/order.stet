@@ -79,6 +79,5 @@ pub proof fn none_is_narrower(
 
   if found.find_where(kind => order.reaches(kind, other)) is some(below) {
     widening_chains(order, found[below], other, found[at])
-    prove below == at
   }
 }

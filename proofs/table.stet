@@ -46,10 +46,6 @@ spec fn Table.are_numbers_of(self, operands: [Text], numbers: [Size]) -> Bool {
 proof fn common_by_name(table: Table, operands: [Text], numbers: [Size], kind: Size) {
   require table.are_numbers_of(operands, numbers), kind < table.kinds.size
   claim table.all_widen(operands, table.kinds[kind]) == table.order.all_reach(numbers, kind)
-
-  prove every at in 0..numbers.size {
-    table.widens(operands[at], table.kinds[kind]) == table.order.reaches(numbers[at], kind)
-  }
 }
 
 // What it means, in names, for the order to find no narrowest kind, one or several.
@@ -80,11 +76,7 @@ proof fn narrowest_by_name(table: Table, operands: [Text], numbers: [Size], foun
     }
   }
 
-  if found.size >= 2 {
-    prove table.is_minimal(operands, table.kinds[found[0]])
-    prove table.is_minimal(operands, table.kinds[found[1]])
-    prove table.kinds[found[0]] != table.kinds[found[1]]
-  }
+  if found.size >= 2 { prove table.is_minimal(operands, table.kinds[found[1]]) }
 }
 
 spec fn Table.numbered(self, widening: Widening) -> Step {
@@ -117,10 +109,7 @@ pub proof fn a_literal_adapts(rules: Rules, mode: Mode, literal: Literal, kind: 
   require rules.literals.has(literal), kind == literal.default_kind or literal.adapts_to.has(kind)
   claim if Table(rules, mode) returns table { table.is_narrowest([kind, literal.name], kind) }
 
-  if Table(rules, mode) returns table {
-    prove rules.declares(exact(literal.name, kind))
-    a_step_widens(table, exact(literal.name, kind))
-  }
+  if Table(rules, mode) returns table { a_step_widens(table, exact(literal.name, kind)) }
 }
 
 proof fn a_step_widens(table: Table, step: Widening) {
