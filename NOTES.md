@@ -6,6 +6,7 @@ SPEC.md leaves these open. Each says what the package does today.
 - **Does strict mode look for another result, or refuse the lenient one?** It looks for another. It works as if the lossy widenings had never been declared, so its result may be a different kind from lenient mode's.
 - **What does "equally narrow" mean?** Kinds have no sizes, so one is narrower than another only if it widens to it. Two kinds that all operands reach are tied if nothing that they all reach is narrower than either, however many steps away each is.
 - **Does a special case cover kinds that widen to the ones it names?** No. Otherwise a case for `text + text` would capture `int + int` wherever numbers widen to text. Only literals adapt to a case.
+- **Does a literal's default break a tie?** No. If `int` beside `0.5` could be `decimal` or `float`, that's an error like any other tie.
 - **Is a triple reported if one grouping has no result?** Yes, if the other has one. If neither has, nothing changes and it isn't reported.
 - **Can a triple mix two operators?** No. The audit compares `(a + b) + c` with `a + (b + c)`, for one operator at a time.
 
@@ -16,3 +17,16 @@ SPEC.md leaves these open. Each says what the package does today.
 4. The steps that I'm given are ones that I declared, and they lead from my operand to the kind that it's needed as.
 5. Every triple whose grouping changes the result is reported, and no other is.
 6. A literal never widens a typed operand whose kind it can take, unless a special case says so.
+
+## Other rules
+- The same rules are valid in both modes, so a cycle is refused even if one of its steps is lossy.
+- In strict mode, a special case that needs a lossy step is refused with `:no_route`. It doesn't fall back on the ordinary rule.
+- A widening or a special case may be repeated if the copies agree. A kind, a literal or an operator may not.
+- No typed kind may widen to a literal, and a literal's default has to be typed.
+- A literal may adapt to another literal. A lossy adaptation is declared as a lossy widening from the literal, and is tried after the ones that the literal lists.
+- Of two routes that cost the same, the one whose step was declared first wins, at the point where they part. A literal's adaptations count as declared before the widenings.
+- `:compares` leaves two literals as literals, and `:gives` does that for a literal that its case names. The caller settles them.
+- Names are compared exactly, and an operator that wasn't declared is refused.
+- `common` refuses an empty list.
+- `kinds` lists the literals and then the typed kinds as they were declared, except that each comes after all that widen to it. Tables, ties and findings follow that order.
+- The audit covers the ordinary rule and then each operator, so a tie that no special case mends is listed once for each, in both orders.
