@@ -20,7 +20,11 @@ pub data Regrouping {
 
 pub data Audit { ambiguities: List<Ambiguity>, regroupings: List<Regrouping> }
 
-pub fn Audit.is_clean(self) -> Bool { @ambiguities.is_empty() and @regroupings.is_empty() }
+pub fn Audit.is_clean(self) -> Bool {
+  claim result == (@ambiguities.size + @regroupings.size == 0)
+
+  @ambiguities.is_empty() and @regroupings.is_empty()
+}
 
 // Returns the full table for an operator, or for the ordinary rule if it's none. There's a row for
 // each left operand and a column for each right one, in the order of `kinds`. A cell is none if

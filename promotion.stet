@@ -15,12 +15,23 @@ pub type Mode = lenient | strict
 // How an operand becomes the kind that it's needed as. There are no steps if it already is that.
 pub data Conversion { from: Text, to: Text, steps: List<Widening> }
 
-pub fn Conversion.is_lossy(self) -> Bool { @steps.any(step => step.is_lossy) }
+// One lossy step is enough, since no later step can bring back what it lost.
+pub fn Conversion.is_lossy(self) -> Bool {
+  claim result == any step in @steps { step.is_lossy }
+
+  @steps.any(step => step.is_lossy)
+}
 
 // The kind of the result, and a conversion for each operand, in the order that they were given.
 pub data Promotion { kind: Text, operands: List<Conversion> }
 
-pub fn Promotion.is_lossy(self) -> Bool { @operands.any(operand => operand.is_lossy()) }
+pub fn Promotion.is_lossy(self) -> Bool {
+  claim result == any operand in @operands {
+    any step in operand.steps { step.is_lossy }
+  }
+
+  @operands.any(operand => operand.is_lossy())
+}
 
 // Why a question has no answer.
 pub type Refusal =

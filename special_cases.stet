@@ -21,6 +21,13 @@ pub data Signature { left: Text, right: Text, gives: Text }
 
 // Returns the same case with its operands swapped, as `days + date` is for `date + days`.
 pub fn SpecialCase.mirrored(self) -> SpecialCase {
+  claim result.operator == @operator and result.left == @right and result.right == @left
+  claim if @effect is :converts(was) {
+    result.effect == :converts(Signature { left: was.right, right: was.left, gives: was.gives })
+  } else {
+    result.effect == @effect
+  }
+
   effect: Effect = match @effect {
     :converts(signature) => {
       :converts(Signature { ..signature, left: signature.right, right: signature.left })

@@ -1,4 +1,4 @@
-import promotion { Ambiguity, Mode, Regrouping, Rules, Table, exact }
+import promotion { Ambiguity, Mode, Regrouping, Rules, SpecialCase, Table, exact }
 import ./samples { special }
 
 test "the full table has a cell for every pair" {
@@ -63,4 +63,14 @@ test "a triple is reported if its groupings give different kinds" {
   expect table.audit_of(none).is_clean()
   expect table.audit_of("+") == table.audit() and not table.audit().is_clean()
   expect table.audit_of("-") fails :unknown_operator("-")
+}
+
+// With the wide kinds forbidden, no grouping of a tied pair has a result, so no triple is reported.
+test "a tie alone is enough to spoil an audit" {
+  (narrow, wide): (List<Text>, List<Text>) = (["int", "unsigned"], ["long", "float"])
+  case = SpecialCase { operator: "+", left: narrow, right: wide, effect: :forbidden }
+  rules = Rules { ..samples.tied(), operators: ["+"], special_cases: [case, case.mirrored()] }
+  audit = Table(rules, :lenient).audit_of("+")
+  expect audit.regroupings == [] and not audit.is_clean()
+  expect "{audit}" == "int + unsigned could be long or float\nunsigned + int could be long or float"
 }

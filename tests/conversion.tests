@@ -1,4 +1,4 @@
-import promotion { Conversion, Table, exact, lossy }
+import promotion { Conversion, Rules, Table, exact, lossy }
 import ./samples
 
 test "a conversion lists its steps, and avoids a loss if it can" {
@@ -21,4 +21,12 @@ test "nothing narrows, and an unknown kind is named" {
   table = Table(samples.numbers(), :lenient)
   expect table.conversion("long", "int") fails :no_route("long", "int")
   expect table.conversion("int", "Long") fails :unknown_kind("Long")
+}
+
+test "one lossy step makes a conversion lossy, wherever it comes" {
+  widenings = [exact("int", "decimal"), lossy("decimal", "float"), exact("float", "complex")]
+  table = Table(Rules { kinds: ["int", "decimal", "float", "complex"], widenings }, :lenient)
+  expect table.conversion(each("int", "decimal"), each("float", "complex")).is_lossy()
+  expect table.common(["complex", "int", "float"]).is_lossy()
+  expect not table.conversion("int", each("int", "decimal")).is_lossy()
 }

@@ -1,4 +1,5 @@
-import promotion { Conversion, Mode, Promotion, Rules, Signature, SpecialCase, Table, exact, lossy }
+import promotion { Conversion, Effect, Mode, Promotion, Rules, Signature, SpecialCase, Table }
+import promotion { exact, lossy }
 import ./samples { special }
 
 fn table_with(special_cases: [SpecialCase], mode: Mode = :lenient) -> Table {
@@ -34,6 +35,11 @@ test "a case can convert its operands, and be mirrored" {
   table = table_with([case, case.mirrored()])
   expect table.combine("date", "+", "byte").operands[1].steps == [exact("byte", "int")]
   expect table.combine("byte", "+", "date").operands[0].steps == [exact("byte", "int")]
+}
+
+test "a mirrored case has its operands swapped, whatever its effect" {
+  effect: Effect = each(:forbidden, :gives("date"), :compares("byte"))
+  expect special("date", "+", "int", effect).mirrored() == special("int", "+", "date", effect)
 }
 
 test "strict mode refuses a case's lossy conversion, and doesn't fall back on the ordinary rule" {
