@@ -28,5 +28,5 @@ SPEC.md leaves these open. Each says what the package does today.
 - `:compares` leaves two literals as literals, and `:gives` does that for a literal that its case names. The caller settles them.
 - Names are compared exactly, and an operator that wasn't declared is refused.
 - `common` refuses an empty list.
-- `kinds` lists the literals and then the typed kinds as they were declared, except that each comes after all that widen to it. Tables, ties and findings follow that order.
+- `kinds` lists the literals and then the typed kinds as they were declared, except that each comes after all that widen to it. Those are moved up to just before it, in the order of their widenings. Tables, ties and findings follow that order.
 - The audit covers the ordinary rule and then each operator, so a tie that no special case mends is listed once for each, in both orders.

@@ -1,93 +1,33 @@
 // Compares the package with the model, on every question about many small sets of rules.
-import promotion { Ambiguity, Effect, Literal, Mode, Promotion, Refusal, Regrouping, Rules }
-import promotion { Signature, Table, Widening }
-import random
+import promotion { Ambiguity, Audit, Mode, Promotion, Refusal, Regrouping, Rules, Table }
+import ./drawn { random_rules }
 import ./model { Model, Verdict }
-import ./samples { special }
 
-// The rules come from a seed, since generated lists are seldom dense enough to make ties.
-fn random_rules(seed: u64) -> Rules {
-  var rng = random.new(seed)
-  kinds = List.filled_by(2 + rng.below(5), n => "k{n}")
-  var rules = Rules { kinds, operators: ["+"] }
-  for at, from in kinds {
-    for to in kinds[at + 1..] {
-      if rng.below(5) < 2 {
-        rules.widenings.push(Widening { from, to, is_lossy: rng.below(3) == 0 })
-      }
-    }
-  }
-
-  for n in 0..rng.below(3) { add_literal(edit rules, "literal{n}", edit rng) }
-  for _ in 0..rng.below(9) { add_special_case(edit rules, edit rng) }
-  rng.shuffle(edit rules.kinds)
-  rng.shuffle(edit rules.widenings)
-  rules
-}
-
-fn pick(names: [Text], edit rng: random.Rng) -> Text { names[rng.below(names.size)] }
-
-fn add_literal(edit rules: Rules, name: Str, edit rng: random.Rng) {
-  var literal = Literal { name, default_kind: pick(rules.kinds, edit rng) }
-  for kind in Model { rules, mode: :lenient }.names() {
-    match rng.below(6) {
-      0 | 1 => literal.adapts_to.push(kind)
-      2 if kind != literal.default_kind => {
-        rules.widenings.push(Widening { from: name, to: kind, is_lossy: true })
-      }
-      else => {}
-    }
-  }
-
-  rng.shuffle(edit literal.adapts_to)
-  rules.literals.push(literal)
-}
-
-fn add_special_case(edit rules: Rules, edit rng: random.Rng) {
-  model = Model { rules: copy rules, mode: :lenient }
-  names = model.names()
-  (left, right, gives) = (pick(names, edit rng), pick(names, edit rng), pick(names, edit rng))
-  if rules.special_cases.any(case => case.left.has(left) and case.right.has(right)) { return }
-
-  effect: Effect = match rng.below(4) {
-    0 => :gives(gives)
-    1 => :compares(gives)
-    2 => :forbidden
-    else => :converts(Signature {
-      left: pick(names.filter(to => not model.routes(left, to).is_empty()), edit rng),
-      right: pick(names.filter(to => not model.routes(right, to).is_empty()), edit rng),
-      gives,
-    })
-  }
-
-  rules.special_cases.push(special(left, "+", right, effect))
-}
-
-// Checks that each operand is given one of its cheapest routes, and sums up the answer.
+// Checks that each operand is given its best route, and sums up the answer.
 fn checked(model: Model, operands: [Text], answer: Promotion) -> Verdict {
   expect answer.operands.map(operand => operand.from) == operands
   for operand in answer.operands {
-    routes = model.routes(operand.from, operand.to)
-    expect routes.has(operand.steps)
-    expect routes.all(route => cost(operand.steps) <= cost(route))
+    expect model.best_route(operand.from, operand.to) == operand.steps
   }
 
+  expect answer.is_lossy() == answer.operands.any(each => each.steps.any(step => step.is_lossy))
   :answer(answer.kind, answer.operands.map(operand => operand.to))
 }
 
-fn cost(route: [Widening]) -> (Int, Int) { (route.count(step => step.is_lossy), route.size) }
-
 fn refused(refusal: Refusal) -> Verdict {
   match refusal {
-    :ambiguous(tied) => :tie(Set.of(tied))
+    :ambiguous(tied) => :tie(tied)
     :no_common_kind => :no_common_kind
     :forbidden => :forbidden
-    :no_route(_, _) => :no_route
+    :no_route(from, to) => :no_route(from, to)
     :unknown_kind(_) | :unknown_operator(_) | :no_operands => panic("the question was valid")
   }
 }
 
-test "the common kind of any operands is the model's" (seed: u64, mode: Mode, picks: List<u8>) {
+// There are at most eight kinds, so more would only repeat them. size.tests has a long column.
+type Picks = List<u8> where it.size <= 64
+
+test "the common kind of any operands is the model's" (seed: u64, mode: Mode, picks: Picks) {
   model = Model { rules: random_rules(seed), mode }
   table = Table(model.rules, mode)
   names = model.names()
@@ -102,17 +42,50 @@ test "the common kind of any operands is the model's" (seed: u64, mode: Mode, pi
 test "every pair combines as in the model" (seed: u64, mode: Mode) {
   model = Model { rules: random_rules(seed), mode }
   table = Table(model.rules, mode)
-  results = table.results("+")
-  expect table.kinds.sorted() == model.names().sorted()
-  for row, left in table.kinds {
-    for column, right in table.kinds {
-      verdict = checked(model, [left, right], table.combine(left, "+", right)) catch refusal {
-        refused(refusal)
-      }
+  expect table.kinds == model.narrow_first()
+  expect table.operators() == model.rules.operators
+  for operator in model.rules.operators {
+    results = table.results(operator)
+    for row, left in table.kinds {
+      for column, right in table.kinds {
+        verdict = checked(
+          model,
+          [left, right],
+          table.combine(left, operator, right),
+        ) catch refusal {
+          refused(refusal)
+        }
 
-      expect verdict == model.combine(left, "+", right)
-      expect results[row][column] == kind_of(verdict)
+        expect verdict == model.combine(left, operator, right)
+        expect results[row][column] == kind_of(verdict)
+      }
     }
+  }
+}
+
+test "every kind converts and settles as in the model" (seed: u64, mode: Mode) {
+  model = Model { rules: random_rules(seed), mode }
+  table = Table(model.rules, mode)
+  for from in model.names() {
+    settled = model.default_of(from) else from
+    expect table.settle(from) == table.conversion(from, settled)
+    for to in model.names() {
+      if model.best_route(from, to) is some(steps) {
+        expect table.conversion(from, to).steps == steps
+      } else {
+        expect table.conversion(from, to) fails :no_route(from, to)
+      }
+    }
+  }
+}
+
+test "mirroring every case swaps the rows and columns of each table" (seed: u64, mode: Mode) {
+  rules = random_rules(seed)
+  special_cases = rules.special_cases.map(case => case.mirrored())
+  (table, mirror) = (Table(rules, mode), Table(Rules { ..rules, special_cases }, mode))
+  for operator in rules.operators {
+    swapped = mirror.results(operator)
+    for row, results in table.results(operator) { expect results == swapped.map(each => each[row]) }
   }
 }
 
@@ -123,26 +96,30 @@ fn kind_of(verdict: Verdict) -> Text? {
 test "the audit finds just what trying every pair and triple does" (seed: u64, mode: Mode) {
   model = Model { rules: random_rules(seed), mode }
   table = Table(model.rules, mode)
-  var ambiguities = List<Ambiguity>(), regroupings = List<Regrouping>()
-  operators: List<Text?> = [none, "+"]
-  for operator in operators {
-    var results = Map<(Text, Text), Text>()
-    for left in table.kinds {
-      for right in table.kinds {
-        verdict = model.combine(left, operator, right)
-        if kind_of(verdict) is some(kind) { results[(left, right)] = kind }
-        if verdict is :tie(kinds) {
-          tied = table.kinds.filter(kind => kinds.has(kind))
-          ambiguities.push(Ambiguity { operator, left, right, tied })
-        }
-      }
-    }
-
-    regroupings.append(regroupings_in(results, operator, table.kinds))
+  var all = audit_in(model, none)
+  expect table.audit_of(none) == all
+  for operator in model.rules.operators {
+    audit = audit_in(model, operator)
+    expect table.audit_of(operator) == audit
+    all.ambiguities.extend(audit.ambiguities)
+    all.regroupings.extend(audit.regroupings)
   }
 
-  expect table.audit().ambiguities == ambiguities
-  expect table.audit().regroupings == regroupings
+  expect table.audit() == all
+}
+
+fn audit_in(model: Model, operator: Str?) -> Audit {
+  kinds = model.narrow_first()
+  var ambiguities = List<Ambiguity>(), results = Map<(Text, Text), Text>()
+  for left in kinds {
+    for right in kinds {
+      verdict = model.combine(left, operator, right)
+      if kind_of(verdict) is some(kind) { results[(left, right)] = kind }
+      if verdict is :tie(tied) { ambiguities.push(Ambiguity { operator, left, right, tied }) }
+    }
+  }
+
+  Audit { ambiguities, regroupings: regroupings_in(results, operator, kinds) }
 }
 
 fn regroupings_in(
@@ -180,4 +157,16 @@ test "the random rules lead to every sort of verdict" {
   }
 
   expect seen.size == 5
+}
+
+test "the random rules have ties under several operators, and cases with several kinds a side" {
+  all = List.filled_by(100, seed => random_rules(u64(seed)))
+  expect all.count(rules => {
+    ties = Table(rules, :strict).audit().ambiguities
+    Set.of(ties.filter_map(tie => tie.operator)).size > 1
+  }) >= 5
+
+  expect all.count(rules => {
+    rules.special_cases.any(case => Set.of(case.left).size > 1 and Set.of(case.right).size > 1)
+  }) >= 20
 }

@@ -5,9 +5,34 @@ import promotion { Effect, Mode, Rules, Widening }
 pub data Model { rules: Rules, mode: Mode }
 
 // The result's kind and the kind that each operand is needed as, or why there's no result.
-pub type Verdict = answer(Text, List<Text>) | tie(Set<Text>) | no_common_kind | forbidden | no_route
+pub type Verdict =
+  | answer(Text, List<Text>)
+  | tie(List<Text>)
+  | no_common_kind
+  | forbidden
+  | no_route(Text, Text)
 
 pub fn Model.names(self) -> List<Text> { @rules.kinds + @rules.literals.map(each => each.name) }
+
+// The order that NOTES.md gives for a table's kinds, which is the same in both modes.
+pub fn Model.narrow_first(self) -> List<Text> {
+  steps = Model { rules: @rules, mode: :lenient }.allowed_steps()
+  var listed = List<Text>()
+  for kind in @rules.literals.map(each => each.name) + @rules.kinds {
+    list_after_narrower(kind, steps, edit listed)
+  }
+
+  listed
+}
+
+fn list_after_narrower(kind: Str, steps: [Widening], edit listed: List<Text>) {
+  if listed.has(kind) { return }
+  for step in steps {
+    if step.to == kind { list_after_narrower(step.from, steps, edit listed) }
+  }
+
+  listed.push(kind)
+}
 
 fn Model.allowed_steps(self) -> List<Widening> {
   var steps = List<Widening>()
@@ -21,8 +46,8 @@ fn Model.allowed_steps(self) -> List<Widening> {
   steps + @rules.widenings.filter(step => @mode == :lenient or not step.is_lossy)
 }
 
-// Every route from one kind to another.
-pub fn Model.routes(self, from: Str, to: Str) -> List<List<Widening>> {
+// Every route from one kind to another, in the order that their steps were declared.
+fn Model.routes(self, from: Str, to: Str) -> List<List<Widening>> {
   if from == to { return [[]] }
   var routes = List<List<Widening>>()
   for step in @allowed_steps() {
@@ -33,14 +58,23 @@ pub fn Model.routes(self, from: Str, to: Str) -> List<List<Widening>> {
   routes
 }
 
+pub fn Model.best_route(self, from: Str, to: Str) -> List<Widening>? {
+  @routes(from, to).min_by(route => (route.count(step => step.is_lossy), route.size))
+}
+
 fn Model.widens(self, from: Str, to: Str) -> Bool { not @routes(from, to).is_empty() }
 
+// The kinds that all the operands widen to.
+pub fn Model.shared(self, operands: [Text]) -> List<Text> {
+  @names().filter(kind => operands.all(operand => @widens(operand, kind)))
+}
+
 pub fn Model.common(self, operands: [Text]) -> Verdict {
-  shared = @names().filter(kind => operands.all(operand => @widens(operand, kind)))
+  shared = @shared(operands)
   match shared.filter(kind => not shared.any(other => other != kind and @widens(other, kind))) {
     [] => :no_common_kind
     [kind] => :answer(kind, operands.map(_ => kind))
-    tied => :tie(Set.of(tied))
+    tied => :tie(@narrow_first().filter(kind => tied.has(kind)))
   }
 }
 
@@ -50,10 +84,9 @@ pub fn Model.combine(self, left: Str, operator: Str?, right: Str) -> Verdict {
     effect = @effect_for(as_left, operator, as_right) else continue
     return match effect {
       :gives(kind) => :answer(kind, [as_left, as_right])
-      :converts(to) if @widens(left, to.left) and @widens(right, to.right) => {
-        :answer(to.gives, [to.left, to.right])
-      }
-      :converts(_) => :no_route
+      :converts(to) if not @widens(left, to.left) => :no_route(left, to.left)
+      :converts(to) if not @widens(right, to.right) => :no_route(right, to.right)
+      :converts(to) => :answer(to.gives, [to.left, to.right])
       :compares(kind) => if ordinary is :answer(_, targets) {
         :answer(kind, targets)
       } else {
@@ -87,7 +120,7 @@ fn Model.pairs_to_try(self, left: Str, right: Str) -> List<(Text, Text)> {
   }
 }
 
-fn Model.default_of(self, name: Str) -> Text? {
+pub fn Model.default_of(self, name: Str) -> Text? {
   @rules.literals.first_where(literal => literal.name == name)?.default_kind
 }
 
