@@ -21,7 +21,8 @@ SPEC.md leaves these open. Each says what the package does today.
 ## Other rules
 - The same rules are valid in both modes, so a cycle is refused even if one of its steps is lossy.
 - In strict mode, a special case that needs a lossy step is refused with `:no_route`. It doesn't fall back on the ordinary rule.
-- A widening or a special case may be repeated if the copies agree. A kind, a literal or an operator may not.
+- A widening or a special case may be repeated if the copies agree. A kind, a literal or an operator may not. `:gives` agrees with a `:converts` that has the same result and leaves both operands as they are.
+- A special case may have an empty side. It then covers nothing, but its names still have to be declared.
 - No typed kind may widen to a literal, and a literal's default has to be typed.
 - A literal may adapt to another literal. A lossy adaptation is declared as a lossy widening from the literal, and is tried after the ones that the literal lists.
 - Of two routes that cost the same, the one whose step was declared first wins, at the point where they part. A literal's adaptations count as declared before the widenings.

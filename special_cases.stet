@@ -66,10 +66,24 @@ fn Rules.exceptions(self, numbers: Map<Text, Size>, lenient: Order) -> Map<Text,
     invariant every _, each in by_operator { give_kinds_below(each, numbers.size) }
 
     edit exceptions = by_operator.get(case.operator) else fail :undeclared_operator(case.operator)
+    case.check_names(numbers)
     case.add_to(edit exceptions, numbers, lenient)
   }
 
   by_operator
+}
+
+// A case with an empty side covers no pair, so looking up its pairs wouldn't find a misspelling.
+fn SpecialCase.check_names(self, numbers: Map<Text, Size>) fails RulesError {
+  for kind in @left + @right + @effect.kinds() { _ = declared_number(numbers, kind) }
+}
+
+fn Effect.kinds(self) -> List<Text> {
+  match self {
+    :gives(kind) | :compares(kind) => [kind]
+    :converts(signature) => [signature.left, signature.right, signature.gives]
+    :forbidden => []
+  }
 }
 
 fn SpecialCase.add_to(self, edit exceptions: Exceptions, numbers: Map<Text, Size>, lenient: Order)

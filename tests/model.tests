@@ -34,7 +34,7 @@ fn list_after_narrower(kind: Str, steps: [Widening], edit listed: List<Text>) {
   listed.push(kind)
 }
 
-fn Model.allowed_steps(self) -> List<Widening> {
+pub fn Model.allowed_steps(self) -> List<Widening> {
   var steps = List<Widening>()
   for literal in @rules.literals {
     steps.push(Widening { from: literal.name, to: literal.default_kind, is_lossy: false })

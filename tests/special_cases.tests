@@ -90,3 +90,16 @@ test "a case can only use what's declared" {
     each(Mode.all),
   ) fails :cannot_convert("long", "int")
 }
+
+test "a case with an empty side covers nothing, but its names are still checked" {
+  empty = SpecialCase { operator: "+", left: [], right: ["int"], effect: :forbidden }
+  expect table_with([empty]).results("+") == table_with([]).results("+")
+
+  misspelled = each(
+    SpecialCase { ..empty, right: ["time"] },
+    SpecialCase { ..empty, right: ["time"] }.mirrored(),
+    SpecialCase { ..empty, effect: :gives("time") },
+  )
+
+  expect table_with([misspelled]) fails :undeclared_kind("time")
+}

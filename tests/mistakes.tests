@@ -1,0 +1,171 @@
+// Spoils valid rules at random, and compares what's refused with a plain list of their mistakes.
+import promotion { Effect, Literal, Mode, Rules, RulesError, Signature, SpecialCase, Table }
+import promotion { Widening }
+import random
+import ./drawn { pick, random_rules }
+import ./model { Model }
+
+// Makes one or two changes, each of which may or may not be a mistake.
+fn spoiled_rules(seed: u64) -> Rules {
+  var rules = random_rules(seed), rng = random.new(~seed)
+  names = Model { rules: copy rules, mode: :lenient }.names() + ["stray"]
+  for _ in 0..=rng.below(2) {
+    (one, other) = (pick(names, edit rng), pick(names, edit rng))
+    match rng.below(10) {
+      0 => rules.kinds.push(one)
+      1 => rules.operators.push(pick(["+", "/", "%"], edit rng))
+      2 => rules.literals.push(Literal { name: pick([one, "new"], edit rng), default_kind: other })
+      3 => if edit rules.literals.first() is some(literal) { literal.adapts_to.push(one) }
+      4..=6 => rules.widenings.push(Widening { from: one, to: other, is_lossy: rng.below(2) == 0 })
+      else => rules.special_cases.push(any_case(names, edit rng))
+    }
+  }
+
+  rng.shuffle(edit rules.special_cases)
+  rules
+}
+
+fn any_case(names: [Text], edit rng: random.Rng) -> SpecialCase {
+  left = List.filled_by(rng.below(3), _ => pick(names, edit rng))
+  right = List.filled_by(rng.below(3), _ => pick(names, edit rng))
+  gives = pick(names, edit rng)
+  effect: Effect = match rng.below(5) {
+    0 => :gives(gives)
+    1 => :compares(gives)
+    2 => :forbidden
+    else =>
+      :converts(Signature { left: pick(names, edit rng), right: pick(names, edit rng), gives })
+  }
+
+  SpecialCase { operator: pick(["+", "+", "+", "<", "%"], edit rng), left, right, effect }
+}
+
+// Every mistake in the rules. Of the cycles, it has only the first step of each.
+fn mistakes_in(rules: Rules) -> List<RulesError> {
+  model = Model { rules, mode: :lenient }
+  (names, steps) = (model.names(), model.allowed_steps())
+  literals = rules.literals.map(literal => literal.name)
+  var found = List<RulesError>()
+  for name in repeated(names) { found.push(:duplicate_kind(name)) }
+  for name in repeated(rules.operators) { found.push(:duplicate_operator(name)) }
+  for name in kinds_used(rules, steps) {
+    if not names.has(name) { found.push(:undeclared_kind(name)) }
+  }
+
+  for literal in rules.literals {
+    if literals.has(literal.default_kind) { found.push(:not_typed(literal.default_kind)) }
+  }
+
+  for step in steps {
+    if rules.kinds.has(step.from) and literals.has(step.to) { found.push(:not_typed(step.to)) }
+    if leads(steps, step.to, step.from) { found.push(:cycle([step.from, step.to])) }
+    if steps.has(Widening { ..step, is_lossy: not step.is_lossy }) {
+      found.push(:both_exact_and_lossy(step.from, step.to))
+    }
+  }
+
+  found + rules.special_cases.flat_map(case => mistakes_in_case(case, rules, steps))
+}
+
+fn mistakes_in_case(case: SpecialCase, rules: Rules, steps: [Widening]) -> List<RulesError> {
+  var found = List<RulesError>()
+  if not rules.operators.has(case.operator) { found.push(:undeclared_operator(case.operator)) }
+  for left in case.left {
+    for right in case.right {
+      if case.effect is :converts(to) {
+        if not leads(steps, left, to.left) { found.push(:cannot_convert(left, to.left)) }
+        if not leads(steps, right, to.right) { found.push(:cannot_convert(right, to.right)) }
+      }
+
+      for other in rules.special_cases {
+        overlaps =
+          other.operator == case.operator and other.left.has(left) and other.right.has(right)
+        if overlaps
+            and spelled_out(other.effect, left, right) != spelled_out(case.effect, left, right) {
+          found.push(:conflicting_cases(case.operator, left, right))
+        }
+      }
+    }
+  }
+
+  found
+}
+
+// To leave the operands as they are is to convert them to their own kinds.
+fn spelled_out(effect: Effect, left: Str, right: Str) -> Effect {
+  if effect is :gives(gives) { :converts(Signature { left, right, gives }) } else { effect }
+}
+
+fn repeated(names: [Text]) -> List<Text> { names.filter(name => names.count(n => n == name) > 1) }
+
+fn kinds_used(rules: Rules, steps: [Widening]) -> List<Text> {
+  var used = steps.map(step => step.from) + steps.map(step => step.to)
+  for case in rules.special_cases {
+    used.extend(case.left + case.right)
+    match case.effect {
+      :gives(kind) | :compares(kind) => used.push(kind)
+      :converts(to) => used.extend([to.left, to.right, to.gives])
+      :forbidden => {}
+    }
+  }
+
+  used
+}
+
+// Unlike the model's search, this one ends even if there's a cycle.
+fn leads(steps: [Widening], from: Str, to: Str) -> Bool {
+  var reached: List<Text> = [from]
+  for _ in steps {
+    for step in steps {
+      if reached.has(step.from) { reached.push_unique(step.to) }
+    }
+  }
+
+  reached.has(to)
+}
+
+fn error_of(rules: Rules, mode: Mode) -> RulesError? {
+  _ = Table(rules, mode) catch error { return error }
+  none
+}
+
+fn check_refusal(rules: Rules) {
+  mistakes = mistakes_in(rules)
+  expect error_of(rules, :strict) == error_of(rules, :lenient)
+  match error_of(rules, :lenient) {
+    none => expect mistakes == []
+    some(:cycle(kinds)) => {
+      expect not kinds.is_empty() and repeated(kinds) == []
+      for at, kind in kinds {
+        expect mistakes.has(:cycle([kind, kinds[(at + 1) % kinds.size]]))
+      }
+    }
+    some(error) => expect mistakes.has(error)
+  }
+}
+
+test "rules are refused just if they have a mistake, and the error names one" (seed: u64) {
+  check_refusal(spoiled_rules(seed))
+}
+
+test "the spoiled rules lead to every sort of error, and to none" {
+  var seen = Set<Text>()
+  for seed in 0..500 {
+    rules = spoiled_rules(u64(seed))
+    check_refusal(rules)
+    seen.add(match error_of(rules, :strict) {
+      none => "accepted"
+      some(:duplicate_kind(_)) => "duplicate_kind"
+      some(:undeclared_kind(_)) => "undeclared_kind"
+      some(:not_typed(_)) => "not_typed"
+      some(:both_exact_and_lossy(_, _)) => "both_exact_and_lossy"
+      some(:cycle(_)) => "cycle"
+      some(:duplicate_operator(_)) => "duplicate_operator"
+      some(:undeclared_operator(_)) => "undeclared_operator"
+      some(:conflicting_cases(_, _, _)) => "conflicting_cases"
+      some(:cannot_convert(_, _)) => "cannot_convert"
+    })
+  }
+
+  expect seen.size == 10
+}
