@@ -129,6 +129,10 @@ pub fn Table.combine(self, left: Str, operator: Str, right: Str) -> Promotion fa
       }
   }
 
+  claim if @is_ordinary(left, operator, right) and fails Refusal(why) {
+    @explains([left, right], why)
+  }
+
   exceptions = @exceptions.get(operator) else fail :unknown_operator(operator)
   (left_number, right_number) = (@number_of(left), @number_of(right))
   spec narrowest = @ordinary[left_number][right_number]
@@ -154,6 +158,12 @@ pub fn Table.common(self, operands: [Text]) -> Promotion fails Refusal {
   claim if succeeds { @is_narrowest(operands, result.kind) }
   claim if operands is [left, right] {
     @kind_of(left, none, right) == if succeeds { some(result.kind) } else { none }
+  }
+
+  claim if operands.size > 0
+      and (every kind in operands { @kinds.has(kind) })
+      and fails Refusal(why) {
+    @explains(operands, why)
   }
 
   claim if fails Refusal.ambiguous(tied) { @are_tied(operands, tied) }

@@ -45,6 +45,8 @@ pub spec fn Table.is_narrowest(self, operands: [Text], kind: Str) -> Bool {
 }
 
 pub spec fn Table.has_narrowest(self, operands: [Text]) -> Bool {
+  opaque
+
   any kind in @kinds { @is_narrowest(operands, kind) }
 }
 
@@ -55,8 +57,22 @@ pub spec fn Table.is_minimal(self, operands: [Text], kind: Str) -> Bool {
   }
 }
 
+// These are all of the minimal kinds, each listed once, and there's more than one.
 pub spec fn Table.are_tied(self, operands: [Text], tied: [Text]) -> Bool {
-  tied.size >= 2 and tied[0] != tied[1] and every kind in tied { @is_minimal(operands, kind) }
+  opaque
+
+  tied.size >= 2
+    and tied.all_distinct(kind => kind)
+    and (every kind in tied { @is_minimal(operands, kind) })
+    and every kind in @kinds {
+      if @is_minimal(operands, kind) { tied.has(kind) }
+    }
+}
+
+// The refusal says truly why the operands have no narrowest kind.
+pub spec fn Table.explains(self, operands: [Text], refusal: Refusal) -> Bool {
+  if refusal is :ambiguous(tied) { return @are_tied(operands, tied) }
+  refusal == :no_common_kind and every kind in @kinds { not @all_widen(operands, kind) }
 }
 
 // The operator and the kinds are this table's, and no special case applies to them.

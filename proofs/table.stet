@@ -58,7 +58,9 @@ proof fn narrowest_by_name(table: Table, operands: [Text], numbers: [Size], foun
 
   claim if found.size == 1 { table.is_narrowest(operands, table.kinds[found[0]]) }
   claim table.has_narrowest(operands) == (found.size == 1)
-  claim every kind in found { table.is_minimal(operands, table.kinds[kind]) }
+  claim if found.size >= 2 {
+    table.are_tied(operands, found.map(kind => table.kinds[kind]))
+  }
 
   prove every kind in 0..table.kinds.size {
     table.all_widen(operands, table.kinds[kind]) == table.order.all_reach(numbers, kind)
@@ -74,6 +76,10 @@ proof fn narrowest_by_name(table: Table, operands: [Text], numbers: [Size], foun
     } by {
       none_is_narrower(table.order, numbers, found, at, other)
     }
+  }
+
+  prove every kind in 0..table.kinds.size {
+    if table.is_minimal(operands, table.kinds[kind]) { found.has(kind) }
   }
 
   if found.size >= 2 { prove table.is_minimal(operands, table.kinds[found[1]]) }
