@@ -5,7 +5,7 @@
 
 pub module
 
-part rules, special_cases, audit, reports, terms, proofs/table, proofs/audit
+part rules, special_cases, audit, reports, terms, proofs/table, proofs/cases, proofs/audit
 
 import ./order { Order, Step, are_exits, best_of_all_routes, losses, none_is_narrower }
 
@@ -60,6 +60,9 @@ Refusal is Shown {
 pub type Table {
   pub readonly mode: Mode,
 
+  // What the table was built from. Only claims can read it, and it takes no memory.
+  pub readonly rules: ProofOnly<Rules>,
+
   // The literals and typed kinds, each after all that widen to it. Positions here are the numbers
   // that the other fields use.
   pub readonly kinds: List<Text>,
@@ -81,6 +84,10 @@ pub type Table {
   claim is_numbering(@kinds, @numbers) and @order.size == @kinds.size
   claim are_numbered(@steps, @order.exits, @kinds, @numbers)
   claim every _, exceptions in @exceptions { give_kinds_below(exceptions, @kinds.size) }
+  claim every operator: Text { @exceptions.has(operator) == @rules.operators.has(operator) }
+  claim every operator, exceptions in @exceptions {
+    are_declared(exceptions, operator, @rules.special_cases, @kinds)
+  }
   claim are_pairs_of(@order, @ordinary)
   claim if @mode == :strict {
     every step in @steps { not step.is_lossy }
@@ -94,6 +101,10 @@ pub fn Table.new(rules: Rules, mode: Mode) -> Table fails RulesError {
     }
   }
 
+  claim if succeeds {
+    result.rules == rules and every name: Text { result.kinds.has(name) == rules.has_kind(name) }
+  }
+
   kinds = rules.kinds_narrow_first()
   numbers = number_by_name(kinds)
   steps = rules.steps().filter(step => mode == :lenient or not step.is_lossy)
@@ -105,11 +116,26 @@ pub fn Table.new(rules: Rules, mode: Mode) -> Table fails RulesError {
     List.filled_by(order.size, right => order.narrowest([left, right]))
   })
 
-  exceptions = rules.exceptions(numbers, Order(exits_of(rules.steps(), kinds, numbers)))
-  Table { mode, kinds, numbers, steps, order, adaptations, ordinary, exceptions }
+  lenient = Order(exits_of(rules.steps(), kinds, numbers))
+  exceptions = rules.exceptions(proof_only(kinds), numbers, lenient)
+  Table {
+    mode,
+    rules: proof_only(rules),
+    kinds,
+    numbers,
+    steps,
+    order,
+    adaptations,
+    ordinary,
+    exceptions,
+  }
 }
 
-pub fn Table.operators(self) -> List<Text> { @exceptions.keys() }
+pub fn Table.operators(self) -> List<Text> {
+  claim every name: Text { result.has(name) == @rules.operators.has(name) }
+
+  @exceptions.keys()
+}
 
 // Returns the kind of `left operator right`, and how each operand is converted for it.
 pub fn Table.combine(self, left: Str, operator: Str, right: Str) -> Promotion fails Refusal {

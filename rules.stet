@@ -81,6 +81,10 @@ fn Rules.literal_names(self) -> List<Text> { @literals.map(literal => literal.na
 
 // Checks the kinds, literals and widenings, and puts each kind after all that widen to it.
 fn Rules.kinds_narrow_first(self) -> List<Text> fails RulesError {
+  claim if succeeds {
+    every name: Text { result.has(name) == @has_kind(name) }
+  }
+
   names = @literal_names() + @kinds
   steps = @steps()
   numbers = number_by_name(names)
@@ -98,7 +102,12 @@ fn Rules.kinds_narrow_first(self) -> List<Text> fails RulesError {
     fail :cycle(cycle.nodes.reversed().map(node => names[node]))
   }
 
-  sorted.map(node => names[node])
+  prove every name: Text { names.has(name) == @has_kind(name) }
+  prove sorted.size == names.size
+  prove every node in 0..names.size { sorted.has(u32(node)) }
+  kinds = sorted.map(node => names[node])
+  prove every node in 0..names.size { kinds.has(names[node]) }
+  kinds
 }
 
 // A typed value that became a literal could then adapt to a narrower kind, with no loss reported.

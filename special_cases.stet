@@ -49,25 +49,43 @@ type Exceptions = Map<(Size, Size), Exception>
 
 // Checks the operators and special cases, and works out each operator's exceptions. A conversion is
 // judged by the lenient order, so that the same rules are valid in both modes.
-fn Rules.exceptions(self, numbers: Map<Text, Size>, lenient: Order) -> Map<Text, Exceptions>
-    fails RulesError {
-  proved require every _, number in numbers { number < numbers.size }
+fn Rules.exceptions(
+  self,
+  kinds: ProofOnly<List<Text>>,
+  numbers: Map<Text, Size>,
+  lenient: Order,
+) -> Map<Text, Exceptions> fails RulesError {
+  proved require is_numbering(kinds, numbers)
   claim if succeeds {
-    every _, exceptions in result { give_kinds_below(exceptions, numbers.size) }
+    every operator: Text { result.has(operator) == @operators.has(operator) }
+  }
+
+  claim if succeeds {
+    every operator, exceptions in result {
+      give_kinds_below(exceptions, kinds.size)
+        and are_declared(exceptions, operator, @special_cases, kinds)
+    }
   }
 
   var by_operator = Map<Text, Exceptions>()
-  for operator in @operators {
+  for at, operator in @operators {
+    invariant every name: Text { by_operator.has(name) == @operators[..at].has(name) }
+    invariant every _, each in by_operator { each.size == 0 }
+
     if by_operator.has(operator) { fail :duplicate_operator(operator) }
     by_operator[operator] = Exceptions()
   }
 
-  for case in @special_cases {
-    invariant every _, each in by_operator { give_kinds_below(each, numbers.size) }
+  for at, case in @special_cases {
+    invariant every name: Text { by_operator.has(name) == @operators.has(name) }
+    invariant every _, each in by_operator { give_kinds_below(each, kinds.size) }
+    invariant every operator, each in by_operator {
+      are_declared(each, operator, @special_cases[..at], kinds)
+    }
 
     edit exceptions = by_operator.get(case.operator) else fail :undeclared_operator(case.operator)
     case.check_names(numbers)
-    case.add_to(edit exceptions, numbers, lenient)
+    case.add_to(edit exceptions, kinds, numbers, lenient)
   }
 
   by_operator
@@ -86,16 +104,29 @@ fn Effect.kinds(self) -> List<Text> {
   }
 }
 
-fn SpecialCase.add_to(self, edit exceptions: Exceptions, numbers: Map<Text, Size>, lenient: Order)
-    fails RulesError {
-  proved require every _, number in numbers { number < numbers.size }
-  proved require give_kinds_below(exceptions, numbers.size)
-  claim give_kinds_below(exceptions, numbers.size)
+fn SpecialCase.add_to(
+  self,
+  edit exceptions: Exceptions,
+  kinds: ProofOnly<List<Text>>,
+  numbers: Map<Text, Size>,
+  lenient: Order,
+) fails RulesError {
+  proved require is_numbering(kinds, numbers)
+  proved require give_kinds_below(exceptions, kinds.size)
+  claim give_kinds_below(exceptions, kinds.size)
+  claim if succeeds {
+    has_added(old exceptions, exceptions, @effect, @left, @right, kinds)
+  }
 
-  for left in @left {
-    invariant give_kinds_below(exceptions, numbers.size)
+  for row, left in @left {
+    invariant give_kinds_below(exceptions, kinds.size)
+    invariant has_added(old exceptions, exceptions, @effect, @left[..row], @right, kinds)
 
-    for right in @right {
+    spec before = exceptions
+    for column, right in @right {
+      invariant give_kinds_below(exceptions, kinds.size)
+      invariant has_added(before, exceptions, @effect, [left], @right[..column], kinds)
+
       pair = (declared_number(numbers, left), declared_number(numbers, right))
       exception = @effect.exception(left, right, numbers, lenient)
       if exceptions.get_or_insert(pair, exception) != exception {

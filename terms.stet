@@ -11,6 +11,16 @@ pub spec fn Literal.declares(self, step: Widening) -> Bool {
   step.from == @name and not step.is_lossy and (step.to == @default_kind or @adapts_to.has(step.to))
 }
 
+pub spec fn Rules.is_literal(self, name: Str) -> Bool {
+  any literal in @literals { literal.name == name }
+}
+
+pub spec fn Rules.has_kind(self, name: Str) -> Bool { @kinds.has(name) or @is_literal(name) }
+
+pub spec fn SpecialCase.names(self, left: Str, operator: Str, right: Str) -> Bool {
+  @operator == operator and @left.has(left) and @right.has(right)
+}
+
 // The conversion uses only this table's steps, each starting where the last ended, and they lead
 // from its first kind to its last. If the table is strict, none of them is lossy.
 pub spec fn Table.allows(self, conversion: Conversion) -> Bool {
