@@ -88,6 +88,8 @@ pub type Table {
   claim every operator, exceptions in @exceptions {
     are_declared(exceptions, operator, @rules.special_cases, @kinds)
   }
+  claim are_adaptations(@rules.literals, @adaptations, @rules, @mode, @kinds)
+  claim are_allowed(@steps, @rules, @mode)
   claim are_pairs_of(@order, @ordinary)
   claim if @mode == :strict {
     every step in @steps { not step.is_lossy }
@@ -109,8 +111,7 @@ pub fn Table.new(rules: Rules, mode: Mode) -> Table fails RulesError {
   numbers = number_by_name(kinds)
   steps = rules.steps().filter(step => mode == :lenient or not step.is_lossy)
   exits = exits_of(steps, kinds, numbers)
-  literals = rules.literal_names().map(name => declared_number(numbers, name))
-  adaptations = adaptations_of(literals, exits)
+  adaptations = rules.adaptations(mode, proof_only(kinds), numbers)
   order = Order(exits)
   ordinary = List.filled_by(order.size, left => {
     List.filled_by(order.size, right => order.narrowest([left, right]))
@@ -222,8 +223,14 @@ pub fn Table.conversion(self, from: Str, to: Str) -> Conversion fails Refusal {
 // still a literal, so call this at the end of a formula.
 pub fn Table.settle(self, kind: Str) -> Conversion fails Refusal {
   claim if succeeds { result.from == kind and @allows(result) }
+  claim succeeds == @kinds.has(kind)
+  claim if succeeds and not @rules.is_literal(kind) { result.to == kind }
+  claim every literal in @rules.literals {
+    if succeeds and literal.name == kind { result.to == literal.default_kind }
+  }
 
   number = @number_of(kind)
+  proof a_literal_reaches_its_choices(self, number)
   @convert(number, @default_of(number))
 }
 
@@ -280,6 +287,10 @@ fn Table.convert(self, from: Size, to: Size) -> Conversion fails Refusal {
 
   @check_route(from, to)
   steps = @order.route(from, to).map(step => @widening_of(step))
+  prove every step in @order.route(from, to) { @steps.has(@widening_of(step)) } by {
+    an_exit_is_a_step(self, step)
+  }
+
   Conversion { from: @kinds[from], to: @kinds[to], steps }
 }
 
@@ -307,9 +318,22 @@ fn exits_of(widenings: [Widening], kinds: [Text], numbers: Map<Text, Size>) -> L
   exits
 }
 
-fn adaptations_of(literals: [Size], exits: [List<Step>]) -> Map<Size, List<Size>> {
-  Map.of(literals, literal => {
-    targets = exits[literal].map(step => step.to)
-    (literal, targets.filter(kind => not literals.has(kind)))
-  })
+fn Rules.adaptations(
+  self,
+  mode: Mode,
+  kinds: ProofOnly<List<Text>>,
+  numbers: Map<Text, Size>,
+) -> Map<Size, List<Size>> fails RulesError {
+  proved require is_numbering(kinds, numbers) and @literals.all_distinct(literal => literal.name)
+  claim if succeeds { are_adaptations(@literals, result, self, mode, kinds) }
+
+  var adaptations = Map<Size, List<Size>>()
+  for at, literal in @literals {
+    invariant are_adaptations(@literals[..at], adaptations, self, mode, kinds)
+
+    targets = @typed_targets(literal, mode).map(kind => declared_number(numbers, kind))
+    adaptations[declared_number(numbers, literal.name)] = targets
+  }
+
+  adaptations
 }

@@ -77,6 +77,18 @@ fn Literal.steps(self) -> List<Widening> {
   [exact(@name, @default_kind)] + @adapts_to.map(kind => exact(@name, kind))
 }
 
+// The typed kinds that a literal can become in one step, with its default first.
+fn Rules.typed_targets(self, literal: Literal, mode: Mode) -> List<Text> {
+  claim result == @choices(literal, mode)
+
+  literals = @literal_names()
+  prove every kind: Text { literals.has(kind) == @is_literal(kind) }
+  steps =
+    @widenings.filter(step => step.from == literal.name and (mode == :lenient or not step.is_lossy))
+  others = literal.adapts_to + steps.map(step => step.to)
+  [literal.default_kind] + others.filter(kind => not literals.has(kind))
+}
+
 fn Rules.literal_names(self) -> List<Text> { @literals.map(literal => literal.name) }
 
 // Checks the kinds, literals and widenings, and puts each kind after all that widen to it.
@@ -84,6 +96,8 @@ fn Rules.kinds_narrow_first(self) -> List<Text> fails RulesError {
   claim if succeeds {
     every name: Text { result.has(name) == @has_kind(name) }
   }
+
+  claim if succeeds { @literals.all_distinct(literal => literal.name) }
 
   names = @literal_names() + @kinds
   steps = @steps()

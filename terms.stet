@@ -17,6 +17,14 @@ pub spec fn Rules.is_literal(self, name: Str) -> Bool {
 
 pub spec fn Rules.has_kind(self, name: Str) -> Bool { @kinds.has(name) or @is_literal(name) }
 
+// The typed kinds that a literal can become in one step, in the order that they're tried.
+pub spec fn Rules.choices(self, literal: Literal, mode: Mode) -> [Text] {
+  declared =
+    @widenings.filter(step => step.from == literal.name and (mode == :lenient or not step.is_lossy))
+  others = literal.adapts_to + declared.map(step => step.to)
+  [literal.default_kind] + others.filter(kind => not @is_literal(kind))
+}
+
 pub spec fn SpecialCase.names(self, left: Str, operator: Str, right: Str) -> Bool {
   @operator == operator and @left.has(left) and @right.has(right)
 }

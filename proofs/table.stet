@@ -122,3 +122,16 @@ proof fn a_step_widens(table: Table, step: Widening) {
   require table.steps.has(step)
   claim table.widens(step.from, step.to) and table.widens(step.to, step.to)
 }
+
+spec fn are_allowed(steps: [Widening], rules: Rules, mode: Mode) -> Bool {
+  opaque
+
+  every step: Widening {
+    steps.has(step) == (rules.declares(step) and (mode == :lenient or not step.is_lossy))
+  }
+}
+
+proof fn an_exit_is_a_step(table: Table, step: Step) {
+  require step.from < table.order.size, table.order.exits[step.from].has(step)
+  claim step.to < table.kinds.size and table.steps.has(table.widening_of(step))
+}
