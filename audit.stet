@@ -100,7 +100,7 @@ fn Table.regroupings(self, operator: Str?, exceptions: Exceptions) -> List<Regro
   claim @covers(operator, result)
 
   grid = @grid(exceptions)
-  prove @is_grid_of(operator, grid)
+  proof grid_by_name(self, operator, exceptions, grid)
   grouping.changed_triples(grid).map(((a, b, c)) => Regrouping {
     operator,
     first: @kinds[a],
@@ -112,12 +112,23 @@ fn Table.regroupings(self, operator: Str?, exceptions: Exceptions) -> List<Regro
 }
 
 fn Table.grid(self, exceptions: Exceptions) -> Grid {
-  List.filled_by(@kinds.size, left => {
-    List.filled_by(@kinds.size, right => @result_of(exceptions, left, right))
-  })
+  claim @are_results(exceptions, result)
+
+  List.filled_by(@kinds.size, left => @row(exceptions, left))
+}
+
+fn Table.row(self, exceptions: Exceptions, left: Size) -> List<Size?> {
+  proved require left < @kinds.size
+  claim result.size == @kinds.size
+    and every right in 0..result.size { result[right] == @numbered_result(exceptions, left, right) }
+
+  List.filled_by(@kinds.size, right => @result_of(exceptions, left, right))
 }
 
 fn Table.result_of(self, exceptions: Exceptions, left: Size, right: Size) -> Size? {
+  proved require left < @kinds.size and right < @kinds.size
+  claim result == @numbered_result(exceptions, left, right)
+
   plan = @plan(exceptions, left, right) catch _ { return none }
   plan.gives
 }

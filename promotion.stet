@@ -160,8 +160,42 @@ pub fn Table.combine(self, left: Str, operator: Str, right: Str) -> Promotion fa
     @explains([left, right], why)
   }
 
+  // A special case that applies has the effect that it was declared with.
+  spec effect = @effect_on(left, operator, right)
+  claim if effect is some(:forbidden) { fails Refusal.forbidden }
+  claim if effect is some(:gives(kind)) {
+    succeeds
+      and result.kind == kind
+      and @counted_as(left, operator, right) == some((result.operands[0].to, result.operands[1].to))
+  }
+
+  claim if effect is some(:converts(to)) {
+    if @widens(left, to.left) and @widens(right, to.right) {
+      succeeds
+        and result.kind == to.gives
+        and result.operands[0].to == to.left
+        and result.operands[1].to == to.right
+    } else {
+      fails Refusal.no_route(_, _)
+    }
+  }
+
+  claim if effect is some(:compares(kind)) {
+    succeeds == @has_narrowest([left, right])
+      and (if fails Refusal(why) { @explains([left, right], why) })
+      and if succeeds {
+        result.kind == kind
+          and every operand in result.operands { @is_narrowest([left, right], operand.to) }
+      }
+  }
+
+  claim if not @knows(left, operator, right) {
+    (fails Refusal.unknown_operator(_)) or (fails Refusal.unknown_kind(_))
+  }
+
   exceptions = @exceptions.get(operator) else fail :unknown_operator(operator)
   (left_number, right_number) = (@number_of(left), @number_of(right))
+  proof exception_by_name(self, operator, exceptions, left_number, right_number)
   spec narrowest = @ordinary[left_number][right_number]
   proof narrowest_by_name(self, [left, right], [left_number, right_number], narrowest)
   plan = @plan(exceptions, left_number, right_number)
@@ -204,6 +238,7 @@ pub fn Table.common(self, operands: [Text]) -> Promotion fails Refusal {
   proof narrowest_by_name(self, operands, numbers, narrowest)
   proof if numbers is [left, right] {
     narrowest_by_name(self, operands, [left, right], @ordinary[left][right])
+    prove if narrowest is [kind] { @ordinary[left][right] is [same] and same == kind }
   }
 
   kind = @only(narrowest)

@@ -166,6 +166,8 @@ fn reachable_number(from: Str, to: Str, numbers: Map<Text, Size>, order: Order) 
 
 // Finds the special case that names these operands, or else the first that their literals fit.
 fn Table.exception_for(self, exceptions: Exceptions, left: Size, right: Size) -> Exception? {
+  claim result == @fitted_exception(exceptions, left, right)
+
   if exceptions.is_empty() { return none }
   if exceptions.get((left, right)) is some(named) { return named }
   for left_reading in @readings(left, right) {
@@ -179,6 +181,8 @@ fn Table.exception_for(self, exceptions: Exceptions, left: Size, right: Size) ->
 
 // The typed kinds that an operand may stand for beside another, in order of preference.
 fn Table.readings(self, operand: Size, other: Size) -> List<Size> {
+  claim result == @numbered_readings(operand, other)
+
   kinds = @adaptations.get(operand) else return [operand]
   if @adaptations.has(other) { return [kinds[0]] }
 

@@ -93,18 +93,52 @@ pub spec fn Table.explains(self, operands: [Text], refusal: Refusal) -> Bool {
   refusal == :no_common_kind and every kind in @kinds { not @all_widen(operands, kind) }
 }
 
-// The operator and the kinds are this table's, and no special case applies to them.
-pub spec fn Table.is_ordinary(self, left: Str, operator: Str, right: Str) -> Bool {
-  @exceptions.get(operator) is some(exceptions)
-    and @numbers.get(left) is some(a)
-    and @numbers.get(right) is some(b)
-    and @exception_for(exceptions, a, b) is none
+pub spec fn Rules.has_case(self, left: Str, operator: Str, right: Str) -> Bool {
+  any case in @special_cases { case.names(left, operator, right) }
+}
+
+// What an operand may count as beside another, if no special case names the two as they are.
+pub spec fn Table.stands_for(self, operand: Text, other: Text) -> [Text] {
+  literal = @rules.literals.first_where(each => each.name == operand) else return [operand]
+  if @rules.is_literal(other) { return [literal.default_kind] }
+  choices = @rules.choices(literal, @mode)
+  if choices.has(other) { [other] } else { choices }
+}
+
+// The kinds under which a special case names these operands, or none if no case applies to them.
+pub spec fn Table.counted_as(self, left: Text, operator: Str, right: Text) -> (Text, Text)? {
+  opaque
+
+  if @rules.has_case(left, operator, right) { return (left, right) }
+  (lefts, rights) = (@stands_for(left, right), @stands_for(right, left))
+  as_left = try lefts.first_where(a => rights.any(b => @rules.has_case(a, operator, b)))
+  (as_left, try rights.first_where(b => @rules.has_case(as_left, operator, b)))
+}
+
+pub spec fn Table.knows(self, left: Str, operator: Str, right: Str) -> Bool {
+  @rules.operators.has(operator) and @kinds.has(left) and @kinds.has(right)
+}
+
+// The effect of the declared special case that applies to these operands, if there is one.
+pub spec fn Table.effect_on(self, left: Text, operator: Str, right: Text) -> Effect? {
+  opaque
+
+  if not @knows(left, operator, right) { return none }
+  (as_left, as_right) = try @counted_as(left, operator, right)
+  @rules.special_cases.first_where(case => case.names(as_left, operator, as_right))?.effect
+}
+
+// The operator and the kinds were declared, and no declared special case applies to them.
+pub spec fn Table.is_ordinary(self, left: Text, operator: Str, right: Text) -> Bool {
+  @knows(left, operator, right) and @effect_on(left, operator, right) is none
 }
 
 // The kind that `combine` gives, or none if it refuses. With no operator, it's the ordinary rule's.
 pub spec fn Table.kind_of(self, left: Text?, operator: Str?, right: Text?) -> Text? {
   exceptions = if operator is some(name) { try @exceptions.get(name) } else { Exceptions() }
-  @name_of(@result_of(exceptions, try @numbers.get(try left), try @numbers.get(try right)))
+  @kinds.get(
+    try @numbered_result(exceptions, try @numbers.get(try left), try @numbers.get(try right))
+  )
 }
 
 // The finding gives the right result for each of its groupings, and they differ.

@@ -20,10 +20,63 @@ spec fn Table.are_exceptions_of(self, operator: Str?, exceptions: Exceptions) ->
   }
 }
 
+// The kind that a pair's plan gives, or none if it's refused.
+spec fn Table.numbered_result(self, exceptions: Exceptions, left: Size, right: Size) -> Size? {
+  narrowest = try (try @ordinary.get(left)).get(right)
+  match @fitted_exception(exceptions, left, right) {
+    none if narrowest.size == 1 => narrowest[0]
+    some(:compares(kind)) if narrowest.size == 1 => kind
+    some(:planned(plan)) if @order.reaches(left, plan.left) and @order.reaches(right, plan.right) =>
+      plan.gives
+    else => none
+  }
+}
+
 spec fn Table.is_grid_of(self, operator: Str?, grid: Grid) -> Bool {
   grid.size == @kinds.size and grouping.is_closed(grid) and every left in 0..grid.size {
     every right in 0..grid.size {
-      @name_of(grid[left][right]) == @kind_of(@kinds[left], operator, @kinds[right])
+      @kind_named(grid[left][right]) == @kind_of(@kinds[left], operator, @kinds[right])
     }
   }
+}
+
+spec fn Table.kind_named(self, kind: Size?) -> Text? { @kinds.get(try kind) }
+
+spec fn Table.are_results(self, exceptions: Exceptions, grid: Grid) -> Bool {
+  grid.size == @kinds.size and every left in 0..grid.size {
+    grid[left].size == grid.size and every right in 0..grid.size {
+      grid[left][right] == @numbered_result(exceptions, left, right)
+    }
+  }
+}
+
+proof fn grid_by_name(table: Table, operator: Str?, exceptions: Exceptions, grid: Grid) {
+  require table.are_exceptions_of(operator, exceptions), table.are_results(exceptions, grid)
+  claim table.is_grid_of(operator, grid)
+
+  prove every left in 0..grid.size {
+    every right in 0..grid.size {
+      (grid[left][right] else 0) < grid.size
+        and table.kind_named(grid[left][right])
+          == table.kind_of(table.kinds[left], operator, table.kinds[right])
+    }
+  } by {
+    cell_by_name(table, operator, exceptions, left, right)
+  }
+}
+
+proof fn cell_by_name(
+  table: Table,
+  operator: Str?,
+  exceptions: Exceptions,
+  left: Size,
+  right: Size,
+) {
+  require table.are_exceptions_of(operator, exceptions),
+    left < table.kinds.size,
+    right < table.kinds.size
+
+  spec cell = table.numbered_result(exceptions, left, right)
+  claim (cell else 0) < table.kinds.size
+  claim table.kind_named(cell) == table.kind_of(table.kinds[left], operator, table.kinds[right])
 }

@@ -129,3 +129,147 @@ proof fn a_literal_reaches_its_choices(table: Table, number: Size) {
     }
   }
 }
+
+// `stands_for`, in numbers.
+spec fn Table.numbered_readings(self, operand: Size, other: Size) -> [Size] {
+  targets = @adaptations.get(operand) else return [operand]
+  if @adaptations.has(other) { return targets[..min(1, targets.size)] }
+  if targets.has(other) { [other] } else { targets }
+}
+
+// `counted_as`, in numbers.
+spec fn Table.fitted_pair(self, exceptions: Exceptions, left: Size, right: Size) -> (Size, Size)? {
+  if exceptions.has((left, right)) { return (left, right) }
+  (lefts, rights) = (@numbered_readings(left, right), @numbered_readings(right, left))
+  as_left = try lefts.first_where(a => rights.any(b => exceptions.has((a, b))))
+  (as_left, try rights.first_where(b => exceptions.has((as_left, b))))
+}
+
+spec fn Table.fitted_exception(
+  self,
+  exceptions: Exceptions,
+  left: Size,
+  right: Size,
+) -> Exception? {
+  opaque
+
+  claim if exceptions.size == 0 { result is none }
+
+  exceptions.get(try @fitted_pair(exceptions, left, right))
+}
+
+proof fn readings_by_name(table: Table, operand: Size, other: Size) {
+  require operand < table.kinds.size, other < table.kinds.size
+  claim are_numbers_of(
+    table.numbered_readings(operand, other),
+    table.stands_for(table.kinds[operand], table.kinds[other]),
+    table.kinds,
+  )
+  claim every reading in table.numbered_readings(operand, other) {
+    table.order.reaches(operand, reading)
+  }
+
+  a_literal_reaches_its_choices(table, operand)
+}
+
+proof fn pair_by_name(
+  table: Table,
+  operator: Text,
+  exceptions: Exceptions,
+  left: Size,
+  right: Size,
+) {
+  require table.are_exceptions_of(operator, exceptions)
+  require left < table.kinds.size, right < table.kinds.size
+
+  spec named = table.counted_as(table.kinds[left], operator, table.kinds[right])
+  claim if table.fitted_pair(exceptions, left, right) is some((a, b)) {
+    exceptions.has((a, b))
+      and table.order.reaches(left, a)
+      and table.order.reaches(right, b)
+      and named == some((table.kinds[a], table.kinds[b]))
+  } else {
+    named is none
+  }
+
+  readings_by_name(table, left, right)
+  readings_by_name(table, right, left)
+  prove every a in 0..table.kinds.size {
+    every b in 0..table.kinds.size {
+      exceptions.has((a, b)) == table.rules.has_case(table.kinds[a], operator, table.kinds[b])
+    }
+  }
+}
+
+// The exception that the code finds is the one for the declared case that applies.
+proof fn exception_by_name(
+  table: Table,
+  operator: Text,
+  exceptions: Exceptions,
+  left: Size,
+  right: Size,
+) {
+  require table.are_exceptions_of(operator, exceptions)
+  require left < table.kinds.size, right < table.kinds.size
+
+  spec effect = table.effect_on(table.kinds[left], operator, table.kinds[right])
+  claim if table.fitted_exception(exceptions, left, right) is some(exception) {
+    effect is some(declared)
+      and table.fitted_pair(exceptions, left, right) is some((a, b))
+      and table.order.reaches(left, a)
+      and table.order.reaches(right, b)
+      and table.counted_as(table.kinds[left], operator, table.kinds[right])
+        == some((table.kinds[a], table.kinds[b]))
+      and means(exception, declared, a, b, table.kinds)
+  } else {
+    effect is none
+  }
+
+  pair_by_name(table, operator, exceptions, left, right)
+}
+
+// Unless a case names the literal beside this kind, or this kind beside itself, the typed operand
+// keeps its kind under any operator, on either side.
+pub proof fn a_literal_leaves_its_neighbor_alone(
+  table: Table,
+  literal: Literal,
+  operator: Text,
+  kind: Text,
+) {
+  require table.rules.literals.has(literal), table.knows(kind, operator, literal.name)
+  require kind == literal.default_kind or literal.adapts_to.has(kind),
+    not table.rules.is_literal(kind)
+  require not table.rules.has_case(kind, operator, kind)
+  claim if not table.rules.has_case(kind, operator, literal.name) {
+    table.kind_of(kind, operator, literal.name) == kind
+  }
+
+  claim if not table.rules.has_case(literal.name, operator, kind) {
+    table.kind_of(literal.name, operator, kind) == kind
+  }
+
+  a_step_widens(table, exact(literal.name, kind))
+  prove table.rules.choices(literal, table.mode).has(kind)
+  prove table.stands_for(literal.name, kind) == [kind]
+    and table.stands_for(kind, literal.name) == [kind]
+  if not table.rules.has_case(kind, operator, literal.name) {
+    ordinary_result(table, kind, operator, literal.name, kind)
+  }
+
+  if not table.rules.has_case(literal.name, operator, kind) {
+    ordinary_result(table, literal.name, operator, kind, kind)
+  }
+}
+
+proof fn ordinary_result(table: Table, left: Text, operator: Text, right: Text, kind: Text) {
+  require table.is_ordinary(left, operator, right), table.is_narrowest([left, right], kind)
+  claim table.kind_of(left, operator, right) == kind
+
+  if table.exceptions.get(operator) is some(exceptions)
+      and table.numbers.get(left) is some(a)
+      and table.numbers.get(right) is some(b) {
+    exception_by_name(table, operator, exceptions, a, b)
+    narrowest_by_name(table, [left, right], [a, b], table.ordinary[a][b])
+    only_one_is_narrowest(table, [left, right], kind)
+  }
+}
