@@ -30,20 +30,39 @@ pub fn Audit.is_clean(self) -> Bool {
 // each left operand and a column for each right one, in the order of `kinds`. A cell is none if
 // that pair is refused.
 pub fn Table.results(self, operator: Str?) -> List<List<Text?>> fails Refusal {
-  @grid(@exceptions_of(operator)).map(row => row.map(kind => @name_of(kind)))
+  claim succeeds == (operator is none or @rules.operators.has(operator else ""))
+  claim if succeeds {
+    result.size == @kinds.size and every row, left in @kinds {
+      result[row].size == @kinds.size
+        and every column, right in @kinds { result[row][column] == @kind_of(left, operator, right) }
+    }
+  }
+
+  exceptions = @exceptions_of(operator)
+  grid = @grid(exceptions)
+  proof grid_by_name(self, operator, exceptions, grid)
+  grid.map(row => row.map(kind => @name_of(kind)))
 }
 
 // Audits the ordinary rule, and then each operator.
 pub fn Table.audit(self) -> Audit {
   claim every found in result.regroupings { @confirms(found) }
   claim @covers(none, result.regroupings)
-  claim every operator, _ in @exceptions { @covers(operator, result.regroupings) }
+  claim every operator in @rules.operators { @covers(operator, result.regroupings) }
+  claim every found in result.ambiguities { @confirms_tie(found) }
+  claim @covers_ties(none, result.ambiguities)
+  claim every operator in @rules.operators { @covers_ties(operator, result.ambiguities) }
 
   var audit = @findings(none, Exceptions())
   for operator, exceptions in @exceptions {
     invariant every found in audit.regroupings { @confirms(found) }
     invariant @covers(none, audit.regroupings)
     invariant every done, _ in @exceptions { _rest.has(done) or @covers(done, audit.regroupings) }
+    invariant every found in audit.ambiguities { @confirms_tie(found) }
+    invariant @covers_ties(none, audit.ambiguities)
+    invariant every done, _ in @exceptions {
+      _rest.has(done) or @covers_ties(done, audit.ambiguities)
+    }
 
     more = @findings(operator, exceptions)
     audit.ambiguities.append(more.ambiguities)
@@ -55,12 +74,16 @@ pub fn Table.audit(self) -> Audit {
 
 // Audits one operator, or the ordinary rule if it's none.
 pub fn Table.audit_of(self, operator: Str?) -> Audit fails Refusal {
-  claim succeeds == (operator is none or @exceptions.has(operator else ""))
+  claim succeeds == (operator is none or @rules.operators.has(operator else ""))
   claim if succeeds {
     every found in result.regroupings { @confirms(found) }
   }
 
   claim if succeeds { @covers(operator, result.regroupings) }
+  claim if succeeds {
+    @covers_ties(operator, result.ambiguities)
+      and every found in result.ambiguities { @confirms_tie(found) }
+  }
 
   @findings(operator, @exceptions_of(operator))
 }
@@ -80,18 +103,54 @@ fn Table.findings(self, operator: Str?, exceptions: Exceptions) -> Audit {
 }
 
 fn Table.ambiguities(self, operator: Str?, exceptions: Exceptions) -> List<Ambiguity> {
+  proved require @are_exceptions_of(operator, exceptions)
+  claim every found in result { @confirms_tie(found) }
+  claim @covers_ties(operator, result)
+
   var found = List<Ambiguity>()
-  for left, left_name in @kinds {
-    for right, right_name in @kinds {
-      _ = @plan(exceptions, left, right) catch refusal {
-        if refusal is :ambiguous(tied) {
-          found.push(Ambiguity { operator, left: left_name, right: right_name, tied })
-        }
-      }
+  for left in 0..@kinds.size {
+    for right in 0..@kinds.size {
+      invariant every each in found { @confirms_tie(each) }
+      invariant @covers_ties_before(operator, found, (left, right))
+
+      if @ambiguity(operator, exceptions, left, right) is some(tie) { found.push(tie) }
     }
   }
 
   found
+}
+
+fn Table.ambiguity(
+  self,
+  operator: Str?,
+  exceptions: Exceptions,
+  left: Size,
+  right: Size,
+) -> Ambiguity? {
+  proved require @are_exceptions_of(operator, exceptions)
+  proved require left < @kinds.size and right < @kinds.size
+  claim (result is not none) == @is_tie(@kinds[left], operator, @kinds[right])
+  claim if result is some(found) {
+    found.operator == operator
+      and found.left == @kinds[left]
+      and found.right == @kinds[right]
+      and @confirms_tie(found)
+  }
+
+  proof narrowest_by_name(
+    self,
+    [@kinds[left], @kinds[right]],
+    [left, right],
+    @ordinary[left][right],
+  )
+  proof if operator is some(name) { exception_by_name(self, name, exceptions, left, right) }
+  _ = @plan(exceptions, left, right) catch refusal {
+    if refusal is :ambiguous(tied) {
+      return Ambiguity { operator, left: @kinds[left], right: @kinds[right], tied }
+    }
+  }
+
+  none
 }
 
 fn Table.regroupings(self, operator: Str?, exceptions: Exceptions) -> List<Regrouping> {

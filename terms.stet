@@ -141,6 +141,42 @@ pub spec fn Table.kind_of(self, left: Text?, operator: Str?, right: Text?) -> Te
   )
 }
 
+// The ordinary rule decides what these operands widen to.
+pub spec fn Table.widens_as_usual(self, left: Text, operator: Str?, right: Text) -> Bool {
+  name = operator else return true
+  @is_ordinary(left, name, right) or @effect_on(left, name, right) is some(:compares(_))
+}
+
+// The operands have kinds in common, but none of those is the narrowest, and no case settles it.
+pub spec fn Table.is_tie(self, left: Text, operator: Str?, right: Text) -> Bool {
+  opaque
+
+  @widens_as_usual(left, operator, right)
+    and not @has_narrowest([left, right])
+    and any kind in @kinds { @all_widen([left, right], kind) }
+}
+
+// The finding is a tie, and names all the tied kinds.
+pub spec fn Table.confirms_tie(self, found: Ambiguity) -> Bool {
+  opaque
+
+  @is_tie(found.left, found.operator, found.right)
+    and @are_tied([found.left, found.right], found.tied)
+}
+
+// Each pair that's a tie for this operator is among the findings.
+pub spec fn Table.covers_ties(self, operator: Str?, findings: [Ambiguity]) -> Bool {
+  every left in @kinds {
+    every right in @kinds {
+      if @is_tie(left, operator, right) {
+        any found in findings {
+          found.operator == operator and found.left == left and found.right == right
+        }
+      }
+    }
+  }
+}
+
 // The finding gives the right result for each of its groupings, and they differ.
 pub spec fn Table.confirms(self, found: Regrouping) -> Bool {
   found.left_first == @left_first(found.operator, found.first, found.second, found.third)

@@ -80,3 +80,21 @@ proof fn cell_by_name(
   claim (cell else 0) < table.kinds.size
   claim table.kind_named(cell) == table.kind_of(table.kinds[left], operator, table.kinds[right])
 }
+
+// The findings have each of this operator's ties whose pair of numbers comes before `end`.
+spec fn Table.covers_ties_before(
+  self,
+  operator: Str?,
+  findings: [Ambiguity],
+  end: (Int, Int),
+) -> Bool {
+  every left in 0..@kinds.size {
+    every right in 0..@kinds.size {
+      if (left, right) < end and @is_tie(@kinds[left], operator, @kinds[right]) {
+        any found in findings {
+          found.operator == operator and found.left == @kinds[left] and found.right == @kinds[right]
+        }
+      }
+    }
+  }
+}
