@@ -155,12 +155,13 @@ fn Table.ambiguity(
 
 fn Table.regroupings(self, operator: Str?, exceptions: Exceptions) -> List<Regrouping> {
   proved require @are_exceptions_of(operator, exceptions)
-  claim every found in result { @confirms(found) }
+  claim every each in result { @confirms(each) }
   claim @covers(operator, result)
 
   grid = @grid(exceptions)
   proof grid_by_name(self, operator, exceptions, grid)
-  grouping.changed_triples(grid).map(((a, b, c)) => Regrouping {
+  triples = grouping.changed_triples(grid)
+  found = triples.map(((a, b, c)) => Regrouping {
     operator,
     first: @kinds[a],
     second: @kinds[b],
@@ -168,15 +169,20 @@ fn Table.regroupings(self, operator: Str?, exceptions: Exceptions) -> List<Regro
     left_first: @name_of(grouping.left_first(grid, a, b, c)),
     right_first: @name_of(grouping.right_first(grid, a, b, c)),
   })
+
+  proof triples_by_name(self, operator, grid, triples, found)
+  found
 }
 
 fn Table.grid(self, exceptions: Exceptions) -> Grid {
+  proved require use_kinds_below(exceptions, @kinds.size)
   claim @are_results(exceptions, result)
 
   List.filled_by(@kinds.size, left => @row(exceptions, left))
 }
 
 fn Table.row(self, exceptions: Exceptions, left: Size) -> List<Size?> {
+  proved require use_kinds_below(exceptions, @kinds.size)
   proved require left < @kinds.size
   claim result.size == @kinds.size
     and every right in 0..result.size { result[right] == @numbered_result(exceptions, left, right) }
@@ -185,6 +191,7 @@ fn Table.row(self, exceptions: Exceptions, left: Size) -> List<Size?> {
 }
 
 fn Table.result_of(self, exceptions: Exceptions, left: Size, right: Size) -> Size? {
+  proved require use_kinds_below(exceptions, @kinds.size)
   proved require left < @kinds.size and right < @kinds.size
   claim result == @numbered_result(exceptions, left, right)
 
@@ -192,4 +199,8 @@ fn Table.result_of(self, exceptions: Exceptions, left: Size, right: Size) -> Siz
   plan.gives
 }
 
-fn Table.name_of(self, kind: Size?) -> Text? { @kinds[try kind] }
+fn Table.name_of(self, kind: Size?) -> Text? {
+  proved require if kind is some(number) { number < @kinds.size }
+
+  @kinds[try kind]
+}

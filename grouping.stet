@@ -4,10 +4,18 @@
 pub type Grid = List<List<Size?>>
 
 // The result of (a + b) + c.
-pub fn left_first(grid: Grid, a: Size, b: Size, c: Size) -> Size? { grid[try grid[a][b]][c] }
+pub fn left_first(grid: Grid, a: Size, b: Size, c: Size) -> Size? {
+  proved require is_closed(grid) and a < grid.size and b < grid.size and c < grid.size
+
+  grid[try grid[a][b]][c]
+}
 
 // The result of a + (b + c).
-pub fn right_first(grid: Grid, a: Size, b: Size, c: Size) -> Size? { grid[a][try grid[b][c]] }
+pub fn right_first(grid: Grid, a: Size, b: Size, c: Size) -> Size? {
+  proved require is_closed(grid) and a < grid.size and b < grid.size and c < grid.size
+
+  grid[a][try grid[b][c]]
+}
 
 pub fn changed_triples(grid: Grid) -> List<(Size, Size, Size)> {
   proved require is_closed(grid)
@@ -37,7 +45,8 @@ pub spec fn is_closed(grid: Grid) -> Bool {
 }
 
 pub spec fn is_changed(grid: Grid, a: Size, b: Size, c: Size) -> Bool {
-  a < grid.size
+  is_closed(grid)
+    and a < grid.size
     and b < grid.size
     and c < grid.size
     and left_first(grid, a, b, c) != right_first(grid, a, b, c)

@@ -65,7 +65,7 @@ pub fn Order.route(self, from: Size, to: Size) -> List<Step> {
 // Returns each kind that all the operands widen to, unless a narrower one would do too. If there's
 // more than one, they're equally narrow.
 pub fn Order.narrowest(self, operands: [Size]) -> List<Size> {
-  require every operand in operands { operand < @size }
+  proved require every operand in operands { operand < @size }
   claim @are_narrowest(operands, result, @size)
 
   var found = List<Size>()
@@ -82,7 +82,7 @@ pub fn Order.narrowest(self, operands: [Size]) -> List<Size> {
 }
 
 fn Order.is_common(self, operands: [Size], kind: Size) -> Bool {
-  require kind < @size, every operand in operands { operand < @size }
+  proved require kind < @size and every operand in operands { operand < @size }
   claim result == @all_reach(operands, kind)
 
   operands.all(operand => @widens(operand, kind))
@@ -97,6 +97,7 @@ fn routes_to(exits: [List<Step>], to: Size) -> List<Route?> {
   for from in reverse 0..to {
     // Every step goes up, so the routes that this kind builds on are already final.
     invariant are_best(exits, routes, to, from)
+    invariant are_short(routes)
 
     routes[from] = best_route(exits[from], routes)
   }
@@ -106,6 +107,7 @@ fn routes_to(exits: [List<Step>], to: Size) -> List<Route?> {
 
 // Chooses among the steps out of one kind, given the routes from all the kinds above it.
 fn best_route(steps: [Step], routes: [Route?]) -> Route? {
+  proved require are_short(routes)
   proved require every step in steps { step.to < routes.size }
   claim is_best(steps, routes, result)
 

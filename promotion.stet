@@ -5,6 +5,10 @@
 
 pub module
 
+// A user's rules and questions may come from outside, so every index and loop has to be proved.
+must only panic explicitly
+must terminate
+
 part rules, special_cases, audit, reports, terms, proofs/table, proofs/cases, proofs/audit
 
 import ./order { Order, Step, are_exits, best_of_all_routes, losses, none_is_narrower }
@@ -83,13 +87,14 @@ pub type Table {
 }
   claim is_numbering(@kinds, @numbers) and @order.size == @kinds.size
   claim are_numbered(@steps, @order.exits, @kinds, @numbers)
-  claim every _, exceptions in @exceptions { give_kinds_below(exceptions, @kinds.size) }
+  claim every _, exceptions in @exceptions { use_kinds_below(exceptions, @kinds.size) }
   claim every operator: Text { @exceptions.has(operator) == @rules.operators.has(operator) }
   claim every operator, exceptions in @exceptions {
     are_declared(exceptions, operator, @rules.special_cases, @kinds)
   }
   claim are_adaptations(@rules.literals, @adaptations, @rules, @mode, @kinds)
   claim are_allowed(@steps, @rules, @mode)
+  claim every _, targets in @adaptations { targets.size > 0 }
   claim are_pairs_of(@order, @ordinary)
   claim if @mode == :strict {
     every step in @steps { not step.is_lossy }
@@ -271,6 +276,9 @@ pub fn Table.settle(self, kind: Str) -> Conversion fails Refusal {
 
 // Reads one cell of an operator's table.
 fn Table.plan(self, exceptions: Exceptions, left: Size, right: Size) -> Plan fails Refusal {
+  proved require left < @kinds.size and right < @kinds.size
+  proved require use_kinds_below(exceptions, @kinds.size)
+
   exception = @exception_for(exceptions, left, right) else return @ordinary_plan(left, right)
   match exception {
     :planned(plan) => {
@@ -284,11 +292,15 @@ fn Table.plan(self, exceptions: Exceptions, left: Size, right: Size) -> Plan fai
 }
 
 fn Table.ordinary_plan(self, left: Size, right: Size) -> Plan fails Refusal {
+  proved require left < @kinds.size and right < @kinds.size
+
   kind = @only(@ordinary[left][right])
   Plan { left: kind, right: kind, gives: kind }
 }
 
 fn Table.only(self, narrowest: [Size]) -> Size fails Refusal {
+  proved require every kind in narrowest { kind < @kinds.size }
+
   match narrowest {
     [] => fail :no_common_kind
     [kind] => kind
@@ -297,6 +309,8 @@ fn Table.only(self, narrowest: [Size]) -> Size fails Refusal {
 }
 
 fn Table.check_route(self, from: Size, to: Size) fails Refusal {
+  proved require from < @kinds.size and to < @kinds.size
+
   if not @order.widens(from, to) { fail :no_route(@kinds[from], @kinds[to]) }
 }
 
@@ -308,9 +322,14 @@ fn Table.number_of(self, kind: Str) -> Size fails Refusal {
   @numbers.get(kind) else fail :unknown_kind(kind)
 }
 
-fn Table.names_of(self, kinds: [Size]) -> List<Text> { kinds.map(kind => @kinds[kind]) }
+fn Table.names_of(self, kinds: [Size]) -> List<Text> {
+  proved require every kind in kinds { kind < @kinds.size }
+
+  kinds.map(kind => @kinds[kind])
+}
 
 fn Table.convert(self, from: Size, to: Size) -> Conversion fails Refusal {
+  proved require from < @kinds.size and to < @kinds.size
   claim succeeds == @order.reaches(from, to)
   claim if succeeds {
     cost(result) == (losses(@order.route(from, to)), @order.route(from, to).size)
@@ -321,21 +340,29 @@ fn Table.convert(self, from: Size, to: Size) -> Conversion fails Refusal {
   }
 
   @check_route(from, to)
-  steps = @order.route(from, to).map(step => @widening_of(step))
-  prove every step in @order.route(from, to) { @steps.has(@widening_of(step)) } by {
-    an_exit_is_a_step(self, step)
-  }
+  route = @order.route(from, to)
+  prove every step in route { @steps.has(@widening_of(step)) } by { an_exit_is_a_step(self, step) }
+  steps = route.map(step => @widening_of(step))
+  Conversion { from: @kind_at(from), to: @kind_at(to), steps }
+}
 
-  Conversion { from: @kinds[from], to: @kinds[to], steps }
+// Indexing in `convert` itself makes `stet prove` stop with an internal error about its cache.
+fn Table.kind_at(self, number: Size) -> Text {
+  proved require number < @kinds.size
+
+  @kinds[number]
 }
 
 fn Table.widening_of(self, step: Step) -> Widening {
+  proved require step.to < @kinds.size
+
   Widening { from: @kinds[step.from], to: @kinds[step.to], is_lossy: step.is_lossy }
 }
 
 // Lists the steps out of each kind, in the order that they were declared.
 fn exits_of(widenings: [Widening], kinds: [Text], numbers: Map<Text, Size>) -> List<List<Step>>
     fails RulesError {
+  proved require every widening in widenings { goes_up(widening, kinds) }
   proved require is_numbering(kinds, numbers)
   claim if succeeds {
     are_exits(result) and are_numbered(widenings, result, kinds, numbers)
@@ -361,10 +388,14 @@ fn Rules.adaptations(
 ) -> Map<Size, List<Size>> fails RulesError {
   proved require is_numbering(kinds, numbers) and @literals.all_distinct(literal => literal.name)
   claim if succeeds { are_adaptations(@literals, result, self, mode, kinds) }
+  claim if succeeds {
+    every _, targets in result { targets.size > 0 }
+  }
 
   var adaptations = Map<Size, List<Size>>()
   for at, literal in @literals {
     invariant are_adaptations(@literals[..at], adaptations, self, mode, kinds)
+    invariant every _, each in adaptations { each.size > 0 }
 
     targets = @typed_targets(literal, mode).map(kind => declared_number(numbers, kind))
     adaptations[declared_number(numbers, literal.name)] = targets

@@ -97,6 +97,12 @@ fn Rules.kinds_narrow_first(self) -> List<Text> fails RulesError {
     every name: Text { result.has(name) == @has_kind(name) }
   }
 
+  claim if succeeds {
+    every step: Widening {
+      if @declares(step) { goes_up(step, result) }
+    }
+  }
+
   claim if succeeds { @literals.all_distinct(literal => literal.name) }
 
   names = @literal_names() + @kinds
@@ -105,15 +111,18 @@ fn Rules.kinds_narrow_first(self) -> List<Text> fails RulesError {
   check_losses_agree(steps)
   @check_literals()
 
-  var narrower = List.filled(names.size, List<Int>())
-  for step in steps {
+  edges: List<(Int, Int)> = steps.map(step => {
     from = declared_number(numbers, step.from)
-    narrower[declared_number(numbers, step.to)].push(from)
-  }
+    (declared_number(numbers, step.to), from)
+  })
+
+  narrower = Graph.from_edges(names.size, edges) else too_many_rules()
 
   // In a cycle no kind is narrower than another, so none of them could ever be a result.
-  sorted = Graph.of_lists(narrower).reverse_toposort() catch cycle {
-    fail :cycle(cycle.nodes.reversed().map(node => names[node]))
+  sorted = narrower.reverse_toposort() catch cycle {
+    fail :cycle(cycle.nodes.reversed().map(node => {
+      names.get(Int(node)) else panic("a cycle has only the graph's own nodes")
+    }))
   }
 
   prove every name: Text { names.has(name) == @has_kind(name) }
@@ -121,8 +130,19 @@ fn Rules.kinds_narrow_first(self) -> List<Text> fails RulesError {
   prove every node in 0..names.size { sorted.has(u32(node)) }
   kinds = sorted.map(node => names[node])
   prove every node in 0..names.size { kinds.has(names[node]) }
+  prove every edge in edges {
+    every at in 0..sorted.size {
+      if sorted[at] == edge.0 {
+        any earlier in 0..at { sorted[earlier] == edge.1 }
+      }
+    }
+  }
+
+  prove every at in 0..steps.size { goes_up(steps[at], kinds) }
   kinds
 }
+
+fn too_many_rules() -> never { panic("a table can't have over 2^30 kinds or steps") }
 
 // A typed value that became a literal could then adapt to a narrower kind, with no loss reported.
 fn Rules.check_literals(self) fails RulesError {

@@ -55,14 +55,14 @@ fn Rules.exceptions(
   numbers: Map<Text, Size>,
   lenient: Order,
 ) -> Map<Text, Exceptions> fails RulesError {
-  proved require is_numbering(kinds, numbers)
+  proved require is_numbering(kinds, numbers) and lenient.size == kinds.size
   claim if succeeds {
     every operator: Text { result.has(operator) == @operators.has(operator) }
   }
 
   claim if succeeds {
     every operator, exceptions in result {
-      give_kinds_below(exceptions, kinds.size)
+      use_kinds_below(exceptions, kinds.size)
         and are_declared(exceptions, operator, @special_cases, kinds)
     }
   }
@@ -78,7 +78,7 @@ fn Rules.exceptions(
 
   for at, case in @special_cases {
     invariant every name: Text { by_operator.has(name) == @operators.has(name) }
-    invariant every _, each in by_operator { give_kinds_below(each, kinds.size) }
+    invariant every _, each in by_operator { use_kinds_below(each, kinds.size) }
     invariant every operator, each in by_operator {
       are_declared(each, operator, @special_cases[..at], kinds)
     }
@@ -111,20 +111,20 @@ fn SpecialCase.add_to(
   numbers: Map<Text, Size>,
   lenient: Order,
 ) fails RulesError {
-  proved require is_numbering(kinds, numbers)
-  proved require give_kinds_below(exceptions, kinds.size)
-  claim give_kinds_below(exceptions, kinds.size)
+  proved require is_numbering(kinds, numbers) and lenient.size == kinds.size
+  proved require use_kinds_below(exceptions, kinds.size)
+  claim use_kinds_below(exceptions, kinds.size)
   claim if succeeds {
     has_added(old exceptions, exceptions, @effect, @left, @right, kinds)
   }
 
   for row, left in @left {
-    invariant give_kinds_below(exceptions, kinds.size)
+    invariant use_kinds_below(exceptions, kinds.size)
     invariant has_added(old exceptions, exceptions, @effect, @left[..row], @right, kinds)
 
     spec before = exceptions
     for column, right in @right {
-      invariant give_kinds_below(exceptions, kinds.size)
+      invariant use_kinds_below(exceptions, kinds.size)
       invariant has_added(before, exceptions, @effect, [left], @right[..column], kinds)
 
       pair = (declared_number(numbers, left), declared_number(numbers, right))
@@ -143,6 +143,8 @@ fn Effect.exception(
   numbers: Map<Text, Size>,
   lenient: Order,
 ) -> Exception fails RulesError {
+  proved require every _, number in numbers { number < lenient.size }
+
   signature = match self {
     :gives(kind) => Signature { left, right, gives: kind }
     :converts(signature) => signature
@@ -159,6 +161,8 @@ fn Effect.exception(
 
 fn reachable_number(from: Str, to: Str, numbers: Map<Text, Size>, order: Order) -> Size
     fails RulesError {
+  proved require every _, number in numbers { number < order.size }
+
   number = declared_number(numbers, to)
   if not order.widens(declared_number(numbers, from), number) { fail :cannot_convert(from, to) }
   number

@@ -2,10 +2,10 @@
 
 part of promotion
 
-spec fn give_kinds_below(exceptions: Exceptions, end: Int) -> Bool {
+spec fn use_kinds_below(exceptions: Exceptions, end: Int) -> Bool {
   every _, exception in exceptions {
     match exception {
-      :planned(plan) => plan.gives < end
+      :planned(plan) => plan.left < end and plan.right < end and plan.gives < end
       :compares(kind) => kind < end
       :forbidden => true
     }
@@ -95,6 +95,50 @@ spec fn Table.covers_ties_before(
           found.operator == operator and found.left == @kinds[left] and found.right == @kinds[right]
         }
       }
+    }
+  }
+}
+
+spec fn Table.is_about(
+  self,
+  found: Regrouping,
+  operator: Str?,
+  triple: (Size, Size, Size),
+) -> Bool {
+  found.operator == operator
+    and is_number_of(triple.0, found.first, @kinds)
+    and is_number_of(triple.1, found.second, @kinds)
+    and is_number_of(triple.2, found.third, @kinds)
+}
+
+// A finding for each of the grid's changed triples is one for each triple that changes by name.
+proof fn triples_by_name(
+  table: Table,
+  operator: Str?,
+  grid: Grid,
+  triples: [(Size, Size, Size)],
+  findings: [Regrouping],
+) {
+  require table.is_grid_of(operator, grid), grouping.are_changed(grid, triples, (grid.size, 0, 0))
+  require findings.size == triples.size
+  require every at in 0..triples.size { table.is_about(findings[at], operator, triples[at]) }
+  claim table.covers(operator, findings)
+
+  spec kinds = table.kinds
+  prove every a in 0..grid.size {
+    every b in 0..grid.size {
+      every c in 0..grid.size {
+        if table.left_first(operator, kinds[a], kinds[b], kinds[c])
+            != table.right_first(operator, kinds[a], kinds[b], kinds[c]) {
+          any found in findings { table.is_about(found, operator, (a, b, c)) }
+        }
+      }
+    }
+  } by {
+    prove grouping.is_changed(grid, a, b, c)
+    prove triples.has((a, b, c))
+    if triples.find((a, b, c)) is some(at) {
+      prove table.is_about(findings[at], operator, (a, b, c))
     }
   }
 }

@@ -81,3 +81,10 @@ pub proof fn none_is_narrower(
     widening_chains(order, found[below], other, found[at])
   }
 }
+
+// Every step goes up, so a route has fewer steps than there are kinds from its start on.
+spec fn are_short(routes: [Route?]) -> Bool {
+  every from in 0..routes.size {
+    if routes[from] is some(route) { 0 <= route.losses <= route.length < routes.size - from }
+  }
+}

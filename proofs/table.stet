@@ -143,3 +143,12 @@ proof fn only_one_is_narrowest(table: Table, operands: [Text], kind: Text) {
     if table.is_narrowest(operands, other) { other == kind }
   }
 }
+
+// The kind that the widening starts from is listed before the one that it leads to.
+spec fn goes_up(widening: Widening, kinds: [Text]) -> Bool {
+  every to in 0..kinds.size {
+    if kinds[to] == widening.to {
+      any from in 0..to { kinds[from] == widening.from }
+    }
+  }
+}
