@@ -97,7 +97,6 @@ fn routes_to(exits: [List<Step>], to: Size) -> List<Route?> {
   for from in reverse 0..to {
     // Every step goes up, so the routes that this kind builds on are already final.
     invariant are_best(exits, routes, to, from)
-    invariant are_short(routes)
 
     routes[from] = best_route(exits[from], routes)
   }

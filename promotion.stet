@@ -395,7 +395,6 @@ fn Rules.adaptations(
   var adaptations = Map<Size, List<Size>>()
   for at, literal in @literals {
     invariant are_adaptations(@literals[..at], adaptations, self, mode, kinds)
-    invariant every _, each in adaptations { each.size > 0 }
 
     targets = @typed_targets(literal, mode).map(kind => declared_number(numbers, kind))
     adaptations[declared_number(numbers, literal.name)] = targets

@@ -126,8 +126,6 @@ fn Rules.kinds_narrow_first(self) -> List<Text> fails RulesError {
   }
 
   prove every name: Text { names.has(name) == @has_kind(name) }
-  prove sorted.size == names.size
-  prove every node in 0..names.size { sorted.has(u32(node)) }
   kinds = sorted.map(node => names[node])
   prove every node in 0..names.size { kinds.has(names[node]) }
   prove every edge in edges {

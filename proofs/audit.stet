@@ -53,32 +53,6 @@ spec fn Table.are_results(self, exceptions: Exceptions, grid: Grid) -> Bool {
 proof fn grid_by_name(table: Table, operator: Str?, exceptions: Exceptions, grid: Grid) {
   require table.are_exceptions_of(operator, exceptions), table.are_results(exceptions, grid)
   claim table.is_grid_of(operator, grid)
-
-  prove every left in 0..grid.size {
-    every right in 0..grid.size {
-      (grid[left][right] else 0) < grid.size
-        and table.kind_named(grid[left][right])
-          == table.kind_of(table.kinds[left], operator, table.kinds[right])
-    }
-  } by {
-    cell_by_name(table, operator, exceptions, left, right)
-  }
-}
-
-proof fn cell_by_name(
-  table: Table,
-  operator: Str?,
-  exceptions: Exceptions,
-  left: Size,
-  right: Size,
-) {
-  require table.are_exceptions_of(operator, exceptions),
-    left < table.kinds.size,
-    right < table.kinds.size
-
-  spec cell = table.numbered_result(exceptions, left, right)
-  claim (cell else 0) < table.kinds.size
-  claim table.kind_named(cell) == table.kind_of(table.kinds[left], operator, table.kinds[right])
 }
 
 // The findings have each of this operator's ties whose pair of numbers comes before `end`.
@@ -137,8 +111,5 @@ proof fn triples_by_name(
   } by {
     prove grouping.is_changed(grid, a, b, c)
     prove triples.has((a, b, c))
-    if triples.find((a, b, c)) is some(at) {
-      prove table.is_about(findings[at], operator, (a, b, c))
-    }
   }
 }

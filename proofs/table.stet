@@ -43,11 +43,6 @@ spec fn Table.are_numbers_of(self, operands: [Text], numbers: [Size]) -> Bool {
   }
 }
 
-proof fn common_by_name(table: Table, operands: [Text], numbers: [Size], kind: Size) {
-  require table.are_numbers_of(operands, numbers), kind < table.kinds.size
-  claim table.all_widen(operands, table.kinds[kind]) == table.order.all_reach(numbers, kind)
-}
-
 // What it means, in names, for the order to find no narrowest kind, one or several.
 proof fn narrowest_by_name(table: Table, operands: [Text], numbers: [Size], found: [Size]) {
   require table.are_numbers_of(operands, numbers)
@@ -64,8 +59,6 @@ proof fn narrowest_by_name(table: Table, operands: [Text], numbers: [Size], foun
 
   prove every kind in 0..table.kinds.size {
     table.all_widen(operands, table.kinds[kind]) == table.order.all_reach(numbers, kind)
-  } by {
-    common_by_name(table, operands, numbers, kind)
   }
 
   prove every at in 0..found.size { table.is_minimal(operands, table.kinds[found[at]]) } by {
