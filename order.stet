@@ -47,14 +47,16 @@ pub fn Order.route(self, from: Size, to: Size) -> List<Step> {
     and best.length == result.size
 
   var steps = List<Step>(), at = from
-  while @routes[to][at] is some(route) and route.first is some(step) {
-    invariant at < @size and is_route(@exits, steps, from, at)
+
+  // Every step goes up, so there are no more of them than this.
+  for lowest in from..to {
+    invariant lowest <= at < @size and is_route(@exits, steps, from, at)
     invariant @routes[to][from] is some(best)
       and @routes[to][at] is some(rest)
       and best.losses == losses(steps) + rest.losses
       and best.length == steps.size + rest.length
-    decreases @size - at
 
+    step = @routes[to][at]?.first else break
     steps.push(step)
     at = step.to
   }
