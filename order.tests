@@ -2,6 +2,8 @@ fn exact(from: Size, to: Size) -> Step { Step { from, to, is_lossy: false } }
 fn lossy(from: Size, to: Size) -> Step { Step { from, to, is_lossy: true } }
 
 fn order_of(size: Size, steps: [Step]) -> Order {
+  require every step in steps { step.to < size }
+
   Order(List.filled_by(size, kind => steps.filter(step => step.from == kind)))
 }
 
