@@ -29,3 +29,21 @@ test "an error names the kinds that it's about" {
   expect "{RulesError.cycle(["a", "b"])}" == "these kinds widen in a circle: a, b"
   expect "{RulesError.conflicting_cases("+", "a", "b")}" == "two special cases disagree about a + b"
 }
+
+test "a question about what wasn't declared says so" {
+  expect "{Refusal.unknown_kind("a")}" == "no kind is named a"
+  expect "{Refusal.unknown_operator("+")}" == "no operator is named +"
+  expect "{Refusal.no_operands}" == "there are no operands"
+}
+
+fn message(error: RulesError) -> Text { "{error}" }
+
+test message {
+  :duplicate_kind("a")            => "the kind a is declared twice"
+  :undeclared_kind("a")           => "the kind a isn't declared"
+  :not_typed("a")                 => "the literal a is used where a typed kind is needed"
+  :both_exact_and_lossy("a", "b") => "the widening from a to b is both exact and lossy"
+  :duplicate_operator("+")        => "the operator + is declared twice"
+  :undeclared_operator("+")       => "the operator + isn't declared"
+  :cannot_convert("a", "b")       => "a special case needs a to widen to b, and it doesn't"
+}
