@@ -65,6 +65,7 @@ pub fn Table.audit(self) -> Audit {
     }
 
     more = @findings(operator, exceptions)
+    proof joining_loses_no_finding(self, audit, more)
     audit.ambiguities.append(more.ambiguities)
     audit.regroupings.append(more.regroupings)
   }

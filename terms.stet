@@ -166,6 +166,8 @@ pub spec fn Table.confirms_tie(self, found: Ambiguity) -> Bool {
 
 // Each pair that's a tie for this operator is among the findings.
 pub spec fn Table.covers_ties(self, operator: Str?, findings: [Ambiguity]) -> Bool {
+  opaque
+
   every left in @kinds {
     every right in @kinds {
       if @is_tie(left, operator, right) {
@@ -186,6 +188,8 @@ pub spec fn Table.confirms(self, found: Regrouping) -> Bool {
 
 // Each triple whose grouping changes this operator's result is among the findings.
 pub spec fn Table.covers(self, operator: Str?, findings: [Regrouping]) -> Bool {
+  opaque
+
   every a in @kinds {
     every b in @kinds {
       every c in @kinds {

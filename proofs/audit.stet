@@ -113,3 +113,18 @@ proof fn triples_by_name(
     prove triples.has((a, b, c))
   }
 }
+
+proof fn joining_loses_no_finding(table: Table, first: Audit, second: Audit) {
+  claim every operator: Text? {
+    if table.covers_ties(operator, first.ambiguities)
+        or table.covers_ties(operator, second.ambiguities) {
+      table.covers_ties(operator, first.ambiguities + second.ambiguities)
+    }
+  }
+
+  claim every operator: Text? {
+    if table.covers(operator, first.regroupings) or table.covers(operator, second.regroupings) {
+      table.covers(operator, first.regroupings + second.regroupings)
+    }
+  }
+}
