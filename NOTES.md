@@ -25,6 +25,7 @@ SPEC.md leaves these open. Each says what the package does today.
 - A special case may have an empty side. It then covers nothing, but its names still have to be declared.
 - No typed kind may widen to a literal, and a literal's default has to be typed.
 - A literal may adapt to another literal. A lossy adaptation is declared as a lossy widening from the literal, and is tried after the ones that the literal lists.
+- In fitting a special case, a literal only counts as a kind that it becomes in one step. If `whole` only adapts to `int`, then `long % whole` fits a case for `long % int`, and not one for `long % long`.
 - Of two routes that cost the same, the one whose step was declared first wins, at the point where they part. A literal's adaptations count as declared before the widenings.
 - `:compares` leaves two literals as literals, and `:gives` does that for a literal that its case names. The caller settles them.
 - Names are compared exactly, and an operator that wasn't declared is refused.

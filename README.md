@@ -61,13 +61,33 @@ A question with no answer fails with a `Refusal`, such as `:no_common_kind` or `
 - Two literals count as their defaults.
 
 ## What's proved
-- Where no special case applies, `combine` and `common` answer exactly when there's one narrowest kind that all the operands widen to, and they give that kind. So a tie is always refused.
-- Every step in an answer is one that you declared, and an operand's steps join up from its `from` to its `to`. In strict mode none of them is lossy.
+These hold for any table that's built, and are stated in terms of the `Rules` that you gave it. terms.stet has the definitions.
+- The table has just the kinds, operators and steps that you declared, less the lossy steps in strict mode.
+- Where none of your special cases applies, `combine` and `common` answer exactly when there's one narrowest kind that all the operands widen to, and they give that kind. A tie is refused as `:ambiguous`, with all the tied kinds and no others. They only say `:no_common_kind` if there's none.
+- A special case applies just to the operands that it names, or that a literal adapts to as described above, and `combine` then does what its effect says. `mirrored` swaps the sides of any case.
+- Every step in an answer is one that you declared, and an operand's steps join up from its `from` to its `to`. In strict mode none of them is lossy, and `is_lossy` says yes exactly when one is.
 - If any allowed steps lead from one kind to another, `conversion` finds a route, and no other has fewer lossy steps, or as many and is shorter.
-- The audit reports every triple whose grouping changes the result that `combine` or `common` gives. Each one that it reports does change, and has the right two results.
-- By the ordinary rule, a literal beside a kind that it adapts to gives that kind.
+- A literal beside its default, or a typed kind that it adapts to, gives that kind. That's so under any operator, unless a case names that pair, or that kind with itself. `settle` gives a literal's default, and leaves a typed kind alone.
+- `results` has the kind that `combine` or `common` gives for each pair.
+- The audit reports every triple whose grouping changes that result. Each one that it reports does change, and has the right two results.
+- The audit reports every tie that no special case settles, with all the tied kinds, and calls nothing else a tie. `is_clean` says yes exactly when there's no finding of either sort.
+- Every loop ends, and no index, sum or other check in the package's own code can fail.
 
-These are about calls that return: that none panics is only tested. Also only tested are which rules are accepted, which special case applies and what it does, the audit's list of ties, `results`, the kind that `settle` picks, and all printed text. Beside the examples, tests compare pairs, columns and audits with a slow, plain model on random rules.
+### Where it can still panic
+`stet add` counts 3 calls of `panic`. All are in `Table(rules, mode)`, as it sorts the kinds, and none is proved to be unreachable:
+- `too_many_rules`, in rules.stet, for more than 2^30 kinds or steps.
+- One in `kinds_narrow_first`, in the same file, in case Stet's graph library reports a cycle through a node that doesn't exist.
+- One inside that library. Its docs warn of a panic on an edge to a missing node, and the graph is built by a call that refuses such an edge.
+
+The proofs take the claims of Stet's libraries as given, such as that the sort is right. They don't rule out a panic inside those, or running out of memory.
+
+### What's only tested
+- Which rules are accepted, and the error for those that aren't. Tests spoil random rules, and compare the outcome with a plain list of their mistakes.
+- That `combine` and `common` give the same routes as `conversion`, which of two equally cheap routes wins, and the kinds that a `:no_route` names.
+- The order of kinds, operators, tied kinds and findings, and that no finding is repeated.
+- All printed text, by examples.
+
+The second and third are compared with a slow, plain model, as is every pair's answer and every audit. That's on random rules with up to eight kinds and three operators, in both modes.
 
 ## Size
 Building a table and auditing an operator both take time that grows with the cube of the number of kinds. With 100 kinds and four operators, building took 4 ms and a clean audit 16 ms. With 1,000 they took about 10 s each. `combine` takes under a microsecond if the routes are short. An audit holds all its findings in memory.

@@ -53,3 +53,12 @@ test "a case that names a literal beats one that it would adapt to" {
   expect table.combine("int", "/", "whole").kind == "int"
   expect table.combine("whole", "/", "int").kind == "float"
 }
+
+test "a literal doesn't fit a case for a kind that it only reaches in two steps" {
+  table = table_with([
+    special("float", "/", "float", :forbidden),
+    special("float", "/", "int", :gives("long")),
+  ])
+
+  expect table.combine("float", "/", "whole").kind == "long"
+}
