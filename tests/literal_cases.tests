@@ -1,4 +1,4 @@
-import promotion { Rules, Signature, SpecialCase, Table, exact }
+import promotion { Literal, Mode, Rules, Signature, SpecialCase, Table, exact, lossy }
 import ./samples { special }
 
 fn table_with(special_cases: [SpecialCase]) -> Table {
@@ -61,4 +61,49 @@ test "a literal doesn't fit a case for a kind that it only reaches in two steps"
   ])
 
   expect table.combine("float", "/", "whole").kind == "long"
+}
+
+// 0.1 is only roughly a float. Any two of these kinds have `text` in common.
+fn table_with_tenths(special_cases: [SpecialCase], mode: Mode) -> Table {
+  narrow: List<Text> = ["decimal", "float", "duration", "bool"]
+  rules = Rules {
+    kinds: narrow + ["text"],
+    widenings: narrow.map(kind => exact(kind, "text")) + [lossy("tenths", "float")],
+    literals: [Literal { name: "tenths", default_kind: "decimal" }],
+    operators: ["*", "<"],
+    special_cases,
+  }
+
+  Table(rules, mode)
+}
+
+test "strict mode refuses a case that a literal only fits with a loss" {
+  signature = Signature { left: "duration", right: "float", gives: "duration" }
+  case = special("duration", "*", "float", each(:gives("duration"), :converts(signature)))
+  cases = [case, case.mirrored()]
+  expect table_with_tenths(cases, :lenient).combine("duration", "*", "tenths").kind == "duration"
+
+  strict = table_with_tenths(cases, :strict)
+  expect strict.combine("duration", "*", "tenths") fails :no_route("tenths", "float")
+  expect strict.combine("tenths", "*", "duration") fails :no_route("tenths", "float")
+}
+
+test "a pair that a literal only fits with a loss is forbidden in both modes" {
+  table = table_with_tenths([special("float", "*", "float", :forbidden)], each(Mode.all))
+  expect table.combine("float", "*", "tenths") fails :forbidden
+}
+
+test "a comparison that a literal only fits with a loss has its own result in both modes" {
+  table = table_with_tenths([special("float", "<", "float", :compares("bool"))], each(Mode.all))
+  expect table.combine("float", "<", "tenths").kind == "bool"
+}
+
+test "strict mode prefers a case that a literal fits without a loss" {
+  cases = [
+    special("float", "*", "float", :gives("float")),
+    special("float", "*", "decimal", :gives("decimal")),
+  ]
+
+  expect table_with_tenths(cases, :lenient).combine("float", "*", "tenths").kind == "float"
+  expect table_with_tenths(cases, :strict).combine("float", "*", "tenths").kind == "decimal"
 }
