@@ -273,3 +273,16 @@ proof fn ordinary_result(table: Table, left: Text, operator: Text, right: Text, 
     only_one_is_narrowest(table, [left, right], kind)
   }
 }
+
+// Operands that a special case covers in lenient mode are never left to the ordinary rule.
+pub proof fn strict_mode_drops_no_case(
+  lenient: Table,
+  strict: Table,
+  left: Text,
+  operator: Text,
+  right: Text,
+) {
+  require lenient.mode == :lenient, strict.mode == :strict, lenient.rules == strict.rules
+  require lenient.effect_on(left, operator, right) is not none
+  claim not strict.is_ordinary(left, operator, right)
+}

@@ -1,0 +1,28 @@
+// Compares the two modes with each other, so these don't depend on how a literal fits a case.
+import promotion { Rules, SpecialCase, Table }
+import ./drawn { random_rules }
+
+// With every case forbidding its pairs, a refusal shows just where a case applies.
+fn all_forbidden(rules: Rules) -> Rules {
+  special_cases = rules.special_cases.map(case => SpecialCase { ..case, effect: :forbidden })
+  Rules { ..rules, special_cases }
+}
+
+fn is_forbidden(table: Table, left: Str, operator: Str, right: Str) -> Bool {
+  _ = table.combine(left, operator, right) catch refusal { return refusal == :forbidden }
+  false
+}
+
+test "strict mode never leaves a special case for the ordinary rule" (seed: u64) {
+  rules = all_forbidden(random_rules(seed))
+  (lenient, strict) = (Table(rules, :lenient), Table(rules, :strict))
+  for operator in rules.operators {
+    for left in lenient.kinds {
+      for right in lenient.kinds {
+        if is_forbidden(lenient, left, operator, right) {
+          expect strict.combine(left, operator, right) fails :forbidden
+        }
+      }
+    }
+  }
+}
