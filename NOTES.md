@@ -3,7 +3,7 @@
 ## Open questions
 SPEC.md leaves these open. Each says what the package does today.
 
-- **Does strict mode look for another result, or refuse the lenient one?** It looks for another. It works as if the lossy widenings had never been declared, so its result may be a different kind from lenient mode's.
+- **Does strict mode look for another result, or refuse the lenient one?** It looks for another. Its ordinary rule works as if the lossy widenings had never been declared, so its result may be a different kind from lenient mode's.
 - **What does "equally narrow" mean?** Kinds have no sizes, so one is narrower than another only if it widens to it. Two kinds that all operands reach are tied if nothing that they all reach is narrower than either, however many steps away each is.
 - **Does a special case cover kinds that widen to the ones it names?** No. Otherwise a case for `text + text` would capture `int + int` wherever numbers widen to text. Only literals adapt to a case.
 - **Does a literal's default break a tie?** No. If `int` beside `0.5` could be `decimal` or `float`, that's an error like any other tie.
@@ -17,10 +17,11 @@ SPEC.md leaves these open. Each says what the package does today.
 4. The steps that I'm given are ones that I declared, and they lead from my operand to the kind that it's needed as.
 5. Every triple whose grouping changes the result is reported, and no other is.
 6. A literal never widens a typed operand whose kind it can take, unless a special case says so.
+7. If a special case covers my operands in lenient mode, strict mode never leaves them to the ordinary rule.
 
 ## Other rules
 - The same rules are valid in both modes, so a cycle is refused even if one of its steps is lossy.
-- In strict mode, a special case that needs a lossy step is refused with `:no_route`. It doesn't fall back on the ordinary rule.
+- In strict mode, a special case that needs a lossy step is refused with `:no_route`. One that a literal only fits with a loss needs no such step if it forbids the pair, compares it, or has an exact route.
 - A widening or a special case may be repeated if the copies agree. A kind, a literal or an operator may not. `:gives` agrees with a `:converts` that has the same result and leaves both operands as they are.
 - A special case may have an empty side. It then covers nothing, but its names still have to be declared.
 - No typed kind may widen to a literal, and a literal's default has to be typed.

@@ -60,11 +60,14 @@ A question with no answer fails with a `Refusal`, such as `:no_common_kind` or `
 - If it can't, it tries its default and then its other kinds, in the order that you listed them.
 - Two literals count as their defaults.
 
+Strict mode tries this without the lossy steps first. If no case fits, the one that lenient mode would use still applies, and is refused if it needs a lossy step.
+
 ## What's proved
 These hold for any table that's built, and are stated in terms of the `Rules` that you gave it. terms.stet has the definitions.
 - The table has just the kinds, operators and steps that you declared, less the lossy steps in strict mode.
 - Where none of your special cases applies, `combine` and `common` answer exactly when there's one narrowest kind that all the operands widen to, and they give that kind. A tie is refused as `:ambiguous`, with all the tied kinds and no others. They only say `:no_common_kind` if there's none.
 - A special case applies just to the operands that it names, or that a literal adapts to as described above, and `combine` then does what its effect says. `mirrored` swaps the sides of any case.
+- Operands that a special case covers in lenient mode are never left to the ordinary rule in strict mode.
 - Every step in an answer is one that you declared, and an operand's steps join up from its `from` to its `to`. In strict mode none of them is lossy. `is_lossy` says yes exactly when some step is.
 - If any allowed steps lead from one kind to another, `conversion` finds a route, and no other has fewer lossy steps, or as many and is shorter.
 - A literal beside its default, or a typed kind that it adapts to, gives that kind. That's so under any operator, unless a case names that pair, or that kind with itself. `settle` gives a literal's default, and leaves a typed kind alone.

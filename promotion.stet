@@ -13,7 +13,7 @@ part rules, special_cases, audit, reports, terms, proofs/table, proofs/cases, pr
 
 import ./order { Order, Step, are_exits, best_of_all_routes, losses, none_is_narrower }
 
-// In strict mode, the lossy widenings are left out, as if they hadn't been declared.
+// In strict mode, no lossy widening is taken, and the ordinary rule ignores them.
 pub type Mode = lenient | strict
 
 // How an operand becomes the kind that it's needed as. There are no steps if it already is that.
@@ -76,8 +76,9 @@ pub type Table {
   pub readonly steps: List<Widening>,
   order: Order,
 
-  // For each literal, the typed kinds that it can become in one step, with its default first.
-  adaptations: Map<Size, List<Size>>,
+  // The adaptations that the mode allows, and all of them, whether they're lossy or not.
+  adaptations: Adaptations,
+  lenient_adaptations: Adaptations,
 
   // ordinary[left][right] has the narrowest kinds that both widen to.
   ordinary: List<List<List<Size>>>,
@@ -92,9 +93,12 @@ pub type Table {
   claim every operator, exceptions in @exceptions {
     are_declared(exceptions, operator, @rules.special_cases, @kinds)
   }
+  claim @rules.literals.all_distinct(literal => literal.name)
   claim are_adaptations(@rules.literals, @adaptations, @rules, @mode, @kinds)
+  claim are_adaptations(@rules.literals, @lenient_adaptations, @rules, :lenient, @kinds)
   claim are_allowed(@steps, @rules, @mode)
   claim every _, targets in @adaptations { targets.size > 0 }
+  claim every _, targets in @lenient_adaptations { targets.size > 0 }
   claim are_pairs_of(@order, @ordinary)
   claim if @mode == :strict {
     every step in @steps { not step.is_lossy }
@@ -117,11 +121,9 @@ pub fn Table.new(rules: Rules, mode: Mode) -> Table fails RulesError {
   steps = rules.steps().filter(step => mode == :lenient or not step.is_lossy)
   exits = exits_of(steps, kinds, numbers)
   adaptations = rules.adaptations(mode, proof_only(kinds), numbers)
+  lenient_adaptations = rules.adaptations(:lenient, proof_only(kinds), numbers)
   order = Order(exits)
-  ordinary = List.filled_by(order.size, left => {
-    List.filled_by(order.size, right => order.narrowest([left, right]))
-  })
-
+  ordinary = narrowest_of_each_pair(order)
   lenient = Order(exits_of(rules.steps(), kinds, numbers))
   exceptions = rules.exceptions(proof_only(kinds), numbers, lenient)
   Table {
@@ -132,6 +134,7 @@ pub fn Table.new(rules: Rules, mode: Mode) -> Table fails RulesError {
     steps,
     order,
     adaptations,
+    lenient_adaptations,
     ordinary,
     exceptions,
   }
@@ -169,9 +172,16 @@ pub fn Table.combine(self, left: Str, operator: Str, right: Str) -> Promotion fa
   spec effect = @effect_on(left, operator, right)
   claim if effect is some(:forbidden) { fails Refusal.forbidden }
   claim if effect is some(:gives(kind)) {
-    succeeds
-      and result.kind == kind
-      and @counted_as(left, operator, right) == some((result.operands[0].to, result.operands[1].to))
+    @counted_as(left, operator, right) is some((as_left, as_right))
+      and if @widens(left, as_left) and @widens(right, as_right) {
+        succeeds
+          and result.kind == kind
+          and result.operands[0].to == as_left
+          and result.operands[1].to == as_right
+      } else {
+        // The operands only fit the case by a step that the mode doesn't allow.
+        (fails Refusal.no_route(_, _)) and @rules.counted_as(left, operator, right, @mode) is none
+      }
   }
 
   claim if effect is some(:converts(to)) {
@@ -359,6 +369,14 @@ fn Table.widening_of(self, step: Step) -> Widening {
   Widening { from: @kinds[step.from], to: @kinds[step.to], is_lossy: step.is_lossy }
 }
 
+fn narrowest_of_each_pair(order: Order) -> List<List<List<Size>>> {
+  claim are_pairs_of(order, result)
+
+  List.filled_by(order.size, left => {
+    List.filled_by(order.size, right => order.narrowest([left, right]))
+  })
+}
+
 // Lists the steps out of each kind, in the order that they were declared.
 fn exits_of(widenings: [Widening], kinds: [Text], numbers: Map<Text, Size>) -> List<List<Step>>
     fails RulesError {
@@ -385,14 +403,14 @@ fn Rules.adaptations(
   mode: Mode,
   kinds: ProofOnly<List<Text>>,
   numbers: Map<Text, Size>,
-) -> Map<Size, List<Size>> fails RulesError {
+) -> Adaptations fails RulesError {
   proved require is_numbering(kinds, numbers) and @literals.all_distinct(literal => literal.name)
   claim if succeeds { are_adaptations(@literals, result, self, mode, kinds) }
   claim if succeeds {
     every _, targets in result { targets.size > 0 }
   }
 
-  var adaptations = Map<Size, List<Size>>()
+  var adaptations = Adaptations()
   for at, literal in @literals {
     invariant are_adaptations(@literals[..at], adaptations, self, mode, kinds)
 

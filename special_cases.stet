@@ -47,6 +47,9 @@ type Exception = planned(Plan) | compares(Size) | forbidden
 // One operator's exceptions, by the kinds of the left and right operands.
 type Exceptions = Map<(Size, Size), Exception>
 
+// For each literal, the typed kinds that it can become in one step, with its default first.
+type Adaptations = Map<Size, List<Size>>
+
 // Checks the operators and special cases, and works out each operator's exceptions. A conversion is
 // judged by the lenient order, so that the same rules are valid in both modes.
 fn Rules.exceptions(
@@ -168,14 +171,34 @@ fn reachable_number(from: Str, to: Str, numbers: Map<Text, Size>, order: Order) 
   number
 }
 
-// Finds the special case that names these operands, or else the first that their literals fit.
+// Finds the special case that applies to these operands. One that a literal only fits with a loss
+// still applies in strict mode, or the ordinary rule would silently answer in its place.
 fn Table.exception_for(self, exceptions: Exceptions, left: Size, right: Size) -> Exception? {
   claim result == @fitted_exception(exceptions, left, right)
 
   if exceptions.is_empty() { return none }
+  first_fit(exceptions, @adaptations, left, right)
+    else first_fit(exceptions, @lenient_adaptations, left, right)
+}
+
+// Finds the special case that names these operands, or else the first that their literals fit.
+fn first_fit(
+  exceptions: Exceptions,
+  adaptations: Adaptations,
+  left: Size,
+  right: Size,
+) -> Exception? {
+  proved require every _, targets in adaptations { targets.size > 0 }
+  claim result
+    == if first_fitted_pair(exceptions, adaptations, left, right) is some(pair) {
+      exceptions.get(pair)
+    } else {
+      none
+    }
+
   if exceptions.get((left, right)) is some(named) { return named }
-  for left_reading in @readings(left, right) {
-    for right_reading in @readings(right, left) {
+  for left_reading in readings(adaptations, left, right) {
+    for right_reading in readings(adaptations, right, left) {
       if exceptions.get((left_reading, right_reading)) is some(fitted) { return fitted }
     }
   }
@@ -184,11 +207,12 @@ fn Table.exception_for(self, exceptions: Exceptions, left: Size, right: Size) ->
 }
 
 // The typed kinds that an operand may stand for beside another, in order of preference.
-fn Table.readings(self, operand: Size, other: Size) -> List<Size> {
-  claim result == @numbered_readings(operand, other)
+fn readings(adaptations: Adaptations, operand: Size, other: Size) -> List<Size> {
+  proved require every _, targets in adaptations { targets.size > 0 }
+  claim result == numbered_readings(adaptations, operand, other)
 
-  kinds = @adaptations.get(operand) else return [operand]
-  if @adaptations.has(other) { return [kinds[0]] }
+  kinds = adaptations.get(operand) else return [operand]
+  if adaptations.has(other) { return [kinds[0]] }
 
   // Trying the rest too would let a case for `int % float` capture `int % 2`.
   if kinds.has(other) { [other] } else { kinds }

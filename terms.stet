@@ -98,21 +98,33 @@ pub spec fn Rules.has_case(self, left: Str, operator: Str, right: Str) -> Bool {
 }
 
 // What an operand may count as beside another, if no special case names the two as they are.
-pub spec fn Table.stands_for(self, operand: Text, other: Text) -> [Text] {
-  literal = @rules.literals.first_where(each => each.name == operand) else return [operand]
-  if @rules.is_literal(other) { return [literal.default_kind] }
-  choices = @rules.choices(literal, @mode)
+pub spec fn Rules.stands_for(self, operand: Text, other: Text, mode: Mode) -> [Text] {
+  literal = @literals.first_where(each => each.name == operand) else return [operand]
+  if @is_literal(other) { return [literal.default_kind] }
+  choices = @choices(literal, mode)
   if choices.has(other) { [other] } else { choices }
 }
 
-// The kinds under which a special case names these operands, or none if no case applies to them.
-pub spec fn Table.counted_as(self, left: Text, operator: Str, right: Text) -> (Text, Text)? {
+// The kinds under which a special case names these operands, by the steps that the mode allows.
+pub spec fn Rules.counted_as(
+  self,
+  left: Text,
+  operator: Str,
+  right: Text,
+  mode: Mode,
+) -> (Text, Text)? {
   opaque
 
-  if @rules.has_case(left, operator, right) { return (left, right) }
-  (lefts, rights) = (@stands_for(left, right), @stands_for(right, left))
-  as_left = try lefts.first_where(a => rights.any(b => @rules.has_case(a, operator, b)))
-  (as_left, try rights.first_where(b => @rules.has_case(as_left, operator, b)))
+  if @has_case(left, operator, right) { return (left, right) }
+  (lefts, rights) = (@stands_for(left, right, mode), @stands_for(right, left, mode))
+  as_left = try lefts.first_where(a => rights.any(b => @has_case(a, operator, b)))
+  (as_left, try rights.first_where(b => @has_case(as_left, operator, b)))
+}
+
+// The same, but by lossy steps if no others fit. It's none if no case applies to the operands.
+pub spec fn Table.counted_as(self, left: Text, operator: Str, right: Text) -> (Text, Text)? {
+  @rules.counted_as(left, operator, right, @mode)
+    else @rules.counted_as(left, operator, right, :lenient)
 }
 
 pub spec fn Table.knows(self, left: Str, operator: Str, right: Str) -> Bool {

@@ -78,7 +78,7 @@ spec fn has_added(
 // Each of these literals has its choices of kind, in order, and nothing else has any.
 spec fn are_adaptations(
   literals: [Literal],
-  adaptations: Map<Size, List<Size>>,
+  adaptations: Adaptations,
   rules: Rules,
   mode: Mode,
   kinds: [Text],
@@ -131,18 +131,34 @@ proof fn a_literal_reaches_its_choices(table: Table, number: Size) {
 }
 
 // `stands_for`, in numbers.
-spec fn Table.numbered_readings(self, operand: Size, other: Size) -> [Size] {
-  targets = @adaptations.get(operand) else return [operand]
-  if @adaptations.has(other) { return targets[..min(1, targets.size)] }
+spec fn numbered_readings(adaptations: Adaptations, operand: Size, other: Size) -> [Size] {
+  targets = adaptations.get(operand) else return [operand]
+  if adaptations.has(other) { return targets[..min(1, targets.size)] }
   if targets.has(other) { [other] } else { targets }
 }
 
-// `counted_as`, in numbers.
-spec fn Table.fitted_pair(self, exceptions: Exceptions, left: Size, right: Size) -> (Size, Size)? {
+// `Rules.counted_as`, in numbers.
+spec fn first_fitted_pair(
+  exceptions: Exceptions,
+  adaptations: Adaptations,
+  left: Size,
+  right: Size,
+) -> (Size, Size)? {
+  opaque
+
+  claim if result is some(pair) { exceptions.has(pair) }
+
   if exceptions.has((left, right)) { return (left, right) }
-  (lefts, rights) = (@numbered_readings(left, right), @numbered_readings(right, left))
+  lefts = numbered_readings(adaptations, left, right)
+  rights = numbered_readings(adaptations, right, left)
   as_left = try lefts.first_where(a => rights.any(b => exceptions.has((a, b))))
   (as_left, try rights.first_where(b => exceptions.has((as_left, b))))
+}
+
+// `Table.counted_as`, in numbers.
+spec fn Table.fitted_pair(self, exceptions: Exceptions, left: Size, right: Size) -> (Size, Size)? {
+  first_fitted_pair(exceptions, @adaptations, left, right)
+    else first_fitted_pair(exceptions, @lenient_adaptations, left, right)
 }
 
 spec fn Table.fitted_exception(
@@ -158,47 +174,78 @@ spec fn Table.fitted_exception(
   exceptions.get(try @fitted_pair(exceptions, left, right))
 }
 
-proof fn readings_by_name(table: Table, operand: Size, other: Size) {
+proof fn readings_by_name(
+  table: Table,
+  adaptations: Adaptations,
+  mode: Mode,
+  operand: Size,
+  other: Size,
+) {
+  require are_adaptations(table.rules.literals, adaptations, table.rules, mode, table.kinds)
   require operand < table.kinds.size, other < table.kinds.size
   claim are_numbers_of(
-    table.numbered_readings(operand, other),
-    table.stands_for(table.kinds[operand], table.kinds[other]),
+    numbered_readings(adaptations, operand, other),
+    table.rules.stands_for(table.kinds[operand], table.kinds[other], mode),
     table.kinds,
   )
-  claim every reading in table.numbered_readings(operand, other) {
-    table.order.reaches(operand, reading)
-  }
-
-  a_literal_reaches_its_choices(table, operand)
 }
 
 proof fn pair_by_name(
   table: Table,
   operator: Text,
   exceptions: Exceptions,
+  adaptations: Adaptations,
+  mode: Mode,
   left: Size,
   right: Size,
 ) {
   require table.are_exceptions_of(operator, exceptions)
+  require are_adaptations(table.rules.literals, adaptations, table.rules, mode, table.kinds)
   require left < table.kinds.size, right < table.kinds.size
 
-  spec named = table.counted_as(table.kinds[left], operator, table.kinds[right])
-  claim if table.fitted_pair(exceptions, left, right) is some((a, b)) {
-    exceptions.has((a, b))
-      and table.order.reaches(left, a)
-      and table.order.reaches(right, b)
+  spec named = table.rules.counted_as(table.kinds[left], operator, table.kinds[right], mode)
+  claim if first_fitted_pair(exceptions, adaptations, left, right) is some((a, b)) {
+    a < table.kinds.size
+      and b < table.kinds.size
       and named == some((table.kinds[a], table.kinds[b]))
   } else {
     named is none
   }
 
-  readings_by_name(table, left, right)
-  readings_by_name(table, right, left)
+  readings_by_name(table, adaptations, mode, left, right)
+  readings_by_name(table, adaptations, mode, right, left)
   prove every a in 0..table.kinds.size {
     every b in 0..table.kinds.size {
       exceptions.has((a, b)) == table.rules.has_case(table.kinds[a], operator, table.kinds[b])
     }
   }
+}
+
+proof fn an_allowed_fit_is_reached(table: Table, exceptions: Exceptions, left: Size, right: Size) {
+  require left < table.kinds.size, right < table.kinds.size
+  claim if first_fitted_pair(exceptions, table.adaptations, left, right) is some((a, b)) {
+    table.order.reaches(left, a) and table.order.reaches(right, b)
+  }
+
+  a_literal_reaches_its_choices(table, left)
+  a_literal_reaches_its_choices(table, right)
+}
+
+proof fn an_exception_means_its_case(
+  table: Table,
+  operator: Text,
+  exceptions: Exceptions,
+  left: Size,
+  right: Size,
+) {
+  require table.are_exceptions_of(operator, exceptions), exceptions.has((left, right))
+  require left < table.kinds.size, right < table.kinds.size
+
+  spec (as_left, as_right) = (table.kinds[left], table.kinds[right])
+  claim exceptions.get((left, right)) is some(exception)
+    and table.rules.special_cases.first_where(case => case.names(as_left, operator, as_right))
+      is some(first)
+    and means(exception, first.effect, left, right, table.kinds)
 }
 
 // The exception that the code finds is the one for the declared case that applies.
@@ -216,16 +263,25 @@ proof fn exception_by_name(
   claim if table.fitted_exception(exceptions, left, right) is some(exception) {
     effect is some(declared)
       and table.fitted_pair(exceptions, left, right) is some((a, b))
-      and table.order.reaches(left, a)
-      and table.order.reaches(right, b)
+      and a < table.kinds.size
+      and b < table.kinds.size
       and table.counted_as(table.kinds[left], operator, table.kinds[right])
         == some((table.kinds[a], table.kinds[b]))
       and means(exception, declared, a, b, table.kinds)
+      and if table.rules.counted_as(table.kinds[left], operator, table.kinds[right], table.mode)
+          is not none {
+            table.order.reaches(left, a) and table.order.reaches(right, b)
+          }
   } else {
     effect is none
   }
 
-  pair_by_name(table, operator, exceptions, left, right)
+  pair_by_name(table, operator, exceptions, table.adaptations, table.mode, left, right)
+  pair_by_name(table, operator, exceptions, table.lenient_adaptations, :lenient, left, right)
+  an_allowed_fit_is_reached(table, exceptions, left, right)
+  if table.fitted_pair(exceptions, left, right) is some((a, b)) {
+    an_exception_means_its_case(table, operator, exceptions, a, b)
+  }
 }
 
 // Unless a case names the literal beside this kind, or this kind beside itself, the typed operand
@@ -249,9 +305,9 @@ pub proof fn a_literal_leaves_its_neighbor_alone(
   }
 
   a_step_widens(table, exact(literal.name, kind))
-  prove table.rules.choices(literal, table.mode).has(kind)
-  prove table.stands_for(literal.name, kind) == [kind]
-    and table.stands_for(kind, literal.name) == [kind]
+  a_literal_counts_as_its_neighbor(table.rules, table.mode, literal, kind)
+  a_literal_counts_as_its_neighbor(table.rules, :lenient, literal, kind)
+
   if not table.rules.has_case(kind, operator, literal.name) {
     ordinary_result(table, kind, operator, literal.name, kind)
   }
@@ -259,6 +315,16 @@ pub proof fn a_literal_leaves_its_neighbor_alone(
   if not table.rules.has_case(literal.name, operator, kind) {
     ordinary_result(table, literal.name, operator, kind, kind)
   }
+}
+
+proof fn a_literal_counts_as_its_neighbor(rules: Rules, mode: Mode, literal: Literal, kind: Text) {
+  require rules.literals.has(literal), rules.literals.all_distinct(each => each.name)
+  require kind == literal.default_kind or literal.adapts_to.has(kind), not rules.is_literal(kind)
+  claim rules.stands_for(literal.name, kind, mode) == [kind]
+  claim rules.stands_for(kind, literal.name, mode) == [kind]
+
+  prove rules.literals.first_where(each => each.name == literal.name) == literal
+  prove rules.choices(literal, mode).has(kind)
 }
 
 proof fn ordinary_result(table: Table, left: Text, operator: Text, right: Text, kind: Text) {

@@ -80,9 +80,12 @@ pub fn Model.common(self, operands: [Text]) -> Verdict {
 
 pub fn Model.combine(self, left: Str, operator: Str?, right: Str) -> Verdict {
   ordinary = @common([left, right])
-  for (as_left, as_right) in @pairs_to_try(left, right) {
+  lenient = Model { rules: @rules, mode: :lenient }
+  for (as_left, as_right) in @pairs_to_try(left, right) + lenient.pairs_to_try(left, right) {
     effect = @effect_for(as_left, operator, as_right) else continue
     return match effect {
+      :gives(_) if not @widens(left, as_left) => :no_route(left, as_left)
+      :gives(_) if not @widens(right, as_right) => :no_route(right, as_right)
       :gives(kind) => :answer(kind, [as_left, as_right])
       :converts(to) if not @widens(left, to.left) => :no_route(left, to.left)
       :converts(to) if not @widens(right, to.right) => :no_route(right, to.right)
