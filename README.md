@@ -69,7 +69,7 @@ These hold for any table that's built, and are stated in terms of the `Rules` th
 - A special case applies just to the operands that it names, or that a literal adapts to as described above, and `combine` then does what its effect says. `mirrored` swaps the sides of any case.
 - Operands that a special case covers in lenient mode are never left to the ordinary rule in strict mode.
 - Every step in an answer is one that you declared, and an operand's steps join up from its `from` to its `to`. In strict mode none of them is lossy. `is_lossy` says yes exactly when some step is.
-- If any allowed steps lead from one kind to another, `conversion` finds a route, and no other has fewer lossy steps, or as many and is shorter.
+- If any allowed steps lead from one kind to another, `conversion` finds a route. Every route that it, `combine` or `common` gives is a cheapest one: no other has fewer lossy steps, or as many and is shorter.
 - A literal beside its default, or a typed kind that it adapts to, gives that kind. That's so under any operator, unless a case names that pair, or that kind with itself. `settle` gives a literal's default, and leaves a typed kind alone.
 - `results` has the kind that `combine` or `common` gives for each pair.
 - The audit reports every triple whose grouping changes that result. Each one that it reports does change, and has the right two results.
@@ -86,7 +86,7 @@ The proofs take the claims of Stet's libraries as given, such as that the sort i
 
 ### What's only tested
 - Which rules are accepted, and the error for those that aren't. Tests spoil random rules, and compare the outcome with a plain list of their mistakes.
-- That `combine` and `common` give the same routes as `conversion`, which of two equally cheap routes wins, and the kinds that a `:no_route` names.
+- Which of two equally cheap routes wins, and the kinds that a `:no_route` names.
 - The order of kinds, operators, tied kinds and findings, and that no finding is repeated.
 - All printed text, by examples.
 

@@ -152,7 +152,7 @@ pub fn Table.combine(self, left: Str, operator: Str, right: Str) -> Promotion fa
     result.operands.size == 2
       and result.operands[0].from == left
       and result.operands[1].from == right
-      and every operand in result.operands { @allows(operand) }
+      and every operand in result.operands { @allows(operand) and @is_cheapest(operand) }
   }
 
   claim @kind_of(left, operator, right) == if succeeds { some(result.kind) } else { none }
@@ -226,7 +226,10 @@ pub fn Table.combine(self, left: Str, operator: Str, right: Str) -> Promotion fa
 pub fn Table.common(self, operands: [Text]) -> Promotion fails Refusal {
   claim if succeeds {
     result.operands.size == operands.size and every at, operand in result.operands {
-      operand.from == operands[at] and operand.to == result.kind and @allows(operand)
+      operand.from == operands[at]
+        and operand.to == result.kind
+        and @allows(operand)
+        and @is_cheapest(operand)
     }
   }
 
@@ -264,7 +267,9 @@ pub fn Table.common(self, operands: [Text]) -> Promotion fails Refusal {
 // routes, it takes the one with the fewest lossy steps, and then the one with the fewest steps.
 pub fn Table.conversion(self, from: Str, to: Str) -> Conversion fails Refusal {
   claim succeeds == @widens(from, to)
-  claim if succeeds { result.from == from and result.to == to and @allows(result) }
+  claim if succeeds {
+    result.from == from and result.to == to and @allows(result) and @is_cheapest(result)
+  }
 
   @convert(@number_of(from), @number_of(to))
 }
@@ -341,9 +346,7 @@ fn Table.names_of(self, kinds: [Size]) -> List<Text> {
 fn Table.convert(self, from: Size, to: Size) -> Conversion fails Refusal {
   proved require from < @kinds.size and to < @kinds.size
   claim succeeds == @order.reaches(from, to)
-  claim if succeeds {
-    cost(result) == (losses(@order.route(from, to)), @order.route(from, to).size)
-  }
+  claim if succeeds { @is_cheapest(result) }
 
   claim if succeeds {
     result.from == @kinds[from] and result.to == @kinds[to] and @allows(result)
@@ -353,7 +356,9 @@ fn Table.convert(self, from: Size, to: Size) -> Conversion fails Refusal {
   route = @order.route(from, to)
   prove every step in route { @steps.has(@widening_of(step)) } by { an_exit_is_a_step(self, step) }
   steps = route.map(step => @widening_of(step))
-  Conversion { from: @kind_at(from), to: @kind_at(to), steps }
+  conversion = Conversion { from: @kind_at(from), to: @kind_at(to), steps }
+  proof a_best_route_is_cheapest(self, conversion, from, to)
+  conversion
 }
 
 // Indexing in `convert` itself makes `stet prove` stop with an internal error about its cache.

@@ -46,6 +46,17 @@ spec fn cost(conversion: Conversion) -> (Int, Int) {
   (conversion.steps.count(step => step.is_lossy), conversion.steps.size)
 }
 
+// No other allowed route between its two kinds has fewer lossy steps, or as many and is shorter.
+pub spec fn Table.is_cheapest(self, conversion: Conversion) -> Bool {
+  opaque
+
+  every other: Conversion {
+    if other.from == conversion.from and other.to == conversion.to and @allows(other) {
+      cost(conversion) <= cost(other)
+    }
+  }
+}
+
 // Both are kinds of this table, and it allows some conversion from one to the other.
 pub spec fn Table.widens(self, from: Str, to: Str) -> Bool {
   @numbers.get(from) is some(a) and @numbers.get(to) is some(b) and @order.reaches(a, b)

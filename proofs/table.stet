@@ -84,6 +84,37 @@ spec fn Table.numbered(self, widening: Widening) -> Step {
     else Step { from: 0, to: 1, is_lossy: false }
 }
 
+proof fn the_order_has_the_best_route(table: Table, other: Conversion, from: Size, to: Size) {
+  require is_number_of(from, other.from, table.kinds), is_number_of(to, other.to, table.kinds)
+  require table.allows(other)
+  claim table.order.reaches(from, to)
+  claim (losses(table.order.route(from, to)), table.order.route(from, to).size) <= cost(other)
+
+  steps = other.steps.map(widening => table.numbered(widening))
+  prove every at in 0..steps.size {
+    is_named(steps[at], other.steps[at], table.kinds)
+      and table.order.exits[steps[at].from].has(steps[at])
+  }
+
+  prove losses(steps) == other.steps.count(step => step.is_lossy)
+  best_of_all_routes(table.order, steps, from, to)
+}
+
+proof fn a_best_route_is_cheapest(table: Table, best: Conversion, from: Size, to: Size) {
+  require is_number_of(from, best.from, table.kinds), is_number_of(to, best.to, table.kinds)
+  require table.order.reaches(from, to)
+  require cost(best) == (losses(table.order.route(from, to)), table.order.route(from, to).size)
+  claim table.is_cheapest(best)
+
+  prove every other: Conversion {
+    if other.from == best.from and other.to == best.to and table.allows(other) {
+      cost(best) <= cost(other)
+    }
+  } by {
+    the_order_has_the_best_route(table, other, from, to)
+  }
+}
+
 // If any of the table's steps lead from one kind to another, then `conversion` finds a route, and
 // it has no more lossy steps than that one. If it has as many, it's no longer.
 pub proof fn no_conversion_is_better(table: Table, other: Conversion) {
@@ -92,14 +123,7 @@ pub proof fn no_conversion_is_better(table: Table, other: Conversion) {
   claim cost(table.conversion(other.from, other.to)) <= cost(other)
 
   if table.numbers.get(other.from) is some(from) and table.numbers.get(other.to) is some(to) {
-    steps = other.steps.map(widening => table.numbered(widening))
-    prove every at in 0..steps.size {
-      is_named(steps[at], other.steps[at], table.kinds)
-        and table.order.exits[steps[at].from].has(steps[at])
-    }
-
-    prove losses(steps) == other.steps.count(step => step.is_lossy)
-    best_of_all_routes(table.order, steps, from, to)
+    the_order_has_the_best_route(table, other, from, to)
   }
 }
 
