@@ -3,10 +3,14 @@
 ## Open questions
 SPEC.md leaves these open. Each says what the package does today.
 
+- **May a literal adapt into a special case when its default needs none?** Yes, unless it can take the other operand's kind. If 700 adapts to `float` and not to `byte`, then forbidding `byte % float` refuses `byte % 700`, though `byte % int` is fine. Likewise a case for `byte + float` makes `byte + 700` a float. Trying the default first would mend that, but then `date + "1 day"` would miss a case for `date + interval` wherever dates widen to text.
+- **Does a literal fit the cases of another literal that it adapts to?** No. If `whole` only reaches `float` through `fraction`, then `float % whole` escapes a case that forbids `float % float`, and `float < whole` gives `float` and not `bool`. The alternative is to inherit the other literal's kinds.
+- **Is a triple reported if grouping only changes what's lost?** No, only kinds are compared. `(int + unsigned) + float` may take a lossy step from `long` where `int + (unsigned + float)` is exact, and the audit is clean. The alternative is a third sort of finding.
+- **May a special case give a literal for typed operands?** Yes. If `int * int` gives `whole`, the product can then adapt to `byte` with no loss reported, even in strict mode. The alternative is to refuse such rules with `:not_typed`.
 - **Does strict mode look for another result, or refuse the lenient one?** It looks for another. Its ordinary rule works as if the lossy widenings had never been declared, so its result may be a different kind from lenient mode's.
 - **What does "equally narrow" mean?** Kinds have no sizes, so one is narrower than another only if it widens to it. Two kinds that all operands reach are tied if nothing that they all reach is narrower than either, however many steps away each is.
 - **Does a special case cover kinds that widen to the ones it names?** No. Otherwise a case for `text + text` would capture `int + int` wherever numbers widen to text. Only literals adapt to a case.
-- **Does a literal's default break a tie?** No. If `int` beside `0.5` could be `decimal` or `float`, that's an error like any other tie.
+- **Does a literal's default break a tie?** No. If `int` beside `0.5` could be `decimal` or `float`, that's an error like any other tie. Nor does it beat a narrower kind: if neither of `1` and `0.5` adapts to the other and both adapt to `f32`, their sum is `f32` even if `0.5` defaults to `f64`.
 - **Is a triple reported if one grouping has no result?** Yes, if the other has one. If neither has, nothing changes and it isn't reported.
 - **Can a triple mix two operators?** No. The audit compares `(a + b) + c` with `a + (b + c)`, for one operator at a time.
 

@@ -62,6 +62,10 @@ A question with no answer fails with a `Refusal`, such as `:no_common_kind` or `
 
 Strict mode tries this without the lossy steps first. If no case fits, the one that lenient mode would use still applies, and is refused if it needs a lossy step.
 
+Check how your literals meet your cases in `results_text`, since the audit doesn't look for these two surprises:
+- A literal can fit a case that its default wouldn't. If `whole` adapts to `float` and not to `byte`, forbidding `byte % float` forbids `byte % whole` too. Name that pair in a case of its own.
+- A literal only fits by kinds that it becomes in one step. If `whole` adapts to `fraction`, list `float` for it too, or `float % whole` misses a case for `float % float`.
+
 ## What's proved
 These hold for any table that's built, and are stated in terms of the `Rules` that you gave it. terms.stet has the definitions.
 - The table has just the kinds, operators and steps that you declared, less the lossy steps in strict mode.
@@ -72,7 +76,7 @@ These hold for any table that's built, and are stated in terms of the `Rules` th
 - If any allowed steps lead from one kind to another, `conversion` finds a route. Every route that it, `combine` or `common` gives is a cheapest one: no other has fewer lossy steps, or as many and is shorter.
 - A literal beside its default, or a typed kind that it adapts to, gives that kind. That's so under any operator, unless a case names that pair, or that kind with itself. `settle` gives a literal's default, and leaves a typed kind alone.
 - `results` has the kind that `combine` or `common` gives for each pair.
-- The audit reports every triple whose grouping changes that result. Each one that it reports does change, and has the right two results.
+- The audit reports every triple whose grouping changes that kind, for one operator at a time. Each one that it reports does change, and has the right two results. It doesn't compare steps, so one grouping may still be lossy where the other isn't.
 - The audit reports every tie that no special case settles, with all the tied kinds, and calls nothing else a tie. `is_clean` says yes exactly when there's no finding of either sort.
 - Every loop ends, and no index, sum or other check in the package's own code can fail.
 
@@ -87,10 +91,10 @@ The proofs take the claims of Stet's libraries as given, such as that the sort i
 ### What's only tested
 - Which rules are accepted, and the error for those that aren't. Tests spoil random rules, and compare the outcome with a plain list of their mistakes.
 - Which of two equally cheap routes wins, and the kinds that a `:no_route` names.
-- The order of kinds, operators, tied kinds and findings, and that no finding is repeated.
-- All printed text, by examples.
+- The order of kinds, operators, tied kinds and findings, that no finding is repeated, and that `audit_of` has no other operator's findings.
+- The refusal for an unknown name or an empty list, and all printed text, by examples.
 
 The second and third are compared with a slow, plain model, as is every pair's answer and every audit. That's on random rules with up to eight kinds and three operators, in both modes.
 
 ## Size
-Building a table and auditing an operator both take time that grows with the cube of the number of kinds. With 100 kinds and four operators, building took 4 ms and a clean audit 16 ms. With 1,000 they took about 10 s each. `combine` takes under a microsecond if the routes are short. An audit holds all its findings in memory.
+Building a table and auditing an operator both take time that grows with the cube of the number of kinds. With 100 kinds and four operators, building took 4 ms and a clean audit 16 ms. With 1,000 they took about 10 s each. If many kinds tie at once, building can grow with the fourth power: 800 kinds took 2 s as a chain, and over 20 s when half of them tied for every pair of the rest. `combine` takes under a microsecond if the routes are short. An audit holds all its findings in memory.
