@@ -354,7 +354,7 @@ fn Table.convert(self, from: Size, to: Size) -> Conversion fails Refusal {
 
   @check_route(from, to)
   route = @order.route(from, to)
-  prove every step in route { @steps.has(@widening_of(step)) } by { an_exit_is_a_step(self, step) }
+  prove every step in route { @steps.has(@widening_of(step)) }
   steps = route.map(step => @widening_of(step))
   conversion = Conversion { from: @kind_at(from), to: @kind_at(to), steps }
   proof a_best_route_is_cheapest(self, conversion, from, to)

@@ -228,7 +228,7 @@ proof fn an_allowed_fit_is_reached(table: Table, exceptions: Exceptions, left: S
   }
 
   a_literal_reaches_its_choices(table, left)
-  a_literal_reaches_its_choices(table, right)
+  a_literal_reaches_its_choices(table, right)  // Either operand may be the literal.
 }
 
 proof fn an_exception_means_its_case(
@@ -322,9 +322,6 @@ proof fn a_literal_counts_as_its_neighbor(rules: Rules, mode: Mode, literal: Lit
   require kind == literal.default_kind or literal.adapts_to.has(kind), not rules.is_literal(kind)
   claim rules.stands_for(literal.name, kind, mode) == [kind]
   claim rules.stands_for(kind, literal.name, mode) == [kind]
-
-  prove rules.literals.first_where(each => each.name == literal.name) == literal
-  prove rules.choices(literal, mode).has(kind)
 }
 
 proof fn ordinary_result(table: Table, left: Text, operator: Text, right: Text, kind: Text) {

@@ -148,11 +148,6 @@ spec fn are_allowed(steps: [Widening], rules: Rules, mode: Mode) -> Bool {
   }
 }
 
-proof fn an_exit_is_a_step(table: Table, step: Step) {
-  require step.from < table.order.size, table.order.exits[step.from].has(step)
-  claim step.to < table.kinds.size and table.steps.has(table.widening_of(step))
-}
-
 proof fn only_one_is_narrowest(table: Table, operands: [Text], kind: Text) {
   require table.kinds.has(kind), table.is_narrowest(operands, kind)
   claim table.has_narrowest(operands)
