@@ -32,6 +32,26 @@ pub fn tied() -> Rules {
   }
 }
 
+// `whole` only becomes a `float` by way of `fraction`. Floats can be compared, but have no `%`.
+pub fn formulas() -> Rules {
+  Rules {
+    kinds: ["bool", "byte", "int", "float", "double"],
+    widenings: [exact("byte", "int"), exact("int", "double"), exact("float", "double")],
+    literals: [
+      Literal { name: "whole", default_kind: "int", adapts_to: ["fraction"] },
+      Literal { name: "fraction", default_kind: "double", adapts_to: ["float"] },
+    ],
+    operators: ["+", "*", "/", "%", "<"],
+    special_cases: [
+      special("float", "%", "float", :forbidden),
+      special("double", "%", "double", :forbidden),
+      special("byte", "%", "float", :forbidden),
+      special("float", "<", "float", :compares("bool")),
+      special("double", "<", "double", :compares("bool")),
+    ],
+  }
+}
+
 // A special case for one pair of kinds.
 pub fn special(left: Str, operator: Str, right: Str, effect: Effect) -> SpecialCase {
   SpecialCase { operator, left: [left], right: [right], effect }
