@@ -25,6 +25,28 @@ pub spec fn Rules.choices(self, literal: Literal, mode: Mode) -> [Text] {
   [literal.default_kind] + others.filter(kind => not @is_literal(kind))
 }
 
+// The conversion has one or more declared steps, which join up and are allowed in this mode, and
+// each of them starts from a literal.
+pub spec fn Rules.is_chain(self, chain: Conversion, mode: Mode) -> Bool {
+  steps = chain.steps
+  steps.size > 0
+    and steps[0].from == chain.from
+    and steps[steps.size - 1].to == chain.to
+    and (every at in 1..steps.size { steps[at].from == steps[at - 1].to })
+    and every step in steps {
+      @declares(step) and @is_literal(step.from) and (mode == :lenient or not step.is_lossy)
+    }
+}
+
+// The literal becomes this typed kind in one step, or through any number of other literals.
+pub spec fn Rules.can_take(self, literal: Text, kind: Text, mode: Mode) -> Bool {
+  opaque
+
+  not @is_literal(kind) and any chain: Conversion {
+    chain.from == literal and chain.to == kind and @is_chain(chain, mode)
+  }
+}
+
 pub spec fn SpecialCase.names(self, left: Str, operator: Str, right: Str) -> Bool {
   @operator == operator and @left.has(left) and @right.has(right)
 }

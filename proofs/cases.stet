@@ -284,6 +284,24 @@ proof fn exception_by_name(
   }
 }
 
+// If a literal can take its neighbor's kind without loss, and no case names the two, then they're
+// treated as two operands of that kind are: by the same case, or by none.
+pub proof fn a_literal_obeys_its_neighbors_case(
+  table: Table,
+  literal: Text,
+  operator: Text,
+  kind: Text,
+) {
+  require table.knows(kind, operator, literal), table.rules.can_take(literal, kind, :strict)
+  claim if not table.rules.has_case(kind, operator, literal) {
+    table.effect_on(kind, operator, literal) == table.effect_on(kind, operator, kind)
+  }
+
+  claim if not table.rules.has_case(literal, operator, kind) {
+    table.effect_on(literal, operator, kind) == table.effect_on(kind, operator, kind)
+  }
+}
+
 // Unless a case names the literal beside this kind, or this kind beside itself, the typed operand
 // keeps its kind under any operator, on either side.
 pub proof fn a_literal_leaves_its_neighbor_alone(

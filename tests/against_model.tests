@@ -24,7 +24,7 @@ fn refused(refusal: Refusal) -> Verdict {
   }
 }
 
-// There are at most eight kinds, so more would only repeat them. size.tests has a long column.
+// There are at most ten kinds, so more would only repeat them. size.tests has a long column.
 type Picks = List<u8> where it.size <= 64
 
 test "the common kind of any operands is the model's" (seed: u64, mode: Mode, picks: Picks) {

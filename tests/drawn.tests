@@ -9,7 +9,7 @@ pub fn random_rules(seed: u64) -> Rules {
   operators: List<Text> = ["+", "<", "/"]
   var rules = Rules { kinds, operators: operators.first_items(1 + rng.below(3)) }
   add_widenings(edit rules, edit rng)
-  for n in 0..rng.below(3) { add_literal(edit rules, "literal{n}", edit rng) }
+  for n in 0..rng.below(5) { add_literal(edit rules, "literal{n}", edit rng) }
   for _ in 0..rng.below(9 * rules.operators.size) { add_special_case(edit rules, edit rng) }
   if rules.widenings.first() is some(again) and rng.below(4) == 0 { rules.widenings.push(again) }
   rng.shuffle(edit rules.kinds)

@@ -1,5 +1,7 @@
 // How a literal fits a special case when it reaches a typed kind by way of other literals.
-import promotion { Literal, Mode, Rules, Table, exact, lossy }
+import promotion { Literal, Mode, Rules, SpecialCase, Table, exact, lossy }
+import ./drawn { random_rules }
+import ./model { Model }
 import ./samples { formulas, special }
 
 fn answer(table: Table, left: Str, operator: Str, right: Str) -> Text {
@@ -88,4 +90,34 @@ test "strict mode first tries without a lossy step, wherever in the chain it is"
   expect answer(strict, "float", "%", "digit") == "byte (float, digit -> byte)"
   expect strict.combine("digit", "%", "float") fails :forbidden
   expect strict.combine("digit", "<", "float").kind == "bool"
+}
+
+// Each literal, with each typed kind that it can take without loss.
+fn exact_takings(rules: Rules) -> List<(Text, Text)> {
+  model = Model { rules, mode: :strict }
+  rules.literals.flat_map(literal => {
+    kinds = rules.kinds.filter(kind => model.can_take(literal.name, kind))
+    kinds.map(kind => (copy literal.name, kind))
+  })
+}
+
+test "no literal escapes a ban on a kind that it can take" (seed: u64, mode: Mode) {
+  rules = random_rules(seed)
+  for (literal, kind) in exact_takings(rules) {
+    // Every other reading of the literal is allowed, so it mustn't be tried first.
+    others = rules.kinds.filter(other => other != kind)
+    allowed = SpecialCase { operator: "+", left: [kind], right: others, effect: :gives(kind) }
+    special_cases = [allowed, allowed.mirrored(), special(kind, "+", kind, :forbidden)]
+    table = Table(Rules { ..rules, special_cases }, mode)
+    expect table.combine(kind, "+", literal) fails :forbidden
+    expect table.combine(literal, "+", kind) fails :forbidden
+  }
+}
+
+test "the random rules have literals that only take a kind through two or more others" {
+  all = List.filled_by(200, seed => random_rules(u64(seed)))
+  expect all.count(rules => {
+    table = Table(rules, :strict)
+    exact_takings(rules).any(((literal, kind)) => table.conversion(literal, kind).steps.size >= 3)
+  }) >= 5
 }

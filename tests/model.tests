@@ -128,6 +128,12 @@ pub fn Model.default_of(self, name: Str) -> Text? {
 }
 
 fn Model.tried_as(self, literal: Str, beside: Str) -> List<Text> {
+  if @can_take(literal, beside) { return [beside] }
   steps = @allowed_steps().filter(step => step.from == literal and @rules.kinds.has(step.to))
-  if steps.any(step => step.to == beside) { [beside] } else { steps.map(step => step.to) }
+  steps.map(step => step.to)
+}
+
+// Some route from the literal to the typed kind passes through no other typed kind.
+pub fn Model.can_take(self, literal: Str, kind: Str) -> Bool {
+  @routes(literal, kind).any(route => route.all(step => not @rules.kinds.has(step.from)))
 }
