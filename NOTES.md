@@ -4,7 +4,6 @@
 SPEC.md leaves these open. Each says what the package does today.
 
 - **May a literal adapt into a special case when its default needs none?** Yes, unless it can take the other operand's kind. If 700 adapts to `float` and not to `byte`, then forbidding `byte % float` refuses `byte % 700`, though `byte % int` is fine. Likewise a case for `byte + float` makes `byte + 700` a float. Trying the default first would mend that, but then `date + "1 day"` would miss a case for `date + interval` wherever dates widen to text.
-- **Does a literal fit the cases of another literal that it adapts to?** No. If `whole` only reaches `float` through `fraction`, then `float % whole` escapes a case that forbids `float % float`, and `float < whole` gives `float` and not `bool`. The alternative is to inherit the other literal's kinds.
 - **Is a triple reported if grouping only changes what's lost?** No, only kinds are compared. `(int + unsigned) + float` may take a lossy step from `long` where `int + (unsigned + float)` is exact, and the audit is clean. The alternative is a third sort of finding.
 - **May a special case give a literal for typed operands?** Yes. If `int * int` gives `whole`, the product can then adapt to `byte` with no loss reported, even in strict mode. The alternative is to refuse such rules with `:not_typed`.
 - **Does strict mode look for another result, or refuse the lenient one?** It looks for another. Its ordinary rule works as if the lossy widenings had never been declared, so its result may be a different kind from lenient mode's.
@@ -20,8 +19,9 @@ SPEC.md leaves these open. Each says what the package does today.
 3. Strict mode never gives me a lossy step, even for a special case or a literal.
 4. The steps that I'm given are ones that I declared, and they lead from my operand to the kind that it's needed as.
 5. Every triple whose grouping changes the result is reported, and no other is.
-6. A literal never widens a typed operand whose kind it can take, unless a special case says so.
+6. A literal never widens a typed operand whose kind it can take by steps that the mode allows, unless a special case says so.
 7. If a special case covers my operands in lenient mode, strict mode never leaves them to the ordinary rule.
+8. If a literal can take its typed neighbor's kind without loss, and no case names the two, then a case for two operands of that kind always applies to them.
 
 ## Other rules
 - The same rules are valid in both modes, so a cycle is refused even if one of its steps is lossy.
@@ -30,7 +30,7 @@ SPEC.md leaves these open. Each says what the package does today.
 - A special case may have an empty side. It then covers nothing, but its names still have to be declared.
 - No typed kind may widen to a literal, and a literal's default has to be typed.
 - A literal may adapt to another literal. A lossy adaptation is declared as a lossy widening from the literal, and is tried after the ones that the literal lists.
-- In fitting a special case, a literal only counts as a kind that it becomes in one step. If `whole` only adapts to `int`, then `long % whole` fits a case for `long % int`, and not one for `long % long`.
+- A literal that fits a case through other literals still gets the cheapest route, which may not be that chain. `double < whole` can convert by `whole -> int -> double`, though it fits by `whole -> fraction -> double`.
 - Of two routes that cost the same, the one whose step was declared first wins, at the point where they part. A literal's adaptations count as declared before the widenings.
 - `:compares` leaves two literals as literals, and `:gives` does that for a literal that its case names. The caller settles them.
 - Names are compared exactly, and an operator that wasn't declared is refused.

@@ -56,15 +56,13 @@ A question with no answer fails with a `Refusal`, such as `:no_common_kind` or `
 | `:forbidden` | Are refused | `date + date` |
 
 **Literals** become their default, or any kind that they adapt to, in one step, and widen from there. A result of literals alone stays a literal where it can. The package never sees a value, so if 7 fits in a byte and 700 doesn't, declare two sorts of literal. If no special case names a literal, it adapts to fit one:
-- If it can take the other operand's kind, it counts as that kind.
-- If it can't, it tries its default and then its other kinds, in the order that you listed them.
+- If it can take the other operand's kind, it counts as that kind and no other. It **can take** a typed kind that it becomes in one step, or through any number of other literals, but not through a typed kind. So if `whole` adapts to `fraction`, and that to `float`, a ban on `float % float` covers `float % whole`.
+- If it can't, it tries its default and then the other typed kinds that it becomes in one step, in the order that you listed them.
 - Two literals count as their defaults.
 
-Strict mode tries this without the lossy steps first. If no case fits, the one that lenient mode would use still applies, and is refused if it needs a lossy step.
+Strict mode tries this without the lossy steps first, wherever in a chain of literals they are. If no case fits, the one that lenient mode would use still applies, and is refused if it needs a lossy step.
 
-Check how your literals meet your cases in `results_text`, since the audit doesn't look for these two surprises:
-- A literal can fit a case that its default wouldn't. If `whole` adapts to `float` and not to `byte`, forbidding `byte % float` forbids `byte % whole` too. Name that pair in a case of its own.
-- A literal only fits by kinds that it becomes in one step. If `whole` adapts to `fraction`, list `float` for it too, or `float % whole` misses a case for `float % float`.
+A literal can fit a case that its default wouldn't. If `whole` lists `float` and can't take `byte`, forbidding `byte % float` forbids `byte % whole` too. Name that pair in a case of its own. The audit doesn't look for this, so check how your literals meet your cases in `results_text`.
 
 ## What's proved
 These hold for any table that's built, and are stated in terms of the `Rules` that you gave it. terms.stet has the definitions.
@@ -74,7 +72,8 @@ These hold for any table that's built, and are stated in terms of the `Rules` th
 - Operands that a special case covers in lenient mode are never left to the ordinary rule in strict mode.
 - Every step in an answer is one that you declared, and an operand's steps join up from its `from` to its `to`. In strict mode none of them is lossy. `is_lossy` says yes exactly when some step is.
 - If any allowed steps lead from one kind to another, `conversion` finds a route. Every route that it, `combine` or `common` gives is a cheapest one: no other has fewer lossy steps, or as many and is shorter.
-- A literal beside its default, or a typed kind that it adapts to, gives that kind. That's so under any operator, unless a case names that pair, or that kind with itself. `settle` gives a literal's default, and leaves a typed kind alone.
+- If a literal can take its typed neighbor's kind without loss, and no case names the two, then a case for two operands of that kind applies to them. If there's no such case either, the result is that kind.
+- `settle` gives a literal's default, and leaves a typed kind alone.
 - `results` has the kind that `combine` or `common` gives for each pair.
 - The audit reports every triple whose grouping changes that kind, for one operator at a time. Each one that it reports does change, and has the right two results. It doesn't compare steps, so one grouping may still be lossy where the other isn't.
 - The audit reports every tie that no special case settles, with all the tied kinds, and calls nothing else a tie. `is_clean` says yes exactly when there's no finding of either sort.
@@ -94,7 +93,7 @@ The proofs take the claims of Stet's libraries as given, such as that the sort i
 - The order of kinds, operators, tied kinds and findings, that no finding is repeated, and that `audit_of` has no other operator's findings.
 - The refusal for an unknown name or an empty list, and all printed text, by examples.
 
-The second and third are compared with a slow, plain model, as is every pair's answer and every audit. That's on random rules with up to eight kinds and three operators, in both modes.
+The second and third are compared with a slow, plain model, as is every pair's answer and every audit. That's on random rules with up to six typed kinds, four literals and three operators, in both modes.
 
 ## Size
 Building a table and auditing an operator both take time that grows with the cube of the number of kinds. With 100 kinds and four operators, building took 4 ms and a clean audit 16 ms. With 1,000 they took about 10 s each. If many kinds tie at once, building can grow with the fourth power: 800 kinds took 2 s as a chain, and over 20 s when half of them tied for every pair of the rest. `combine` takes under a microsecond if the routes are short. An audit holds all its findings in memory.

@@ -9,9 +9,11 @@ pub module
 must only panic explicitly
 must terminate
 
-part rules, special_cases, audit, reports, terms, proofs/table, proofs/cases, proofs/audit
+part rules, special_cases, audit, reports, terms
+part proofs/table, proofs/cases, proofs/chains, proofs/audit
 
 import ./order { Order, Step, are_exits, best_of_all_routes, losses, none_is_narrower }
+import ./order { widening_chains }
 
 // In strict mode, no lossy widening is taken, and the ordinary rule ignores them.
 pub type Mode = lenient | strict
@@ -97,8 +99,6 @@ pub type Table {
   claim are_adaptations(@rules.literals, @adaptations, @rules, @mode, @kinds)
   claim are_adaptations(@rules.literals, @lenient_adaptations, @rules, :lenient, @kinds)
   claim are_allowed(@steps, @rules, @mode)
-  claim every _, targets in @adaptations { targets.size > 0 }
-  claim every _, targets in @lenient_adaptations { targets.size > 0 }
   claim are_pairs_of(@order, @ordinary)
   claim if @mode == :strict {
     every step in @steps { not step.is_lossy }
@@ -120,8 +120,8 @@ pub fn Table.new(rules: Rules, mode: Mode) -> Table fails RulesError {
   numbers = number_by_name(kinds)
   steps = rules.steps().filter(step => mode == :lenient or not step.is_lossy)
   exits = exits_of(steps, kinds, numbers)
-  adaptations = rules.adaptations(mode, proof_only(kinds), numbers)
-  lenient_adaptations = rules.adaptations(:lenient, proof_only(kinds), numbers)
+  adaptations = rules.adaptations(mode, kinds, numbers)
+  lenient_adaptations = rules.adaptations(:lenient, kinds, numbers)
   order = Order(exits)
   ordinary = narrowest_of_each_pair(order)
   lenient = Order(exits_of(rules.steps(), kinds, numbers))
@@ -330,7 +330,7 @@ fn Table.check_route(self, from: Size, to: Size) fails Refusal {
 }
 
 fn Table.default_of(self, kind: Size) -> Size {
-  if @adaptations.get(kind) is some(kinds) { kinds[0] } else { kind }
+  if @adaptations.get(kind) is some(literal) { literal.choices[0] } else { kind }
 }
 
 fn Table.number_of(self, kind: Str) -> Size fails Refusal {
@@ -403,24 +403,33 @@ fn exits_of(widenings: [Widening], kinds: [Text], numbers: Map<Text, Size>) -> L
   exits
 }
 
-fn Rules.adaptations(
-  self,
-  mode: Mode,
-  kinds: ProofOnly<List<Text>>,
-  numbers: Map<Text, Size>,
-) -> Adaptations fails RulesError {
+fn Rules.adaptations(self, mode: Mode, kinds: [Text], numbers: Map<Text, Size>) -> Adaptations
+    fails RulesError {
   proved require is_numbering(kinds, numbers) and @literals.all_distinct(literal => literal.name)
-  claim if succeeds { are_adaptations(@literals, result, self, mode, kinds) }
-  claim if succeeds {
-    every _, targets in result { targets.size > 0 }
+  proved require every name in kinds { @has_kind(name) }
+  proved require every step: Widening {
+    if @declares(step) { goes_up(step, kinds) }
   }
+
+  claim if succeeds { are_adaptations(@literals, result, self, mode, kinds) }
+
+  // No step leaves a typed kind in this order, so none of its routes passes through one.
+  links = @steps_from_literals(mode)
+  chains = Order(exits_of(links, kinds, numbers))
+  typed = @kinds.map(kind => declared_number(numbers, kind))
 
   var adaptations = Adaptations()
   for at, literal in @literals {
     invariant are_adaptations(@literals[..at], adaptations, self, mode, kinds)
 
-    targets = @typed_targets(literal, mode).map(kind => declared_number(numbers, kind))
-    adaptations[declared_number(numbers, literal.name)] = targets
+    number = declared_number(numbers, literal.name)
+    choices = @typed_targets(literal, mode).map(kind => declared_number(numbers, kind))
+    can_take = Set.of(typed.filter(kind => chains.widens(number, kind)))
+    prove are_taken_by(literal.name, can_take, self, mode, kinds) by {
+      chains_by_name(chains, links, self, mode, kinds, numbers, number)
+    }
+
+    adaptations[number] = Adaptation { choices, can_take }
   }
 
   adaptations

@@ -77,6 +77,13 @@ fn Literal.steps(self) -> List<Widening> {
   [exact(@name, @default_kind)] + @adapts_to.map(kind => exact(@name, kind))
 }
 
+fn Rules.steps_from_literals(self, mode: Mode) -> List<Widening> {
+  claim every step: Widening { result.has(step) == @is_link(step, mode) }
+
+  literals = Set.of(@literal_names())
+  @steps().filter(step => literals.has(step.from) and (mode == :lenient or not step.is_lossy))
+}
+
 // The typed kinds that a literal can become in one step, with its default first.
 fn Rules.typed_targets(self, literal: Literal, mode: Mode) -> List<Text> {
   claim result == @choices(literal, mode)

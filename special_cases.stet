@@ -47,8 +47,17 @@ type Exception = planned(Plan) | compares(Size) | forbidden
 // One operator's exceptions, by the kinds of the left and right operands.
 type Exceptions = Map<(Size, Size), Exception>
 
-// For each literal, the typed kinds that it can become in one step, with its default first.
-type Adaptations = Map<Size, List<Size>>
+// The typed kinds that one literal may count as.
+data Adaptation {
+  // Those that it becomes in one step, with its default first.
+  choices: List<Size>,
+
+  // Those that it becomes in one step, or through any number of other literals.
+  can_take: Set<Size>,
+} where choices.size > 0
+
+// Each literal has an entry, and no typed kind does.
+type Adaptations = Map<Size, Adaptation>
 
 // Checks the operators and special cases, and works out each operator's exceptions. A conversion is
 // judged by the lenient order, so that the same rules are valid in both modes.
@@ -188,7 +197,6 @@ fn first_fit(
   left: Size,
   right: Size,
 ) -> Exception? {
-  proved require every _, targets in adaptations { targets.size > 0 }
   claim result
     == if first_fitted_pair(exceptions, adaptations, left, right) is some(pair) {
       exceptions.get(pair)
@@ -208,12 +216,14 @@ fn first_fit(
 
 // The typed kinds that an operand may stand for beside another, in order of preference.
 fn readings(adaptations: Adaptations, operand: Size, other: Size) -> List<Size> {
-  proved require every _, targets in adaptations { targets.size > 0 }
   claim result == numbered_readings(adaptations, operand, other)
 
-  kinds = adaptations.get(operand) else return [operand]
-  if adaptations.has(other) { return [kinds[0]] }
+  literal = adaptations.get(operand) else return [operand]
+  if adaptations.has(other) { return [literal.choices[0]] }
 
   // Trying the rest too would let a case for `int % float` capture `int % 2`.
-  if kinds.has(other) { [other] } else { kinds }
+  if literal.can_take.has(other) { return [other] }
+
+  // Trying all that it can take would let a ban on `byte % float` refuse `byte % 700`.
+  literal.choices
 }

@@ -25,17 +25,19 @@ pub spec fn Rules.choices(self, literal: Literal, mode: Mode) -> [Text] {
   [literal.default_kind] + others.filter(kind => not @is_literal(kind))
 }
 
-// The conversion has one or more declared steps, which join up and are allowed in this mode, and
-// each of them starts from a literal.
+// The step was declared, starts from a literal, and is allowed in this mode.
+pub spec fn Rules.is_link(self, step: Widening, mode: Mode) -> Bool {
+  @declares(step) and @is_literal(step.from) and (mode == :lenient or not step.is_lossy)
+}
+
+// The conversion is made of one or more such steps, which lead from its first kind to its last.
 pub spec fn Rules.is_chain(self, chain: Conversion, mode: Mode) -> Bool {
   steps = chain.steps
   steps.size > 0
     and steps[0].from == chain.from
     and steps[steps.size - 1].to == chain.to
     and (every at in 1..steps.size { steps[at].from == steps[at - 1].to })
-    and every step in steps {
-      @declares(step) and @is_literal(step.from) and (mode == :lenient or not step.is_lossy)
-    }
+    and every step in steps { @is_link(step, mode) }
 }
 
 // The literal becomes this typed kind in one step, or through any number of other literals.
@@ -134,8 +136,7 @@ pub spec fn Rules.has_case(self, left: Str, operator: Str, right: Str) -> Bool {
 pub spec fn Rules.stands_for(self, operand: Text, other: Text, mode: Mode) -> [Text] {
   literal = @literals.first_where(each => each.name == operand) else return [operand]
   if @is_literal(other) { return [literal.default_kind] }
-  choices = @choices(literal, mode)
-  if choices.has(other) { [other] } else { choices }
+  if @can_take(operand, other, mode) { [other] } else { @choices(literal, mode) }
 }
 
 // The kinds under which a special case names these operands, by the steps that the mode allows.

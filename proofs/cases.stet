@@ -75,7 +75,8 @@ spec fn has_added(
   }
 }
 
-// Each of these literals has its choices of kind, in order, and nothing else has any.
+// Each of these literals has its choices of kind, in order, and the kinds that it can take. Nothing
+// else has any.
 spec fn are_adaptations(
   literals: [Literal],
   adaptations: Adaptations,
@@ -86,12 +87,14 @@ spec fn are_adaptations(
   opaque
 
   every number in 0..kinds.size {
-    if adaptations.get(number) is some(targets) {
-      (any literal in literals { literal.name == kinds[number] }) and every literal in literals {
-        if literal.name == kinds[number] {
-          are_numbers_of(targets, rules.choices(literal, mode), kinds)
+    if adaptations.get(number) is some(adaptation) {
+      (any literal in literals { literal.name == kinds[number] })
+        and are_taken_by(kinds[number], adaptation.can_take, rules, mode, kinds)
+        and every literal in literals {
+          if literal.name == kinds[number] {
+            are_numbers_of(adaptation.choices, rules.choices(literal, mode), kinds)
+          }
         }
-      }
     } else {
       every literal in literals { literal.name != kinds[number] }
     }
@@ -111,11 +114,11 @@ proof fn a_choice_is_a_step(rules: Rules, mode: Mode, literal: Literal, kind: Te
 
 proof fn a_literal_reaches_its_choices(table: Table, number: Size) {
   require number < table.kinds.size
-  claim if table.adaptations.get(number) is some(targets) {
-    targets.size > 0 and every target in targets { table.order.reaches(number, target) }
+  claim if table.adaptations.get(number) is some(adaptation) {
+    every target in adaptation.choices { table.order.reaches(number, target) }
   }
 
-  if table.adaptations.get(number) is some(targets)
+  if table.adaptations.get(number)?.choices is some(targets)
       and table.rules.literals.first_where(each => each.name == table.kinds[number])
         is some(literal) {
     prove every at in 0..targets.size { table.order.reaches(number, targets[at]) } by {
@@ -132,9 +135,9 @@ proof fn a_literal_reaches_its_choices(table: Table, number: Size) {
 
 // `stands_for`, in numbers.
 spec fn numbered_readings(adaptations: Adaptations, operand: Size, other: Size) -> [Size] {
-  targets = adaptations.get(operand) else return [operand]
-  if adaptations.has(other) { return targets[..min(1, targets.size)] }
-  if targets.has(other) { [other] } else { targets }
+  literal = adaptations.get(operand) else return [operand]
+  if adaptations.has(other) { return [literal.choices[0]] }
+  if literal.can_take.has(other) { [other] } else { literal.choices }
 }
 
 // `Rules.counted_as`, in numbers.
@@ -219,6 +222,14 @@ proof fn pair_by_name(
       exceptions.has((a, b)) == table.rules.has_case(table.kinds[a], operator, table.kinds[b])
     }
   }
+
+  // Without this, the proof needs the longer search.
+  lefts = table.rules.stands_for(table.kinds[left], table.kinds[right], mode)
+  rights = table.rules.stands_for(table.kinds[right], table.kinds[left], mode)
+  prove every at, a in numbered_readings(adaptations, left, right) {
+    numbered_readings(adaptations, right, left).any(b => exceptions.has((a, b)))
+      == rights.any(b => table.rules.has_case(lefts[at], operator, b))
+  }
 }
 
 proof fn an_allowed_fit_is_reached(table: Table, exceptions: Exceptions, left: Size, right: Size) {
@@ -227,8 +238,18 @@ proof fn an_allowed_fit_is_reached(table: Table, exceptions: Exceptions, left: S
     table.order.reaches(left, a) and table.order.reaches(right, b)
   }
 
-  a_literal_reaches_its_choices(table, left)
-  a_literal_reaches_its_choices(table, right)  // Either operand may be the literal.
+  readings_are_reached(table, left, right)
+  readings_are_reached(table, right, left)  // Either operand may be the literal.
+}
+
+proof fn readings_are_reached(table: Table, operand: Size, other: Size) {
+  require operand < table.kinds.size, other < table.kinds.size
+  claim every kind in numbered_readings(table.adaptations, operand, other) {
+    table.order.reaches(operand, kind)
+  }
+
+  a_literal_reaches_its_choices(table, operand)
+  what_is_taken_is_reached(table, table.kinds[operand], table.kinds[other])
 }
 
 proof fn an_exception_means_its_case(
@@ -300,46 +321,63 @@ pub proof fn a_literal_obeys_its_neighbors_case(
   claim if not table.rules.has_case(literal, operator, kind) {
     table.effect_on(literal, operator, kind) == table.effect_on(kind, operator, kind)
   }
+
+  a_literal_counts_as_its_neighbor(table.rules, table.mode, literal, operator, kind)
+  a_literal_counts_as_its_neighbor(table.rules, :lenient, literal, operator, kind)
 }
 
 // Unless a case names the literal beside this kind, or this kind beside itself, the typed operand
 // keeps its kind under any operator, on either side.
 pub proof fn a_literal_leaves_its_neighbor_alone(
   table: Table,
-  literal: Literal,
+  literal: Text,
   operator: Text,
   kind: Text,
 ) {
-  require table.rules.literals.has(literal), table.knows(kind, operator, literal.name)
-  require kind == literal.default_kind or literal.adapts_to.has(kind),
-    not table.rules.is_literal(kind)
+  require table.knows(kind, operator, literal), table.rules.can_take(literal, kind, :strict)
   require not table.rules.has_case(kind, operator, kind)
-  claim if not table.rules.has_case(kind, operator, literal.name) {
-    table.kind_of(kind, operator, literal.name) == kind
+  claim if not table.rules.has_case(kind, operator, literal) {
+    table.kind_of(kind, operator, literal) == kind
   }
 
-  claim if not table.rules.has_case(literal.name, operator, kind) {
-    table.kind_of(literal.name, operator, kind) == kind
+  claim if not table.rules.has_case(literal, operator, kind) {
+    table.kind_of(literal, operator, kind) == kind
   }
 
-  a_step_widens(table, exact(literal.name, kind))
-  a_literal_counts_as_its_neighbor(table.rules, table.mode, literal, kind)
-  a_literal_counts_as_its_neighbor(table.rules, :lenient, literal, kind)
+  an_exact_chain_suits_any_mode(table.rules, literal, kind, table.mode)
+  what_is_taken_is_reached(table, literal, kind)
+  a_literal_counts_as_its_neighbor(table.rules, table.mode, literal, operator, kind)
+  a_literal_counts_as_its_neighbor(table.rules, :lenient, literal, operator, kind)
 
-  if not table.rules.has_case(kind, operator, literal.name) {
-    ordinary_result(table, kind, operator, literal.name, kind)
+  if not table.rules.has_case(kind, operator, literal) {
+    ordinary_result(table, kind, operator, literal, kind)
   }
 
-  if not table.rules.has_case(literal.name, operator, kind) {
-    ordinary_result(table, literal.name, operator, kind, kind)
+  if not table.rules.has_case(literal, operator, kind) {
+    ordinary_result(table, literal, operator, kind, kind)
   }
 }
 
-proof fn a_literal_counts_as_its_neighbor(rules: Rules, mode: Mode, literal: Literal, kind: Text) {
-  require rules.literals.has(literal), rules.literals.all_distinct(each => each.name)
-  require kind == literal.default_kind or literal.adapts_to.has(kind), not rules.is_literal(kind)
-  claim rules.stands_for(literal.name, kind, mode) == [kind]
-  claim rules.stands_for(kind, literal.name, mode) == [kind]
+proof fn a_literal_counts_as_its_neighbor(
+  rules: Rules,
+  mode: Mode,
+  literal: Text,
+  operator: Text,
+  kind: Text,
+) {
+  require rules.can_take(literal, kind, :strict)
+
+  spec alike = if rules.has_case(kind, operator, kind) { some((kind, kind)) } else { none }
+  claim rules.counted_as(kind, operator, kind, mode) == alike
+  claim rules.has_case(kind, operator, literal)
+    or rules.counted_as(kind, operator, literal, mode) == alike
+  claim rules.has_case(literal, operator, kind)
+    or rules.counted_as(literal, operator, kind, mode) == alike
+
+  an_exact_chain_suits_any_mode(rules, literal, kind, mode)
+  prove rules.stands_for(literal, kind, mode) == [kind]
+  prove rules.stands_for(kind, literal, mode) == [kind]
+  prove rules.stands_for(kind, kind, mode) == [kind]
 }
 
 proof fn ordinary_result(table: Table, left: Text, operator: Text, right: Text, kind: Text) {

@@ -54,13 +54,14 @@ test "a case that names a literal beats one that it would adapt to" {
   expect table.combine("whole", "/", "int").kind == "float"
 }
 
-test "a literal doesn't fit a case for a kind that it only reaches in two steps" {
-  table = table_with([
-    special("float", "/", "float", :forbidden),
-    special("float", "/", "int", :gives("long")),
-  ])
+test "a literal fits a case for a kind that it takes through a literal, and not a typed kind" {
+  cases = [special("float", "/", "float", :forbidden), special("float", "/", "int", :gives("long"))]
 
-  expect table.combine("float", "/", "whole").kind == "long"
+  expect table_with(cases).combine("float", "/", "whole") fails :forbidden
+
+  literals = [Literal { name: "whole", default_kind: "int" }]
+  rules = Rules { ..samples.numbers(), literals, operators: ["/"], special_cases: cases }
+  expect Table(rules, :lenient).combine("float", "/", "whole").kind == "long"
 }
 
 // 0.1 is only roughly a float. Any two of these kinds have `text` in common.

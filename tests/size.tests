@@ -1,10 +1,24 @@
-import promotion { Rules, Table, exact }
+import promotion { Literal, Rules, Table, exact }
+import ./samples { formulas }
 
 test "a route through hundreds of kinds is whole" {
   kinds = List.filled_by(200, n => "k{n}")
   widenings = List.filled_by(199, n => exact(kinds[n], kinds[n + 1]))
   table = Table(Rules { kinds: kinds.reversed(), widenings }, :strict)
   expect table.common(["k0", "k199"]).operands[0].steps == widenings
+}
+
+// Each literal adapts to the two before it, so there are far too many chains to try each one.
+test "a ban reaches through a hundred literals" {
+  var rules = formulas()
+  for n in 0..100 {
+    adapts_to = rules.literals.last_items(2).map(literal => literal.name)
+    rules.literals.push(Literal { name: "literal{n}", default_kind: "int", adapts_to })
+  }
+
+  table = Table(rules, :strict)
+  expect table.combine("float", "%", "literal99") fails :forbidden
+  expect table.combine("byte", "%", "literal99").kind == "int"
 }
 
 // Each narrow kind widens to both wide ones, so any two narrow kinds are tied. A grouping that
