@@ -10,7 +10,7 @@ must only panic explicitly
 must terminate
 
 part rules, special_cases, audit, reports, terms
-part proofs/table, proofs/cases, proofs/chains, proofs/audit
+part proofs/table, proofs/cases, proofs/chains, proofs/typed, proofs/audit
 
 import ./order { Order, Step, are_exits, best_of_all_routes, losses, none_is_narrower }
 import ./order { widening_chains }

@@ -68,10 +68,15 @@ fn mistakes_in(rules: Rules) -> List<RulesError> {
 }
 
 fn mistakes_in_case(case: SpecialCase, rules: Rules, steps: [Widening]) -> List<RulesError> {
+  literals = rules.literals.map(literal => literal.name)
   var found = List<RulesError>()
   if not rules.operators.has(case.operator) { found.push(:undeclared_operator(case.operator)) }
   for left in case.left {
     for right in case.right {
+      if result_of(case.effect) is some(kind) and literals.has(kind) {
+        if rules.kinds.has(left) or rules.kinds.has(right) { found.push(:not_typed(kind)) }
+      }
+
       if case.effect is :converts(to) {
         if not leads(steps, left, to.left) { found.push(:cannot_convert(left, to.left)) }
         if not leads(steps, right, to.right) { found.push(:cannot_convert(right, to.right)) }
@@ -89,6 +94,14 @@ fn mistakes_in_case(case: SpecialCase, rules: Rules, steps: [Widening]) -> List<
   }
 
   found
+}
+
+fn result_of(effect: Effect) -> Text? {
+  match effect {
+    :gives(kind) | :compares(kind) => kind
+    :converts(to) => to.gives
+    :forbidden => none
+  }
 }
 
 // To leave the operands as they are is to convert them to their own kinds.
@@ -146,6 +159,19 @@ fn check_refusal(rules: Rules) {
 
 test "rules are refused just if they have a mistake, and the error names one" (seed: u64) {
   check_refusal(spoiled_rules(seed))
+}
+
+test "no rules that are accepted turn a typed operand into a literal" (seed: u64, mode: Mode) {
+  rules = spoiled_rules(seed)
+  table = Table(rules, mode) catch _ { return }
+  for operator in rules.operators {
+    for left in table.kinds {
+      for right in table.kinds {
+        answer = table.combine(left, operator, right) catch _ { continue }
+        if rules.kinds.has(left) or rules.kinds.has(right) { expect rules.kinds.has(answer.kind) }
+      }
+    }
+  }
 }
 
 test "the spoiled rules lead to every sort of error, and to none" {
