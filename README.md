@@ -55,6 +55,8 @@ A question with no answer fails with a `Refusal`, such as `:no_common_kind` or `
 | `:compares(kind)` | Widen by the ordinary rule | `int < float` gives `bool` |
 | `:forbidden` | Are refused | `date + date` |
 
+A case's result may be a literal only if every pair that it names is two literals, as when `whole / whole` gives `fraction`. Otherwise the rules are refused with `:not_typed`, since a value worked out from a typed one could then narrow with no loss reported.
+
 **Literals** become their default, or any kind that they adapt to, in one step, and widen from there. A result of literals alone stays a literal where it can. The package never sees a value, so if 7 fits in a byte and 700 doesn't, declare two sorts of literal. If no special case names a literal, it adapts to fit one:
 - If it can take the other operand's kind, it counts as that kind and no other. It **can take** a typed kind that it becomes in one step, or through any number of other literals, but not through a typed kind. So if `whole` adapts to `fraction`, and that to `float`, a ban on `float % float` covers `float % whole`.
 - If it can't, it tries its default and then the other typed kinds that it becomes in one step, in the order that you listed them.
@@ -73,6 +75,7 @@ These hold for any table that's built, and are stated in terms of the `Rules` th
 - Every step in an answer is one that you declared, and an operand's steps join up from its `from` to its `to`. In strict mode none of them is lossy. `is_lossy` says yes exactly when some step is.
 - If any allowed steps lead from one kind to another, `conversion` finds a route. Every route that it, `combine` or `common` gives is a cheapest one: no other has fewer lossy steps, or as many and is shorter.
 - If a literal can take its typed neighbor's kind without loss, and no case names the two, then a case for two operands of that kind applies to them. If there's no such case either, the result is that kind.
+- If any operand is typed, the result of `combine` or `common` is never a literal.
 - `settle` gives a literal's default, and leaves a typed kind alone.
 - `results` has the kind that `combine` or `common` gives for each pair.
 - The audit reports every triple whose grouping changes that kind, for one operator at a time. Each one that it reports does change, and has the right two results. It doesn't compare steps, so one grouping may still be lossy where the other isn't.

@@ -13,7 +13,7 @@ part rules, special_cases, audit, reports, terms
 part proofs/table, proofs/cases, proofs/chains, proofs/typed, proofs/audit
 
 import ./order { Order, Step, are_exits, best_of_all_routes, losses, none_is_narrower }
-import ./order { widening_chains }
+import ./order { is_route, widening_chains }
 
 // In strict mode, no lossy widening is taken, and the ordinary rule ignores them.
 pub type Mode = lenient | strict
@@ -99,6 +99,8 @@ pub type Table {
   claim are_adaptations(@rules.literals, @adaptations, @rules, @mode, @kinds)
   claim are_adaptations(@rules.literals, @lenient_adaptations, @rules, :lenient, @kinds)
   claim are_allowed(@steps, @rules, @mode)
+  claim @rules.steps_keep_typed()
+    and every case in @rules.special_cases { @rules.keeps_typed(case) }
   claim are_pairs_of(@order, @ordinary)
   claim if @mode == :strict {
     every step in @steps { not step.is_lossy }
@@ -126,6 +128,9 @@ pub fn Table.new(rules: Rules, mode: Mode) -> Table fails RulesError {
   ordinary = narrowest_of_each_pair(order)
   lenient = Order(exits_of(rules.steps(), kinds, numbers))
   exceptions = rules.exceptions(proof_only(kinds), numbers, lenient)
+
+  // This comes after the names are checked, so that a misspelled literal isn't taken as typed.
+  rules.check_results()
   Table {
     mode,
     rules: proof_only(rules),

@@ -37,7 +37,9 @@ pub data Literal {
 pub type RulesError =
   | duplicate_kind(Text)
   | undeclared_kind(Text)
-  | not_typed(Text)  // A literal is the default of another, or a typed kind widens to it.
+  // A literal is the default of another, a typed kind widens to it, or a special case gives it for
+  // a typed operand.
+  | not_typed(Text)
   | both_exact_and_lossy(Text, Text)
   | cycle(List<Text>)  // Each kind widens to the next, and the last to the first.
   | duplicate_operator(Text)
@@ -111,6 +113,7 @@ fn Rules.kinds_narrow_first(self) -> List<Text> fails RulesError {
   }
 
   claim if succeeds { @literals.all_distinct(literal => literal.name) }
+  claim if succeeds { @steps_keep_typed() }
 
   names = @literal_names() + @kinds
   steps = @steps()
@@ -151,6 +154,10 @@ fn too_many_rules() -> never { panic("a table can't have over 2^30 kinds or step
 
 // A typed value that became a literal could then adapt to a narrower kind, with no loss reported.
 fn Rules.check_literals(self) fails RulesError {
+  claim if succeeds {
+    every step in @widenings { not (@is_literal(step.to) and @kinds.has(step.from)) }
+  }
+
   literals = Set.of(@literal_names())
   for literal in @literals {
     if literals.has(literal.default_kind) { fail :not_typed(literal.default_kind) }
@@ -158,6 +165,18 @@ fn Rules.check_literals(self) fails RulesError {
 
   for widening in @widenings {
     if literals.has(widening.to) and @kinds.has(widening.from) { fail :not_typed(widening.to) }
+  }
+}
+
+// The same goes for a result that's worked out from a typed value.
+fn Rules.check_results(self) fails RulesError {
+  claim succeeds == every case in @special_cases { @keeps_typed(case) }
+
+  literals = Set.of(@literal_names())
+  for case in @special_cases {
+    kind = case.effect.result_kind() else continue
+    if not literals.has(kind) or case.left.is_empty() or case.right.is_empty() { continue }
+    if (case.left + case.right).any(operand => not literals.has(operand)) { fail :not_typed(kind) }
   }
 }
 

@@ -5,6 +5,7 @@ part of promotion
 // Covers each pair of a kind in `left` and a kind in `right`, in that order. It doesn't cover kinds
 // that only widen to those, or `text + text` would capture every sum that could be turned to text.
 // A literal that no case names adapts to fit one, so `date + int` also covers `date + 1`.
+// Its result may be a literal only if every pair that it names is two literals.
 pub data SpecialCase { operator: Text, left: List<Text>, right: List<Text>, effect: Effect }
 
 pub type Effect =
@@ -113,6 +114,14 @@ fn Effect.kinds(self) -> List<Text> {
     :gives(kind) | :compares(kind) => [kind]
     :converts(signature) => [signature.left, signature.right, signature.gives]
     :forbidden => []
+  }
+}
+
+fn Effect.result_kind(self) -> Str? {
+  match self {
+    :gives(kind) | :compares(kind) => kind
+    :converts(signature) => signature.gives
+    :forbidden => none
   }
 }
 

@@ -2,6 +2,78 @@
 
 part of promotion
 
+// No step leads from a typed kind to a literal.
+spec fn Rules.steps_keep_typed(self) -> Bool {
+  opaque
+
+  every step: Widening {
+    if @declares(step) and @is_literal(step.to) { @is_literal(step.from) }
+  }
+}
+
+// If the case's result is a literal, then every pair that it names is two literals.
+spec fn Rules.keeps_typed(self, case: SpecialCase) -> Bool {
+  opaque
+
+  if case.effect.result_kind() is some(kind) and @is_literal(kind) {
+    every left in case.left {
+      every right in case.right { @is_literal(left) and @is_literal(right) }
+    }
+  } else {
+    true
+  }
+}
+
+proof fn typed_widens_to_typed(table: Table, from: Text, to: Text) {
+  require not table.rules.is_literal(from)
+  claim if table.widens(from, to) { not table.rules.is_literal(to) }
+
+  if table.numbers.get(from) is some(a)
+      and table.numbers.get(to) is some(b)
+      and table.order.reaches(a, b) {
+    a_route_stays_typed(table, table.order.route(a, b), a, b)
+  }
+}
+
+proof fn a_route_stays_typed(table: Table, steps: [Step], from: Size, to: Size) {
+  require from < table.kinds.size,
+    to < table.kinds.size,
+    is_route(table.order.exits, steps, from, to)
+  require not table.rules.is_literal(table.kinds[from])
+  claim not table.rules.is_literal(table.kinds[to])
+  decreases steps.size
+
+  if steps.size > 0 {
+    prove table.steps.has(table.widening_of(steps[0]))
+    prove table.rules.declares(table.widening_of(steps[0]))
+    a_route_stays_typed(table, steps[1..], steps[0].to, to)
+  }
+}
+
+// A typed operand counts as itself, so its case names a typed kind.
+proof fn a_typed_operand_counts_as_itself(
+  rules: Rules,
+  mode: Mode,
+  left: Text,
+  operator: Str,
+  right: Text,
+) {
+  claim if rules.counted_as(left, operator, right, mode) is some((as_left, as_right)) {
+    (rules.is_literal(left) or as_left == left) and (rules.is_literal(right) or as_right == right)
+  }
+}
+
+proof fn a_typed_operands_case_is_typed(table: Table, left: Text, operator: Str, right: Text) {
+  require not table.rules.is_literal(left) or not table.rules.is_literal(right)
+  claim if table.effect_on(left, operator, right) is some(effect)
+      and effect.result_kind() is some(kind) {
+    not table.rules.is_literal(kind)
+  }
+
+  a_typed_operand_counts_as_itself(table.rules, table.mode, left, operator, right)
+  a_typed_operand_counts_as_itself(table.rules, :lenient, left, operator, right)
+}
+
 // If either operand is typed, the result is never a literal, under any operator or none.
 pub proof fn a_typed_operand_has_a_typed_result(
   table: Table,
@@ -11,10 +83,25 @@ pub proof fn a_typed_operand_has_a_typed_result(
 ) {
   require not table.rules.is_literal(left) or not table.rules.is_literal(right)
   claim if table.kind_of(left, operator, right) is some(kind) { not table.rules.is_literal(kind) }
+
+  if table.numbers.get(left) is some(a) and table.numbers.get(right) is some(b) {
+    narrowest_by_name(table, [left, right], [a, b], table.ordinary[a][b])
+    if table.ordinary[a][b] is [common] {
+      typed = if table.rules.is_literal(left) { right } else { left }
+      typed_widens_to_typed(table, typed, table.kinds[common])
+    }
+
+    if operator is some(name) and table.exceptions.get(name) is some(exceptions) {
+      exception_by_name(table, name, exceptions, a, b)
+      a_typed_operands_case_is_typed(table, left, name, right)
+    }
+  }
 }
 
 // The same goes for any number of operands.
 pub proof fn a_typed_cell_has_a_typed_column(table: Table, operands: [Text], typed: Text) {
   require operands.has(typed), not table.rules.is_literal(typed)
   claim if table.common(operands) returns answer { not table.rules.is_literal(answer.kind) }
+
+  if table.common(operands) returns answer { typed_widens_to_typed(table, typed, answer.kind) }
 }

@@ -61,7 +61,8 @@ fn add_special_case(edit rules: Rules, edit rng: random.Rng) {
   names = model.names()
   operator = pick(rules.operators, edit rng)
   (left, right) = (pick_some(names, edit rng), pick_some(names, edit rng))
-  gives = pick(names, edit rng)
+  has_typed = (left + right).any(kind => rules.kinds.has(kind))
+  gives = pick(if has_typed { rules.kinds } else { names }, edit rng)
   (wider_left, wider_right) = (model.shared(left), model.shared(right))
   effect: Effect = match rng.below(4) {
     0 => :gives(gives)
