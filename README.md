@@ -46,7 +46,7 @@ A question with no answer fails with a `Refusal`, such as `:no_common_kind` or `
 ## How a result is chosen
 **The ordinary rule.** The result is the narrowest kind that all the operands widen to, and a tie is refused. Each operand gets the route with the fewest lossy steps, and then the fewest steps. Strict mode leaves the lossy widenings out, so it may choose a wider kind or find none.
 
-**Special cases** cover just the operator, kinds and order that they list. `case.mirrored()` gives the other order.
+**Special cases** cover just the operator, kinds and order that they list, and not kinds that only widen to those. `case.mirrored()` gives the other order.
 
 | Effect | The operands | For example |
 |-|-|-|
@@ -64,7 +64,7 @@ A case's result may be a literal only if every pair that it names is two literal
 
 Strict mode tries this without the lossy steps first, wherever in a chain of literals they are. If no case fits, the one that lenient mode would use still applies, and is refused if it needs a lossy step.
 
-A literal can fit a case that its default wouldn't. If `whole` lists `float` and can't take `byte`, forbidding `byte % float` forbids `byte % whole` too. Name that pair in a case of its own. The audit doesn't look for this, so check how your literals meet your cases in `results_text`.
+A literal can fit a case that its default wouldn't. If `whole` lists `float` and can't take `byte`, forbidding `byte % float` forbids `byte % whole` too. The rules can't tell that from `date + "1 day"`, which has to adapt to fit its case. To allow the pair, name it in a case of its own. The audit doesn't look for this, so check how your literals meet your cases in `results_text`.
 
 ## What's proved
 These hold for any table that's built, and are stated in terms of the `Rules` that you gave it. terms.stet has the definitions.
