@@ -12,8 +12,7 @@ must terminate
 part rules, special_cases, audit, reports, terms
 part proofs/table, proofs/cases, proofs/chains, proofs/typed, proofs/audit
 
-import ./order { Order, Step, are_exits, best_of_all_routes, losses, none_is_narrower }
-import ./order { is_route, widening_chains }
+import ./order { Order, Step, are_exits, best_of_all_routes, is_route, losses, none_is_narrower }
 
 // In strict mode, no lossy widening is taken, and the ordinary rule ignores them.
 pub type Mode = lenient | strict

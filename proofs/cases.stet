@@ -375,9 +375,6 @@ proof fn a_literal_counts_as_its_neighbor(
     or rules.counted_as(literal, operator, kind, mode) == alike
 
   an_exact_chain_suits_any_mode(rules, literal, kind, mode)
-  prove rules.stands_for(literal, kind, mode) == [kind]
-  prove rules.stands_for(kind, literal, mode) == [kind]
-  prove rules.stands_for(kind, kind, mode) == [kind]
 }
 
 proof fn ordinary_result(table: Table, left: Text, operator: Text, right: Text, kind: Text) {

@@ -106,14 +106,9 @@ proof fn a_chain_is_a_route(
   claim order.reaches(from, to)
   decreases steps.size
 
-  prove links.has(steps[0])
-
-  if order.exits[from].first_where(step => is_named(step, steps[0], kinds)) is some(first) {
-    best_of_all_routes(order, [first], from, first.to)
-    if steps.size > 1 {
-      a_chain_is_a_route(order, links, kinds, numbers, steps[1..], first.to, to)
-      widening_chains(order, from, first.to, to)
-    }
+  first = order.exits[from].first_where(step => is_named(step, steps[0], kinds))
+  if steps.size > 1 and first is some(step) {
+    a_chain_is_a_route(order, links, kinds, numbers, steps[1..], step.to, to)
   }
 }
 
@@ -139,7 +134,6 @@ proof fn what_is_taken_is_reached(table: Table, literal: Text, kind: Text) {
       table.widens(literal, kind)
     }
   } by {
-    prove table.allows(chain)
     no_conversion_is_better(table, chain)
   }
 }
@@ -149,10 +143,4 @@ proof fn an_exact_chain_suits_any_mode(rules: Rules, literal: Text, kind: Text, 
   claim rules.can_take(literal, kind, mode)
     and rules.is_literal(literal)
     and not rules.is_literal(kind)
-
-  prove every chain: Conversion {
-    if rules.is_chain(chain, :strict) {
-      rules.is_chain(chain, mode) and rules.is_literal(chain.from)
-    }
-  }
 }

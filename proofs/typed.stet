@@ -45,7 +45,6 @@ proof fn a_route_stays_typed(table: Table, steps: [Step], from: Size, to: Size) 
 
   if steps.size > 0 {
     prove table.steps.has(table.widening_of(steps[0]))
-    prove table.rules.declares(table.widening_of(steps[0]))
     a_route_stays_typed(table, steps[1..], steps[0].to, to)
   }
 }
@@ -71,6 +70,8 @@ proof fn a_typed_operands_case_is_typed(table: Table, left: Text, operator: Str,
   }
 
   a_typed_operand_counts_as_itself(table.rules, table.mode, left, operator, right)
+
+  // Strict mode may fall back on the lenient fit.
   a_typed_operand_counts_as_itself(table.rules, :lenient, left, operator, right)
 }
 
