@@ -1,15 +1,18 @@
 # Notes
 
 ## Rules that must always hold
-1. Without a special case, I get the narrowest kind that all my operands widen to.
-2. If two kinds are equally narrow, I get an error and never a guess.
-3. Strict mode never gives me a lossy step, even for a special case or a literal.
+1. Without a special case or overloads, I get the narrowest kind that all my operands widen to.
+2. If two kinds or two overloads are equally narrow, I get an error and never a guess.
+3. Strict mode never gives me a lossy step, even for a special case, an overload or a literal.
 4. The steps that I'm given are ones that I declared, and they lead from my operand to the kind that it's needed as.
 5. Every triple whose grouping changes the result is reported, and no other is.
-6. A literal never widens a typed operand whose kind it can take by steps that the mode allows, unless a special case says so.
-7. If a special case covers my operands in lenient mode, strict mode never leaves them to the ordinary rule.
+6. A literal never widens a typed operand whose kind it can take by steps that the mode allows, unless a special case says so or the operator has overloads.
+7. If a special case covers my operands in lenient mode, strict mode never leaves them to the ordinary rule or to overloads.
 8. If a literal can take its typed neighbor's kind without loss, and no case names the two, then a case for two operands of that kind always applies to them.
 9. If either operand is typed, the result is never a literal.
+10. If an operator has overloads and no special case applies, two typed operands get an answer exactly when one fitting overload is narrower than every other that fits, and they get that one.
+11. The order in which I declare overloads never changes an answer or an audit.
+12. An operator with no overloads answers the same, whatever overloads the others have.
 
 ## Other rules
 - Kinds have no sizes, so one is narrower than another only if it widens to it. Two kinds that all operands reach are tied if nothing that they all reach is narrower than either, however many steps away each is.
@@ -17,15 +20,19 @@
 - Nor does a default beat a narrower kind. If neither of `1` and `0.5` adapts to the other and both adapt to `f32`, their sum is `f32` even if `0.5` defaults to `f64`.
 - The same rules are valid in both modes, so a cycle is refused even if one of its steps is lossy.
 - In strict mode, a special case that needs a lossy step is refused with `:no_route`. One that a literal only fits with a loss needs no such step if it forbids the pair, compares it, or has an exact route.
-- A widening or a special case may be repeated if the copies agree. A kind, a literal or an operator may not. `:gives` agrees with a `:converts` that has the same result and leaves both operands as they are.
+- A widening, a special case or an overload may be repeated if the copies agree. A kind, a literal or an operator may not. `:gives` agrees with a `:converts` that has the same result and leaves both operands as they are.
+- Overloads are checked last, so a mistake elsewhere in the rules is reported first.
 - A special case may have an empty side. It then covers nothing, so its result may be a literal, but its names still have to be declared.
 - No typed kind may widen to a literal, and a literal's default has to be typed.
 - A literal may adapt to another literal. A lossy adaptation is declared as a lossy widening from the literal, and is tried after the ones that the literal lists.
 - A literal that fits a case through other literals still gets the cheapest route, which may not be that chain. `double < whole` can convert by `whole -> int -> double`, though it fits by `whole -> fraction -> double`.
+- The same goes for an overload: a literal's route to its side needn't pass through the kind that it counted as.
 - Of two routes that cost the same, the one whose step was declared first wins, at the point where they part. A literal's adaptations count as declared before the widenings.
 - `:compares` leaves two literals as literals, and `:gives` does that for a literal that its case names. The caller settles them.
+- `:compares` widens by the ordinary rule even if its operator has overloads, so its ties are between kinds, and the audit still lists them.
 - Names are compared exactly, and an operator that wasn't declared is refused.
 - `common` refuses an empty list.
 - `kinds` lists the literals and then the typed kinds as they were declared, except that each comes after all that widen to it. Those are moved up to just before it, in the order of their widenings. Tables, ties and findings follow that order.
 - The audit reports a triple if just one of its groupings has a result. If neither has, it isn't reported.
-- The audit covers the ordinary rule and then each operator, so a tie that no special case mends is listed once for each, in both orders.
+- The audit covers the ordinary rule and then each operator, so a tie of kinds that no special case mends is listed once for each that has no overloads, in both orders.
+- A printed audit has the ties of kinds, then the ties of overloads, and then the triples.
