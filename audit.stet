@@ -38,9 +38,9 @@ pub fn Table.results(self, operator: Str?) -> List<List<Text?>> fails Refusal {
     }
   }
 
-  exceptions = @exceptions_of(operator)
-  grid = @grid(exceptions)
-  proof grid_by_name(self, operator, exceptions, grid)
+  operation = @operation_of(operator)
+  grid = @grid(operation)
+  proof grid_by_name(self, operator, operation, grid)
   grid.map(row => row.map(kind => @name_of(kind)))
 }
 
@@ -53,18 +53,18 @@ pub fn Table.audit(self) -> Audit {
   claim @covers_ties(none, result.ambiguities)
   claim every operator in @rules.operators { @covers_ties(operator, result.ambiguities) }
 
-  var audit = @findings(none, Exceptions())
-  for operator, exceptions in @exceptions {
+  var audit = @findings(none, Operation {})
+  for operator, operation in @operations {
     invariant every found in audit.regroupings { @confirms(found) }
     invariant @covers(none, audit.regroupings)
-    invariant every done, _ in @exceptions { _rest.has(done) or @covers(done, audit.regroupings) }
+    invariant every done, _ in @operations { _rest.has(done) or @covers(done, audit.regroupings) }
     invariant every found in audit.ambiguities { @confirms_tie(found) }
     invariant @covers_ties(none, audit.ambiguities)
-    invariant every done, _ in @exceptions {
+    invariant every done, _ in @operations {
       _rest.has(done) or @covers_ties(done, audit.ambiguities)
     }
 
-    more = @findings(operator, exceptions)
+    more = @findings(operator, operation)
     proof joining_loses_no_finding(self, audit, more)
     audit.ambiguities.append(more.ambiguities)
     audit.regroupings.append(more.regroupings)
@@ -86,25 +86,25 @@ pub fn Table.audit_of(self, operator: Str?) -> Audit fails Refusal {
       and every found in result.ambiguities { @confirms_tie(found) }
   }
 
-  @findings(operator, @exceptions_of(operator))
+  @findings(operator, @operation_of(operator))
 }
 
-fn Table.exceptions_of(self, operator: Str?) -> Exceptions fails Refusal {
-  name = operator else return Exceptions()
-  @exceptions.get(name) else fail :unknown_operator(name)
+fn Table.operation_of(self, operator: Str?) -> Operation fails Refusal {
+  name = operator else return Operation {}
+  @operations.get(name) else fail :unknown_operator(name)
 }
 
-fn Table.findings(self, operator: Str?, exceptions: Exceptions) -> Audit {
-  proved require @are_exceptions_of(operator, exceptions)
+fn Table.findings(self, operator: Str?, operation: Operation) -> Audit {
+  proved require @is_operation_of(operator, operation)
 
   Audit {
-    ambiguities: @ambiguities(operator, exceptions),
-    regroupings: @regroupings(operator, exceptions),
+    ambiguities: @ambiguities(operator, operation),
+    regroupings: @regroupings(operator, operation),
   }
 }
 
-fn Table.ambiguities(self, operator: Str?, exceptions: Exceptions) -> List<Ambiguity> {
-  proved require @are_exceptions_of(operator, exceptions)
+fn Table.ambiguities(self, operator: Str?, operation: Operation) -> List<Ambiguity> {
+  proved require @is_operation_of(operator, operation)
   claim every found in result { @confirms_tie(found) }
   claim @covers_ties(operator, result)
 
@@ -114,7 +114,7 @@ fn Table.ambiguities(self, operator: Str?, exceptions: Exceptions) -> List<Ambig
       invariant every each in found { @confirms_tie(each) }
       invariant @covers_ties_before(operator, found, (left, right))
 
-      if @ambiguity(operator, exceptions, left, right) is some(tie) { found.push(tie) }
+      if @ambiguity(operator, operation, left, right) is some(tie) { found.push(tie) }
     }
   }
 
@@ -124,11 +124,11 @@ fn Table.ambiguities(self, operator: Str?, exceptions: Exceptions) -> List<Ambig
 fn Table.ambiguity(
   self,
   operator: Str?,
-  exceptions: Exceptions,
+  operation: Operation,
   left: Size,
   right: Size,
 ) -> Ambiguity? {
-  proved require @are_exceptions_of(operator, exceptions)
+  proved require @is_operation_of(operator, operation)
   proved require left < @kinds.size and right < @kinds.size
   claim (result is not none) == @is_tie(@kinds[left], operator, @kinds[right])
   claim if result is some(found) {
@@ -144,8 +144,11 @@ fn Table.ambiguity(
     [left, right],
     @ordinary[left][right],
   )
-  proof if operator is some(name) { exception_by_name(self, name, exceptions, left, right) }
-  _ = @plan(exceptions, left, right) catch refusal {
+  proof if operator is some(name) {
+    exception_by_name(self, name, operation.exceptions, left, right)
+  }
+
+  _ = @plan(operation, left, right) catch refusal {
     if refusal is :ambiguous(tied) {
       return Ambiguity { operator, left: @kinds[left], right: @kinds[right], tied }
     }
@@ -154,13 +157,13 @@ fn Table.ambiguity(
   none
 }
 
-fn Table.regroupings(self, operator: Str?, exceptions: Exceptions) -> List<Regrouping> {
-  proved require @are_exceptions_of(operator, exceptions)
+fn Table.regroupings(self, operator: Str?, operation: Operation) -> List<Regrouping> {
+  proved require @is_operation_of(operator, operation)
   claim every each in result { @confirms(each) }
   claim @covers(operator, result)
 
-  grid = @grid(exceptions)
-  proof grid_by_name(self, operator, exceptions, grid)
+  grid = @grid(operation)
+  proof grid_by_name(self, operator, operation, grid)
   triples = grouping.changed_triples(grid)
   found = triples.map(((a, b, c)) => Regrouping {
     operator,
@@ -175,28 +178,28 @@ fn Table.regroupings(self, operator: Str?, exceptions: Exceptions) -> List<Regro
   found
 }
 
-fn Table.grid(self, exceptions: Exceptions) -> Grid {
-  proved require use_kinds_below(exceptions, @kinds.size)
-  claim @are_results(exceptions, result)
+fn Table.grid(self, operation: Operation) -> Grid {
+  proved require operation.uses_kinds_below(@kinds.size)
+  claim @are_results(operation, result)
 
-  List.filled_by(@kinds.size, left => @row(exceptions, left))
+  List.filled_by(@kinds.size, left => @row(operation, left))
 }
 
-fn Table.row(self, exceptions: Exceptions, left: Size) -> List<Size?> {
-  proved require use_kinds_below(exceptions, @kinds.size)
+fn Table.row(self, operation: Operation, left: Size) -> List<Size?> {
+  proved require operation.uses_kinds_below(@kinds.size)
   proved require left < @kinds.size
   claim result.size == @kinds.size
-    and every right in 0..result.size { result[right] == @numbered_result(exceptions, left, right) }
+    and every right in 0..result.size { result[right] == @numbered_result(operation, left, right) }
 
-  List.filled_by(@kinds.size, right => @result_of(exceptions, left, right))
+  List.filled_by(@kinds.size, right => @result_of(operation, left, right))
 }
 
-fn Table.result_of(self, exceptions: Exceptions, left: Size, right: Size) -> Size? {
-  proved require use_kinds_below(exceptions, @kinds.size)
+fn Table.result_of(self, operation: Operation, left: Size, right: Size) -> Size? {
+  proved require operation.uses_kinds_below(@kinds.size)
   proved require left < @kinds.size and right < @kinds.size
-  claim result == @numbered_result(exceptions, left, right)
+  claim result == @numbered_result(operation, left, right)
 
-  plan = @plan(exceptions, left, right) catch _ { return none }
+  plan = @plan(operation, left, right) catch _ { return none }
   plan.gives
 }
 

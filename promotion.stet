@@ -62,6 +62,9 @@ Refusal is Shown {
   }
 }
 
+// How one operator departs from the ordinary rule. It's empty if it always follows that.
+data Operation { exceptions: Exceptions = Exceptions() }
+
 pub type Table {
   pub readonly mode: Mode,
 
@@ -84,15 +87,15 @@ pub type Table {
   // ordinary[left][right] has the narrowest kinds that both widen to.
   ordinary: List<List<List<Size>>>,
 
-  // Every operator has an entry, which is empty if it always follows the ordinary rule.
-  exceptions: Map<Text, Exceptions>,
+  // Every operator has an entry.
+  operations: Map<Text, Operation>,
 }
   claim is_numbering(@kinds, @numbers) and @order.size == @kinds.size
   claim are_numbered(@steps, @order.exits, @kinds, @numbers)
-  claim every _, exceptions in @exceptions { use_kinds_below(exceptions, @kinds.size) }
-  claim every operator: Text { @exceptions.has(operator) == @rules.operators.has(operator) }
-  claim every operator, exceptions in @exceptions {
-    are_declared(exceptions, operator, @rules.special_cases, @kinds)
+  claim every _, operation in @operations { operation.uses_kinds_below(@kinds.size) }
+  claim every operator: Text { @operations.has(operator) == @rules.operators.has(operator) }
+  claim every operator, operation in @operations {
+    are_declared(operation.exceptions, operator, @rules.special_cases, @kinds)
   }
   claim @rules.literals.all_distinct(literal => literal.name)
   claim are_adaptations(@rules.literals, @adaptations, @rules, @mode, @kinds)
@@ -126,7 +129,7 @@ pub fn Table.new(rules: Rules, mode: Mode) -> Table fails RulesError {
   order = Order(exits)
   ordinary = narrowest_of_each_pair(order)
   lenient = Order(exits_of(rules.steps(), kinds, numbers))
-  exceptions = rules.exceptions(proof_only(kinds), numbers, lenient)
+  operations = rules.operations(proof_only(kinds), numbers, lenient)
 
   // This comes after the names are checked, so that a misspelled literal isn't taken as typed.
   rules.check_results()
@@ -140,14 +143,14 @@ pub fn Table.new(rules: Rules, mode: Mode) -> Table fails RulesError {
     adaptations,
     lenient_adaptations,
     ordinary,
-    exceptions,
+    operations,
   }
 }
 
 pub fn Table.operators(self) -> List<Text> {
   claim every name: Text { result.has(name) == @rules.operators.has(name) }
 
-  @exceptions.keys()
+  @operations.keys()
 }
 
 // Returns the kind of `left operator right`, and how each operand is converted for it.
@@ -212,12 +215,12 @@ pub fn Table.combine(self, left: Str, operator: Str, right: Str) -> Promotion fa
     (fails Refusal.unknown_operator(_)) or (fails Refusal.unknown_kind(_))
   }
 
-  exceptions = @exceptions.get(operator) else fail :unknown_operator(operator)
+  operation = @operations.get(operator) else fail :unknown_operator(operator)
   (left_number, right_number) = (@number_of(left), @number_of(right))
-  proof exception_by_name(self, operator, exceptions, left_number, right_number)
+  proof exception_by_name(self, operator, operation.exceptions, left_number, right_number)
   spec narrowest = @ordinary[left_number][right_number]
   proof narrowest_by_name(self, [left, right], [left_number, right_number], narrowest)
-  plan = @plan(exceptions, left_number, right_number)
+  plan = @plan(operation, left_number, right_number)
   operands: List<Conversion> = [
     @convert(left_number, plan.left),
     @convert(right_number, plan.right),
@@ -294,11 +297,12 @@ pub fn Table.settle(self, kind: Str) -> Conversion fails Refusal {
 }
 
 // Reads one cell of an operator's table.
-fn Table.plan(self, exceptions: Exceptions, left: Size, right: Size) -> Plan fails Refusal {
+fn Table.plan(self, operation: Operation, left: Size, right: Size) -> Plan fails Refusal {
   proved require left < @kinds.size and right < @kinds.size
-  proved require use_kinds_below(exceptions, @kinds.size)
+  proved require operation.uses_kinds_below(@kinds.size)
 
-  exception = @exception_for(exceptions, left, right) else return @ordinary_plan(left, right)
+  exception =
+    @exception_for(operation.exceptions, left, right) else return @ordinary_plan(left, right)
   match exception {
     :planned(plan) => {
       @check_route(left, plan.left)

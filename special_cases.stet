@@ -62,43 +62,43 @@ type Adaptations = Map<Size, Adaptation>
 
 // Checks the operators and special cases, and works out each operator's exceptions. A conversion is
 // judged by the lenient order, so that the same rules are valid in both modes.
-fn Rules.exceptions(
+fn Rules.operations(
   self,
   kinds: ProofOnly<List<Text>>,
   numbers: Map<Text, Size>,
   lenient: Order,
-) -> Map<Text, Exceptions> fails RulesError {
+) -> Map<Text, Operation> fails RulesError {
   proved require is_numbering(kinds, numbers) and lenient.size == kinds.size
   claim if succeeds {
     every operator: Text { result.has(operator) == @operators.has(operator) }
   }
 
   claim if succeeds {
-    every operator, exceptions in result {
-      use_kinds_below(exceptions, kinds.size)
-        and are_declared(exceptions, operator, @special_cases, kinds)
+    every operator, operation in result {
+      operation.uses_kinds_below(kinds.size)
+        and are_declared(operation.exceptions, operator, @special_cases, kinds)
     }
   }
 
-  var by_operator = Map<Text, Exceptions>()
+  var by_operator = Map<Text, Operation>()
   for at, operator in @operators {
     invariant every name: Text { by_operator.has(name) == @operators[..at].has(name) }
-    invariant every _, each in by_operator { each.size == 0 }
+    invariant every _, each in by_operator { each.exceptions.size == 0 }
 
     if by_operator.has(operator) { fail :duplicate_operator(operator) }
-    by_operator[operator] = Exceptions()
+    by_operator[operator] = Operation {}
   }
 
   for at, case in @special_cases {
     invariant every name: Text { by_operator.has(name) == @operators.has(name) }
-    invariant every _, each in by_operator { use_kinds_below(each, kinds.size) }
+    invariant every _, each in by_operator { each.uses_kinds_below(kinds.size) }
     invariant every operator, each in by_operator {
-      are_declared(each, operator, @special_cases[..at], kinds)
+      are_declared(each.exceptions, operator, @special_cases[..at], kinds)
     }
 
-    edit exceptions = by_operator.get(case.operator) else fail :undeclared_operator(case.operator)
+    edit operation = by_operator.get(case.operator) else fail :undeclared_operator(case.operator)
     case.check_names(numbers)
-    case.add_to(edit exceptions, kinds, numbers, lenient)
+    case.add_to(edit operation.exceptions, kinds, numbers, lenient)
   }
 
   by_operator

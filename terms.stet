@@ -181,9 +181,9 @@ pub spec fn Table.is_ordinary(self, left: Text, operator: Str, right: Text) -> B
 
 // The kind that `combine` gives, or none if it refuses. With no operator, it's the ordinary rule's.
 pub spec fn Table.kind_of(self, left: Text?, operator: Str?, right: Text?) -> Text? {
-  exceptions = if operator is some(name) { try @exceptions.get(name) } else { Exceptions() }
+  operation = if operator is some(name) { try @operations.get(name) } else { Operation {} }
   @kinds.get(
-    try @numbered_result(exceptions, try @numbers.get(try left), try @numbers.get(try right))
+    try @numbered_result(operation, try @numbers.get(try left), try @numbers.get(try right))
   )
 }
 

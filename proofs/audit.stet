@@ -12,18 +12,20 @@ spec fn use_kinds_below(exceptions: Exceptions, end: Int) -> Bool {
   }
 }
 
-spec fn Table.are_exceptions_of(self, operator: Str?, exceptions: Exceptions) -> Bool {
+spec fn Operation.uses_kinds_below(self, end: Int) -> Bool { use_kinds_below(@exceptions, end) }
+
+spec fn Table.is_operation_of(self, operator: Str?, operation: Operation) -> Bool {
   if operator is some(name) {
-    @exceptions.get(name) is some(stored) and identical(stored, exceptions)
+    @operations.get(name) is some(stored) and identical(stored, operation)
   } else {
-    identical(exceptions, Exceptions())
+    identical(operation, Operation {})
   }
 }
 
 // The kind that a pair's plan gives, or none if it's refused.
-spec fn Table.numbered_result(self, exceptions: Exceptions, left: Size, right: Size) -> Size? {
+spec fn Table.numbered_result(self, operation: Operation, left: Size, right: Size) -> Size? {
   narrowest = try (try @ordinary.get(left)).get(right)
-  match @fitted_exception(exceptions, left, right) {
+  match @fitted_exception(operation.exceptions, left, right) {
     none if narrowest.size == 1 => narrowest[0]
     some(:compares(kind)) if narrowest.size == 1 => kind
     some(:planned(plan)) if @order.reaches(left, plan.left) and @order.reaches(right, plan.right) =>
@@ -42,16 +44,16 @@ spec fn Table.is_grid_of(self, operator: Str?, grid: Grid) -> Bool {
 
 spec fn Table.kind_named(self, kind: Size?) -> Text? { @kinds.get(try kind) }
 
-spec fn Table.are_results(self, exceptions: Exceptions, grid: Grid) -> Bool {
+spec fn Table.are_results(self, operation: Operation, grid: Grid) -> Bool {
   grid.size == @kinds.size and every left in 0..grid.size {
     grid[left].size == grid.size and every right in 0..grid.size {
-      grid[left][right] == @numbered_result(exceptions, left, right)
+      grid[left][right] == @numbered_result(operation, left, right)
     }
   }
 }
 
-proof fn grid_by_name(table: Table, operator: Str?, exceptions: Exceptions, grid: Grid) {
-  require table.are_exceptions_of(operator, exceptions), table.are_results(exceptions, grid)
+proof fn grid_by_name(table: Table, operator: Str?, operation: Operation, grid: Grid) {
+  require table.is_operation_of(operator, operation), table.are_results(operation, grid)
   claim table.is_grid_of(operator, grid)
 }
 

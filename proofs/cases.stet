@@ -28,6 +28,10 @@ spec fn is_number_of(number: Size, kind: Str, kinds: [Text]) -> Bool {
   number < kinds.size and kinds[number] == kind
 }
 
+spec fn Table.are_exceptions_of(self, operator: Str, exceptions: Exceptions) -> Bool {
+  @operations.get(operator) is some(stored) and identical(stored.exceptions, exceptions)
+}
+
 // A pair has an exception just if a case names it, and every case that does has that effect.
 spec fn are_declared(
   exceptions: Exceptions,
@@ -381,10 +385,10 @@ proof fn ordinary_result(table: Table, left: Text, operator: Text, right: Text, 
   require table.is_ordinary(left, operator, right), table.is_narrowest([left, right], kind)
   claim table.kind_of(left, operator, right) == kind
 
-  if table.exceptions.get(operator) is some(exceptions)
+  if table.operations.get(operator) is some(operation)
       and table.numbers.get(left) is some(a)
       and table.numbers.get(right) is some(b) {
-    exception_by_name(table, operator, exceptions, a, b)
+    exception_by_name(table, operator, operation.exceptions, a, b)
     narrowest_by_name(table, [left, right], [a, b], table.ordinary[a][b])
     only_one_is_narrowest(table, [left, right], kind)
   }

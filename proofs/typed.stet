@@ -92,8 +92,8 @@ pub proof fn a_typed_operand_has_a_typed_result(
       typed_widens_to_typed(table, typed, table.kinds[common])
     }
 
-    if operator is some(name) and table.exceptions.get(name) is some(exceptions) {
-      exception_by_name(table, name, exceptions, a, b)
+    if operator is some(name) and table.operations.get(name) is some(operation) {
+      exception_by_name(table, name, operation.exceptions, a, b)
       a_typed_operands_case_is_typed(table, left, name, right)
     }
   }
