@@ -9,7 +9,7 @@ pub module
 must only panic explicitly
 must terminate
 
-part rules, special_cases, audit, reports, terms
+part rules, special_cases, overloads, audit, reports, terms
 part proofs/table, proofs/cases, proofs/chains, proofs/typed, proofs/audit
 
 import ./order { Order, Step, are_exits, best_of_all_routes, is_route, losses, none_is_narrower }
@@ -133,6 +133,7 @@ pub fn Table.new(rules: Rules, mode: Mode) -> Table fails RulesError {
 
   // This comes after the names are checked, so that a misspelled literal isn't taken as typed.
   rules.check_results()
+  rules.check_overloads(numbers)
   Table {
     mode,
     rules: proof_only(rules),

@@ -10,6 +10,7 @@ pub data Rules {
   literals: List<Literal> = [],
   operators: List<Text> = [],
   special_cases: List<SpecialCase> = [],
+  overloads: List<Overload> = [],
 }
 
 // A value of one kind can be converted to a wider one. Widenings chain, so only declare each link.
@@ -37,8 +38,8 @@ pub data Literal {
 pub type RulesError =
   | duplicate_kind(Text)
   | undeclared_kind(Text)
-  // A literal is the default of another, a typed kind widens to it, or a special case gives it for
-  // a typed operand.
+  // A literal is the default of another, a typed kind widens to it, a special case gives it for a
+  // typed operand, or an overload takes or gives it.
   | not_typed(Text)
   | both_exact_and_lossy(Text, Text)
   | cycle(List<Text>)  // Each kind widens to the next, and the last to the first.
@@ -46,6 +47,7 @@ pub type RulesError =
   | undeclared_operator(Text)
   | conflicting_cases(Text, Text, Text)  // The operator, and its left and right kinds.
   | cannot_convert(Text, Text)  // A special case needs a conversion that no widenings make.
+  | conflicting_overloads(Text, Text, Text)  // The operator, and its left and right sides.
 
 RulesError is Shown {
   fn text(self) -> Text {
@@ -61,6 +63,9 @@ RulesError is Shown {
         "two special cases disagree about {left} {operator} {right}"
       }
       :cannot_convert(from, to) => "a special case needs {from} to widen to {to}, and it doesn't"
+      :conflicting_overloads(operator, left, right) => {
+        "two overloads disagree about {left} {operator} {right}"
+      }
     }
   }
 }

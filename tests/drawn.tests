@@ -1,5 +1,5 @@
 // Valid rules, drawn from a seed, since generated lists are seldom dense enough to make ties.
-import promotion { Effect, Literal, Rules, Signature, SpecialCase, Widening }
+import promotion { Effect, Literal, Overload, Rules, Signature, SpecialCase, Widening }
 import random
 import ./model { Model }
 
@@ -16,6 +16,29 @@ pub fn random_rules(seed: u64) -> Rules {
   rng.shuffle(edit rules.widenings)
   rng.shuffle(edit rules.literals)
   rules
+}
+
+// The same rules, with overloads for most of their operators.
+pub fn overloaded_rules(seed: u64) -> Rules {
+  var rules = random_rules(seed), rng = random.new(seed +% 1)
+  for operator in copy rules.operators {
+    if rng.below(4) == 0 { continue }
+    for _ in 0..=rng.below(2 * rules.kinds.size) { add_overload(edit rules, operator, edit rng) }
+  }
+
+  rng.shuffle(edit rules.overloads)
+  rules
+}
+
+// A third of them take and give just one kind, as sums do. Some are copies of earlier ones.
+fn add_overload(edit rules: Rules, operator: Str, edit rng: random.Rng) {
+  left = pick(rules.kinds, edit rng)
+  is_uniform = rng.below(3) == 0
+  right = if is_uniform { left } else { pick(rules.kinds, edit rng) }
+  gives = if is_uniform { left } else { pick(rules.kinds, edit rng) }
+  overload = Overload { operator, left, right, gives }
+  earlier = rules.overloads.first_where(other => Overload { ..other, gives } == overload)
+  rules.overloads.push(earlier else overload)
 }
 
 pub fn pick(names: [Text], edit rng: random.Rng) -> Text { names[rng.below(names.size)] }

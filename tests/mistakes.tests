@@ -1,8 +1,8 @@
 // Spoils valid rules at random, and compares what's refused with a plain list of their mistakes.
 import promotion { Effect, Literal, Mode, Rules, RulesError, Signature, SpecialCase, Table }
-import promotion { Widening }
+import promotion { Overload, Widening }
 import random
-import ./drawn { pick, random_rules }
+import ./drawn { overloaded_rules, pick, random_rules }
 import ./model { Model }
 
 // Makes one or two changes, each of which may or may not be a mistake.
@@ -22,6 +22,23 @@ fn spoiled_rules(seed: u64) -> Rules {
   }
 
   rng.shuffle(edit rules.special_cases)
+  rules
+}
+
+// Adds one or two overloads, each of which may or may not be a mistake.
+fn spoiled_overloads(seed: u64) -> Rules {
+  var rules = overloaded_rules(seed), rng = random.new(~seed)
+  names = Model { rules: copy rules, mode: :lenient }.names() + ["stray"] + rules.kinds.repeat(3)
+  for _ in 0..=rng.below(2) {
+    rules.overloads.push(Overload {
+      operator: pick(["+", "+", "+", "<", "%"], edit rng),
+      left: pick(names, edit rng),
+      right: pick(names, edit rng),
+      gives: pick(names, edit rng),
+    })
+  }
+
+  rng.shuffle(edit rules.overloads)
   rules
 }
 
@@ -64,7 +81,27 @@ fn mistakes_in(rules: Rules) -> List<RulesError> {
     }
   }
 
+  for overload in rules.overloads { found.extend(mistakes_in_overload(overload, rules)) }
   found + rules.special_cases.flat_map(case => mistakes_in_case(case, rules, steps))
+}
+
+fn mistakes_in_overload(overload: Overload, rules: Rules) -> List<RulesError> {
+  Overload { operator, left, right, gives } = overload
+  var found = List<RulesError>()
+  if not rules.operators.has(operator) { found.push(:undeclared_operator(operator)) }
+  for literal in rules.literals {
+    if literal.name == left or literal.name == right or literal.name == gives {
+      found.push(:not_typed(literal.name))
+    }
+  }
+
+  for other in rules.overloads {
+    if other.operator == operator and other.left == left and other.right == right {
+      if other.gives != gives { found.push(:conflicting_overloads(operator, left, right)) }
+    }
+  }
+
+  found
 }
 
 fn mistakes_in_case(case: SpecialCase, rules: Rules, steps: [Widening]) -> List<RulesError> {
@@ -113,6 +150,7 @@ fn repeated(names: [Text]) -> List<Text> { names.filter(name => names.count(n =>
 
 fn kinds_used(rules: Rules, steps: [Widening]) -> List<Text> {
   var used = steps.map(step => step.from) + steps.map(step => step.to)
+  for each in rules.overloads { used.extend([each.left, each.right, each.gives]) }
   for case in rules.special_cases {
     used.extend(case.left + case.right)
     match case.effect {
@@ -159,10 +197,15 @@ fn check_refusal(rules: Rules) {
 
 test "rules are refused just if they have a mistake, and the error names one" (seed: u64) {
   check_refusal(spoiled_rules(seed))
+  check_refusal(spoiled_overloads(seed))
 }
 
 test "no rules that are accepted turn a typed operand into a literal" (seed: u64, mode: Mode) {
-  rules = spoiled_rules(seed)
+  check_typed_results(spoiled_rules(seed), mode)
+  check_typed_results(spoiled_overloads(seed), mode)
+}
+
+fn check_typed_results(rules: Rules, mode: Mode) {
   table = Table(rules, mode) catch _ { return }
   for operator in rules.operators {
     for left in table.kinds {
@@ -176,8 +219,8 @@ test "no rules that are accepted turn a typed operand into a literal" (seed: u64
 
 test "the spoiled rules lead to every sort of error, and to none" {
   var seen = Set<Text>()
-  for seed in 0..500 {
-    rules = spoiled_rules(u64(seed))
+  all = List.filled_by(500, seed => spoiled_rules(u64(seed)))
+  for rules in all + List.filled_by(100, seed => spoiled_overloads(u64(seed))) {
     check_refusal(rules)
     seen.add(match error_of(rules, :strict) {
       none => "accepted"
@@ -190,8 +233,9 @@ test "the spoiled rules lead to every sort of error, and to none" {
       some(:undeclared_operator(_)) => "undeclared_operator"
       some(:conflicting_cases(_, _, _)) => "conflicting_cases"
       some(:cannot_convert(_, _)) => "cannot_convert"
+      some(:conflicting_overloads(_, _, _)) => "conflicting_overloads"
     })
   }
 
-  expect seen.size == 10
+  expect seen.size == 11
 }

@@ -28,6 +28,7 @@ test "an error names the kinds that it's about" {
   expect "{Refusal.no_route("a", "b")}" == "no allowed steps lead from a to b"
   expect "{RulesError.cycle(["a", "b"])}" == "these kinds widen in a circle: a, b"
   expect "{RulesError.conflicting_cases("+", "a", "b")}" == "two special cases disagree about a + b"
+  expect "{RulesError.conflicting_overloads("+", "a", "b")}" == "two overloads disagree about a + b"
 }
 
 test "a question about what wasn't declared says so" {

@@ -1,4 +1,4 @@
-import promotion { Effect, Literal, Rules, SpecialCase, exact, lossy }
+import promotion { Effect, Literal, Overload, Rules, SpecialCase, exact, lossy }
 
 // `int` fits in both `long` and `float`, and `long` only roughly in `float`.
 pub fn numbers() -> Rules {
@@ -50,6 +50,47 @@ pub fn formulas() -> Rules {
       special("double", "<", "double", :compares("bool")),
     ],
   }
+}
+
+// A SQL-like system, in which every operator but `*` has overloads.
+pub fn sql() -> Rules {
+  numeric: List<Text> = ["i16", "i32", "i64", "f32", "f64"]
+  ordered: List<Text> = ["i32", "i64", "f64", "timestamp"]
+  sums = numeric.map(kind => overload(kind, "+", kind, kind))
+  comparisons = ordered.map(kind => overload(kind, "<", kind, "bool"))
+  Rules {
+    kinds: [
+      "bool", "i16", "u16", "i32", "i64", "f32", "f64", "date", "timestamp", "interval", "text",
+    ],
+    widenings: [
+      exact("i16", "i32"),
+      exact("u16", "i32"),
+      exact("i32", "i64"),
+      exact("i16", "f32"),
+      exact("u16", "f32"),
+      exact("i32", "f64"),
+      exact("f32", "f64"),
+      exact("date", "timestamp"),
+      lossy("i64", "f64"),
+    ],
+    literals: [
+      Literal { name: "whole", default_kind: "i32", adapts_to: ["fraction", "i16"] },
+      Literal { name: "fraction", default_kind: "f64", adapts_to: ["f32"] },
+      Literal { name: "quoted", default_kind: "text", adapts_to: ["date", "interval"] },
+    ],
+    operators: ["+", "-", "*", "/", "<"],
+    overloads: sums + comparisons + [
+      overload("date", "+", "i32", "date"),
+      overload("timestamp", "+", "interval", "timestamp"),
+      overload("date", "-", "date", "i32"),
+      overload("timestamp", "-", "timestamp", "interval"),
+      overload("f64", "/", "f64", "f64"),
+    ],
+  }
+}
+
+pub fn overload(left: Str, operator: Str, right: Str, gives: Str) -> Overload {
+  Overload { operator, left, right, gives }
 }
 
 // A special case for one pair of kinds.
