@@ -45,8 +45,10 @@ pub type Refusal =
   | no_operands
   | no_common_kind
   | ambiguous(List<Text>)  // These kinds are equally narrow.
-  | forbidden              // A special case rules it out.
-  | no_route(Text, Text)   // From a special case, this means that strict mode refuses a lossy step.
+  | forbidden  // A special case rules it out.
+  | no_route(Text, Text)  // From a special case, this means that strict mode refuses a lossy step.
+  | no_overload  // The operator has overloads, and none of them fits.
+  | ambiguous_overloads(List<Overload>)  // These overloads fit, and are equally narrow.
 
 Refusal is Shown {
   fn text(self) -> Text {
@@ -58,12 +60,14 @@ Refusal is Shown {
       :ambiguous(kinds) => "these kinds are equally narrow: {kinds.join(", ")}"
       :forbidden => "a special case forbids it"
       :no_route(from, to) => "no allowed steps lead from {from} to {to}"
+      :no_overload => "no overload takes these operands"
+      :ambiguous_overloads(tied) => "these overloads are equally narrow: {sides(tied).join(", ")}"
     }
   }
 }
 
 // How one operator departs from the ordinary rule. It's empty if it always follows that.
-data Operation { exceptions: Exceptions = Exceptions() }
+data Operation { exceptions: Exceptions = Exceptions(), overloads: Overloads? = none }
 
 pub type Table {
   pub readonly mode: Mode,
@@ -129,11 +133,11 @@ pub fn Table.new(rules: Rules, mode: Mode) -> Table fails RulesError {
   order = Order(exits)
   ordinary = narrowest_of_each_pair(order)
   lenient = Order(exits_of(rules.steps(), kinds, numbers))
-  operations = rules.operations(proof_only(kinds), numbers, lenient)
+  var operations = rules.operations(proof_only(kinds), numbers, lenient)
 
   // This comes after the names are checked, so that a misspelled literal isn't taken as typed.
   rules.check_results()
-  rules.check_overloads(numbers)
+  rules.add_overloads(edit operations, numbers)
   Table {
     mode,
     rules: proof_only(rules),
@@ -302,8 +306,11 @@ fn Table.plan(self, operation: Operation, left: Size, right: Size) -> Plan fails
   proved require left < @kinds.size and right < @kinds.size
   proved require operation.uses_kinds_below(@kinds.size)
 
-  exception =
-    @exception_for(operation.exceptions, left, right) else return @ordinary_plan(left, right)
+  exception = @exception_for(operation.exceptions, left, right) else {
+    overloads = operation.overloads else return @ordinary_plan(left, right)
+    return @overloaded_plan(overloads, left, right)
+  }
+
   match exception {
     :planned(plan) => {
       @check_route(left, plan.left)

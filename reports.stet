@@ -62,6 +62,11 @@ pub fn Table.results_text(self, operator: Str?) -> Text fails Refusal {
 // The ordinary rule has no operator of its own.
 fn symbol(operator: Str?) -> Text { operator else "with" }
 
+// Such as "date + int", for each overload.
+fn sides(overloads: [Overload]) -> List<Text> {
+  overloads.map(overload => "{overload.left} {overload.operator} {overload.right}")
+}
+
 fn outcome(kind: Str?) -> Text {
   if kind is some(name) { "is {name}" } else { "is refused" }
 }

@@ -20,6 +20,8 @@ fn refused(refusal: Refusal) -> Verdict {
     :no_common_kind => :no_common_kind
     :forbidden => :forbidden
     :no_route(from, to) => :no_route(from, to)
+    :no_overload => :no_overload
+    :ambiguous_overloads(tied) => :overload_tie(tied)
     :unknown_kind(_) | :unknown_operator(_) | :no_operands => panic("the question was valid")
   }
 }

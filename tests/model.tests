@@ -1,6 +1,6 @@
 // A slow, plain reading of SPEC.md and README.md. It uses the package's data types, and none of its
 // functions.
-import promotion { Effect, Mode, Rules, Widening }
+import promotion { Effect, Mode, Overload, Rules, Widening }
 
 pub data Model { rules: Rules, mode: Mode }
 
@@ -11,6 +11,8 @@ pub type Verdict =
   | no_common_kind
   | forbidden
   | no_route(Text, Text)
+  | no_overload
+  | overload_tie(List<Overload>)
 
 pub fn Model.names(self) -> List<Text> { @rules.kinds + @rules.literals.map(each => each.name) }
 
