@@ -50,11 +50,33 @@ fn Rules.overloads_of(self, operator: Str, numbers: Map<Text, Size>) -> Overload
 
 fn Table.overloaded_plan(self, overloads: Overloads, left: Size, right: Size) -> Plan
     fails Refusal {
-  match @narrowest_fits(overloads.plans, left, right) {
+  (as_left, as_right) = @first_reading(overloads.plans, left, right)
+  match @narrowest_fits(overloads.plans, as_left, as_right) {
     [] => fail :no_overload
-    [plan] => plan
+    [plan] => @literal_plan(plan, left, right) else plan
     tied => fail :ambiguous_overloads(tied.map(plan => @overload_of(overloads.operator, plan)))
   }
+}
+
+// The kinds that the operands count as: the first reading that any overload fits, or else the last.
+fn Table.first_reading(self, plans: [Plan], left: Size, right: Size) -> (Size, Size) {
+  if @can_take(left, right) and @any_takes(plans, right, right) { return (right, right) }
+  if @can_take(right, left) and @any_takes(plans, left, left) { return (left, left) }
+  defaults = (@default_of(left), @default_of(right))
+  if @any_takes(plans, defaults.0, defaults.1) { defaults } else { (left, right) }
+}
+
+fn Table.can_take(self, operand: Size, other: Size) -> Bool {
+  @adaptations.get(operand) is some(literal) and literal.can_take.has(other)
+}
+
+// Keeps the ordinary rule's answer if that's a literal and the overload is all in its default, so
+// that `1 + 2` can still adapt. Only two literals can have a literal in common.
+fn Table.literal_plan(self, winner: Plan, left: Size, right: Size) -> Plan? {
+  [kind] = @ordinary[left][right] else return none
+  typed = (try @adaptations.get(kind)).choices[0]
+  if winner != Plan { left: typed, right: typed, gives: typed } { return none }
+  Plan { left: kind, right: kind, gives: kind }
 }
 
 // Returns each overload that fits, unless a narrower one does too. If there's more than one,
@@ -69,6 +91,10 @@ fn Table.narrowest_fits(self, plans: [Plan], left: Size, right: Size) -> List<Pl
   }
 
   found
+}
+
+fn Table.any_takes(self, plans: [Plan], left: Size, right: Size) -> Bool {
+  plans.any(plan => @takes(plan, left, right))
 }
 
 fn Table.takes(self, plan: Plan, left: Size, right: Size) -> Bool {

@@ -1,6 +1,6 @@
 // Compares the package with the model, on every question about many small sets of rules.
 import promotion { Ambiguity, Audit, Mode, Promotion, Refusal, Regrouping, Rules, Table }
-import ./drawn { random_rules }
+import ./drawn { overloaded_rules, random_rules }
 import ./model { Model, Verdict }
 
 // Checks that each operand is given its best route, and sums up the answer.
@@ -42,8 +42,15 @@ test "the common kind of any operands is the model's" (seed: u64, mode: Mode, pi
 }
 
 test "every pair combines as in the model" (seed: u64, mode: Mode) {
-  model = Model { rules: random_rules(seed), mode }
-  table = Table(model.rules, mode)
+  check_pairs(Model { rules: random_rules(seed), mode })
+}
+
+test "every pair combines as in the model, with overloads" (seed: u64, mode: Mode) {
+  check_pairs(Model { rules: overloaded_rules(seed), mode })
+}
+
+fn check_pairs(model: Model) {
+  table = Table(model.rules, model.mode)
   expect table.kinds == model.narrow_first()
   expect table.operators() == model.rules.operators
   for operator in model.rules.operators {
@@ -159,6 +166,25 @@ test "the random rules lead to every sort of verdict" {
   }
 
   expect seen.size == 5
+}
+
+test "the overloaded rules lead to every sort of verdict, and keep some literals" {
+  var seen = Set<Text>(), kept_literals = 0
+  for seed in 0..100 {
+    model = Model { rules: overloaded_rules(u64(seed)), mode: :strict }
+    if not model.rules.overloads.any(each => each.operator == "+") { continue }
+    for left in model.names() {
+      for right in model.names() {
+        verdict = model.combine(left, "+", right)
+        seen.add("{verdict}".cut('(').0)
+        if left != right and model.default_of(kind_of(verdict) else "") is not none {
+          kept_literals += 1
+        }
+      }
+    }
+  }
+
+  expect seen.size == 7 and kept_literals >= 20
 }
 
 test "the random rules have ties under several operators, and cases with several kinds a side" {

@@ -101,7 +101,60 @@ pub fn Model.combine(self, left: Str, operator: Str?, right: Str) -> Verdict {
     }
   }
 
-  ordinary
+  overloads = @rules.overloads.filter(each => operator is some(name) and each.operator == name)
+  if overloads.is_empty() { ordinary } else { @overloaded(overloads, left, right) }
+}
+
+fn Model.overloaded(self, overloads: [Overload], left: Str, right: Str) -> Verdict {
+  for (as_left, as_right) in @readings(left, right) {
+    fitting =
+      overloads.filter(each => @widens(as_left, each.left) and @widens(as_right, each.right))
+    if fitting.is_empty() { continue }
+    winner = fitting.first_where(each => fitting.all(other => @is_narrower(each, other)))
+      else return :overload_tie(@tied_among(fitting))
+
+    ordinary = @common([left, right])
+    are_literals = not @rules.kinds.has(left) and not @rules.kinds.has(right)
+    if are_literals and ordinary is :answer(kind, _) and @default_of(kind) is some(typed) {
+      if winner.left == typed and winner.right == typed and winner.gives == typed {
+        return ordinary
+      }
+    }
+
+    return :answer(winner.gives, [winner.left, winner.right])
+  }
+
+  :no_overload
+}
+
+fn Model.readings(self, left: Str, right: Str) -> List<(Text, Text)> {
+  var readings = List<(Text, Text)>()
+  match (@rules.kinds.has(left), @rules.kinds.has(right)) {
+    (false, true) if @can_take(left, right) => readings.push((right, right))
+    (true, false) if @can_take(right, left) => readings.push((left, left))
+    else => {}
+  }
+
+  readings.push((@default_of(left) else left, @default_of(right) else right))
+  readings.push((left, right))
+  readings
+}
+
+fn Model.is_narrower(self, one: Overload, other: Overload) -> Bool {
+  @widens(one.left, other.left) and @widens(one.right, other.right)
+}
+
+fn Model.tied_among(self, fitting: [Overload]) -> List<Overload> {
+  kinds = @narrow_first()
+  var tied = List<Overload>()
+  for left in kinds {
+    for right in kinds {
+      one = fitting.first_where(each => each.left == left and each.right == right) else continue
+      if not fitting.any(other => other != one and @is_narrower(other, one)) { tied.push(one) }
+    }
+  }
+
+  tied
 }
 
 fn Model.effect_for(self, left: Str, operator: Str?, right: Str) -> Effect? {

@@ -1,6 +1,6 @@
 // Compares the two modes with each other, so these don't depend on how a literal fits a case.
 import promotion { Rules, SpecialCase, Table }
-import ./drawn { random_rules }
+import ./drawn { overloaded_rules, random_rules }
 
 // With every case forbidding its pairs, a refusal shows just where a case applies.
 fn all_forbidden(rules: Rules) -> Rules {
@@ -14,7 +14,14 @@ fn is_forbidden(table: Table, left: Str, operator: Str, right: Str) -> Bool {
 }
 
 test "strict mode never leaves a special case for the ordinary rule" (seed: u64) {
-  rules = all_forbidden(random_rules(seed))
+  check_bans(all_forbidden(random_rules(seed)))
+}
+
+test "strict mode never leaves a special case for an overload" (seed: u64) {
+  check_bans(all_forbidden(overloaded_rules(seed)))
+}
+
+fn check_bans(rules: Rules) {
   (lenient, strict) = (Table(rules, :lenient), Table(rules, :strict))
   for operator in rules.operators {
     for left in lenient.kinds {
