@@ -7,6 +7,9 @@ import ./grouping { Grid }
 // `operator` is none for the ordinary rule, which is what `common` follows.
 pub data Ambiguity { operator: Text?, left: Text, right: Text, tied: List<Text> }
 
+// Two operands that fit several overloads, none of which is the narrowest.
+pub data OverloadTie { operator: Text, left: Text, right: Text, tied: List<Overload> }
+
 // Three operands whose result depends on their grouping. A grouping's result is none if one of its
 // two operations is refused.
 pub data Regrouping {
@@ -18,12 +21,16 @@ pub data Regrouping {
   right_first: Text?,  // The result of first + (second + third).
 }
 
-pub data Audit { ambiguities: List<Ambiguity>, regroupings: List<Regrouping> }
+pub data Audit {
+  ambiguities: List<Ambiguity>,
+  regroupings: List<Regrouping>,
+  overload_ties: List<OverloadTie> = [],
+}
 
 pub fn Audit.is_clean(self) -> Bool {
-  claim result == (@ambiguities.size + @regroupings.size == 0)
+  claim result == (@ambiguities.size + @regroupings.size + @overload_ties.size == 0)
 
-  @ambiguities.is_empty() and @regroupings.is_empty()
+  @ambiguities.is_empty() and @regroupings.is_empty() and @overload_ties.is_empty()
 }
 
 // Returns the full table for an operator, or for the ordinary rule if it's none. There's a row for
@@ -68,6 +75,7 @@ pub fn Table.audit(self) -> Audit {
     proof joining_loses_no_finding(self, audit, more)
     audit.ambiguities.append(more.ambiguities)
     audit.regroupings.append(more.regroupings)
+    audit.overload_ties.append(more.overload_ties)
   }
 
   audit
@@ -100,6 +108,7 @@ fn Table.findings(self, operator: Str?, operation: Operation) -> Audit {
   Audit {
     ambiguities: @ambiguities(operator, operation),
     regroupings: @regroupings(operator, operation),
+    overload_ties: @overload_ties(operation),
   }
 }
 
@@ -151,6 +160,34 @@ fn Table.ambiguity(
   _ = @plan(operation, left, right) catch refusal {
     if refusal is :ambiguous(tied) {
       return Ambiguity { operator, left: @kinds[left], right: @kinds[right], tied }
+    }
+  }
+
+  none
+}
+
+fn Table.overload_ties(self, operation: Operation) -> List<OverloadTie> {
+  overloads = operation.overloads else return []
+  var found = List<OverloadTie>()
+  for left in 0..@kinds.size {
+    for right in 0..@kinds.size {
+      if @overload_tie(overloads.operator, operation, left, right) is some(tie) { found.push(tie) }
+    }
+  }
+
+  found
+}
+
+fn Table.overload_tie(
+  self,
+  operator: Str,
+  operation: Operation,
+  left: Size,
+  right: Size,
+) -> OverloadTie? {
+  _ = @plan(operation, left, right) catch refusal {
+    if refusal is :ambiguous_overloads(tied) {
+      return OverloadTie { operator, left: @kinds[left], right: @kinds[right], tied }
     }
   }
 

@@ -28,6 +28,12 @@ Ambiguity is Shown {
   }
 }
 
+OverloadTie is Shown {
+  fn text(self) -> Text {
+    "{@left} {@operator} {@right} could be {sides(@tied).join(" or ")}"
+  }
+}
+
 Regrouping is Shown {
   fn text(self) -> Text {
     operator = symbol(@operator)
@@ -44,7 +50,9 @@ Audit is Shown {
       return "nothing is ambiguous, and no grouping changes a result"
     }
 
-    lines = @ambiguities.map(found => found.text()) + @regroupings.map(found => found.text())
+    lines = @ambiguities.map(found => found.text())
+      + @overload_ties.map(found => found.text())
+      + @regroupings.map(found => found.text())
     lines.join("\n")
   }
 }

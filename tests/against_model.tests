@@ -1,5 +1,7 @@
 // Compares the package with the model, on every question about many small sets of rules.
-import promotion { Ambiguity, Audit, Mode, Promotion, Refusal, Regrouping, Rules, Table }
+import promotion {
+  Ambiguity, Audit, Mode, OverloadTie, Promotion, Refusal, Regrouping, Rules, Table,
+}
 import ./drawn { overloaded_rules, random_rules }
 import ./model { Model, Verdict }
 
@@ -103,8 +105,15 @@ fn kind_of(verdict: Verdict) -> Text? {
 }
 
 test "the audit finds just what trying every pair and triple does" (seed: u64, mode: Mode) {
-  model = Model { rules: random_rules(seed), mode }
-  table = Table(model.rules, mode)
+  check_audit(Model { rules: random_rules(seed), mode })
+}
+
+test "the audit finds just that with overloads too" (seed: u64, mode: Mode) {
+  check_audit(Model { rules: overloaded_rules(seed), mode })
+}
+
+fn check_audit(model: Model) {
+  table = Table(model.rules, model.mode)
   var all = audit_in(model, none)
   expect table.audit_of(none) == all
   for operator in model.rules.operators {
@@ -112,6 +121,7 @@ test "the audit finds just what trying every pair and triple does" (seed: u64, m
     expect table.audit_of(operator) == audit
     all.ambiguities.extend(audit.ambiguities)
     all.regroupings.extend(audit.regroupings)
+    all.overload_ties.extend(audit.overload_ties)
   }
 
   expect table.audit() == all
@@ -119,16 +129,20 @@ test "the audit finds just what trying every pair and triple does" (seed: u64, m
 
 fn audit_in(model: Model, operator: Str?) -> Audit {
   kinds = model.narrow_first()
-  var ambiguities = List<Ambiguity>(), results = Map<(Text, Text), Text>()
+  var ambiguities = List<Ambiguity>(), overload_ties = List<OverloadTie>()
+  var results = Map<(Text, Text), Text>()
   for left in kinds {
     for right in kinds {
       verdict = model.combine(left, operator, right)
       if kind_of(verdict) is some(kind) { results[(left, right)] = kind }
       if verdict is :tie(tied) { ambiguities.push(Ambiguity { operator, left, right, tied }) }
+      if verdict is :overload_tie(tied) and operator is some(name) {
+        overload_ties.push(OverloadTie { operator: name, left, right, tied })
+      }
     }
   }
 
-  Audit { ambiguities, regroupings: regroupings_in(results, operator, kinds) }
+  Audit { ambiguities, regroupings: regroupings_in(results, operator, kinds), overload_ties }
 }
 
 fn regroupings_in(

@@ -1,5 +1,5 @@
 import promotion { Literal, Rules, Table, exact }
-import ./samples { formulas }
+import ./samples { formulas, overload }
 
 test "a route through hundreds of kinds is whole" {
   kinds = List.filled_by(200, n => "k{n}")
@@ -29,6 +29,15 @@ test "an audit isn't cut short when it finds thousands of triples" {
   audit = Table(Rules { kinds: narrow + ["long", "float"], widenings }, :strict).audit()
   expect audit.ambiguities.size == 60 * 59
   expect audit.regroupings.size == 60 * 59 * 2 * 2
+}
+
+// The kinds form a chain, and the further up it the left side is, the further down the right is.
+test "a tie can have hundreds of overloads" {
+  kinds = List.filled_by(200, n => "k{n}")
+  widenings = List.filled_by(199, n => exact(kinds[n], kinds[n + 1]))
+  tied = List.filled_by(200, n => overload(kinds[n], "+", kinds[199 - n], "k0"))
+  table = Table(Rules { kinds, widenings, operators: ["+"], overloads: tied.reversed() }, :strict)
+  expect table.combine("k0", "+", "k0") fails :ambiguous_overloads(found) and found == tied
 }
 
 test "a column can have many cells" {
