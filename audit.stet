@@ -59,6 +59,8 @@ pub fn Table.audit(self) -> Audit {
   claim every found in result.ambiguities { @confirms_tie(found) }
   claim @covers_ties(none, result.ambiguities)
   claim every operator in @rules.operators { @covers_ties(operator, result.ambiguities) }
+  claim every found in result.overload_ties { @confirms_overload_tie(found) }
+  claim every operator in @rules.operators { @covers_overload_ties(operator, result.overload_ties) }
 
   var audit = @findings(none, Operation {})
   for operator, operation in @operations {
@@ -69,6 +71,11 @@ pub fn Table.audit(self) -> Audit {
     invariant @covers_ties(none, audit.ambiguities)
     invariant every done, _ in @operations {
       _rest.has(done) or @covers_ties(done, audit.ambiguities)
+    }
+
+    invariant every found in audit.overload_ties { @confirms_overload_tie(found) }
+    invariant every done, _ in @operations {
+      _rest.has(done) or @covers_overload_ties(done, audit.overload_ties)
     }
 
     more = @findings(operator, operation)
@@ -94,6 +101,11 @@ pub fn Table.audit_of(self, operator: Str?) -> Audit fails Refusal {
       and every found in result.ambiguities { @confirms_tie(found) }
   }
 
+  claim if succeeds {
+    (if operator is some(name) { @covers_overload_ties(name, result.overload_ties) })
+      and every found in result.overload_ties { @confirms_overload_tie(found) }
+  }
+
   @findings(operator, @operation_of(operator))
 }
 
@@ -108,7 +120,7 @@ fn Table.findings(self, operator: Str?, operation: Operation) -> Audit {
   Audit {
     ambiguities: @ambiguities(operator, operation),
     regroupings: @regroupings(operator, operation),
-    overload_ties: @overload_ties(operation),
+    overload_ties: @overload_ties(operator, operation),
   }
 }
 
@@ -166,12 +178,20 @@ fn Table.ambiguity(
   none
 }
 
-fn Table.overload_ties(self, operation: Operation) -> List<OverloadTie> {
-  overloads = operation.overloads else return []
+fn Table.overload_ties(self, operator: Str?, operation: Operation) -> List<OverloadTie> {
+  proved require @is_operation_of(operator, operation)
+  claim every found in result { @confirms_overload_tie(found) }
+  claim if operator is some(name) { @covers_overload_ties(name, result) }
+
+  name = operator else return []
+  if operation.overloads is none { return [] }
   var found = List<OverloadTie>()
   for left in 0..@kinds.size {
     for right in 0..@kinds.size {
-      if @overload_tie(overloads.operator, operation, left, right) is some(tie) { found.push(tie) }
+      invariant every each in found { @confirms_overload_tie(each) }
+      invariant @covers_overload_ties_before(name, found, (left, right))
+
+      if @overload_tie(name, operation, left, right) is some(tie) { found.push(tie) }
     }
   }
 
@@ -185,6 +205,21 @@ fn Table.overload_tie(
   left: Size,
   right: Size,
 ) -> OverloadTie? {
+  proved require @is_operation_of(operator, operation)
+  proved require left < @kinds.size and right < @kinds.size
+  claim (result is not none) == @is_overload_tie(@kinds[left], operator, @kinds[right])
+  claim if result is some(found) {
+    found.operator == operator
+      and found.left == @kinds[left]
+      and found.right == @kinds[right]
+      and @confirms_overload_tie(found)
+  }
+
+  proof exception_by_name(self, operator, operation.exceptions, left, right)
+  proof if operation.overloads is some(overloads) {
+    an_overload_by_name(self, operator, overloads.plans, left, right)
+  }
+
   _ = @plan(operation, left, right) catch refusal {
     if refusal is :ambiguous_overloads(tied) {
       return OverloadTie { operator, left: @kinds[left], right: @kinds[right], tied }

@@ -8,20 +8,44 @@ pub data Overload { operator: Text, left: Text, right: Text, gives: Text }
 
 // One operator's overloads, by left side and then right. Kinds are numbered narrow first, so each
 // comes after all that are narrower than it.
-data Overloads { operator: Text, plans: List<Plan> }
+type Overloads { operator: Text, plans: List<Plan> }
+  claim are_in_order(@plans)
 
-fn Rules.add_overloads(self, edit operations: Map<Text, Operation>, numbers: Map<Text, Size>)
-    fails RulesError {
+fn Rules.add_overloads(
+  self,
+  edit operations: Map<Text, Operation>,
+  kinds: ProofOnly<List<Text>>,
+  numbers: Map<Text, Size>,
+) fails RulesError {
+  proved require is_numbering(kinds, numbers)
+  proved require every _, operation in operations { operation.uses_kinds_below(kinds.size) }
+  claim every operator: Text { operations.has(operator) == (old operations).has(operator) }
+  claim if succeeds {
+    @has_valid_overloads() and every operator, operation in operations {
+      (old operations).get(operator) is some(before)
+        and identical(operation.exceptions, before.exceptions)
+        and operation.uses_kinds_below(kinds.size)
+        and are_overloads_of(operation.overloads, operator, self, kinds)
+    }
+  }
+
   @check_overloads(numbers)
   for operator, edit operation in operations {
-    operation.overloads = @overloads_of(operator, numbers)
+    operation.overloads = @overloads_of(operator, kinds, numbers)
   }
 }
 
 fn Rules.check_overloads(self, numbers: Map<Text, Size>) fails RulesError {
+  claim if succeeds { @has_valid_overloads() }
+
   literals = Set.of(@literal_names())
+  prove every kind: Text { literals.has(kind) == @is_literal(kind) }
   var results = Map<(Text, Text, Text), Text>()
-  for overload in @overloads {
+  for at, overload in @overloads {
+    invariant every done in @overloads[..at] {
+      @is_typed(done) and results.get((done.operator, done.left, done.right)) == done.gives
+    }
+
     Overload { operator, left, right, gives } = overload
     if not @operators.has(operator) { fail :undeclared_operator(operator) }
     for kind in [left, right, gives] {
@@ -35,8 +59,16 @@ fn Rules.check_overloads(self, numbers: Map<Text, Size>) fails RulesError {
   }
 }
 
-fn Rules.overloads_of(self, operator: Str, numbers: Map<Text, Size>) -> Overloads?
-    fails RulesError {
+fn Rules.overloads_of(
+  self,
+  operator: Str,
+  kinds: ProofOnly<List<Text>>,
+  numbers: Map<Text, Size>,
+) -> Overloads? fails RulesError {
+  proved require is_numbering(kinds, numbers) and @has_valid_overloads()
+  claim if succeeds { are_overloads_of(result, operator, self, kinds) }
+  claim if succeeds and result is some(overloads) { are_below(overloads.plans, kinds.size) }
+
   declared = @overloads.filter(overload => overload.operator == operator)
   if declared.is_empty() { return none }
   plans = declared.map(overload => Plan {
@@ -45,13 +77,59 @@ fn Rules.overloads_of(self, operator: Str, numbers: Map<Text, Size>) -> Overload
     gives: declared_number(numbers, overload.gives),
   })
 
+  prove every at in 0..plans.size { is_plan_of(plans[at], declared[at], operator, kinds) }
+  prove are_plans_of(plans, operator, self, kinds)
+  prove every one in plans {
+    every other in plans {
+      if one.left == other.left and one.right == other.right { one == other }
+    }
+  }
+
   Overloads { operator, plans: plans.sorted_by(plan => (plan.left, plan.right)) }
 }
 
 fn Table.overloaded_plan(self, overloads: Overloads, left: Size, right: Size) -> Plan
     fails Refusal {
+  proved require left < @kinds.size
+    and right < @kinds.size
+    and are_below(overloads.plans, @kinds.size)
+  claim @numbered_overload(overloads.plans, left, right)
+    == if succeeds { some(result) } else { none }
+  claim if succeeds {
+    @plan_fits(result, left, right) and result.gives < @kinds.size
+  }
+
+  claim if fails {
+    (fails Refusal.no_overload) or (fails Refusal.ambiguous_overloads(_))
+  }
+
+  claim if are_plans_of(overloads.plans, overloads.operator, @rules, @kinds)
+      and fails Refusal(why) {
+    @explains_overloads(@kinds[left], overloads.operator, @kinds[right], why)
+  }
+
   (as_left, as_right) = @first_reading(overloads.plans, left, right)
-  match @narrowest_fits(overloads.plans, as_left, as_right) {
+  proof an_operand_reaches_its_reading(self, overloads.plans, left, right)
+  proof an_overload_is_reached(self, overloads.plans, left, right)
+  narrowest = @narrowest_fits(overloads.plans, as_left, as_right)
+  proof a_lone_fit_wins(self, overloads.plans, as_left, as_right, narrowest)
+  proof if are_plans_of(overloads.plans, overloads.operator, @rules, @kinds) {
+    a_reading_by_name(self, overloads.operator, overloads.plans, left, right)
+    a_fit_by_name(self, overloads.operator, overloads.plans, as_left, as_right)
+    if narrowest.size >= 2 {
+      a_tie_by_name(
+        self,
+        overloads.operator,
+        overloads.plans,
+        as_left,
+        as_right,
+        narrowest,
+        narrowest.map(plan => @overload_of(overloads.operator, plan)),
+      )
+    }
+  }
+
+  match narrowest {
     [] => fail :no_overload
     [plan] => @literal_plan(plan, left, right) else plan
     tied => fail :ambiguous_overloads(tied.map(plan => @overload_of(overloads.operator, plan)))
@@ -60,6 +138,11 @@ fn Table.overloaded_plan(self, overloads: Overloads, left: Size, right: Size) ->
 
 // The kinds that the operands count as: the first reading that any overload fits, or else the last.
 fn Table.first_reading(self, plans: [Plan], left: Size, right: Size) -> (Size, Size) {
+  proved require left < @kinds.size and right < @kinds.size and are_below(plans, @kinds.size)
+  claim result == @numbered_reading(plans, left, right)
+
+  proof default_by_name(self, left)
+  proof default_by_name(self, right)
   if @can_take(left, right) and @any_takes(plans, right, right) { return (right, right) }
   if @can_take(right, left) and @any_takes(plans, left, left) { return (left, left) }
   defaults = (@default_of(left), @default_of(right))
@@ -73,6 +156,8 @@ fn Table.can_take(self, operand: Size, other: Size) -> Bool {
 // Keeps the ordinary rule's answer if that's a literal and the overload is all in its default, so
 // that `1 + 2` can still adapt. Only two literals can have a literal in common.
 fn Table.literal_plan(self, winner: Plan, left: Size, right: Size) -> Plan? {
+  proved require left < @kinds.size and right < @kinds.size
+
   [kind] = @ordinary[left][right] else return none
   typed = (try @adaptations.get(kind)).choices[0]
   if winner != Plan { left: typed, right: typed, gives: typed } { return none }
@@ -82,8 +167,14 @@ fn Table.literal_plan(self, winner: Plan, left: Size, right: Size) -> Plan? {
 // Returns each overload that fits, unless a narrower one does too. If there's more than one,
 // they're equally narrow.
 fn Table.narrowest_fits(self, plans: [Plan], left: Size, right: Size) -> List<Plan> {
+  proved require left < @kinds.size and right < @kinds.size
+  proved require are_below(plans, @kinds.size) and are_in_order(plans)
+  claim @are_narrowest_fits(plans, left, right, result)
+
   var found = List<Plan>()
-  for plan in plans {
+  for at, plan in plans {
+    invariant @are_narrowest_fits(plans[..at], left, right, found)
+
     if not @takes(plan, left, right) { continue }
 
     // Anything narrower has been seen already. This leaves out a second copy too.
@@ -94,14 +185,23 @@ fn Table.narrowest_fits(self, plans: [Plan], left: Size, right: Size) -> List<Pl
 }
 
 fn Table.any_takes(self, plans: [Plan], left: Size, right: Size) -> Bool {
+  proved require left < @kinds.size and right < @kinds.size and are_below(plans, @kinds.size)
+  claim result == @any_plan_fits(plans, left, right)
+
   plans.any(plan => @takes(plan, left, right))
 }
 
 fn Table.takes(self, plan: Plan, left: Size, right: Size) -> Bool {
+  proved require left < @kinds.size and right < @kinds.size
+  proved require plan.left < @kinds.size and plan.right < @kinds.size
+  claim result == @plan_fits(plan, left, right)
+
   @order.widens(left, plan.left) and @order.widens(right, plan.right)
 }
 
 fn Table.overload_of(self, operator: Str, plan: Plan) -> Overload {
+  proved require plan.left < @kinds.size and plan.right < @kinds.size and plan.gives < @kinds.size
+
   Overload {
     operator,
     left: @kinds[plan.left],

@@ -10,9 +10,10 @@ must only panic explicitly
 must terminate
 
 part rules, special_cases, overloads, audit, reports, terms
-part proofs/table, proofs/cases, proofs/chains, proofs/typed, proofs/audit
+part proofs/table, proofs/cases, proofs/chains, proofs/overloads, proofs/typed, proofs/audit
 
 import ./order { Order, Step, are_exits, best_of_all_routes, is_route, losses, none_is_narrower }
+import ./order { widening_chains }
 
 // In strict mode, no lossy widening is taken, and the ordinary rule ignores them.
 pub type Mode = lenient | strict
@@ -101,6 +102,10 @@ pub type Table {
   claim every operator, operation in @operations {
     are_declared(operation.exceptions, operator, @rules.special_cases, @kinds)
   }
+  claim @rules.has_valid_overloads()
+  claim every operator, operation in @operations {
+    are_overloads_of(operation.overloads, operator, @rules, @kinds)
+  }
   claim @rules.literals.all_distinct(literal => literal.name)
   claim are_adaptations(@rules.literals, @adaptations, @rules, @mode, @kinds)
   claim are_adaptations(@rules.literals, @lenient_adaptations, @rules, :lenient, @kinds)
@@ -137,7 +142,7 @@ pub fn Table.new(rules: Rules, mode: Mode) -> Table fails RulesError {
 
   // This comes after the names are checked, so that a misspelled literal isn't taken as typed.
   rules.check_results()
-  rules.add_overloads(edit operations, numbers)
+  rules.add_overloads(edit operations, proof_only(kinds), numbers)
   Table {
     mode,
     rules: proof_only(rules),
@@ -178,6 +183,17 @@ pub fn Table.combine(self, left: Str, operator: Str, right: Str) -> Promotion fa
 
   claim if @is_ordinary(left, operator, right) and fails Refusal(why) {
     @explains([left, right], why)
+  }
+
+  claim if @is_overloaded(left, operator, right) {
+    if @overloaded_as(left, operator, right) is some(to) {
+      succeeds
+        and result.kind == to.gives
+        and result.operands[0].to == to.left
+        and result.operands[1].to == to.right
+    } else {
+      fails Refusal(why) and @explains_overloads(left, operator, right, why)
+    }
   }
 
   // A special case that applies has the effect that it was declared with.
@@ -225,6 +241,10 @@ pub fn Table.combine(self, left: Str, operator: Str, right: Str) -> Promotion fa
   proof exception_by_name(self, operator, operation.exceptions, left_number, right_number)
   spec narrowest = @ordinary[left_number][right_number]
   proof narrowest_by_name(self, [left, right], [left_number, right_number], narrowest)
+  proof if operation.overloads is some(overloads) {
+    an_overload_by_name(self, operator, overloads.plans, left_number, right_number)
+  }
+
   plan = @plan(operation, left_number, right_number)
   operands: List<Conversion> = [
     @convert(left_number, plan.left),
@@ -423,6 +443,7 @@ fn Rules.adaptations(self, mode: Mode, kinds: [Text], numbers: Map<Text, Size>) 
     fails RulesError {
   proved require is_numbering(kinds, numbers) and @literals.all_distinct(literal => literal.name)
   proved require every name in kinds { @has_kind(name) }
+  proved require every kind in @kinds { not @is_literal(kind) }
   proved require every step: Widening {
     if @declares(step) { goes_up(step, kinds) }
   }

@@ -119,6 +119,9 @@ fn Rules.kinds_narrow_first(self) -> List<Text> fails RulesError {
 
   claim if succeeds { @literals.all_distinct(literal => literal.name) }
   claim if succeeds { @steps_keep_typed() }
+  claim if succeeds {
+    every kind in @kinds { not @is_literal(kind) }
+  }
 
   names = @literal_names() + @kinds
   steps = @steps()

@@ -83,7 +83,7 @@ fn Rules.operations(
   var by_operator = Map<Text, Operation>()
   for at, operator in @operators {
     invariant every name: Text { by_operator.has(name) == @operators[..at].has(name) }
-    invariant every _, each in by_operator { each.exceptions.size == 0 }
+    invariant every _, each in by_operator { each.exceptions.size == 0 and each.overloads is none }
 
     if by_operator.has(operator) { fail :duplicate_operator(operator) }
     by_operator[operator] = Operation {}

@@ -175,8 +175,140 @@ pub spec fn Table.effect_on(self, left: Text, operator: Str, right: Text) -> Eff
 }
 
 // The operator and the kinds were declared, and no declared special case applies to them.
-pub spec fn Table.is_ordinary(self, left: Text, operator: Str, right: Text) -> Bool {
+pub spec fn Table.has_no_case(self, left: Text, operator: Str, right: Text) -> Bool {
   @knows(left, operator, right) and @effect_on(left, operator, right) is none
+}
+
+pub spec fn Rules.has_overloads(self, operator: Str) -> Bool {
+  any overload in @overloads { overload.operator == operator }
+}
+
+pub spec fn Table.is_ordinary(self, left: Text, operator: Str, right: Text) -> Bool {
+  @has_no_case(left, operator, right) and not @rules.has_overloads(operator)
+}
+
+pub spec fn Table.is_overloaded(self, left: Text, operator: Str, right: Text) -> Bool {
+  @has_no_case(left, operator, right) and @rules.has_overloads(operator)
+}
+
+pub spec fn Table.fits(self, overload: Overload, left: Str, operator: Str, right: Str) -> Bool {
+  overload.operator == operator and @widens(left, overload.left) and @widens(right, overload.right)
+}
+
+pub spec fn Table.any_fits(self, left: Str, operator: Str, right: Str) -> Bool {
+  any overload in @rules.overloads { @fits(overload, left, operator, right) }
+}
+
+// Every overload counts as narrower than itself.
+pub spec fn Table.is_narrower(self, one: Overload, other: Overload) -> Bool {
+  @widens(one.left, other.left) and @widens(one.right, other.right)
+}
+
+// The overload fits, and is narrower than every declared one that does.
+pub spec fn Table.is_narrowest_fit(
+  self,
+  overload: Overload,
+  left: Str,
+  operator: Str,
+  right: Str,
+) -> Bool {
+  @fits(overload, left, operator, right) and every other in @rules.overloads {
+    if @fits(other, left, operator, right) { @is_narrower(overload, other) }
+  }
+}
+
+pub spec fn Table.narrowest_fit(self, left: Str, operator: Str, right: Str) -> Overload? {
+  @rules.overloads.first_where(overload => @is_narrowest_fit(overload, left, operator, right))
+}
+
+// The overload fits, and no narrower one does.
+pub spec fn Table.is_minimal_fit(
+  self,
+  overload: Overload,
+  left: Str,
+  operator: Str,
+  right: Str,
+) -> Bool {
+  @fits(overload, left, operator, right) and every other in @rules.overloads {
+    if @fits(other, left, operator, right) and @is_narrower(other, overload) { other == overload }
+  }
+}
+
+// These are all of the minimal fits, each listed once, and there's more than one.
+pub spec fn Table.are_tied_fits(
+  self,
+  tied: [Overload],
+  left: Str,
+  operator: Str,
+  right: Str,
+) -> Bool {
+  opaque
+
+  tied.size >= 2
+    and tied.all_distinct(overload => overload)
+    and (every overload in tied {
+      @rules.overloads.has(overload) and @is_minimal_fit(overload, left, operator, right)
+    })
+    and every overload in @rules.overloads {
+      if @is_minimal_fit(overload, left, operator, right) { tied.has(overload) }
+    }
+}
+
+// A literal's default, or a typed kind itself.
+pub spec fn Rules.default_of(self, kind: Text) -> Text {
+  @literals.first_where(literal => literal.name == kind)?.default_kind else kind
+}
+
+// What the operands count as for overloads: the first reading that any fits, or else the last.
+pub spec fn Table.read_as(self, left: Text, operator: Str, right: Text) -> (Text, Text) {
+  opaque
+
+  if @rules.can_take(left, right, @mode) and @any_fits(right, operator, right) {
+    return (right, right)
+  }
+
+  if @rules.can_take(right, left, @mode) and @any_fits(left, operator, left) { return (left, left) }
+  defaults = (@rules.default_of(left), @rules.default_of(right))
+  if @any_fits(defaults.0, operator, defaults.1) { defaults } else { (left, right) }
+}
+
+// The ordinary rule's answer, if it's a literal whose default is the winner's sides and result.
+pub spec fn Table.kept_literal(self, winner: Overload, left: Text, right: Text) -> Text? {
+  opaque
+
+  kind = try @kinds.first_where(each => @is_narrowest([left, right], each))
+  typed = @rules.default_of(kind)
+  is_uniform = winner.left == typed and winner.right == typed and winner.gives == typed
+  if @rules.is_literal(kind) and is_uniform { kind } else { none }
+}
+
+// The kinds that overloads convert these operands to, and their result. It's none if none wins.
+pub spec fn Table.overloaded_as(self, left: Text, operator: Str, right: Text) -> Signature? {
+  opaque
+
+  (as_left, as_right) = @read_as(left, operator, right)
+  winner = try @narrowest_fit(as_left, operator, as_right)
+  if @kept_literal(winner, left, right) is some(literal) {
+    return Signature { left: literal, right: literal, gives: literal }
+  }
+
+  Signature { left: winner.left, right: winner.right, gives: winner.gives }
+}
+
+// The refusal says truly why no overload wins.
+pub spec fn Table.explains_overloads(
+  self,
+  left: Text,
+  operator: Str,
+  right: Text,
+  refusal: Refusal,
+) -> Bool {
+  (as_left, as_right) = @read_as(left, operator, right)
+  if refusal is :ambiguous_overloads(tied) {
+    return @are_tied_fits(tied, as_left, operator, as_right)
+  }
+
+  refusal == :no_overload and not @any_fits(as_left, operator, as_right)
 }
 
 // The kind that `combine` gives, or none if it refuses. With no operator, it's the ordinary rule's.
@@ -217,6 +349,40 @@ pub spec fn Table.covers_ties(self, operator: Str?, findings: [Ambiguity]) -> Bo
   every left in @kinds {
     every right in @kinds {
       if @is_tie(left, operator, right) {
+        any found in findings {
+          found.operator == operator and found.left == left and found.right == right
+        }
+      }
+    }
+  }
+}
+
+// Overloads decide, and some fit, but none of those is the narrowest.
+pub spec fn Table.is_overload_tie(self, left: Text, operator: Str, right: Text) -> Bool {
+  opaque
+
+  (as_left, as_right) = @read_as(left, operator, right)
+  @is_overloaded(left, operator, right)
+    and @any_fits(as_left, operator, as_right)
+    and @narrowest_fit(as_left, operator, as_right) is none
+}
+
+// The finding is such a tie, and names all the tied overloads.
+pub spec fn Table.confirms_overload_tie(self, found: OverloadTie) -> Bool {
+  opaque
+
+  (as_left, as_right) = @read_as(found.left, found.operator, found.right)
+  @is_overload_tie(found.left, found.operator, found.right)
+    and @are_tied_fits(found.tied, as_left, found.operator, as_right)
+}
+
+// Each pair that's a tie between this operator's overloads is among the findings.
+pub spec fn Table.covers_overload_ties(self, operator: Str, findings: [OverloadTie]) -> Bool {
+  opaque
+
+  every left in @kinds {
+    every right in @kinds {
+      if @is_overload_tie(left, operator, right) {
         any found in findings {
           found.operator == operator and found.left == left and found.right == right
         }

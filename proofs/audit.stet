@@ -12,7 +12,10 @@ spec fn use_kinds_below(exceptions: Exceptions, end: Int) -> Bool {
   }
 }
 
-spec fn Operation.uses_kinds_below(self, end: Int) -> Bool { use_kinds_below(@exceptions, end) }
+spec fn Operation.uses_kinds_below(self, end: Int) -> Bool {
+  use_kinds_below(@exceptions, end)
+    and if @overloads is some(overloads) { are_below(overloads.plans, end) }
+}
 
 spec fn Table.is_operation_of(self, operator: Str?, operation: Operation) -> Bool {
   if operator is some(name) {
@@ -25,7 +28,12 @@ spec fn Table.is_operation_of(self, operator: Str?, operation: Operation) -> Boo
 // The kind that a pair's plan gives, or none if it's refused.
 spec fn Table.numbered_result(self, operation: Operation, left: Size, right: Size) -> Size? {
   narrowest = try (try @ordinary.get(left)).get(right)
-  match @fitted_exception(operation.exceptions, left, right) {
+  exception = @fitted_exception(operation.exceptions, left, right)
+  if exception is none and operation.overloads is some(overloads) {
+    return @numbered_overload(overloads.plans, left, right)?.gives
+  }
+
+  match exception {
     none if narrowest.size == 1 => narrowest[0]
     some(:compares(kind)) if narrowest.size == 1 => kind
     some(:planned(plan)) if @order.reaches(left, plan.left) and @order.reaches(right, plan.right) =>
@@ -55,6 +63,18 @@ spec fn Table.are_results(self, operation: Operation, grid: Grid) -> Bool {
 proof fn grid_by_name(table: Table, operator: Str?, operation: Operation, grid: Grid) {
   require table.is_operation_of(operator, operation), table.are_results(operation, grid)
   claim table.is_grid_of(operator, grid)
+
+  if operation.overloads is some(overloads) {
+    prove every left in 0..grid.size {
+      every right in 0..grid.size {
+        if table.numbered_overload(overloads.plans, left, right) is some(plan) {
+          plan.gives < grid.size
+        }
+      }
+    } by {
+      an_overload_is_reached(table, overloads.plans, left, right)
+    }
+  }
 }
 
 // The findings have each of this operator's ties whose pair of numbers comes before `end`.
@@ -67,6 +87,24 @@ spec fn Table.covers_ties_before(
   every left in 0..@kinds.size {
     every right in 0..@kinds.size {
       if (left, right) < end and @is_tie(@kinds[left], operator, @kinds[right]) {
+        any found in findings {
+          found.operator == operator and found.left == @kinds[left] and found.right == @kinds[right]
+        }
+      }
+    }
+  }
+}
+
+// The same, for ties between overloads.
+spec fn Table.covers_overload_ties_before(
+  self,
+  operator: Str,
+  findings: [OverloadTie],
+  end: (Int, Int),
+) -> Bool {
+  every left in 0..@kinds.size {
+    every right in 0..@kinds.size {
+      if (left, right) < end and @is_overload_tie(@kinds[left], operator, @kinds[right]) {
         any found in findings {
           found.operator == operator and found.left == @kinds[left] and found.right == @kinds[right]
         }
@@ -117,6 +155,13 @@ proof fn triples_by_name(
 }
 
 proof fn joining_loses_no_finding(table: Table, first: Audit, second: Audit) {
+  claim every operator: Text {
+    if table.covers_overload_ties(operator, first.overload_ties)
+        or table.covers_overload_ties(operator, second.overload_ties) {
+      table.covers_overload_ties(operator, first.overload_ties + second.overload_ties)
+    }
+  }
+
   claim every operator: Text? {
     if table.covers_ties(operator, first.ambiguities)
         or table.covers_ties(operator, second.ambiguities) {

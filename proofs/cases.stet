@@ -331,7 +331,7 @@ pub proof fn a_literal_obeys_its_neighbors_case(
 }
 
 // Unless a case names the literal beside this kind, or this kind beside itself, the typed operand
-// keeps its kind under any operator, on either side.
+// keeps its kind under any operator that has no overloads, on either side.
 pub proof fn a_literal_leaves_its_neighbor_alone(
   table: Table,
   literal: Text,
@@ -339,7 +339,7 @@ pub proof fn a_literal_leaves_its_neighbor_alone(
   kind: Text,
 ) {
   require table.knows(kind, operator, literal), table.rules.can_take(literal, kind, :strict)
-  require not table.rules.has_case(kind, operator, kind)
+  require not table.rules.has_case(kind, operator, kind), not table.rules.has_overloads(operator)
   claim if not table.rules.has_case(kind, operator, literal) {
     table.kind_of(kind, operator, literal) == kind
   }
@@ -394,7 +394,8 @@ proof fn ordinary_result(table: Table, left: Text, operator: Text, right: Text, 
   }
 }
 
-// Operands that a special case covers in lenient mode are never left to the ordinary rule.
+// Operands that a special case covers in lenient mode are never left to the ordinary rule or
+// to overloads.
 pub proof fn strict_mode_drops_no_case(
   lenient: Table,
   strict: Table,
@@ -404,5 +405,5 @@ pub proof fn strict_mode_drops_no_case(
 ) {
   require lenient.mode == :lenient, strict.mode == :strict, lenient.rules == strict.rules
   require lenient.effect_on(left, operator, right) is not none
-  claim not strict.is_ordinary(left, operator, right)
+  claim not strict.has_no_case(left, operator, right)
 }

@@ -16,7 +16,7 @@ spec fn are_chains(
     and every step: Widening { links.has(step) == rules.is_link(step, mode) }
 }
 
-// Of the typed kinds, the set has just those that the literal can take.
+// The set has just the kinds that the literal can take.
 spec fn are_taken_by(
   literal: Text,
   taken: Set<Size>,
@@ -25,7 +25,7 @@ spec fn are_taken_by(
   kinds: [Text],
 ) -> Bool {
   every kind in 0..kinds.size {
-    rules.is_literal(kinds[kind]) or taken.has(kind) == rules.can_take(literal, kinds[kind], mode)
+    taken.has(kind) == rules.can_take(literal, kinds[kind], mode)
   }
 }
 

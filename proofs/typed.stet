@@ -75,6 +75,27 @@ proof fn a_typed_operands_case_is_typed(table: Table, left: Text, operator: Str,
   a_typed_operand_counts_as_itself(table.rules, :lenient, left, operator, right)
 }
 
+proof fn a_typed_operand_keeps_no_literal(table: Table, winner: Overload, left: Text, right: Text) {
+  require not table.rules.is_literal(left) or not table.rules.is_literal(right)
+  claim table.kept_literal(winner, left, right) is none
+
+  if table.kept_literal(winner, left, right) is some(kind) {
+    typed_widens_to_typed(table, if table.rules.is_literal(left) { right } else { left }, kind)
+  }
+}
+
+proof fn a_typed_operands_overload_is_typed(table: Table, left: Text, operator: Str, right: Text) {
+  require not table.rules.is_literal(left) or not table.rules.is_literal(right)
+  claim if table.overloaded_as(left, operator, right) is some(to) {
+    not table.rules.is_literal(to.gives)
+  }
+
+  (as_left, as_right) = table.read_as(left, operator, right)
+  if table.narrowest_fit(as_left, operator, as_right) is some(winner) {
+    a_typed_operand_keeps_no_literal(table, winner, left, right)
+  }
+}
+
 // If either operand is typed, the result is never a literal, under any operator or none.
 pub proof fn a_typed_operand_has_a_typed_result(
   table: Table,
@@ -95,6 +116,10 @@ pub proof fn a_typed_operand_has_a_typed_result(
     if operator is some(name) and table.operations.get(name) is some(operation) {
       exception_by_name(table, name, operation.exceptions, a, b)
       a_typed_operands_case_is_typed(table, left, name, right)
+      if operation.overloads is some(overloads) {
+        an_overload_by_name(table, name, overloads.plans, a, b)
+        a_typed_operands_overload_is_typed(table, left, name, right)
+      }
     }
   }
 }

@@ -1,0 +1,487 @@
+// Ties each operator's numbered overloads to the ones that were declared.
+
+part of promotion
+
+// No overload names a literal, and those with the same operator and sides are copies.
+spec fn Rules.has_valid_overloads(self) -> Bool {
+  opaque
+
+  (every overload in @overloads { @is_typed(overload) }) and every one in @overloads {
+    every other in @overloads {
+      if one.operator == other.operator and one.left == other.left and one.right == other.right {
+        one.gives == other.gives
+      }
+    }
+  }
+}
+
+spec fn Rules.is_typed(self, overload: Overload) -> Bool {
+  not @is_literal(overload.left)
+    and not @is_literal(overload.right)
+    and not @is_literal(overload.gives)
+}
+
+spec fn comes_before(one: Plan, other: Plan) -> Bool {
+  one.left < other.left or (one.left == other.left and one.right < other.right)
+}
+
+spec fn are_in_order(plans: [Plan]) -> Bool {
+  every later in 0..plans.size {
+    every at in 0..later {
+      plans[at] == plans[later] or comes_before(plans[at], plans[later])
+    }
+  }
+}
+
+spec fn are_below(plans: [Plan], end: Int) -> Bool {
+  every plan in plans { plan.left < end and plan.right < end and plan.gives < end }
+}
+
+spec fn is_plan_of(plan: Plan, overload: Overload, operator: Str, kinds: [Text]) -> Bool {
+  overload.operator == operator
+    and is_number_of(plan.left, overload.left, kinds)
+    and is_number_of(plan.right, overload.right, kinds)
+    and is_number_of(plan.gives, overload.gives, kinds)
+}
+
+// The plans are this operator's declared overloads, with numbers for their names.
+spec fn are_plans_of(plans: [Plan], operator: Str, rules: Rules, kinds: [Text]) -> Bool {
+  opaque
+
+  (every plan in plans {
+    any overload in rules.overloads { is_plan_of(plan, overload, operator, kinds) }
+  })
+    and every overload in rules.overloads {
+      if overload.operator == operator {
+        any plan in plans { is_plan_of(plan, overload, operator, kinds) }
+      }
+    }
+}
+
+spec fn are_overloads_of(stored: Overloads?, operator: Str, rules: Rules, kinds: [Text]) -> Bool {
+  overloads = stored else return not rules.has_overloads(operator)
+  rules.has_overloads(operator)
+    and overloads.operator == operator
+    and are_plans_of(overloads.plans, operator, rules, kinds)
+}
+
+// `fits`, in numbers.
+spec fn Table.plan_fits(self, plan: Plan, left: Size, right: Size) -> Bool {
+  @order.reaches(left, plan.left) and @order.reaches(right, plan.right)
+}
+
+spec fn Table.any_plan_fits(self, plans: [Plan], left: Size, right: Size) -> Bool {
+  any plan in plans { @plan_fits(plan, left, right) }
+}
+
+// `found` has plans that fit, in order, and none of those is narrower than another. Any plan that
+// fits is one of those, or is wider than one.
+spec fn Table.are_narrowest_fits(
+  self,
+  plans: [Plan],
+  left: Size,
+  right: Size,
+  found: [Plan],
+) -> Bool {
+  (every plan in found { plans.has(plan) and @plan_fits(plan, left, right) })
+    and (every later in 0..found.size {
+      every at in 0..later {
+        comes_before(found[at], found[later])
+          and not @plan_fits(found[later], found[at].left, found[at].right)
+      }
+    })
+    and every plan in plans {
+      if @plan_fits(plan, left, right) {
+        any narrow in found { @plan_fits(plan, narrow.left, narrow.right) }
+      }
+    }
+}
+
+// `is_narrowest_fit`, in numbers.
+spec fn Table.plan_wins(self, plans: [Plan], plan: Plan, left: Size, right: Size) -> Bool {
+  @plan_fits(plan, left, right) and every other in plans {
+    if @plan_fits(other, left, right) { @plan_fits(other, plan.left, plan.right) }
+  }
+}
+
+spec fn Table.numbered_winner(self, plans: [Plan], left: Size, right: Size) -> Plan? {
+  opaque
+
+  claim if result is some(plan) {
+    plans.has(plan) and @plan_wins(plans, plan, left, right)
+  } else {
+    every plan in plans { not @plan_wins(plans, plan, left, right) }
+  }
+
+  plans.first_where(plan => @plan_wins(plans, plan, left, right))
+}
+
+// `read_as`, in numbers.
+spec fn Table.numbered_reading(self, plans: [Plan], left: Size, right: Size) -> (Size, Size) {
+  opaque
+
+  if @can_take(left, right) and @any_plan_fits(plans, right, right) { return (right, right) }
+  if @can_take(right, left) and @any_plan_fits(plans, left, left) { return (left, left) }
+  defaults = (@default_of(left), @default_of(right))
+  if @any_plan_fits(plans, defaults.0, defaults.1) { defaults } else { (left, right) }
+}
+
+spec fn Table.numbered_literal(self, winner: Plan, left: Size, right: Size) -> Plan? {
+  [kind] = try (try @ordinary.get(left)).get(right) else return none
+  typed = (try @adaptations.get(kind)).choices[0]
+  if winner != Plan { left: typed, right: typed, gives: typed } { return none }
+  Plan { left: kind, right: kind, gives: kind }
+}
+
+// `overloaded_as`, in numbers.
+spec fn Table.numbered_overload(self, plans: [Plan], left: Size, right: Size) -> Plan? {
+  opaque
+
+  (as_left, as_right) = @numbered_reading(plans, left, right)
+  winner = try @numbered_winner(plans, as_left, as_right)
+  @numbered_literal(winner, left, right) else winner
+}
+
+proof fn an_operand_reaches_its_reading(table: Table, plans: [Plan], left: Size, right: Size) {
+  require left < table.kinds.size, right < table.kinds.size
+
+  spec reading = table.numbered_reading(plans, left, right)
+  claim table.order.reaches(left, reading.0) and table.order.reaches(right, reading.1)
+
+  readings_are_reached(table, left, right)
+  readings_are_reached(table, right, left)
+  a_literal_reaches_its_choices(table, left)
+  a_literal_reaches_its_choices(table, right)
+  can_take_by_name(table, left, right)
+  can_take_by_name(table, right, left)
+  what_is_taken_is_reached(table, table.kinds[left], table.kinds[right])
+  what_is_taken_is_reached(table, table.kinds[right], table.kinds[left])
+}
+
+proof fn can_take_by_name(table: Table, operand: Size, other: Size) {
+  require operand < table.kinds.size, other < table.kinds.size
+  claim table.can_take(operand, other)
+    == table.rules.can_take(table.kinds[operand], table.kinds[other], table.mode)
+}
+
+proof fn default_by_name(table: Table, kind: Size) {
+  require kind < table.kinds.size
+  claim is_number_of(table.default_of(kind), table.rules.default_of(table.kinds[kind]), table.kinds)
+  claim table.adaptations.has(kind) == table.rules.is_literal(table.kinds[kind])
+}
+
+proof fn an_overload_is_reached(table: Table, plans: [Plan], left: Size, right: Size) {
+  require left < table.kinds.size, right < table.kinds.size, are_below(plans, table.kinds.size)
+  claim if table.numbered_overload(plans, left, right) is some(plan) {
+    table.plan_fits(plan, left, right) and plan.gives < table.kinds.size
+  }
+
+  (as_left, as_right) = table.numbered_reading(plans, left, right)
+  an_operand_reaches_its_reading(table, plans, left, right)
+  if table.numbered_winner(plans, as_left, as_right) is some(winner) {
+    widening_chains(table.order, left, as_left, winner.left)
+    widening_chains(table.order, right, as_right, winner.right)
+  }
+}
+
+// Another plan that fitted and was narrower would have a found one below it in turn.
+proof fn no_fit_is_narrower(
+  table: Table,
+  plans: [Plan],
+  left: Size,
+  right: Size,
+  found: [Plan],
+  at: Size,
+  other: Plan,
+) {
+  require table.are_narrowest_fits(plans, left, right, found), at < found.size
+  require plans.has(other), table.plan_fits(other, left, right)
+  require table.plan_fits(found[at], other.left, other.right)
+  claim other.left == found[at].left and other.right == found[at].right
+
+  if found.find_where(plan => table.plan_fits(other, plan.left, plan.right)) is some(below) {
+    widening_chains(table.order, found[below].left, other.left, found[at].left)
+    widening_chains(table.order, found[below].right, other.right, found[at].right)
+    prove below == at
+  }
+}
+
+proof fn a_lone_fit_wins(table: Table, plans: [Plan], left: Size, right: Size, found: [Plan]) {
+  require are_in_order(plans), table.are_narrowest_fits(plans, left, right, found)
+  claim table.numbered_winner(plans, left, right)
+    == if found.size == 1 { some(found[0]) } else { none }
+
+  if table.numbered_winner(plans, left, right) is some(winner) {
+    prove found.size > 0
+    no_fit_is_narrower(table, plans, left, right, found, 0, winner)
+    if found.size > 1 {
+      no_fit_is_narrower(table, plans, left, right, found, 1, winner)
+    }
+  } else if found.size == 1 {
+    prove table.plan_wins(plans, found[0], left, right)
+  }
+}
+
+proof fn a_fit_by_name(table: Table, operator: Text, plans: [Plan], left: Size, right: Size) {
+  require are_plans_of(plans, operator, table.rules, table.kinds)
+  require left < table.kinds.size, right < table.kinds.size
+  claim table.any_plan_fits(plans, left, right)
+    == table.any_fits(table.kinds[left], operator, table.kinds[right])
+}
+
+proof fn a_reading_by_name(table: Table, operator: Text, plans: [Plan], left: Size, right: Size) {
+  require are_plans_of(plans, operator, table.rules, table.kinds)
+  require left < table.kinds.size, right < table.kinds.size
+
+  spec numbered = table.numbered_reading(plans, left, right)
+  spec named = table.read_as(table.kinds[left], operator, table.kinds[right])
+  claim is_number_of(numbered.0, named.0, table.kinds)
+    and is_number_of(numbered.1, named.1, table.kinds)
+
+  can_take_by_name(table, left, right)
+  can_take_by_name(table, right, left)
+  default_by_name(table, left)
+  default_by_name(table, right)
+  a_fit_by_name(table, operator, plans, left, left)
+  a_fit_by_name(table, operator, plans, right, right)
+  a_fit_by_name(table, operator, plans, table.default_of(left), table.default_of(right))
+}
+
+proof fn winning_by_name(
+  table: Table,
+  operator: Text,
+  plans: [Plan],
+  left: Size,
+  right: Size,
+  plan: Plan,
+  overload: Overload,
+) {
+  require are_plans_of(plans, operator, table.rules, table.kinds)
+  require left < table.kinds.size, right < table.kinds.size
+  require is_plan_of(plan, overload, operator, table.kinds)
+  claim table.plan_wins(plans, plan, left, right)
+    == table.is_narrowest_fit(overload, table.kinds[left], operator, table.kinds[right])
+}
+
+proof fn only_one_overload_is_narrowest(
+  table: Table,
+  left: Text,
+  operator: Text,
+  right: Text,
+  one: Overload,
+  other: Overload,
+) {
+  require table.rules.overloads.has(one), table.is_narrowest_fit(one, left, operator, right)
+  require table.rules.overloads.has(other), table.is_narrowest_fit(other, left, operator, right)
+  claim one == other
+
+  prove table.is_narrower(one, other) and table.is_narrower(other, one)
+  prove one.left == other.left and one.right == other.right
+}
+
+proof fn a_winner_by_name(table: Table, operator: Text, plans: [Plan], left: Size, right: Size) {
+  require are_plans_of(plans, operator, table.rules, table.kinds)
+  require left < table.kinds.size, right < table.kinds.size
+
+  spec named = table.narrowest_fit(table.kinds[left], operator, table.kinds[right])
+  claim if table.numbered_winner(plans, left, right) is some(plan) {
+    named is some(overload) and is_plan_of(plan, overload, operator, table.kinds)
+  } else {
+    named is none
+  }
+
+  if table.numbered_winner(plans, left, right) is some(plan) {
+    if table.rules.overloads.first_where(each => is_plan_of(plan, each, operator, table.kinds))
+        is some(overload) {
+      winning_by_name(table, operator, plans, left, right, plan, overload)
+      if named is some(first) {
+        only_one_overload_is_narrowest(
+          table,
+          table.kinds[left],
+          operator,
+          table.kinds[right],
+          overload,
+          first,
+        )
+      }
+    }
+  } else if named is some(overload)
+      and plans.first_where(each => is_plan_of(each, overload, operator, table.kinds))
+        is some(plan) {
+    winning_by_name(table, operator, plans, left, right, plan, overload)
+  }
+}
+
+proof fn a_kept_literal_by_name(
+  table: Table,
+  plan: Plan,
+  winner: Overload,
+  left: Size,
+  right: Size,
+) {
+  require is_plan_of(plan, winner, winner.operator, table.kinds)
+  require left < table.kinds.size, right < table.kinds.size
+
+  spec named = table.kept_literal(winner, table.kinds[left], table.kinds[right])
+  claim if table.numbered_literal(plan, left, right) is some(kept) {
+    named is some(literal) and is_number_of(kept.gives, literal, table.kinds)
+  } else {
+    named is none
+  }
+
+  operands = [table.kinds[left], table.kinds[right]]
+  narrowest_by_name(table, operands, [left, right], table.ordinary[left][right])
+  if table.ordinary[left][right] is [kind] {
+    only_one_is_narrowest(table, operands, table.kinds[kind])
+    default_by_name(table, kind)
+  }
+}
+
+// The plan that the code finds is the one for the declared overload that wins.
+proof fn an_overload_by_name(table: Table, operator: Text, plans: [Plan], left: Size, right: Size) {
+  require are_plans_of(plans, operator, table.rules, table.kinds)
+  require left < table.kinds.size, right < table.kinds.size
+
+  spec named = table.overloaded_as(table.kinds[left], operator, table.kinds[right])
+  claim if table.numbered_overload(plans, left, right) is some(plan) {
+    named is some(to)
+      and is_number_of(plan.left, to.left, table.kinds)
+      and is_number_of(plan.right, to.right, table.kinds)
+      and is_number_of(plan.gives, to.gives, table.kinds)
+  } else {
+    named is none
+  }
+
+  (as_left, as_right) = table.numbered_reading(plans, left, right)
+  a_reading_by_name(table, operator, plans, left, right)
+  a_winner_by_name(table, operator, plans, as_left, as_right)
+  if table.numbered_winner(plans, as_left, as_right) is some(plan)
+      and table.narrowest_fit(table.kinds[as_left], operator, table.kinds[as_right])
+        is some(winner) {
+    a_kept_literal_by_name(table, plan, winner, left, right)
+  }
+}
+
+proof fn a_found_fit_is_minimal(
+  table: Table,
+  operator: Text,
+  plans: [Plan],
+  left: Size,
+  right: Size,
+  found: [Plan],
+  at: Size,
+  overload: Overload,
+) {
+  require are_plans_of(plans, operator, table.rules, table.kinds)
+  require left < table.kinds.size, right < table.kinds.size
+  require table.are_narrowest_fits(plans, left, right, found), at < found.size
+  require is_plan_of(found[at], overload, operator, table.kinds)
+  claim table.rules.overloads.has(overload)
+  claim table.is_minimal_fit(overload, table.kinds[left], operator, table.kinds[right])
+
+  prove table.rules.overloads.has(overload)
+  prove every other in table.rules.overloads {
+    if table.fits(other, table.kinds[left], operator, table.kinds[right])
+        and table.is_narrower(other, overload) {
+      other == overload
+    }
+  } by {
+    if plans.first_where(each => is_plan_of(each, other, operator, table.kinds)) is some(plan) {
+      no_fit_is_narrower(table, plans, left, right, found, at, plan)
+    }
+  }
+}
+
+proof fn a_minimal_fit_is_found(
+  table: Table,
+  operator: Text,
+  plans: [Plan],
+  left: Size,
+  right: Size,
+  found: [Plan],
+  overload: Overload,
+) {
+  require are_plans_of(plans, operator, table.rules, table.kinds)
+  require left < table.kinds.size, right < table.kinds.size
+  require table.are_narrowest_fits(plans, left, right, found), table.rules.overloads.has(overload)
+  require table.is_minimal_fit(overload, table.kinds[left], operator, table.kinds[right])
+  claim any plan in found { is_plan_of(plan, overload, operator, table.kinds) }
+
+  if plans.first_where(each => is_plan_of(each, overload, operator, table.kinds)) is some(plan) {
+    prove table.plan_fits(plan, left, right)
+    if found.first_where(each => table.plan_fits(plan, each.left, each.right)) is some(narrow) {
+      prove plans.has(narrow)
+      if table.rules.overloads.first_where(each => is_plan_of(narrow, each, operator, table.kinds))
+          is some(other) {
+        prove other == overload
+      }
+    }
+  }
+}
+
+proof fn a_tie_by_name(
+  table: Table,
+  operator: Text,
+  plans: [Plan],
+  left: Size,
+  right: Size,
+  found: [Plan],
+  tied: [Overload],
+) {
+  require are_plans_of(plans, operator, table.rules, table.kinds)
+  require left < table.kinds.size, right < table.kinds.size
+  require table.are_narrowest_fits(plans, left, right, found),
+    found.size >= 2,
+    tied.size == found.size
+  require every at in 0..found.size { is_plan_of(found[at], tied[at], operator, table.kinds) }
+  claim table.are_tied_fits(tied, table.kinds[left], operator, table.kinds[right])
+
+  prove every at in 0..tied.size {
+    table.rules.overloads.has(tied[at])
+      and table.is_minimal_fit(tied[at], table.kinds[left], operator, table.kinds[right])
+  } by {
+    a_found_fit_is_minimal(table, operator, plans, left, right, found, at, tied[at])
+  }
+
+  prove every overload in table.rules.overloads {
+    if table.is_minimal_fit(overload, table.kinds[left], operator, table.kinds[right]) {
+      tied.has(overload)
+    }
+  } by {
+    a_minimal_fit_is_found(table, operator, plans, left, right, found, overload)
+  }
+}
+
+// Two typed operands get an answer exactly when one overload that fits is narrower than all the
+// others that do, and they get that one.
+pub proof fn typed_operands_get_the_narrowest_overload(
+  table: Table,
+  left: Text,
+  operator: Text,
+  right: Text,
+) {
+  require table.is_overloaded(left, operator, right)
+  require not table.rules.is_literal(left), not table.rules.is_literal(right)
+  claim (table.combine(left, operator, right) returns _) == any overload in table.rules.overloads {
+    table.is_narrowest_fit(overload, left, operator, right)
+  }
+
+  claim every overload in table.rules.overloads {
+    if table.is_narrowest_fit(overload, left, operator, right) {
+      table.combine(left, operator, right) returns answer
+        and answer.kind == overload.gives
+        and answer.operands[0].to == overload.left
+        and answer.operands[1].to == overload.right
+    }
+  } by {
+    if table.narrowest_fit(left, operator, right) is some(winner) {
+      only_one_overload_is_narrowest(table, left, operator, right, winner, overload)
+    }
+  }
+
+  prove table.read_as(left, operator, right) == (left, right)
+
+  if table.narrowest_fit(left, operator, right) is some(winner) {
+    a_typed_operand_keeps_no_literal(table, winner, left, right)
+  }
+}
