@@ -10,7 +10,8 @@ must only panic explicitly
 must terminate
 
 part rules, special_cases, overloads, audit, reports, terms
-part proofs/table, proofs/cases, proofs/chains, proofs/overloads, proofs/typed, proofs/audit
+part proofs/table, proofs/cases, proofs/chains, proofs/typed, proofs/audit
+part proofs/overloads, proofs/overload_order
 
 import ./order { Order, Step, are_exits, best_of_all_routes, is_route, losses, none_is_narrower }
 import ./order { widening_chains }

@@ -311,6 +311,18 @@ pub spec fn Table.explains_overloads(
   refusal == :no_overload and not @any_fits(as_left, operator, as_right)
 }
 
+// The tables have the same mode, kinds and rules, but for the order and copies of their overloads.
+pub spec fn Table.is_reordering_of(self, other: Table) -> Bool {
+  @mode == other.mode
+    and (every kind: Text { @kinds.has(kind) == other.kinds.has(kind) })
+    and @rules.kinds == other.rules.kinds
+    and @rules.widenings == other.rules.widenings
+    and @rules.literals == other.rules.literals
+    and every overload: Overload {
+      @rules.overloads.has(overload) == other.rules.overloads.has(overload)
+    }
+}
+
 // The kind that `combine` gives, or none if it refuses. With no operator, it's the ordinary rule's.
 pub spec fn Table.kind_of(self, left: Text?, operator: Str?, right: Text?) -> Text? {
   operation = if operator is some(name) { try @operations.get(name) } else { Operation {} }
