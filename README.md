@@ -1,5 +1,5 @@
 # promotion
-Type promotion tables, for formula engines and data importers. Declare your kinds of value, which widen to which, and the exceptions that your operators make. The package gives the result kind for any operands, with each one's conversion steps, and finds the ties and the triples whose grouping changes the result.
+Type promotion tables, for formula engines and data importers. Declare your kinds of value, which widen to which, and your operators' overloads and exceptions. The package gives the result kind for any operands, with each one's conversion steps, and finds the ties and the triples whose grouping changes the result.
 
 Add it to a project with `stet add PATH_TO_THIS_FOLDER local/promotion`.
 
@@ -33,17 +33,19 @@ demo/main.stet is a longer example, which `stet run demo/main.stet` builds and r
 ## The calls
 | Call | What it gives |
 |-|-|
-| `Table(rules, mode)` | The table, in `:lenient` or `:strict` mode. It fails with a `RulesError` for a mistake such as an undeclared name, a cycle or two special cases that disagree. |
+| `Table(rules, mode)` | The table, in `:lenient` or `:strict` mode. It fails with a `RulesError` for a mistake such as an undeclared name, a cycle, or two special cases or overloads that disagree. |
 | `combine(left, operator, right)` | A `Promotion`: the result's `kind`, and for each of the `operands` its `from`, `to` and `steps`. |
 | `common(operands)` | The same for any number of operands and no operator, as for the cells of a column. |
 | `conversion(from, to)` | The steps from one kind to another. |
 | `settle(kind)` | The step from a literal to its default kind, for the end of a formula. |
 | `results(operator)`, `results_text(operator)` | The full table, as data or for printing. Pass `none` for the ordinary rule. |
-| `audit()`, `audit_of(operator)` | The `ambiguities`, which are pairs with a tie, and the `regroupings`, which are triples where `(a + b) + c` differs from `a + (b + c)`. |
+| `audit()`, `audit_of(operator)` | The `ambiguities`, which are pairs with a tie between kinds, the `overload_ties`, and the `regroupings`, which are triples where `(a + b) + c` differs from `a + (b + c)`. |
 
 A question with no answer fails with a `Refusal`, such as `:no_common_kind` or `:ambiguous(kinds)`. Answers, findings and failures can all be printed.
 
 ## How a result is chosen
+A special case comes first. If none applies, an operator that has [overloads](#overloads) uses them, and any other follows the ordinary rule.
+
 **The ordinary rule.** The result is the narrowest kind that all the operands widen to, and a tie is refused. Each operand gets the route with the fewest lossy steps, and then the fewest steps. Strict mode leaves the lossy widenings out, so it may choose a wider kind or find none.
 
 **Special cases** cover just the operator, kinds and order that they list, and not kinds that only widen to those. `case.mirrored()` gives the other order.
@@ -66,20 +68,66 @@ Strict mode tries this without the lossy steps first, wherever in a chain of lit
 
 A literal can fit a case that its default wouldn't. If `whole` lists `float` and can't take `byte`, forbidding `byte % float` forbids `byte % whole` too. The rules can't tell that from `date + "1 day"`, which has to adapt to fit its case. To allow the pair, name it in a case of its own. The audit doesn't look for this, so check how your literals meet your cases in `results_text`.
 
+## Overloads
+An overload is one signature of an operator, for that order of operands only. Write it once, and it covers every pair that widens to it.
+
+```stet
+import local/promotion { Literal, Overload, Rules, Table, exact }
+
+fn main() {
+  rules = Rules {
+    kinds: ["short", "int", "date", "timestamp", "interval"],
+    widenings: [exact("short", "int"), exact("date", "timestamp")],
+    literals: [Literal { name: "whole", default_kind: "int", adapts_to: ["short"] }],
+    operators: ["-"],
+    overloads: [
+      Overload { operator: "-", left: "int", right: "int", gives: "int" },
+      Overload { operator: "-", left: "date", right: "int", gives: "date" },
+      Overload { operator: "-", left: "date", right: "date", gives: "int" },
+      Overload { operator: "-", left: "timestamp", right: "timestamp", gives: "interval" },
+    ],
+  }
+
+  table = Table(rules, :strict)
+  Console.print("{table.combine("date", "-", "short")}")      // date (date, short -> int)
+  Console.print("{table.combine("date", "-", "date")}")       // int (date, date)
+  Console.print("{table.combine("timestamp", "-", "date")}")  // interval (timestamp, date -> timestamp)
+  Console.print("{table.combine("short", "-", "whole")}")     // int (short -> int, whole -> int)
+  Console.print("{table.combine("whole", "-", "whole")}")     // whole (whole, whole)
+}
+```
+An overload **fits** if each operand widens to its side, by steps that the mode allows. One is **narrower** than another if both its sides widen to the other's, by such steps. The narrowest that fits wins, so `date - date` is an `int` although the overload for timestamps fits too. Each operand gets the cheapest route to its side. The order in which you declare overloads doesn't matter.
+
+- If none fits, as for `int - date`, the refusal is `:no_overload`. The ordinary rule isn't tried, so once an operator has one overload, it needs them for all that it takes.
+- If there's no single narrowest, it's `:ambiguous_overloads(tied)`, even if their results agree. That lists each one that fits and has no narrower one that does, in the order of `kinds`, by left side and then right. The audit lists these pairs in `overload_ties`. To settle one, add a narrower overload or a special case.
+
+An overload's sides and result have to be typed kinds, or the rules are refused with `:not_typed`. Two with the same operator and sides but different results are `:conflicting_overloads`.
+
+**Literals** are read in up to three ways. The first that any overload fits decides, even if it ties, and the steps still start from the literal itself.
+1. A literal that can take its typed neighbor's kind, by steps that the mode allows, counts as that kind.
+2. Each literal counts as its default.
+3. Each literal counts as itself, and so fits any side that it widens to.
+
+So unlike the ordinary rule, overloads favor a literal's default, and may widen its neighbor. Two literals keep the ordinary rule's answer if that's a literal, and the winning overload's sides and result are all that literal's default. That's why `1 - 2` can still adapt.
+
+**Use a special case instead** when the rule is about exactly the kinds that you name: to forbid a pair, to treat a pair in a way that narrower kinds shouldn't inherit, or to take or give a literal. A ban doesn't withdraw an overload from other operands, so with `int - int` forbidden, `short - int` still uses that overload.
+
 ## What's proved
 These hold for any table that's built, and are stated in terms of the `Rules` that you gave it. terms.stet has the definitions.
 - The table has just the kinds, operators and steps that you declared, less the lossy steps in strict mode.
-- Where none of your special cases applies, `combine` and `common` answer exactly when there's one narrowest kind that all the operands widen to, and they give that kind. A tie is refused as `:ambiguous`, with all the tied kinds and no others. They only say `:no_common_kind` if there's none.
+- Where none of your special cases applies and the operator has no overloads, `combine` and `common` answer exactly when there's one narrowest kind that all the operands widen to, and they give that kind. A tie is refused as `:ambiguous`, with all the tied kinds and no others. They only say `:no_common_kind` if there's none.
 - A special case applies just to the operands that it names, or that a literal adapts to as described above, and `combine` then does what its effect says. `mirrored` swaps the sides of any case.
-- Operands that a special case covers in lenient mode are never left to the ordinary rule in strict mode.
+- Where no case applies and the operator has overloads, `combine` answers exactly when one that fits is narrower than all the others that do. It gives that one, with literals read and kept as described above. It only says `:no_overload` if none fits, and a tie has all the tied overloads, once each, and no others.
+- Reordering or repeating overloads doesn't change whether one wins, the kinds that it converts the operands to, or its result.
+- Operands that a special case covers in lenient mode are never left to the ordinary rule or to overloads in strict mode.
 - Every step in an answer is one that you declared, and an operand's steps join up from its `from` to its `to`. In strict mode none of them is lossy. `is_lossy` says yes exactly when some step is.
 - If any allowed steps lead from one kind to another, `conversion` finds a route. Every route that it, `combine` or `common` gives is a cheapest one: no other has fewer lossy steps, or as many and is shorter.
-- If a literal can take its typed neighbor's kind without loss, and no case names the two, then a case for two operands of that kind applies to them. If there's no such case either, the result is that kind.
+- If a literal can take its typed neighbor's kind without loss, and no case names the two, then a case for two operands of that kind applies to them. If there's no such case either, and the operator has no overloads, the result is that kind.
 - If any operand is typed, the result of `combine` or `common` is never a literal.
 - `settle` gives a literal's default, and leaves a typed kind alone.
 - `results` has the kind that `combine` or `common` gives for each pair.
 - The audit reports every triple whose grouping changes that kind, for one operator at a time. Each one that it reports does change, and has the right two results. It doesn't compare steps, so one grouping may still be lossy where the other isn't.
-- The audit reports every tie that no special case settles, with all the tied kinds, and calls nothing else a tie. `is_clean` says yes exactly when there's no finding of either sort.
+- The audit reports every tie that no special case settles, with all the tied kinds or overloads, and calls nothing else a tie, not even one that overloads replace. `is_clean` says yes exactly when there's no finding of any sort.
 - Every loop ends, and no index, sum or other check in the package's own code can fail.
 
 ### Where it can still panic
@@ -93,10 +141,13 @@ The proofs take the claims of Stet's libraries as given, such as that the sort i
 ### What's only tested
 - Which rules are accepted, and the error for those that aren't. Tests spoil random rules, and compare the outcome with a plain list of their mistakes.
 - Which of two equally cheap routes wins, and the kinds that a `:no_route` names.
-- The order of kinds, operators, tied kinds and findings, that no finding is repeated, and that `audit_of` has no other operator's findings.
+- The order of kinds, operators, tied kinds, tied overloads and findings, that no finding is repeated, and that `audit_of` has no other operator's findings.
+- That reordering overloads leaves the steps, the refusals and the audit exactly as they were, and that one operator's overloads leave those of the others alone. Tests compare the tables for random rules.
 - The refusal for an unknown name or an empty list, and all printed text, by examples.
 
-The second and third are compared with a slow, plain model, as is every pair's answer and every audit. That's on random rules with up to six typed kinds, four literals and three operators, in both modes.
+The second and third are compared with a slow, plain model, as is every pair's answer and every audit. That's on random rules with up to six typed kinds, four literals and three operators, with and without overloads, in both modes.
 
 ## Size
 Building a table and auditing an operator both take time that grows with the cube of the number of kinds. With 100 kinds and four operators, building took 4 ms and a clean audit 16 ms. With 1,000 they took about 10 s each. If many kinds tie at once, building can grow with the fourth power: 800 kinds took 2 s as a chain, and over 20 s when half of them tied for every pair of the rest. `combine` takes under a microsecond if the routes are short. An audit holds all its findings in memory.
+
+Overloads add little to building, but `combine` looks through all of its operator's, and an audit does that for every pair. With 100 kinds and 100 overloads, `combine` took 1 µs and the operator's audit 30 ms. With 10,000 overloads they took 80 µs and 2 s. With 1,000 kinds and 1,000 overloads, the audit took about 50 s. Large ties cost more: when up to 300 overloads tied for half the pairs of 300 kinds, the audit took 3 s and about 700 MB.
