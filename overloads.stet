@@ -39,7 +39,6 @@ fn Rules.check_overloads(self, numbers: Map<Text, Size>) fails RulesError {
   claim if succeeds { @has_valid_overloads() }
 
   literals = Set.of(@literal_names())
-  prove every kind: Text { literals.has(kind) == @is_literal(kind) }
   var results = Map<(Text, Text, Text), Text>()
   for at, overload in @overloads {
     invariant every done in @overloads[..at] {
@@ -77,14 +76,7 @@ fn Rules.overloads_of(
     gives: declared_number(numbers, overload.gives),
   })
 
-  prove every at in 0..plans.size { is_plan_of(plans[at], declared[at], operator, kinds) }
   prove are_plans_of(plans, operator, self, kinds)
-  prove every one in plans {
-    every other in plans {
-      if one.left == other.left and one.right == other.right { one == other }
-    }
-  }
-
   Overloads { operator, plans: plans.sorted_by(plan => (plan.left, plan.right)) }
 }
 
@@ -109,13 +101,11 @@ fn Table.overloaded_plan(self, overloads: Overloads, left: Size, right: Size) ->
   }
 
   (as_left, as_right) = @first_reading(overloads.plans, left, right)
-  proof an_operand_reaches_its_reading(self, overloads.plans, left, right)
   proof an_overload_is_reached(self, overloads.plans, left, right)
   narrowest = @narrowest_fits(overloads.plans, as_left, as_right)
   proof a_lone_fit_wins(self, overloads.plans, as_left, as_right, narrowest)
   proof if are_plans_of(overloads.plans, overloads.operator, @rules, @kinds) {
     a_reading_by_name(self, overloads.operator, overloads.plans, left, right)
-    a_fit_by_name(self, overloads.operator, overloads.plans, as_left, as_right)
     if narrowest.size >= 2 {
       a_tie_by_name(
         self,
@@ -173,6 +163,7 @@ fn Table.narrowest_fits(self, plans: [Plan], left: Size, right: Size) -> List<Pl
 
   var found = List<Plan>()
   for at, plan in plans {
+    // What's been found is right for the overloads so far.
     invariant @are_narrowest_fits(plans[..at], left, right, found)
 
     if not @takes(plan, left, right) { continue }

@@ -79,12 +79,12 @@ pub proof fn the_order_of_overloads_is_ignored(
   prove every from: Text {
     every to: Text { one.widens(from, to) == other.widens(from, to) }
   } by {
-    a_widening_carries_over(one, other, from, to)
+    a_widening_carries_over(one, other, from, to)  // It goes both ways.
     a_widening_carries_over(other, one, from, to)
   }
 
   a_taking_carries_over(one, other, left, right)
-  a_taking_carries_over(one, other, right, left)
+  a_taking_carries_over(one, other, right, left)  // Either operand may be the literal.
   a_fit_carries_over(one, other, left, operator, left)
   a_fit_carries_over(one, other, right, operator, right)
   a_fit_carries_over(one, other, one.rules.default_of(left), operator, one.rules.default_of(right))

@@ -148,12 +148,10 @@ proof fn an_operand_reaches_its_reading(table: Table, plans: [Plan], left: Size,
   spec reading = table.numbered_reading(plans, left, right)
   claim table.order.reaches(left, reading.0) and table.order.reaches(right, reading.1)
 
-  readings_are_reached(table, left, right)
-  readings_are_reached(table, right, left)
-  a_literal_reaches_its_choices(table, left)
+  a_literal_reaches_its_choices(table, left)  // It may count as its default.
   a_literal_reaches_its_choices(table, right)
   can_take_by_name(table, left, right)
-  can_take_by_name(table, right, left)
+  can_take_by_name(table, right, left)  // Either may count as its neighbor's kind.
   what_is_taken_is_reached(table, table.kinds[left], table.kinds[right])
   what_is_taken_is_reached(table, table.kinds[right], table.kinds[left])
 }
@@ -202,7 +200,6 @@ proof fn no_fit_is_narrower(
   if found.find_where(plan => table.plan_fits(other, plan.left, plan.right)) is some(below) {
     widening_chains(table.order, found[below].left, other.left, found[at].left)
     widening_chains(table.order, found[below].right, other.right, found[at].right)
-    prove below == at
   }
 }
 
@@ -213,12 +210,9 @@ proof fn a_lone_fit_wins(table: Table, plans: [Plan], left: Size, right: Size, f
 
   if table.numbered_winner(plans, left, right) is some(winner) {
     prove found.size > 0
-    no_fit_is_narrower(table, plans, left, right, found, 0, winner)
     if found.size > 1 {
       no_fit_is_narrower(table, plans, left, right, found, 1, winner)
     }
-  } else if found.size == 1 {
-    prove table.plan_wins(plans, found[0], left, right)
   }
 }
 
@@ -239,11 +233,13 @@ proof fn a_reading_by_name(table: Table, operator: Text, plans: [Plan], left: Si
     and is_number_of(numbered.1, named.1, table.kinds)
 
   can_take_by_name(table, left, right)
-  can_take_by_name(table, right, left)
+  can_take_by_name(table, right, left)  // Either operand may be the literal.
   default_by_name(table, left)
   default_by_name(table, right)
   a_fit_by_name(table, operator, plans, left, left)
-  a_fit_by_name(table, operator, plans, right, right)
+  a_fit_by_name(table, operator, plans, right, right)  // The first reading's other side.
+
+  // The second reading.
   a_fit_by_name(table, operator, plans, table.default_of(left), table.default_of(right))
 }
 
@@ -274,9 +270,6 @@ proof fn only_one_overload_is_narrowest(
   require table.rules.overloads.has(one), table.is_narrowest_fit(one, left, operator, right)
   require table.rules.overloads.has(other), table.is_narrowest_fit(other, left, operator, right)
   claim one == other
-
-  prove table.is_narrower(one, other) and table.is_narrower(other, one)
-  prove one.left == other.left and one.right == other.right
 }
 
 proof fn a_winner_by_name(table: Table, operator: Text, plans: [Plan], left: Size, right: Size) {
@@ -379,7 +372,6 @@ proof fn a_found_fit_is_minimal(
   claim table.rules.overloads.has(overload)
   claim table.is_minimal_fit(overload, table.kinds[left], operator, table.kinds[right])
 
-  prove table.rules.overloads.has(overload)
   prove every other in table.rules.overloads {
     if table.fits(other, table.kinds[left], operator, table.kinds[right])
         and table.is_narrower(other, overload) {
