@@ -1,5 +1,8 @@
 # Notes
 
+## Open questions
+- What should `1 << u8` be, if its overload keeps the left operand's kind? To keep `whole` would break rule 9, so the rule wins. A literal on the left of a typed operand becomes the typed kind that it counted as, which is `u8` here and its default in `1 << i16`. If it counted as itself, it becomes the overload's left side.
+
 ## Rules that must always hold
 1. Without a special case or overloads, I get the narrowest kind that all my operands widen to.
 2. If two kinds or two overloads are equally narrow, I get an error and never a guess.
@@ -13,6 +16,8 @@
 10. If an operator has overloads and no special case applies, two typed operands get an answer exactly when one fitting overload is narrower than every other that fits, and they get that one.
 11. The order in which I declare overloads never changes an answer or an audit.
 12. An operator with no overloads answers the same, whatever overloads the others have.
+13. Whether an overload keeps its left operand's kind never changes which overload wins, or which ones tie.
+14. If an overload that keeps wins, a typed left operand isn't converted, and the result has its kind.
 
 ## Other rules
 - Kinds have no sizes, so one is narrower than another only if it widens to it. Two kinds that all operands reach are tied if nothing that they all reach is narrower than either, however many steps away each is.
@@ -21,6 +26,7 @@
 - The same rules are valid in both modes, so a cycle is refused even if one of its steps is lossy.
 - In strict mode, a special case that needs a lossy step is refused with `:no_route`. One that a literal only fits with a loss needs no such step if it forbids the pair, compares it, or has an exact route.
 - A widening, a special case or an overload may be repeated if the copies agree. A kind, a literal or an operator may not. `:gives` agrees with a `:converts` that has the same result and leaves both operands as they are.
+- An overload that keeps never agrees with one that names a result. So one that does both disagrees with itself, and is refused as `:conflicting_overloads`. One that does neither names the kind `""`, which is refused like any other that isn't declared.
 - Overloads are checked last, so a mistake elsewhere in the rules is reported first.
 - A special case may have an empty side. It then covers nothing, so its result may be a literal, but its names still have to be declared.
 - No typed kind may widen to a literal, and a literal's default has to be typed.
@@ -29,6 +35,7 @@
 - The same goes for an overload: a literal's route to its side needn't pass through the kind that it counted as.
 - Of two routes that cost the same, the one whose step was declared first wins, at the point where they part. A literal's adaptations count as declared before the widenings.
 - `:compares` leaves two literals as literals, and `:gives` does that for a literal that its case names. The caller settles them.
+- An overload that keeps leaves the first of two literals as it is, and always converts the second. The result can then adapt or settle to a kind that the overload wouldn't have taken.
 - `:compares` widens by the ordinary rule even if its operator has overloads, so its ties are between kinds, and the audit still lists them.
 - Names are compared exactly, and an operator that wasn't declared is refused.
 - `common` refuses an empty list.
