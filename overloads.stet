@@ -6,9 +6,12 @@ part of promotion
 // covers kinds that widen to its sides. Its sides and its result have to be typed kinds.
 pub data Overload { operator: Text, left: Text, right: Text, gives: Text }
 
+// An Overload, with numbers for its kinds. If it wins, the operands' Plan is made from it.
+data OverloadPlan { left: Size, right: Size, gives: Size }
+
 // One operator's overloads, by left side and then right. Kinds are numbered narrow first, so each
 // comes after all that are narrower than it.
-type Overloads { operator: Text, plans: List<Plan> }
+type Overloads { operator: Text, plans: List<OverloadPlan> }
   claim are_in_order(@plans)
 
 fn Rules.add_overloads(
@@ -70,7 +73,7 @@ fn Rules.overloads_of(
 
   declared = @overloads.filter(overload => overload.operator == operator)
   if declared.is_empty() { return none }
-  plans = declared.map(overload => Plan {
+  plans = declared.map(overload => OverloadPlan {
     left: declared_number(numbers, overload.left),
     right: declared_number(numbers, overload.right),
     gives: declared_number(numbers, overload.gives),
@@ -87,9 +90,7 @@ fn Table.overloaded_plan(self, overloads: Overloads, left: Size, right: Size) ->
     and are_below(overloads.plans, @kinds.size)
   claim @numbered_overload(overloads.plans, left, right)
     == if succeeds { some(result) } else { none }
-  claim if succeeds {
-    @plan_fits(result, left, right) and result.gives < @kinds.size
-  }
+  claim if succeeds { @can_follow(result, left, right) }
 
   claim if fails {
     (fails Refusal.no_overload) or (fails Refusal.ambiguous_overloads(_))
@@ -121,13 +122,13 @@ fn Table.overloaded_plan(self, overloads: Overloads, left: Size, right: Size) ->
 
   match narrowest {
     [] => fail :no_overload
-    [plan] => @literal_plan(plan, left, right) else plan
+    [winner] => @winning_plan(winner, left, right)
     tied => fail :ambiguous_overloads(tied.map(plan => @overload_of(overloads.operator, plan)))
   }
 }
 
 // The kinds that the operands count as: the first reading that any overload fits, or else the last.
-fn Table.first_reading(self, plans: [Plan], left: Size, right: Size) -> (Size, Size) {
+fn Table.first_reading(self, plans: [OverloadPlan], left: Size, right: Size) -> (Size, Size) {
   proved require left < @kinds.size and right < @kinds.size and are_below(plans, @kinds.size)
   claim result == @numbered_reading(plans, left, right)
 
@@ -143,6 +144,13 @@ fn Table.can_take(self, operand: Size, other: Size) -> Bool {
   @adaptations.get(operand) is some(literal) and literal.can_take.has(other)
 }
 
+fn Table.winning_plan(self, winner: OverloadPlan, left: Size, right: Size) -> Plan {
+  proved require left < @kinds.size and right < @kinds.size
+
+  plan = Plan { left: winner.left, right: winner.right, gives: winner.gives }
+  @literal_plan(plan, left, right) else plan
+}
+
 // Keeps the ordinary rule's answer if that's a literal and the overload is all in its default, so
 // that `1 + 2` can still adapt. Only two literals can have a literal in common.
 fn Table.literal_plan(self, winner: Plan, left: Size, right: Size) -> Plan? {
@@ -156,12 +164,17 @@ fn Table.literal_plan(self, winner: Plan, left: Size, right: Size) -> Plan? {
 
 // Returns each overload that fits, unless a narrower one does too. If there's more than one,
 // they're equally narrow.
-fn Table.narrowest_fits(self, plans: [Plan], left: Size, right: Size) -> List<Plan> {
+fn Table.narrowest_fits(
+  self,
+  plans: [OverloadPlan],
+  left: Size,
+  right: Size,
+) -> List<OverloadPlan> {
   proved require left < @kinds.size and right < @kinds.size
   proved require are_below(plans, @kinds.size) and are_in_order(plans)
   claim @are_narrowest_fits(plans, left, right, result)
 
-  var found = List<Plan>()
+  var found = List<OverloadPlan>()
   for at, plan in plans {
     // What's been found is right for the overloads so far.
     invariant @are_narrowest_fits(plans[..at], left, right, found)
@@ -175,14 +188,14 @@ fn Table.narrowest_fits(self, plans: [Plan], left: Size, right: Size) -> List<Pl
   found
 }
 
-fn Table.any_takes(self, plans: [Plan], left: Size, right: Size) -> Bool {
+fn Table.any_takes(self, plans: [OverloadPlan], left: Size, right: Size) -> Bool {
   proved require left < @kinds.size and right < @kinds.size and are_below(plans, @kinds.size)
   claim result == @any_plan_fits(plans, left, right)
 
   plans.any(plan => @takes(plan, left, right))
 }
 
-fn Table.takes(self, plan: Plan, left: Size, right: Size) -> Bool {
+fn Table.takes(self, plan: OverloadPlan, left: Size, right: Size) -> Bool {
   proved require left < @kinds.size and right < @kinds.size
   proved require plan.left < @kinds.size and plan.right < @kinds.size
   claim result == @plan_fits(plan, left, right)
@@ -190,7 +203,7 @@ fn Table.takes(self, plan: Plan, left: Size, right: Size) -> Bool {
   @order.widens(left, plan.left) and @order.widens(right, plan.right)
 }
 
-fn Table.overload_of(self, operator: Str, plan: Plan) -> Overload {
+fn Table.overload_of(self, operator: Str, plan: OverloadPlan) -> Overload {
   proved require plan.left < @kinds.size and plan.right < @kinds.size and plan.gives < @kinds.size
 
   Overload {

@@ -21,11 +21,11 @@ spec fn Rules.is_typed(self, overload: Overload) -> Bool {
     and not @is_literal(overload.gives)
 }
 
-spec fn comes_before(one: Plan, other: Plan) -> Bool {
+spec fn comes_before(one: OverloadPlan, other: OverloadPlan) -> Bool {
   one.left < other.left or (one.left == other.left and one.right < other.right)
 }
 
-spec fn are_in_order(plans: [Plan]) -> Bool {
+spec fn are_in_order(plans: [OverloadPlan]) -> Bool {
   every later in 0..plans.size {
     every at in 0..later {
       plans[at] == plans[later] or comes_before(plans[at], plans[later])
@@ -33,11 +33,11 @@ spec fn are_in_order(plans: [Plan]) -> Bool {
   }
 }
 
-spec fn are_below(plans: [Plan], end: Int) -> Bool {
+spec fn are_below(plans: [OverloadPlan], end: Int) -> Bool {
   every plan in plans { plan.left < end and plan.right < end and plan.gives < end }
 }
 
-spec fn is_plan_of(plan: Plan, overload: Overload, operator: Str, kinds: [Text]) -> Bool {
+spec fn is_plan_of(plan: OverloadPlan, overload: Overload, operator: Str, kinds: [Text]) -> Bool {
   overload.operator == operator
     and is_number_of(plan.left, overload.left, kinds)
     and is_number_of(plan.right, overload.right, kinds)
@@ -45,7 +45,7 @@ spec fn is_plan_of(plan: Plan, overload: Overload, operator: Str, kinds: [Text])
 }
 
 // The plans are this operator's declared overloads, with numbers for their names.
-spec fn are_plans_of(plans: [Plan], operator: Str, rules: Rules, kinds: [Text]) -> Bool {
+spec fn are_plans_of(plans: [OverloadPlan], operator: Str, rules: Rules, kinds: [Text]) -> Bool {
   opaque
 
   (every plan in plans {
@@ -66,11 +66,11 @@ spec fn are_overloads_of(stored: Overloads?, operator: Str, rules: Rules, kinds:
 }
 
 // `fits`, in numbers.
-spec fn Table.plan_fits(self, plan: Plan, left: Size, right: Size) -> Bool {
+spec fn Table.plan_fits(self, plan: OverloadPlan, left: Size, right: Size) -> Bool {
   @order.reaches(left, plan.left) and @order.reaches(right, plan.right)
 }
 
-spec fn Table.any_plan_fits(self, plans: [Plan], left: Size, right: Size) -> Bool {
+spec fn Table.any_plan_fits(self, plans: [OverloadPlan], left: Size, right: Size) -> Bool {
   any plan in plans { @plan_fits(plan, left, right) }
 }
 
@@ -78,10 +78,10 @@ spec fn Table.any_plan_fits(self, plans: [Plan], left: Size, right: Size) -> Boo
 // fits is one of those, or is wider than one.
 spec fn Table.are_narrowest_fits(
   self,
-  plans: [Plan],
+  plans: [OverloadPlan],
   left: Size,
   right: Size,
-  found: [Plan],
+  found: [OverloadPlan],
 ) -> Bool {
   (every plan in found { plans.has(plan) and @plan_fits(plan, left, right) })
     and (every later in 0..found.size {
@@ -98,13 +98,24 @@ spec fn Table.are_narrowest_fits(
 }
 
 // `is_narrowest_fit`, in numbers.
-spec fn Table.plan_wins(self, plans: [Plan], plan: Plan, left: Size, right: Size) -> Bool {
+spec fn Table.plan_wins(
+  self,
+  plans: [OverloadPlan],
+  plan: OverloadPlan,
+  left: Size,
+  right: Size,
+) -> Bool {
   @plan_fits(plan, left, right) and every other in plans {
     if @plan_fits(other, left, right) { @plan_fits(other, plan.left, plan.right) }
   }
 }
 
-spec fn Table.numbered_winner(self, plans: [Plan], left: Size, right: Size) -> Plan? {
+spec fn Table.numbered_winner(
+  self,
+  plans: [OverloadPlan],
+  left: Size,
+  right: Size,
+) -> OverloadPlan? {
   opaque
 
   claim if result is some(plan) {
@@ -117,7 +128,12 @@ spec fn Table.numbered_winner(self, plans: [Plan], left: Size, right: Size) -> P
 }
 
 // `read_as`, in numbers.
-spec fn Table.numbered_reading(self, plans: [Plan], left: Size, right: Size) -> (Size, Size) {
+spec fn Table.numbered_reading(
+  self,
+  plans: [OverloadPlan],
+  left: Size,
+  right: Size,
+) -> (Size, Size) {
   opaque
 
   if @can_take(left, right) and @any_plan_fits(plans, right, right) { return (right, right) }
@@ -133,16 +149,31 @@ spec fn Table.numbered_literal(self, winner: Plan, left: Size, right: Size) -> P
   Plan { left: kind, right: kind, gives: kind }
 }
 
+spec fn Table.numbered_plan(self, winner: OverloadPlan, left: Size, right: Size) -> Plan {
+  plan = Plan { left: winner.left, right: winner.right, gives: winner.gives }
+  @numbered_literal(plan, left, right) else plan
+}
+
 // `overloaded_as`, in numbers.
-spec fn Table.numbered_overload(self, plans: [Plan], left: Size, right: Size) -> Plan? {
+spec fn Table.numbered_overload(self, plans: [OverloadPlan], left: Size, right: Size) -> Plan? {
   opaque
 
   (as_left, as_right) = @numbered_reading(plans, left, right)
   winner = try @numbered_winner(plans, as_left, as_right)
-  @numbered_literal(winner, left, right) else winner
+  @numbered_plan(winner, left, right)
 }
 
-proof fn an_operand_reaches_its_reading(table: Table, plans: [Plan], left: Size, right: Size) {
+// Each operand widens to the kind that the plan needs it as, and the result is one of the kinds.
+spec fn Table.can_follow(self, plan: Plan, left: Size, right: Size) -> Bool {
+  @order.reaches(left, plan.left) and @order.reaches(right, plan.right) and plan.gives < @kinds.size
+}
+
+proof fn an_operand_reaches_its_reading(
+  table: Table,
+  plans: [OverloadPlan],
+  left: Size,
+  right: Size,
+) {
   require left < table.kinds.size, right < table.kinds.size
 
   spec reading = table.numbered_reading(plans, left, right)
@@ -168,10 +199,10 @@ proof fn default_by_name(table: Table, kind: Size) {
   claim table.adaptations.has(kind) == table.rules.is_literal(table.kinds[kind])
 }
 
-proof fn an_overload_is_reached(table: Table, plans: [Plan], left: Size, right: Size) {
+proof fn an_overload_is_reached(table: Table, plans: [OverloadPlan], left: Size, right: Size) {
   require left < table.kinds.size, right < table.kinds.size, are_below(plans, table.kinds.size)
   claim if table.numbered_overload(plans, left, right) is some(plan) {
-    table.plan_fits(plan, left, right) and plan.gives < table.kinds.size
+    table.can_follow(plan, left, right)
   }
 
   (as_left, as_right) = table.numbered_reading(plans, left, right)
@@ -185,12 +216,12 @@ proof fn an_overload_is_reached(table: Table, plans: [Plan], left: Size, right: 
 // Another plan that fitted and was narrower would have a found one below it in turn.
 proof fn no_fit_is_narrower(
   table: Table,
-  plans: [Plan],
+  plans: [OverloadPlan],
   left: Size,
   right: Size,
-  found: [Plan],
+  found: [OverloadPlan],
   at: Size,
-  other: Plan,
+  other: OverloadPlan,
 ) {
   require table.are_narrowest_fits(plans, left, right, found), at < found.size
   require plans.has(other), table.plan_fits(other, left, right)
@@ -203,7 +234,13 @@ proof fn no_fit_is_narrower(
   }
 }
 
-proof fn a_lone_fit_wins(table: Table, plans: [Plan], left: Size, right: Size, found: [Plan]) {
+proof fn a_lone_fit_wins(
+  table: Table,
+  plans: [OverloadPlan],
+  left: Size,
+  right: Size,
+  found: [OverloadPlan],
+) {
   require are_in_order(plans), table.are_narrowest_fits(plans, left, right, found)
   claim table.numbered_winner(plans, left, right)
     == if found.size == 1 { some(found[0]) } else { none }
@@ -216,14 +253,26 @@ proof fn a_lone_fit_wins(table: Table, plans: [Plan], left: Size, right: Size, f
   }
 }
 
-proof fn a_fit_by_name(table: Table, operator: Text, plans: [Plan], left: Size, right: Size) {
+proof fn a_fit_by_name(
+  table: Table,
+  operator: Text,
+  plans: [OverloadPlan],
+  left: Size,
+  right: Size,
+) {
   require are_plans_of(plans, operator, table.rules, table.kinds)
   require left < table.kinds.size, right < table.kinds.size
   claim table.any_plan_fits(plans, left, right)
     == table.any_fits(table.kinds[left], operator, table.kinds[right])
 }
 
-proof fn a_reading_by_name(table: Table, operator: Text, plans: [Plan], left: Size, right: Size) {
+proof fn a_reading_by_name(
+  table: Table,
+  operator: Text,
+  plans: [OverloadPlan],
+  left: Size,
+  right: Size,
+) {
   require are_plans_of(plans, operator, table.rules, table.kinds)
   require left < table.kinds.size, right < table.kinds.size
 
@@ -246,10 +295,10 @@ proof fn a_reading_by_name(table: Table, operator: Text, plans: [Plan], left: Si
 proof fn winning_by_name(
   table: Table,
   operator: Text,
-  plans: [Plan],
+  plans: [OverloadPlan],
   left: Size,
   right: Size,
-  plan: Plan,
+  plan: OverloadPlan,
   overload: Overload,
 ) {
   require are_plans_of(plans, operator, table.rules, table.kinds)
@@ -272,7 +321,13 @@ proof fn only_one_overload_is_narrowest(
   claim one == other
 }
 
-proof fn a_winner_by_name(table: Table, operator: Text, plans: [Plan], left: Size, right: Size) {
+proof fn a_winner_by_name(
+  table: Table,
+  operator: Text,
+  plans: [OverloadPlan],
+  left: Size,
+  right: Size,
+) {
   require are_plans_of(plans, operator, table.rules, table.kinds)
   require left < table.kinds.size, right < table.kinds.size
 
@@ -307,7 +362,7 @@ proof fn a_winner_by_name(table: Table, operator: Text, plans: [Plan], left: Siz
 
 proof fn a_kept_literal_by_name(
   table: Table,
-  plan: Plan,
+  plan: OverloadPlan,
   winner: Overload,
   left: Size,
   right: Size,
@@ -316,7 +371,11 @@ proof fn a_kept_literal_by_name(
   require left < table.kinds.size, right < table.kinds.size
 
   spec named = table.kept_literal(winner, table.kinds[left], table.kinds[right])
-  claim if table.numbered_literal(plan, left, right) is some(kept) {
+  claim if table.numbered_literal(
+    Plan { left: plan.left, right: plan.right, gives: plan.gives },
+    left,
+    right,
+  ) is some(kept) {
     named is some(literal) and is_number_of(kept.gives, literal, table.kinds)
   } else {
     named is none
@@ -331,7 +390,13 @@ proof fn a_kept_literal_by_name(
 }
 
 // The plan that the code finds is the one for the declared overload that wins.
-proof fn an_overload_by_name(table: Table, operator: Text, plans: [Plan], left: Size, right: Size) {
+proof fn an_overload_by_name(
+  table: Table,
+  operator: Text,
+  plans: [OverloadPlan],
+  left: Size,
+  right: Size,
+) {
   require are_plans_of(plans, operator, table.rules, table.kinds)
   require left < table.kinds.size, right < table.kinds.size
 
@@ -358,10 +423,10 @@ proof fn an_overload_by_name(table: Table, operator: Text, plans: [Plan], left: 
 proof fn a_found_fit_is_minimal(
   table: Table,
   operator: Text,
-  plans: [Plan],
+  plans: [OverloadPlan],
   left: Size,
   right: Size,
-  found: [Plan],
+  found: [OverloadPlan],
   at: Size,
   overload: Overload,
 ) {
@@ -387,10 +452,10 @@ proof fn a_found_fit_is_minimal(
 proof fn a_minimal_fit_is_found(
   table: Table,
   operator: Text,
-  plans: [Plan],
+  plans: [OverloadPlan],
   left: Size,
   right: Size,
-  found: [Plan],
+  found: [OverloadPlan],
   overload: Overload,
 ) {
   require are_plans_of(plans, operator, table.rules, table.kinds)
@@ -414,10 +479,10 @@ proof fn a_minimal_fit_is_found(
 proof fn a_tie_by_name(
   table: Table,
   operator: Text,
-  plans: [Plan],
+  plans: [OverloadPlan],
   left: Size,
   right: Size,
-  found: [Plan],
+  found: [OverloadPlan],
   tied: [Overload],
 ) {
   require are_plans_of(plans, operator, table.rules, table.kinds)
