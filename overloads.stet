@@ -4,10 +4,23 @@ part of promotion
 
 // One signature of an operator, for that order of operands only. Unlike a special case, it also
 // covers kinds that widen to its sides. Its sides and its result have to be typed kinds.
-pub data Overload { operator: Text, left: Text, right: Text, gives: Text }
+pub data Overload {
+  operator: Text,
+  left: Text,
+  right: Text,
+  gives: Text = "",
+
+  // Set this in place of `gives`, as for a shift. The left operand then only has to fit its side.
+  // It isn't widened to it, and the result has its kind.
+  keeps_left: Bool = false,
+}
 
 // An Overload, with numbers for its kinds. If it wins, the operands' Plan is made from it.
-data OverloadPlan { left: Size, right: Size, gives: Size }
+data OverloadPlan {
+  left: Size,
+  right: Size,
+  gives: Size?,  // This is none if it keeps its left operand's kind.
+}
 
 // One operator's overloads, by left side and then right. Kinds are numbered narrow first, so each
 // comes after all that are narrower than it.
@@ -42,23 +55,35 @@ fn Rules.check_overloads(self, numbers: Map<Text, Size>) fails RulesError {
   claim if succeeds { @has_valid_overloads() }
 
   literals = Set.of(@literal_names())
-  var results = Map<(Text, Text, Text), Text>()
+  var results = Map<(Text, Text, Text), Text?>()
   for at, overload in @overloads {
     invariant every done in @overloads[..at] {
-      @is_typed(done) and results.get((done.operator, done.left, done.right)) == done.gives
+      @is_valid(done)
+        and results.get((done.operator, done.left, done.right)) == some(done.result_kind())
     }
 
-    Overload { operator, left, right, gives } = overload
+    Overload { operator, left, right, gives, keeps_left } = overload
     if not @operators.has(operator) { fail :undeclared_operator(operator) }
-    for kind in [left, right, gives] {
-      _ = declared_number(numbers, kind)
-      if literals.has(kind) { fail :not_typed(kind) }
-    }
+    check_typed(left, numbers, literals)
+    check_typed(right, numbers, literals)
+    if not keeps_left { check_typed(gives, numbers, literals) }
 
-    if results.get_or_insert((operator, left, right), gives) != gives {
+    // One that both keeps and names a result disagrees with itself.
+    if keeps_left and gives != "" { fail :conflicting_overloads(operator, left, right) }
+    kind = overload.result_kind()
+    if results.get_or_insert((operator, left, right), kind) != kind {
       fail :conflicting_overloads(operator, left, right)
     }
   }
+}
+
+fn check_typed(kind: Str, numbers: Map<Text, Size>, literals: Set<Text>) fails RulesError {
+  _ = declared_number(numbers, kind)
+  if literals.has(kind) { fail :not_typed(kind) }
+}
+
+fn Overload.result_kind(self) -> Text? {
+  if @keeps_left { none } else { @gives }
 }
 
 fn Rules.overloads_of(
@@ -76,7 +101,7 @@ fn Rules.overloads_of(
   plans = declared.map(overload => OverloadPlan {
     left: declared_number(numbers, overload.left),
     right: declared_number(numbers, overload.right),
-    gives: declared_number(numbers, overload.gives),
+    gives: if overload.keeps_left { none } else { declared_number(numbers, overload.gives) },
   })
 
   prove are_plans_of(plans, operator, self, kinds)
@@ -122,7 +147,7 @@ fn Table.overloaded_plan(self, overloads: Overloads, left: Size, right: Size) ->
 
   match narrowest {
     [] => fail :no_overload
-    [winner] => @winning_plan(winner, left, right)
+    [winner] => @winning_plan(winner, left, right, as_left)
     tied => fail :ambiguous_overloads(tied.map(plan => @overload_of(overloads.operator, plan)))
   }
 }
@@ -144,11 +169,23 @@ fn Table.can_take(self, operand: Size, other: Size) -> Bool {
   @adaptations.get(operand) is some(literal) and literal.can_take.has(other)
 }
 
-fn Table.winning_plan(self, winner: OverloadPlan, left: Size, right: Size) -> Plan {
+fn Table.winning_plan(self, winner: OverloadPlan, left: Size, right: Size, as_left: Size) -> Plan {
   proved require left < @kinds.size and right < @kinds.size
 
-  plan = Plan { left: winner.left, right: winner.right, gives: winner.gives }
+  gives = winner.gives else {
+    kept = @kept_kind(winner, left, right, as_left)
+    return Plan { left: kept, right: winner.right, gives: kept }
+  }
+
+  plan = Plan { left: winner.left, right: winner.right, gives }
   @literal_plan(plan, left, right) else plan
+}
+
+// The left operand's own kind, unless it's a literal beside a typed operand. That result has to be
+// typed, or a value worked out from a typed one could narrow with no loss reported.
+fn Table.kept_kind(self, winner: OverloadPlan, left: Size, right: Size, as_left: Size) -> Size {
+  if not @adaptations.has(left) or @adaptations.has(right) { return left }
+  if @adaptations.has(as_left) { winner.left } else { as_left }
 }
 
 // Keeps the ordinary rule's answer if that's a literal and the overload is all in its default, so
@@ -204,12 +241,13 @@ fn Table.takes(self, plan: OverloadPlan, left: Size, right: Size) -> Bool {
 }
 
 fn Table.overload_of(self, operator: Str, plan: OverloadPlan) -> Overload {
-  proved require plan.left < @kinds.size and plan.right < @kinds.size and plan.gives < @kinds.size
+  proved require plan.is_below(@kinds.size)
 
   Overload {
     operator,
     left: @kinds[plan.left],
     right: @kinds[plan.right],
-    gives: @kinds[plan.gives],
+    gives: @name_of(plan.gives) else "",
+    keeps_left: plan.gives is none,
   }
 }

@@ -282,12 +282,30 @@ pub spec fn Table.kept_literal(self, winner: Overload, left: Text, right: Text) 
   if @rules.is_literal(kind) and is_uniform { kind } else { none }
 }
 
+// The kind that the left operand is needed as if the winner keeps it. That's its own, but for a
+// literal beside a typed operand, which takes the typed kind that it counted as, or else its side.
+pub spec fn Table.kept_left(
+  self,
+  winner: Overload,
+  left: Text,
+  right: Text,
+  as_left: Text,
+) -> Text {
+  if not @rules.is_literal(left) or @rules.is_literal(right) { return left }
+  if @rules.is_literal(as_left) { winner.left } else { as_left }
+}
+
 // The kinds that overloads convert these operands to, and their result. It's none if none wins.
 pub spec fn Table.overloaded_as(self, left: Text, operator: Str, right: Text) -> Signature? {
   opaque
 
   (as_left, as_right) = @read_as(left, operator, right)
   winner = try @narrowest_fit(as_left, operator, as_right)
+  if winner.keeps_left {
+    kept = @kept_left(winner, left, right, as_left)
+    return Signature { left: kept, right: winner.right, gives: kept }
+  }
+
   if @kept_literal(winner, left, right) is some(literal) {
     return Signature { left: literal, right: literal, gives: literal }
   }

@@ -6,19 +6,19 @@ part of promotion
 spec fn Rules.has_valid_overloads(self) -> Bool {
   opaque
 
-  (every overload in @overloads { @is_typed(overload) }) and every one in @overloads {
+  (every overload in @overloads { @is_valid(overload) }) and every one in @overloads {
     every other in @overloads {
       if one.operator == other.operator and one.left == other.left and one.right == other.right {
-        one.gives == other.gives
+        one == other
       }
     }
   }
 }
 
-spec fn Rules.is_typed(self, overload: Overload) -> Bool {
+spec fn Rules.is_valid(self, overload: Overload) -> Bool {
   not @is_literal(overload.left)
     and not @is_literal(overload.right)
-    and not @is_literal(overload.gives)
+    and if overload.keeps_left { overload.gives == "" } else { not @is_literal(overload.gives) }
 }
 
 spec fn comes_before(one: OverloadPlan, other: OverloadPlan) -> Bool {
@@ -34,14 +34,22 @@ spec fn are_in_order(plans: [OverloadPlan]) -> Bool {
 }
 
 spec fn are_below(plans: [OverloadPlan], end: Int) -> Bool {
-  every plan in plans { plan.left < end and plan.right < end and plan.gives < end }
+  every plan in plans { plan.is_below(end) }
+}
+
+spec fn OverloadPlan.is_below(self, end: Int) -> Bool {
+  @left < end and @right < end and if @gives is some(kind) { kind < end }
 }
 
 spec fn is_plan_of(plan: OverloadPlan, overload: Overload, operator: Str, kinds: [Text]) -> Bool {
   overload.operator == operator
     and is_number_of(plan.left, overload.left, kinds)
     and is_number_of(plan.right, overload.right, kinds)
-    and is_number_of(plan.gives, overload.gives, kinds)
+    and if plan.gives is some(gives) {
+      not overload.keeps_left and is_number_of(gives, overload.gives, kinds)
+    } else {
+      overload.keeps_left and overload.gives == ""
+    }
 }
 
 // The plans are this operator's declared overloads, with numbers for their names.
@@ -149,8 +157,28 @@ spec fn Table.numbered_literal(self, winner: Plan, left: Size, right: Size) -> P
   Plan { left: kind, right: kind, gives: kind }
 }
 
-spec fn Table.numbered_plan(self, winner: OverloadPlan, left: Size, right: Size) -> Plan {
-  plan = Plan { left: winner.left, right: winner.right, gives: winner.gives }
+// `kept_left`, in numbers.
+spec fn Table.numbered_left(
+  self,
+  winner: OverloadPlan,
+  left: Size,
+  right: Size,
+  as_left: Size,
+) -> Size {
+  if not @adaptations.has(left) or @adaptations.has(right) { return left }
+  if @adaptations.has(as_left) { winner.left } else { as_left }
+}
+
+spec fn Table.numbered_plan(
+  self,
+  winner: OverloadPlan,
+  left: Size,
+  right: Size,
+  as_left: Size,
+) -> Plan {
+  kept = @numbered_left(winner, left, right, as_left)
+  gives = winner.gives else return Plan { left: kept, right: winner.right, gives: kept }
+  plan = Plan { left: winner.left, right: winner.right, gives }
   @numbered_literal(plan, left, right) else plan
 }
 
@@ -160,7 +188,7 @@ spec fn Table.numbered_overload(self, plans: [OverloadPlan], left: Size, right: 
 
   (as_left, as_right) = @numbered_reading(plans, left, right)
   winner = try @numbered_winner(plans, as_left, as_right)
-  @numbered_plan(winner, left, right)
+  @numbered_plan(winner, left, right, as_left)
 }
 
 // Each operand widens to the kind that the plan needs it as, and the result is one of the kinds.
@@ -362,20 +390,18 @@ proof fn a_winner_by_name(
 
 proof fn a_kept_literal_by_name(
   table: Table,
-  plan: OverloadPlan,
+  plan: Plan,
   winner: Overload,
   left: Size,
   right: Size,
 ) {
-  require is_plan_of(plan, winner, winner.operator, table.kinds)
+  require is_number_of(plan.left, winner.left, table.kinds)
+  require is_number_of(plan.right, winner.right, table.kinds)
+  require is_number_of(plan.gives, winner.gives, table.kinds)
   require left < table.kinds.size, right < table.kinds.size
 
   spec named = table.kept_literal(winner, table.kinds[left], table.kinds[right])
-  claim if table.numbered_literal(
-    Plan { left: plan.left, right: plan.right, gives: plan.gives },
-    left,
-    right,
-  ) is some(kept) {
+  claim if table.numbered_literal(plan, left, right) is some(kept) {
     named is some(literal) and is_number_of(kept.gives, literal, table.kinds)
   } else {
     named is none
@@ -416,7 +442,15 @@ proof fn an_overload_by_name(
   if table.numbered_winner(plans, as_left, as_right) is some(plan)
       and table.narrowest_fit(table.kinds[as_left], operator, table.kinds[as_right])
         is some(winner) {
-    a_kept_literal_by_name(table, plan, winner, left, right)
+    if plan.gives is some(gives) {
+      a_kept_literal_by_name(
+        table,
+        Plan { left: plan.left, right: plan.right, gives },
+        winner,
+        left,
+        right,
+      )
+    }
   }
 }
 

@@ -86,7 +86,7 @@ fn mistakes_in(rules: Rules) -> List<RulesError> {
 }
 
 fn mistakes_in_overload(overload: Overload, rules: Rules) -> List<RulesError> {
-  Overload { operator, left, right, gives } = overload
+  Overload { operator, left, right, gives, keeps_left: _ } = overload
   var found = List<RulesError>()
   if not rules.operators.has(operator) { found.push(:undeclared_operator(operator)) }
   for literal in rules.literals {

@@ -89,6 +89,32 @@ pub fn sql() -> Rules {
   }
 }
 
+// A shift and a rounding, each with one overload that keeps its left operand's kind.
+pub fn shifts() -> Rules {
+  Rules {
+    kinds: ["u8", "i16", "i32", "i64", "f32", "f64"],
+    widenings: [
+      exact("u8", "i16"),
+      exact("i16", "i32"),
+      exact("i32", "i64"),
+      exact("i16", "f32"),
+      exact("i32", "f64"),
+      exact("f32", "f64"),
+      lossy("i64", "f64"),
+    ],
+    literals: [
+      Literal { name: "whole", default_kind: "i32", adapts_to: ["fraction", "u8"] },
+      Literal { name: "fraction", default_kind: "f64", adapts_to: ["f32"] },
+    ],
+    operators: ["+", "<<", "round"],
+    overloads: [keeping("i64", "<<", "i32"), keeping("f64", "round", "i32")],
+  }
+}
+
+pub fn keeping(left: Str, operator: Str, right: Str) -> Overload {
+  Overload { operator, left, right, keeps_left: true }
+}
+
 pub fn overload(left: Str, operator: Str, right: Str, gives: Str) -> Overload {
   Overload { operator, left, right, gives }
 }

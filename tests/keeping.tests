@@ -1,0 +1,147 @@
+// Overloads that keep their left operand's kind.
+import promotion { Mode, Overload, Rules, RulesError, Table }
+import ./samples { keeping, overload, shifts, special }
+
+fn answer(table: Table, left: Str, operator: Str, right: Str) -> Text {
+  table.combine(left, operator, right).text() catch refusal { "{refusal}" }
+}
+
+fn table_with(extra: Overload, mode: Mode) -> Table {
+  var rules = shifts()
+  rules.overloads.push(extra)
+  Table(rules, mode)
+}
+
+test "the left operand keeps its kind, and the right one widens to its side" {
+  table = Table(shifts(), each(Mode.all))
+  expect answer(table, "u8", "<<", "i32") == "u8 (u8, i32)"
+  expect answer(table, "i16", "<<", "u8") == "i16 (i16, u8 -> i16 -> i32)"
+  expect answer(table, "i64", "<<", "i16") == "i64 (i64, i16 -> i32)"
+  expect answer(table, "f32", "round", "i16") == "f32 (f32, i16 -> i32)"
+}
+
+test "both operands still have to fit their sides" {
+  table = Table(shifts(), each(Mode.all))
+  expect table.combine("f32", "<<", "i32") fails :no_overload
+  expect table.combine("i16", "<<", "i64") fails :no_overload
+}
+
+test "a left operand that only fits with a loss loses nothing, but strict mode refuses it" {
+  rounded = Table(shifts(), :lenient).combine("i64", "round", "i32")
+  expect rounded.text() == "i64 (i64, i32)" and not rounded.is_lossy()
+  expect Table(shifts(), :strict).combine("i64", "round", "i32") fails :no_overload
+}
+
+test "a literal on the right goes to its side, and the first of two literals stays one" {
+  table = Table(shifts(), each(Mode.all))
+  expect answer(table, "u8", "<<", "whole") == "u8 (u8, whole -> i32)"
+  expect answer(table, "i64", "<<", "whole") == "i64 (i64, whole -> i32)"
+  expect answer(table, "whole", "<<", "whole") == "whole (whole, whole -> i32)"
+  expect answer(table, "fraction", "round", "whole") == "fraction (fraction, whole -> i32)"
+  expect table.combine("u8", "+", table.combine("whole", "<<", "whole").kind).kind == "u8"
+}
+
+test "the second of two literals goes to its side, even if both sides are its default" {
+  table = table_with(keeping("i32", "<<", "i32"), each(Mode.all))
+  expect answer(table, "whole", "<<", "whole") == "whole (whole, whole -> i32)"
+}
+
+test "a literal on the left of a typed operand becomes the kind that it counted as" {
+  table = Table(shifts(), each(Mode.all))
+  expect answer(table, "whole", "<<", "u8") == "u8 (whole -> u8, u8 -> i16 -> i32)"
+  expect answer(table, "whole", "<<", "i32") == "i32 (whole -> i32, i32)"
+  expect answer(table, "whole", "<<", "i16") == "i32 (whole -> i32, i16 -> i32)"
+  expect answer(table, "fraction", "round", "i32") == "f64 (fraction -> f64, i32)"
+}
+
+test "if it counted as itself, it becomes its side, and only stays a literal beside another" {
+  table = Table(Rules { ..shifts(), overloads: [keeping("i16", "<<", "i32")] }, each(Mode.all))
+  expect answer(table, "whole", "<<", "i32") == "i16 (whole -> u8 -> i16, i32)"
+  expect answer(table, "whole", "<<", "whole") == "whole (whole, whole -> i32)"
+}
+
+test "a narrower overload that names its result wins" {
+  table = table_with(overload("i16", "<<", "i32", "i32"), each(Mode.all))
+  expect answer(table, "u8", "<<", "i32") == "i32 (u8 -> i16, i32)"
+  expect answer(table, "i64", "<<", "i32") == "i64 (i64, i32)"
+}
+
+test "it ties by its sides, and the tie says which overloads keep" {
+  table = table_with(overload("i16", "<<", "i64", "i64"), each(Mode.all))
+  tied = [overload("i16", "<<", "i64", "i64"), keeping("i64", "<<", "i32")]
+  expect table.combine("i16", "<<", "i32") fails :ambiguous_overloads(tied)
+  expect answer(table, "i16", "<<", "i32")
+    == "these overloads are equally narrow: i16 << i64, i64 << i32"
+  expect answer(table, "i32", "<<", "i32") == "i32 (i32, i32)"
+
+  audit = table.audit_of("<<")
+  expect audit.text().lines().has("i16 << i32 could be i16 << i64 or i64 << i32")
+  expect audit.overload_ties.any(
+    tie => tie.left == "i16" and tie.right == "i32" and tie.tied == tied
+  )
+}
+
+test "special cases come first, and the audit follows the kinds that are kept" {
+  special_cases = [special("u8", "<<", "u8", :forbidden)]
+  table = Table(Rules { ..shifts(), special_cases }, each(Mode.all))
+  expect table.combine("u8", "<<", each("u8", "whole")) fails :forbidden
+  expect answer(table, "u8", "<<", "i16") == "u8 (u8, i16 -> i32)"
+
+  text = table.audit_of("<<").text()
+  expect text.lines().has("(u8 << i16) << u8 is refused, but u8 << (i16 << u8) is u8")
+}
+
+test "one that keeps disagrees with one that names any result" {
+  rival = overload("i64", "<<", "i32", each("i64", "i32", "u8"))
+  mode = each(Mode.all)
+  expect table_with(rival, mode) fails :conflicting_overloads("<<", "i64", "i32")
+
+  rival_first = Rules { ..shifts(), overloads: [rival] + shifts().overloads }
+  expect Table(rival_first, mode) fails RulesError(error)
+    and "{error}" == "two overloads disagree about i64 << i32"
+}
+
+test "a second copy changes no answer" {
+  mode = each(Mode.all)
+  (once, twice) = (Table(shifts(), mode), table_with(keeping("i64", "<<", "i32"), mode))
+  expect twice.audit() == once.audit()
+  for operator in once.operators() {
+    for left in once.kinds {
+      for right in once.kinds {
+        expect answer(twice, left, operator, right) == answer(once, left, operator, right)
+      }
+    }
+  }
+}
+
+test "its operator and sides are checked" {
+  mode = each(Mode.all)
+  expect table_with(keeping("i64", ">>", "i32"), mode) fails :undeclared_operator(">>")
+
+  misspelled = each(keeping("money", "<<", "i32"), keeping("i64", "<<", "money"))
+  expect table_with(misspelled, mode) fails :undeclared_kind("money")
+
+  untyped = each(keeping("whole", "<<", "i32"), keeping("i64", "<<", "whole"))
+  expect table_with(untyped, mode) fails :not_typed("whole")
+}
+
+test "an overload has to keep or name a result, and can't do both" {
+  mode = each(Mode.all)
+  neither = Overload { operator: "<<", left: "u8", right: "u8" }
+  expect table_with(neither, mode) fails :undeclared_kind("")
+  expect table_with(
+    Overload { ..neither, gives: "u8", keeps_left: true },
+    mode,
+  ) fails :conflicting_overloads("<<", "u8", "u8")
+}
+
+test "to give a kind whose name is empty isn't to keep" {
+  var rules = shifts()
+  rules.kinds.push("")
+  rules.overloads.push(overload("u8", "<<", "u8", ""))
+  mode = each(Mode.all)
+  expect Table(rules, mode).combine("u8", "<<", "u8").kind == ""
+
+  rules.overloads.push(keeping("u8", "<<", "u8"))
+  expect Table(rules, mode) fails :conflicting_overloads("<<", "u8", "u8")
+}
