@@ -2,7 +2,7 @@
 import promotion {
   Ambiguity, Audit, Mode, OverloadTie, Promotion, Refusal, Regrouping, Rules, Table,
 }
-import ./drawn { overloaded_rules, random_rules }
+import ./drawn { keeping_rules, overloaded_rules, random_rules }
 import ./model { Model, Verdict }
 
 // Checks that each operand is given its best route, and sums up the answer.
@@ -49,6 +49,10 @@ test "every pair combines as in the model" (seed: u64, mode: Mode) {
 
 test "every pair combines as in the model, with overloads" (seed: u64, mode: Mode) {
   check_pairs(Model { rules: overloaded_rules(seed), mode })
+}
+
+test "every pair combines as in the model, with overloads that keep" (seed: u64, mode: Mode) {
+  check_pairs(Model { rules: keeping_rules(seed), mode })
 }
 
 fn check_pairs(model: Model) {
@@ -110,6 +114,10 @@ test "the audit finds just what trying every pair and triple does" (seed: u64, m
 
 test "the audit finds just that with overloads too" (seed: u64, mode: Mode) {
   check_audit(Model { rules: overloaded_rules(seed), mode })
+}
+
+test "the audit finds just that with overloads that keep" (seed: u64, mode: Mode) {
+  check_audit(Model { rules: keeping_rules(seed), mode })
 }
 
 fn check_audit(model: Model) {
@@ -199,6 +207,24 @@ test "the overloaded rules lead to every sort of verdict, and keep some literals
   }
 
   expect seen.size == 7 and kept_literals >= 20
+}
+
+test "the rules that keep have ties that mix both sorts, and literals that can't be kept" {
+  var mixed_ties = 0, made_typed = 0
+  for seed in 0..100 {
+    rules = Rules { ..keeping_rules(u64(seed)), special_cases: [] }
+    ties = Table(rules, :strict).audit_of("+").overload_ties
+    mixed_ties += ties.count(tie => Set.of(tie.tied.map(each => each.keeps_left)).size == 2)
+
+    overloads = rules.overloads.filter(each => each.keeps_left)
+    if not overloads.any(each => each.operator == "+") { continue }
+    table = Table(Rules { ..rules, overloads }, :strict)
+    for literal in rules.literals {
+      made_typed += rules.kinds.count(kind => table.combine(literal.name, "+", kind) succeeds)
+    }
+  }
+
+  expect mixed_ties >= 20 and made_typed >= 20
 }
 
 test "the random rules have ties under several operators, and cases with several kinds a side" {

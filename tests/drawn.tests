@@ -30,6 +30,21 @@ pub fn overloaded_rules(seed: u64) -> Rules {
   rules
 }
 
+// The same again, but about half of the overloads keep their left operand's kind.
+pub fn keeping_rules(seed: u64) -> Rules {
+  var rules = overloaded_rules(seed), rng = random.new(seed +% 2)
+
+  // Copies have to agree, so they all keep or none does.
+  keepers = Set.of(rules.overloads).keys().filter(_ => rng.below(2) == 0)
+  for edit overload in rules.overloads {
+    if keepers.has(overload) {
+      overload = Overload { ..overload, gives: "", keeps_left: true }
+    }
+  }
+
+  rules
+}
+
 // A third of them take and give just one kind, as sums do. Some are copies of earlier ones.
 fn add_overload(edit rules: Rules, operator: Str, edit rng: random.Rng) {
   left = pick(rules.kinds, edit rng)

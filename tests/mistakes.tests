@@ -2,7 +2,7 @@
 import promotion { Effect, Literal, Mode, Rules, RulesError, Signature, SpecialCase, Table }
 import promotion { Overload, Widening }
 import random
-import ./drawn { overloaded_rules, pick, random_rules }
+import ./drawn { keeping_rules, overloaded_rules, pick, random_rules }
 import ./model { Model }
 
 // Makes one or two changes, each of which may or may not be a mistake.
@@ -37,6 +37,22 @@ fn spoiled_overloads(seed: u64) -> Rules {
       gives: pick(names, edit rng),
     })
   }
+
+  rng.shuffle(edit rules.overloads)
+  rules
+}
+
+// Adds an overload that keeps, and now and then names a result too.
+fn spoiled_keeping(seed: u64) -> Rules {
+  var rules = keeping_rules(seed), rng = random.new(~seed)
+  names = Model { rules: copy rules, mode: :lenient }.names() + ["stray"] + rules.kinds.repeat(3)
+  rules.overloads.push(Overload {
+    operator: pick(["+", "+", "+", "<", "%"], edit rng),
+    left: pick(names, edit rng),
+    right: pick(names, edit rng),
+    gives: if rng.below(8) == 0 { pick(names, edit rng) } else { "" },
+    keeps_left: true,
+  })
 
   rng.shuffle(edit rules.overloads)
   rules
@@ -86,22 +102,28 @@ fn mistakes_in(rules: Rules) -> List<RulesError> {
 }
 
 fn mistakes_in_overload(overload: Overload, rules: Rules) -> List<RulesError> {
-  Overload { operator, left, right, gives, keeps_left: _ } = overload
+  Overload { operator, left, right, gives, keeps_left } = overload
   var found = List<RulesError>()
   if not rules.operators.has(operator) { found.push(:undeclared_operator(operator)) }
+  if keeps_left and gives != "" { found.push(:conflicting_overloads(operator, left, right)) }
   for literal in rules.literals {
-    if literal.name == left or literal.name == right or literal.name == gives {
-      found.push(:not_typed(literal.name))
-    }
+    if kinds_named(overload).has(literal.name) { found.push(:not_typed(literal.name)) }
   }
 
   for other in rules.overloads {
     if other.operator == operator and other.left == left and other.right == right {
-      if other.gives != gives { found.push(:conflicting_overloads(operator, left, right)) }
+      if other.gives != gives or other.keeps_left != keeps_left {
+        found.push(:conflicting_overloads(operator, left, right))
+      }
     }
   }
 
   found
+}
+
+fn kinds_named(overload: Overload) -> List<Text> {
+  sides: List<Text> = [overload.left, overload.right]
+  if overload.keeps_left { sides } else { sides + [overload.gives] }
 }
 
 fn mistakes_in_case(case: SpecialCase, rules: Rules, steps: [Widening]) -> List<RulesError> {
@@ -150,7 +172,7 @@ fn repeated(names: [Text]) -> List<Text> { names.filter(name => names.count(n =>
 
 fn kinds_used(rules: Rules, steps: [Widening]) -> List<Text> {
   var used = steps.map(step => step.from) + steps.map(step => step.to)
-  for each in rules.overloads { used.extend([each.left, each.right, each.gives]) }
+  for each in rules.overloads { used.extend(kinds_named(each)) }
   for case in rules.special_cases {
     used.extend(case.left + case.right)
     match case.effect {
@@ -198,11 +220,13 @@ fn check_refusal(rules: Rules) {
 test "rules are refused just if they have a mistake, and the error names one" (seed: u64) {
   check_refusal(spoiled_rules(seed))
   check_refusal(spoiled_overloads(seed))
+  check_refusal(spoiled_keeping(seed))
 }
 
 test "no rules that are accepted turn a typed operand into a literal" (seed: u64, mode: Mode) {
   check_typed_results(spoiled_rules(seed), mode)
   check_typed_results(spoiled_overloads(seed), mode)
+  check_typed_results(keeping_rules(seed), mode)
 }
 
 fn check_typed_results(rules: Rules, mode: Mode) {

@@ -113,8 +113,14 @@ fn Model.overloaded(self, overloads: [Overload], left: Str, right: Str) -> Verdi
     winner = fitting.first_where(each => fitting.all(other => @is_narrower(each, other)))
       else return :overload_tie(@tied_among(fitting))
 
-    ordinary = @common([left, right])
     are_literals = not @rules.kinds.has(left) and not @rules.kinds.has(right)
+    if winner.keeps_left {
+      options: List<Text> = [left, as_left, winner.left]
+      kept = options.filter(kind => are_literals or @rules.kinds.has(kind))[0]
+      return :answer(kept, [kept, winner.right])
+    }
+
+    ordinary = @common([left, right])
     if are_literals and ordinary is :answer(kind, _) and @default_of(kind) is some(typed) {
       if winner.left == typed and winner.right == typed and winner.gives == typed {
         return ordinary

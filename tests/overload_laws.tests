@@ -1,7 +1,7 @@
 // What has to hold for any overloads. These compare tables with each other, and not with the model.
-import promotion { Mode, Promotion, Refusal, Rules, Table }
+import promotion { Mode, Overload, Promotion, Refusal, Rules, Table }
 import random
-import ./drawn { overloaded_rules }
+import ./drawn { keeping_rules, overloaded_rules }
 
 type Outcome = answer(Promotion) | refused(Refusal)
 
@@ -14,7 +14,7 @@ fn outcomes(table: Table, operator: Str) -> List<Outcome> {
 }
 
 test "reordering or repeating overloads changes no answer or audit" (seed: u64, mode: Mode) {
-  rules = overloaded_rules(seed)
+  rules = each(overloaded_rules(seed), keeping_rules(seed))
   var overloads = copy rules.overloads, rng = random.new(~seed)
   overloads.extend(rules.overloads.first_items(rng.below(3)))
   rng.shuffle(edit overloads)
@@ -28,7 +28,7 @@ test "reordering or repeating overloads changes no answer or audit" (seed: u64, 
 }
 
 test "overloads change nothing but their own operator" (seed: u64, mode: Mode) {
-  rules = overloaded_rules(seed)
+  rules = each(overloaded_rules(seed), keeping_rules(seed))
   (table, plain) = (Table(rules, mode), Table(Rules { ..rules, overloads: [] }, mode))
   expect table.kinds == plain.kinds and table.steps == plain.steps
   expect table.results(none) == plain.results(none) and table.audit_of(none) == plain.audit_of(none)
@@ -62,5 +62,65 @@ test "the sides of an overload always get that overload" (seed: u64, mode: Mode)
   for overload in rules.overloads {
     answer = table.combine(overload.left, overload.operator, overload.right)
     expect answer.kind == overload.gives and answer.operands.all(operand => operand.steps == [])
+  }
+}
+
+// The two tables differ only in which overloads keep. In the first, the kinds that typed operands
+// are converted to show which overload won.
+test "keeping changes no winner and no tie" (seed: u64, mode: Mode) {
+  named = Table(Rules { ..overloaded_rules(seed), special_cases: [] }, mode)
+  rules = Rules { ..keeping_rules(seed), special_cases: [] }
+  table = Table(rules, mode)
+  for operator in rules.operators {
+    declared = rules.overloads.filter(overload => overload.operator == operator)
+    befores = outcomes(named, operator)
+    for at, after in outcomes(table, operator) {
+      before = befores[at]
+      match before {
+        :refused(:ambiguous_overloads(tied)) => {
+          same = tied.filter_map(each => with_sides(declared, each.left, each.right))
+          expect after == :refused(:ambiguous_overloads(same))
+        }
+        :answer(was) => {
+          [left, right] =
+            was.operands.map(operand => named.settle(operand.to).to) else panic("there are two")
+          if with_sides(declared, left, right) is some(winner) and winner.keeps_left {
+            :answer(now) = after else panic("the same overload should win")
+            expect now.operands[0].to == now.kind and now.operands[1].to == right
+            expect now.kind == was.operands[0].from or not rules.kinds.has(was.operands[0].from)
+          } else {
+            expect after == before
+          }
+        }
+        :refused(_) => expect after == before
+      }
+    }
+  }
+}
+
+fn with_sides(overloads: [Overload], left: Str, right: Str) -> Overload? {
+  overloads.first_where(overload => overload.left == left and overload.right == right)
+}
+
+// An engine has code for the kinds that fit an overload, so a kept kind mustn't be any other.
+test "a kind that's kept fits an overload, and a typed one is never widened" (
+  seed: u64,
+  mode: Mode,
+) {
+  overloads = keeping_rules(seed).overloads.filter(overload => overload.keeps_left)
+  rules = Rules { ..keeping_rules(seed), special_cases: [], overloads }
+  table = Table(rules, mode)
+  for operator in Set.of(overloads.map(overload => overload.operator)) {
+    for found in outcomes(table, operator) {
+      :answer(answer) = found else continue
+      [left, right] = answer.operands else panic("there are two")
+      expect answer.kind == left.to and (mode == :lenient or not answer.is_lossy())
+      expect left.steps == [] or not rules.kinds.has(left.from)
+      expect overloads.any(overload => {
+        overload.operator == operator
+          and overload.right == right.to
+          and table.conversion(left.to, overload.left) succeeds
+      })
+    }
   }
 }
