@@ -272,6 +272,11 @@ pub spec fn Table.read_as(self, left: Text, operator: Str, right: Text) -> (Text
   if @any_fits(defaults.0, operator, defaults.1) { defaults } else { (left, right) }
 }
 
+pub spec fn Table.winner_for(self, left: Text, operator: Str, right: Text) -> Overload? {
+  (as_left, as_right) = @read_as(left, operator, right)
+  @narrowest_fit(as_left, operator, as_right)
+}
+
 // The ordinary rule's answer, if it's a literal whose default is the winner's sides and result.
 pub spec fn Table.kept_literal(self, winner: Overload, left: Text, right: Text) -> Text? {
   opaque

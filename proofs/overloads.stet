@@ -439,6 +439,11 @@ proof fn an_overload_by_name(
   (as_left, as_right) = table.numbered_reading(plans, left, right)
   a_reading_by_name(table, operator, plans, left, right)
   a_winner_by_name(table, operator, plans, as_left, as_right)
+
+  // What's kept depends on which of these are literals.
+  default_by_name(table, left)
+  default_by_name(table, right)
+  default_by_name(table, as_left)
   if table.numbered_winner(plans, as_left, as_right) is some(plan)
       and table.narrowest_fit(table.kinds[as_left], operator, table.kinds[as_right])
         is some(winner) {
@@ -544,7 +549,7 @@ proof fn a_tie_by_name(
 }
 
 // Two typed operands get an answer exactly when one overload that fits is narrower than all the
-// others that do, and they get that one.
+// others that do, and they get that one. If it keeps, the left operand stays as it is.
 pub proof fn typed_operands_get_the_narrowest_overload(
   table: Table,
   left: Text,
@@ -560,8 +565,8 @@ pub proof fn typed_operands_get_the_narrowest_overload(
   claim every overload in table.rules.overloads {
     if table.is_narrowest_fit(overload, left, operator, right) {
       table.combine(left, operator, right) returns answer
-        and answer.kind == overload.gives
-        and answer.operands[0].to == overload.left
+        and answer.kind == (if overload.keeps_left { left } else { overload.gives })
+        and answer.operands[0].to == (if overload.keeps_left { left } else { overload.left })
         and answer.operands[1].to == overload.right
     }
   } by {
@@ -574,5 +579,28 @@ pub proof fn typed_operands_get_the_narrowest_overload(
 
   if table.narrowest_fit(left, operator, right) is some(winner) {
     a_typed_operand_keeps_no_literal(table, winner, left, right)
+  }
+}
+
+// An overload that keeps never converts a typed left operand, whatever is on its right, nor the
+// first of two literals. So that operand can't lose anything, even if it only fits with a loss.
+pub proof fn a_kept_operand_is_left_alone(
+  table: Table,
+  left: Text,
+  operator: Text,
+  right: Text,
+  winner: Overload,
+) {
+  require table.is_overloaded(left, operator, right),
+    table.winner_for(left, operator, right) == winner
+  require winner.keeps_left, not table.rules.is_literal(left) or table.rules.is_literal(right)
+  claim table.combine(left, operator, right) returns answer
+    and answer.kind == left
+    and answer.operands[0].steps.size == 0
+    and answer.operands[1].to == winner.right
+
+  if table.combine(left, operator, right) returns answer {
+    prove answer.operands[0].to == left
+    prove table.allows(Conversion { from: left, to: left, steps: [] })
   }
 }
