@@ -11,7 +11,7 @@ must terminate
 
 part rules, special_cases, overloads, audit, reports, terms
 part proofs/table, proofs/cases, proofs/chains, proofs/typed, proofs/audit
-part proofs/overloads, proofs/overload_order
+part proofs/overloads, proofs/overload_order, proofs/keeping
 
 import ./order { Order, Step, are_exits, best_of_all_routes, is_route, losses, none_is_narrower }
 import ./order { widening_chains }

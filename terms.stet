@@ -334,15 +334,34 @@ pub spec fn Table.explains_overloads(
   refusal == :no_overload and not @any_fits(as_left, operator, as_right)
 }
 
-// The tables have the same mode, kinds and rules, but for the order and copies of their overloads.
-pub spec fn Table.is_reordering_of(self, other: Table) -> Bool {
+// The tables have the same mode, kinds, widenings and literals.
+pub spec fn Table.has_kinds_of(self, other: Table) -> Bool {
   @mode == other.mode
     and (every kind: Text { @kinds.has(kind) == other.kinds.has(kind) })
     and @rules.kinds == other.rules.kinds
     and @rules.widenings == other.rules.widenings
     and @rules.literals == other.rules.literals
-    and every overload: Overload {
-      @rules.overloads.has(overload) == other.rules.overloads.has(overload)
+}
+
+// They have the same overloads too, but for their order and copies.
+pub spec fn Table.is_reordering_of(self, other: Table) -> Bool {
+  @has_kinds_of(other) and every overload: Overload {
+    @rules.overloads.has(overload) == other.rules.overloads.has(overload)
+  }
+}
+
+pub spec fn Overload.has_sides_of(self, other: Overload) -> Bool {
+  @operator == other.operator and @left == other.left and @right == other.right
+}
+
+// The tables' overloads may differ in which of them keep and what the rest give, but not in sides.
+pub spec fn Table.has_sides_of(self, other: Table) -> Bool {
+  @has_kinds_of(other)
+    and (every ours in @rules.overloads {
+      any theirs in other.rules.overloads { ours.has_sides_of(theirs) }
+    })
+    and every theirs in other.rules.overloads {
+      any ours in @rules.overloads { ours.has_sides_of(theirs) }
     }
 }
 

@@ -9,7 +9,7 @@ spec fn widen_alike(one: Table, other: Table) -> Bool {
 }
 
 proof fn a_widening_carries_over(one: Table, other: Table, from: Text, to: Text) {
-  require one.is_reordering_of(other)
+  require one.has_kinds_of(other)
   claim if one.widens(from, to) { other.widens(from, to) }
 
   if one.widens(from, to) {
@@ -19,8 +19,20 @@ proof fn a_widening_carries_over(one: Table, other: Table, from: Text, to: Text)
   }
 }
 
+proof fn all_widenings_carry_over(one: Table, other: Table) {
+  require one.has_kinds_of(other)
+  claim widen_alike(one, other)
+
+  prove every from: Text {
+    every to: Text { one.widens(from, to) == other.widens(from, to) }
+  } by {
+    a_widening_carries_over(one, other, from, to)  // It goes both ways.
+    a_widening_carries_over(other, one, from, to)
+  }
+}
+
 proof fn a_taking_carries_over(one: Table, other: Table, literal: Text, kind: Text) {
-  require one.is_reordering_of(other)
+  require one.has_kinds_of(other)
   claim one.rules.can_take(literal, kind, one.mode)
     == other.rules.can_take(literal, kind, other.mode)
 
@@ -76,13 +88,7 @@ pub proof fn the_order_of_overloads_is_ignored(
   require one.is_reordering_of(other)
   claim one.overloaded_as(left, operator, right) == other.overloaded_as(left, operator, right)
 
-  prove every from: Text {
-    every to: Text { one.widens(from, to) == other.widens(from, to) }
-  } by {
-    a_widening_carries_over(one, other, from, to)  // It goes both ways.
-    a_widening_carries_over(other, one, from, to)
-  }
-
+  all_widenings_carry_over(one, other)
   a_taking_carries_over(one, other, left, right)
   a_taking_carries_over(one, other, right, left)  // Either operand may be the literal.
   a_fit_carries_over(one, other, left, operator, left)
