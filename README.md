@@ -101,23 +101,56 @@ An overload **fits** if each operand widens to its side, by steps that the mode 
 - If none fits, as for `int - date`, the refusal is `:no_overload`. The ordinary rule isn't tried, so once an operator has one overload, it needs them for all that it takes.
 - If there's no single narrowest, it's `:ambiguous_overloads(tied)`, even if their results agree. That lists each one that fits and has no narrower one that does, in the order of `kinds`, by left side and then right. The audit lists these pairs in `overload_ties`. To settle one, add a narrower overload or a special case.
 
-An overload's sides and result have to be typed kinds, or the rules are refused with `:not_typed`. Two with the same operator and sides but different results are `:conflicting_overloads`.
+An overload's sides and result have to be typed kinds, or the rules are refused with `:not_typed`. Two with the same operator and sides but different results are `:conflicting_overloads`, as they are if only one of them [keeps](#keeping-the-left-operands-kind).
 
 **Literals** are read in up to three ways. The first that any overload fits decides, even if it ties, and the steps still start from the literal itself.
 1. A literal that can take its typed neighbor's kind, by steps that the mode allows, counts as that kind.
 2. Each literal counts as its default.
 3. Each literal counts as itself, and so fits any side that it widens to.
 
-So unlike the ordinary rule, overloads favor a literal's default, and may widen its neighbor. Two literals keep the ordinary rule's answer if that's a literal, and the winning overload's sides and result are all that literal's default. That's why `1 - 2` can still adapt.
+So unlike the ordinary rule, overloads favor a literal's default, and may widen its neighbor. Two literals keep the ordinary rule's answer if that's a literal, and the winning overload's sides and named result are all that literal's default. That's why `1 - 2` can still adapt.
 
 **Use a special case instead** when the rule is about exactly the kinds that you name: to forbid a pair, to treat a pair in a way that narrower kinds shouldn't inherit, or to take or give a literal. A ban doesn't withdraw an overload from other operands, so with `int - int` forbidden, `short - int` still uses that overload.
+
+### Keeping the left operand's kind
+A shift or a rounding gives back the kind that it was given. Write `keeps_left: true` in place of `gives`, and one overload does that for every kind that fits its left side, even those that you add later.
+
+```stet
+import local/promotion { Literal, Overload, Rules, Table, exact }
+
+fn main() {
+  rules = Rules {
+    kinds: ["u8", "i16", "i32", "i64"],
+    widenings: [exact("u8", "i16"), exact("i16", "i32"), exact("i32", "i64")],
+    literals: [Literal { name: "whole", default_kind: "i32", adapts_to: ["u8"] }],
+    operators: ["<<"],
+    overloads: [Overload { operator: "<<", left: "i64", right: "i32", keeps_left: true }],
+  }
+
+  table = Table(rules, :strict)
+  Console.print("{table.combine("i16", "<<", "u8")}")       // i16 (i16, u8 -> i16 -> i32)
+  Console.print("{table.combine("u8", "<<", "whole")}")     // u8 (u8, whole -> i32)
+  Console.print("{table.combine("whole", "<<", "whole")}")  // whole (whole, whole -> i32)
+  Console.print("{table.combine("whole", "<<", "u8")}")     // u8 (whole -> u8, u8 -> i16 -> i32)
+  Console.print("{table.combine("whole", "<<", "i16")}")    // i32 (whole -> i32, i16 -> i32)
+}
+```
+It fits, wins and ties by its two sides, as any overload does, and special cases still come first. When it wins, the left operand isn't widened and the result has its kind. The right operand goes to its side as usual.
+
+- A left operand that only fits with a loss loses nothing, since it isn't converted. In strict mode it doesn't fit.
+- The first of two literals stays a literal, so `1 << 4` can still adapt.
+- A literal on the left of a typed operand can't stay one, since a typed operand never has a literal result. It becomes the typed kind that it counted as, or the overload's left side if it counted as itself. So above, `1 << n` is a `u8` if `n` is. For another kind, name the pair in a special case.
+- A tie prints just the sides. In its data, each overload's `keeps_left` says whether it keeps, and `gives` is empty if it does.
+- An overload that sets both `gives` and `keeps_left` is refused with `:conflicting_overloads`.
 
 ## What's proved
 These hold for any table that's built, and are stated in terms of the `Rules` that you gave it. terms.stet has the definitions.
 - The table has just the kinds, operators and steps that you declared, less the lossy steps in strict mode.
 - Where none of your special cases applies and the operator has no overloads, `combine` and `common` answer exactly when there's one narrowest kind that all the operands widen to, and they give that kind. A tie is refused as `:ambiguous`, with all the tied kinds and no others. They only say `:no_common_kind` if there's none.
 - A special case applies just to the operands that it names, or that a literal adapts to as described above, and `combine` then does what its effect says. `mirrored` swaps the sides of any case.
-- Where no case applies and the operator has overloads, `combine` answers exactly when one that fits is narrower than all the others that do. It gives that one, with literals read and kept as described above. It only says `:no_overload` if none fits, and a tie has all the tied overloads, once each, and no others.
+- Where no case applies and the operator has overloads, `combine` answers exactly when one that fits is narrower than all the others that do. It gives that one, with literals read, and kinds kept, as described above. It only says `:no_overload` if none fits, and a tie has all the tied overloads, once each, and no others.
+- If the winner keeps, then a typed left operand, or the first of two literals, has no steps, and the result has its kind.
+- Whether overloads keep doesn't change which one wins, or which ones tie.
 - Reordering or repeating overloads doesn't change whether one wins, the kinds that it converts the operands to, or its result.
 - Operands that a special case covers in lenient mode are never left to the ordinary rule or to overloads in strict mode.
 - Every step in an answer is one that you declared, and an operand's steps join up from its `from` to its `to`. In strict mode none of them is lossy. `is_lossy` says yes exactly when some step is.
@@ -145,7 +178,7 @@ The proofs take the claims of Stet's libraries as given, such as that the sort i
 - That reordering overloads leaves the steps, the refusals and the audit exactly as they were, and that one operator's overloads leave those of the others alone. Tests compare the tables for random rules.
 - The refusal for an unknown name or an empty list, and all printed text, by examples.
 
-The second and third are compared with a slow, plain model, as is every pair's answer and every audit. That's on random rules with up to six typed kinds, four literals and three operators, with and without overloads, in both modes.
+The second and third are compared with a slow, plain model, as is every pair's answer and every audit. That's on random rules with up to six typed kinds, four literals and three operators, with and without overloads, some of which keep, in both modes.
 
 ## Size
 Building a table and auditing an operator both take time that grows with the cube of the number of kinds. With 100 kinds and four operators, building took 4 ms and a clean audit 16 ms. With 1,000 they took about 10 s each. If many kinds tie at once, building can grow with the fourth power: 800 kinds took 2 s as a chain, and over 20 s when half of them tied for every pair of the rest. `combine` takes under a microsecond if the routes are short. An audit holds all its findings in memory.
