@@ -20,14 +20,10 @@ proof fn sides_decide_the_reading(
   a_taking_carries_over(one, other, left, right)
   a_taking_carries_over(one, other, right, left)  // Either operand may be the literal.
   sides_decide_what_fits(one, other, left, operator, left)
-  sides_decide_what_fits(one, other, right, operator, right)
-  sides_decide_what_fits(
-    one,
-    other,
-    one.rules.default_of(left),
-    operator,
-    one.rules.default_of(right),
-  )
+  sides_decide_what_fits(one, other, right, operator, right)  // The first reading's other side.
+
+  (as_left, as_right) = (one.rules.default_of(left), one.rules.default_of(right))
+  sides_decide_what_fits(one, other, as_left, operator, as_right)  // The second reading.
 }
 
 proof fn a_winner_is_narrowest(

@@ -209,8 +209,8 @@ proof fn an_operand_reaches_its_reading(
 
   a_literal_reaches_its_choices(table, left)  // It may count as its default.
   a_literal_reaches_its_choices(table, right)
-  can_take_by_name(table, left, right)
-  can_take_by_name(table, right, left)  // Either may count as its neighbor's kind.
+  can_take_by_name(table, left, right)  // It may count as its neighbor's kind,
+  can_take_by_name(table, right, left)  // and so may the other.
   what_is_taken_is_reached(table, table.kinds[left], table.kinds[right])
   what_is_taken_is_reached(table, table.kinds[right], table.kinds[left])
 }
@@ -442,7 +442,7 @@ proof fn an_overload_by_name(
 
   // What's kept depends on which of these are literals.
   default_by_name(table, left)
-  default_by_name(table, right)
+  default_by_name(table, right)  // A literal is only kept beside another.
   default_by_name(table, as_left)
   if table.numbered_winner(plans, as_left, as_right) is some(plan)
       and table.narrowest_fit(table.kinds[as_left], operator, table.kinds[as_right])

@@ -69,6 +69,7 @@ proof fn a_typed_operands_case_is_typed(table: Table, left: Text, operator: Str,
     not table.rules.is_literal(kind)
   }
 
+  // The table's own mode is tried first.
   a_typed_operand_counts_as_itself(table.rules, table.mode, left, operator, right)
 
   // Strict mode may fall back on the lenient fit.
