@@ -137,31 +137,53 @@ fn main() {
 ```
 It fits, wins and ties by its two sides, as any overload does, and special cases still come first. When it wins, the left operand isn't widened and the result has its kind. The right operand goes to its side as usual.
 
-- A left operand that only fits with a loss loses nothing, since it isn't converted. In strict mode it doesn't fit.
+- A typed left operand that only fits with a loss loses nothing, since it isn't converted. In strict mode it doesn't fit.
 - The first of two literals stays a literal, so `1 << 4` can still adapt.
-- A literal on the left of a typed operand can't stay one, since a typed operand never has a literal result. It becomes the typed kind that it counted as, or the overload's left side if it counted as itself. So above, `1 << n` is a `u8` if `n` is. For another kind, name the pair in a special case.
+- A literal on the left of a typed operand can't stay one, since a typed operand never has a literal result. It becomes the typed kind that it counted as, or the overload's left side if it counted as itself. In lenient mode that may take a lossy step. In the example above, `1 << n` is a `u8` if `n` is. For another kind, name the pair in a special case.
 - A tie prints just the sides. In its data, each overload's `keeps_left` says whether it keeps, and `gives` is empty if it does.
 - An overload that sets both `gives` and `keeps_left` is refused with `:conflicting_overloads`.
 
 ## What's proved
 These hold for any table that's built, and are stated in terms of the `Rules` that you gave it. terms.stet has the definitions.
-- The table has just the kinds, operators and steps that you declared, less the lossy steps in strict mode.
-- Where none of your special cases applies and the operator has no overloads, `combine` and `common` answer exactly when there's one narrowest kind that all the operands widen to, and they give that kind. A tie is refused as `:ambiguous`, with all the tied kinds and no others. They only say `:no_common_kind` if there's none.
-- A special case applies just to the operands that it names, or that a literal adapts to as described above, and `combine` then does what its effect says. `mirrored` swaps the sides of any case.
-- Where no case applies and the operator has overloads, `combine` answers exactly when one that fits is narrower than all the others that do. It gives that one, with literals read, and kinds kept, as described above. It only says `:no_overload` if none fits, and a tie has all the tied overloads, once each, and no others.
-- If the winner keeps, then a typed left operand, or the first of two literals, has no steps, and the result has its kind.
+
+**The table**
+- It has just the kinds, operators and steps that you declared, less the lossy steps in strict mode.
+- `results` has the kind that `combine` or `common` gives for each pair.
+- Every loop ends, and no index, sum or other check in the package's own code can fail.
+
+**The ordinary rule,** which `common` always follows, and `combine` does if no special case applies and the operator has no overloads
+- You get an answer exactly when there's one narrowest kind that all the operands widen to, and you get that kind.
+- A tie is refused as `:ambiguous`, with all the tied kinds and no others. `:no_common_kind` means that there really is none.
+
+**Special cases**
+- A case applies just to the operands that it names, and to literals that adapt to them as described above. `combine` then does what its effect says, or refuses with `:no_route` if that needs a step that the mode doesn't allow.
+- If a case applies in lenient mode, one applies in strict mode too. For a literal it may be a different case, so strict mode can allow a pair that lenient mode forbids.
+- `mirrored` swaps the sides of any case.
+
+**Overloads,** where no special case applies
+- You get an answer exactly when one overload that fits is narrower than all the others that do. You get that one, with literals read as described above.
+- A tie has all the tied overloads, once each, and no others. `:no_overload` means that none fits.
+- If the winner keeps, the left operand isn't converted and the result has its kind. The exception is a literal on the left of a typed operand, which becomes a typed kind as described above.
 - Whether overloads keep doesn't change which one wins, or which ones tie.
 - Reordering or repeating overloads doesn't change whether one wins, the kinds that it converts the operands to, or its result.
-- Operands that a special case covers in lenient mode are never left to the ordinary rule or to overloads in strict mode.
-- Every step in an answer is one that you declared, and an operand's steps join up from its `from` to its `to`. In strict mode none of them is lossy. `is_lossy` says yes exactly when some step is.
-- If any allowed steps lead from one kind to another, `conversion` finds a route. Every route that it, `combine` or `common` gives is a cheapest one: no other has fewer lossy steps, or as many and is shorter.
-- If a literal can take its typed neighbor's kind without loss, and no case names the two, then a case for two operands of that kind applies to them. If there's no such case either, and the operator has no overloads, the result is that kind.
+
+**Steps**
+- Every step in an answer is one that you declared, and an operand's steps join up from its `from` to its `to`.
+- In strict mode no step is lossy. `is_lossy` says yes exactly when some step is.
+- If any allowed steps lead from one kind to another, `conversion` finds a route.
+- Every route from `conversion`, `combine` or `common` is a cheapest one between its two kinds: no other has fewer lossy steps, or as many and is shorter.
+
+**Literals**
 - If any operand is typed, the result of `combine` or `common` is never a literal.
+- Say that `whole` can take `float` without loss, and no case names `float + whole`. Then a case for `float + float` applies to it. If there's no such case, and `+` has no overloads, the result is `float`. That goes for any literal, typed kind and operator, in either order.
 - `settle` gives a literal's default, and leaves a typed kind alone.
-- `results` has the kind that `combine` or `common` gives for each pair.
-- The audit reports every triple whose grouping changes that kind, for one operator at a time. Each one that it reports does change, and has the right two results. It doesn't compare steps, so one grouping may still be lossy where the other isn't.
-- The audit reports every tie that no special case settles, with all the tied kinds or overloads, and calls nothing else a tie, not even one that overloads replace. `is_clean` says yes exactly when there's no finding of any sort.
-- Every loop ends, and no index, sum or other check in the package's own code can fail.
+
+**The audit**
+- It reports every triple whose grouping changes the result's kind, with the right two results, and no other triple.
+- It reports every pair that's refused for a tie, with all the tied kinds or overloads, and no other pair.
+- `is_clean` says yes exactly when there's no finding of any sort.
+
+The audit compares only kinds, under one operator at a time. So even if it's clean, one grouping may be lossy where the other isn't, and `(a + b) - c` may differ from `a + (b - c)`.
 
 ### Where it can still panic
 `stet add` counts 3 calls of `panic`. All are in `Table(rules, mode)`, as it sorts the kinds, and none is proved to be unreachable:
@@ -178,7 +200,7 @@ The proofs take the claims of Stet's libraries as given, such as that the sort i
 - That reordering overloads leaves the steps, the refusals and the audit exactly as they were, and that one operator's overloads leave those of the others alone. Tests compare the tables for random rules.
 - The refusal for an unknown name or an empty list, and all printed text, by examples.
 
-The second and third are compared with a slow, plain model, as is every pair's answer and every audit. That's on random rules with up to six typed kinds, four literals and three operators, with and without overloads, some of which keep, in both modes.
+The choice of route and those orders are compared with a slow, plain model, as is every pair's answer and every audit. That's on random rules with up to six typed kinds, four literals and three operators, with and without overloads, some of which keep, in both modes.
 
 ## Size
 Building a table and auditing an operator both take time that grows with the cube of the number of kinds. With 100 kinds and four operators, building took 4 ms and a clean audit 16 ms. With 1,000 they took about 10 s each. If many kinds tie at once, building can grow with the fourth power: 800 kinds took 2 s as a chain, and over 20 s when half of them tied for every pair of the rest. `combine` takes under a microsecond if the routes are short. An audit holds all its findings in memory.
