@@ -1,6 +1,6 @@
 // Overloads that keep their left operand's kind.
 import promotion { Mode, Overload, Rules, RulesError, Table }
-import ./samples { keeping, overload, shifts, special }
+import ./samples { keeping, machine, overload, shifts, special }
 
 fn answer(table: Table, left: Str, operator: Str, right: Str) -> Text {
   table.combine(left, operator, right).text() catch refusal { "{refusal}" }
@@ -58,6 +58,25 @@ test "if it counted as itself, it becomes its side, and only stays a literal bes
   table = Table(Rules { ..shifts(), overloads: [keeping("i16", "<<", "i32")] }, each(Mode.all))
   expect answer(table, "whole", "<<", "i32") == "i16 (whole -> u8 -> i16, i32)"
   expect answer(table, "whole", "<<", "whole") == "whole (whole, whole -> i32)"
+}
+
+test "a literal on the left of a typed operand becomes its default, if that fits" {
+  table = Table(machine(shifts().overloads), each(Mode.all))
+  expect answer(table, "whole", each("<<", "round"), "u8") == "i32 (whole -> i32, u8 -> i16 -> i32)"
+  expect answer(table, "u8", "<<", "whole") == "u8 (u8, whole -> i32)"
+  expect answer(table, "whole", "<<", "whole") == "whole (whole, whole -> i32)"
+  expect answer(table, "fraction", "round", "whole") == "fraction (fraction, whole -> i32)"
+}
+
+// Neither literal's default widens to the left side of its operator.
+fn narrow_sides() -> Rules {
+  machine([keeping("i16", "<<", "i32"), keeping("f32", "round", "i32")])
+}
+
+test "if its default doesn't fit, it becomes the left side" {
+  table = Table(narrow_sides(), each(Mode.all))
+  expect answer(table, "whole", "<<", "u8") == "i16 (whole -> u8 -> i16, u8 -> i16 -> i32)"
+  expect answer(table, "fraction", "round", "i32") == "f32 (fraction -> f32, i32)"
 }
 
 test "a narrower overload that names its result wins" {

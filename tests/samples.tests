@@ -111,6 +111,14 @@ pub fn shifts() -> Rules {
   }
 }
 
+// The same kinds and a `u32`, which fits in both `i64` and `f64`, with these overloads instead.
+pub fn machine(overloads: [Overload]) -> Rules {
+  var rules = Rules { ..shifts(), overloads }
+  rules.kinds.push("u32")
+  rules.widenings.extend([exact("u32", "i64"), exact("u32", "f64")])
+  rules
+}
+
 pub fn keeping(left: Str, operator: Str, right: Str) -> Overload {
   Overload { operator, left, right, keeps_left: true }
 }
