@@ -124,3 +124,32 @@ test "a kind that's kept fits an overload, and a typed one is never widened" (
     }
   }
 }
+
+// The rules, once for each of their overloads that keep, with no other to win in its place.
+fn lone_keepers(seed: u64) -> List<Rules> {
+  rules = keeping_rules(seed)
+  keepers = rules.overloads.filter(overload => overload.keeps_left)
+  keepers.map(keeper => Rules { ..rules, special_cases: [], overloads: [keeper] })
+}
+
+fn kind_of(table: Table, left: Str, operator: Str, right: Str) -> Text? {
+  answer = table.combine(left, operator, right) catch _ { return none }
+  answer.kind
+}
+
+// Or a shift could overflow just because its count is of a small kind.
+test "a typed right operand never decides the kind of a kept literal" (seed: u64, mode: Mode) {
+  for rules in lone_keepers(seed) {
+    (table, operator) = (Table(rules, mode), rules.overloads[0].operator)
+    for literal in rules.literals {
+      kinds = rules.kinds.filter_map(right => kind_of(table, literal.name, operator, right))
+      expect Set.of(kinds).size == min(1, kinds.size)
+
+      // Writing the literal is as good as writing a value of its default kind.
+      for right in rules.kinds {
+        typed = kind_of(table, literal.default_kind, operator, right) else continue
+        expect kind_of(table, literal.name, operator, right) == typed
+      }
+    }
+  }
+}
