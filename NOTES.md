@@ -1,7 +1,7 @@
 # Notes
 
 ## Open questions
-- What should `1 << u8` be, if its overload keeps the left operand's kind? To keep `whole` would break rule 9, so the rule wins. A literal on the left of a typed operand becomes the typed kind that it counted as, which is `u8` here and its default in `1 << i16`. If it counted as itself, it becomes the overload's left side.
+None.
 
 ## Rules that must always hold
 1. Without a special case or overloads, I get the narrowest kind that all my operands widen to.

@@ -131,15 +131,14 @@ fn main() {
   Console.print("{table.combine("i16", "<<", "u8")}")       // i16 (i16, u8 -> i16 -> i32)
   Console.print("{table.combine("u8", "<<", "whole")}")     // u8 (u8, whole -> i32)
   Console.print("{table.combine("whole", "<<", "whole")}")  // whole (whole, whole -> i32)
-  Console.print("{table.combine("whole", "<<", "u8")}")     // u8 (whole -> u8, u8 -> i16 -> i32)
-  Console.print("{table.combine("whole", "<<", "i16")}")    // i32 (whole -> i32, i16 -> i32)
+  Console.print("{table.combine("whole", "<<", "u8")}")     // i32 (whole -> i32, u8 -> i16 -> i32)
 }
 ```
 It fits, wins and ties by its two sides, as any overload does, and special cases still come first. When it wins, the left operand isn't widened and the result has its kind. The right operand goes to its side as usual.
 
 - A typed left operand that only fits with a loss loses nothing, since it isn't converted. In strict mode it doesn't fit.
 - The first of two literals stays a literal, so `1 << 4` can still adapt.
-- A literal on the left of a typed operand can't stay one, since a typed operand never has a literal result. It becomes the typed kind that it counted as, or the overload's left side if it counted as itself. In lenient mode that may take a lossy step. In the example above, `1 << n` is a `u8` if `n` is. For another kind, name the pair in a special case.
+- A literal on the left of a typed operand can't stay one, since a typed operand never has a literal result. It becomes its default, if that widens to the overload's left side by steps that the mode allows. So in the example above, `1 << n` is an `i32` even if `n` is a `u8`. Otherwise it becomes that side, which in lenient mode may take a lossy step.
 - A tie prints just the sides. In its data, each overload's `keeps_left` says whether it keeps, and `gives` is empty if it does.
 - An overload that sets both `gives` and `keeps_left` is refused with `:conflicting_overloads`.
 

@@ -147,7 +147,7 @@ fn Table.overloaded_plan(self, overloads: Overloads, left: Size, right: Size) ->
 
   match narrowest {
     [] => fail :no_overload
-    [winner] => @winning_plan(winner, left, right, as_left)
+    [winner] => @winning_plan(winner, left, right)
     tied => fail :ambiguous_overloads(tied.map(plan => @overload_of(overloads.operator, plan)))
   }
 }
@@ -169,11 +169,11 @@ fn Table.can_take(self, operand: Size, other: Size) -> Bool {
   @adaptations.get(operand) is some(literal) and literal.can_take.has(other)
 }
 
-fn Table.winning_plan(self, winner: OverloadPlan, left: Size, right: Size, as_left: Size) -> Plan {
-  proved require left < @kinds.size and right < @kinds.size
+fn Table.winning_plan(self, winner: OverloadPlan, left: Size, right: Size) -> Plan {
+  proved require left < @kinds.size and right < @kinds.size and winner.is_below(@kinds.size)
 
   gives = winner.gives else {
-    kept = @kept_kind(winner, left, right, as_left)
+    kept = @kept_kind(winner, left, right)
     return Plan { left: kept, right: winner.right, gives: kept }
   }
 
@@ -183,9 +183,13 @@ fn Table.winning_plan(self, winner: OverloadPlan, left: Size, right: Size, as_le
 
 // The left operand's own kind, unless it's a literal beside a typed operand. That result has to be
 // typed, or a value worked out from a typed one could narrow with no loss reported.
-fn Table.kept_kind(self, winner: OverloadPlan, left: Size, right: Size, as_left: Size) -> Size {
+fn Table.kept_kind(self, winner: OverloadPlan, left: Size, right: Size) -> Size {
+  proved require left < @kinds.size and winner.is_below(@kinds.size)
+
   if not @adaptations.has(left) or @adaptations.has(right) { return left }
-  if @adaptations.has(as_left) { winner.left } else { as_left }
+  proof default_by_name(self, left)
+  typed = @default_of(left)
+  if @order.widens(typed, winner.left) { typed } else { winner.left }
 }
 
 // Keeps the ordinary rule's answer if that's a literal and the overload is all in its default, so

@@ -288,16 +288,11 @@ pub spec fn Table.kept_literal(self, winner: Overload, left: Text, right: Text) 
 }
 
 // The kind that the left operand is needed as if the winner keeps it. That's its own, but for a
-// literal beside a typed operand, which takes the typed kind that it counted as, or else its side.
-pub spec fn Table.kept_left(
-  self,
-  winner: Overload,
-  left: Text,
-  right: Text,
-  as_left: Text,
-) -> Text {
+// literal beside a typed operand, which takes its default if that fits, or else its side.
+pub spec fn Table.kept_left(self, winner: Overload, left: Text, right: Text) -> Text {
   if not @rules.is_literal(left) or @rules.is_literal(right) { return left }
-  if @rules.is_literal(as_left) { winner.left } else { as_left }
+  typed = @rules.default_of(left)
+  if @widens(typed, winner.left) { typed } else { winner.left }
 }
 
 // The kinds that overloads convert these operands to, and their result. It's none if none wins.
@@ -307,7 +302,7 @@ pub spec fn Table.overloaded_as(self, left: Text, operator: Str, right: Text) ->
   (as_left, as_right) = @read_as(left, operator, right)
   winner = try @narrowest_fit(as_left, operator, as_right)
   if winner.keeps_left {
-    kept = @kept_left(winner, left, right, as_left)
+    kept = @kept_left(winner, left, right)
     return Signature { left: kept, right: winner.right, gives: kept }
   }
 

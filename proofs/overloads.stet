@@ -158,25 +158,14 @@ spec fn Table.numbered_literal(self, winner: Plan, left: Size, right: Size) -> P
 }
 
 // `kept_left`, in numbers.
-spec fn Table.numbered_left(
-  self,
-  winner: OverloadPlan,
-  left: Size,
-  right: Size,
-  as_left: Size,
-) -> Size {
+spec fn Table.numbered_left(self, winner: OverloadPlan, left: Size, right: Size) -> Size {
   if not @adaptations.has(left) or @adaptations.has(right) { return left }
-  if @adaptations.has(as_left) { winner.left } else { as_left }
+  typed = @default_of(left)
+  if @order.reaches(typed, winner.left) { typed } else { winner.left }
 }
 
-spec fn Table.numbered_plan(
-  self,
-  winner: OverloadPlan,
-  left: Size,
-  right: Size,
-  as_left: Size,
-) -> Plan {
-  kept = @numbered_left(winner, left, right, as_left)
+spec fn Table.numbered_plan(self, winner: OverloadPlan, left: Size, right: Size) -> Plan {
+  kept = @numbered_left(winner, left, right)
   gives = winner.gives else return Plan { left: kept, right: winner.right, gives: kept }
   plan = Plan { left: winner.left, right: winner.right, gives }
   @numbered_literal(plan, left, right) else plan
@@ -188,7 +177,7 @@ spec fn Table.numbered_overload(self, plans: [OverloadPlan], left: Size, right: 
 
   (as_left, as_right) = @numbered_reading(plans, left, right)
   winner = try @numbered_winner(plans, as_left, as_right)
-  @numbered_plan(winner, left, right, as_left)
+  @numbered_plan(winner, left, right)
 }
 
 // Each operand widens to the kind that the plan needs it as, and the result is one of the kinds.
@@ -443,7 +432,6 @@ proof fn an_overload_by_name(
   // What's kept depends on which of these are literals.
   default_by_name(table, left)
   default_by_name(table, right)  // A literal is only kept beside another.
-  default_by_name(table, as_left)
   if table.numbered_winner(plans, as_left, as_right) is some(plan)
       and table.narrowest_fit(table.kinds[as_left], operator, table.kinds[as_right])
         is some(winner) {

@@ -1,5 +1,5 @@
 // Overloads that keep their left operand's kind.
-import promotion { Mode, Overload, Rules, RulesError, Table }
+import promotion { Literal, Mode, Overload, Rules, RulesError, Table }
 import ./samples { keeping, machine, overload, shifts, special }
 
 fn answer(table: Table, left: Str, operator: Str, right: Str) -> Text {
@@ -46,9 +46,9 @@ test "the second of two literals goes to its side, even if both sides are its de
   expect answer(table, "whole", "<<", "whole") == "whole (whole, whole -> i32)"
 }
 
-test "a literal on the left of a typed operand becomes the kind that it counted as" {
+test "a literal on the left has one kind, whether or not it can take the right operand's" {
   table = Table(shifts(), each(Mode.all))
-  expect answer(table, "whole", "<<", "u8") == "u8 (whole -> u8, u8 -> i16 -> i32)"
+  expect answer(table, "whole", "<<", "u8") == "i32 (whole -> i32, u8 -> i16 -> i32)"
   expect answer(table, "whole", "<<", "i32") == "i32 (whole -> i32, i32)"
   expect answer(table, "whole", "<<", "i16") == "i32 (whole -> i32, i16 -> i32)"
   expect answer(table, "fraction", "round", "i32") == "f64 (fraction -> f64, i32)"
@@ -77,6 +77,13 @@ test "if its default doesn't fit, it becomes the left side" {
   table = Table(narrow_sides(), each(Mode.all))
   expect answer(table, "whole", "<<", "u8") == "i16 (whole -> u8 -> i16, u8 -> i16 -> i32)"
   expect answer(table, "fraction", "round", "i32") == "f32 (fraction -> f32, i32)"
+}
+
+test "a default that only fits with a loss is kept in lenient mode alone" {
+  var rules = machine([keeping("f64", "round", "i32")])
+  rules.literals.push(Literal { name: "big", default_kind: "i64", adapts_to: ["f64"] })
+  expect answer(Table(rules, :lenient), "big", "round", "i32") == "i64 (big -> i64, i32)"
+  expect answer(Table(rules, :strict), "big", "round", "i32") == "f64 (big -> f64, i32)"
 }
 
 test "a narrower overload that names its result wins" {
