@@ -18,9 +18,10 @@ None.
 12. An operator with no overloads answers the same, whatever overloads the others have.
 13. Whether an overload keeps its left operand's kind never changes which overload wins, or which ones tie.
 14. If an overload that keeps wins, a typed left operand isn't converted, and the result has its kind.
+15. Where both modes follow the ordinary rule, and lenient mode's answer has no lossy step, strict mode gives me the same answer.
 
 ## Other rules
-- Kinds have no sizes, so one is narrower than another only if it widens to it. Two kinds that all operands reach are tied if nothing that they all reach is narrower than either, however many steps away each is.
+- Kinds have no sizes, so one is narrower than another only if declared steps lead from it to that one. In both modes that includes the lossy ones, and a literal's adaptations, even through kinds that the operands can't become. Two kinds that all operands reach are tied if nothing that they all reach is narrower than either, however many steps away each is.
 - A literal's default doesn't break a tie. If `int` beside `0.5` could be `decimal` or `float`, that's an error like any other tie.
 - Nor does a default beat a narrower kind. If neither of `1` and `0.5` adapts to the other and both adapt to `f32`, their sum is `f32` even if `0.5` defaults to `f64`.
 - The same rules are valid in both modes, so a cycle is refused even if one of its steps is lossy.

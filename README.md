@@ -46,7 +46,9 @@ A question with no answer fails with a `Refusal`, such as `:no_common_kind` or `
 ## How a result is chosen
 A special case comes first. If none applies, an operator that has [overloads](#overloads) uses them, and any other follows the ordinary rule.
 
-**The ordinary rule.** The result is the narrowest kind that all the operands widen to, and a tie is refused. Each operand gets the route with the fewest lossy steps, and then the fewest steps. Strict mode leaves the lossy widenings out, so it may choose a wider kind or find none.
+**The ordinary rule.** The result is the narrowest kind that all the operands widen to, and a tie is refused. Each operand gets the route with the fewest lossy steps, and then the fewest steps.
+
+In both modes, one kind is **narrower** than another if declared widenings lead from it to that one, lossy or not. Strict mode only limits what an operand can become, so it may choose a wider kind or find none, but it gives any answer that lenient mode reaches with no loss. Say that `i32` and `u32` each widen exactly to `i64` and to `f64`, and `i64` to `f64` with a loss. Then `i32 + u32` is `i64` in both modes, and only lenient mode allows `i64 + f64`.
 
 **Special cases** cover just the operator, kinds and order that they list, and not kinds that only widen to those. `case.mirrored()` gives the other order.
 
@@ -96,7 +98,7 @@ fn main() {
   Console.print("{table.combine("whole", "-", "whole")}")     // whole (whole, whole)
 }
 ```
-An overload **fits** if each operand widens to its side, by steps that the mode allows. One is **narrower** than another if both its sides widen to the other's, by such steps. The narrowest that fits wins, so `date - date` is an `int` although the overload for timestamps fits too. Each operand gets the cheapest route to its side. The order in which you declare overloads doesn't matter.
+An overload **fits** if each operand widens to its side, by steps that the mode allows. One is **narrower** than another if both its sides widen to the other's, by any declared steps, even in strict mode. The narrowest that fits wins, so `date - date` is an `int` although the overload for timestamps fits too. Each operand gets the cheapest route to its side. The order in which you declare overloads doesn't matter.
 
 - If none fits, as for `int - date`, the refusal is `:no_overload`. The ordinary rule isn't tried, so once an operator has one overload, it needs them for all that it takes.
 - If there's no single narrowest, it's `:ambiguous_overloads(tied)`, even if their results agree. That lists each one that fits and has no narrower one that does, in the order of `kinds`, by left side and then right. The audit lists these pairs in `overload_ties`. To settle one, add a narrower overload or a special case.
@@ -151,7 +153,8 @@ These hold for any table that's built, and are stated in terms of the `Rules` th
 - Every loop ends, and no index, sum or other check in the package's own code can fail.
 
 **The ordinary rule,** which `common` always follows, and `combine` does if no special case applies and the operator has no overloads
-- You get an answer exactly when there's one narrowest kind that all the operands widen to, and you get that kind.
+- You get an answer exactly when there's one narrowest kind that all the operands widen to, and you get that kind. In both modes, a kind is narrower than another exactly when declared steps lead from it to that one.
+- If both modes follow this rule, and lenient mode's answer has no lossy step, strict mode gives the same kind. That it takes the same steps is only tested.
 - A tie is refused as `:ambiguous`, with all the tied kinds and no others. `:no_common_kind` means that there really is none.
 
 **Special cases**

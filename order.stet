@@ -9,30 +9,41 @@ pub data Step { from: Size, to: Size, is_lossy: Bool } where from < to
 
 // What the best route from one kind to another costs, and how it starts. The rest of it is the best
 // route from where that step ends. A kind's route to itself has no first step.
-data Route { first: Step?, losses: Int, length: Int }
+data Route { first: Step?, losses: Int, length: Int } where losses >= 0
 
 pub type Order {
   pub readonly size: Size,
 
-  // exits[kind] has the steps that may be taken from that kind, in order of preference.
+  // exits[kind] has the steps from that kind, in order of preference.
   pub readonly exits: List<List<Step>>,
 
-  // routes[to][from] is none if `from` doesn't widen to `to`.
+  // Whether the lossy steps may be taken. Either way, they make one kind narrower than another.
+  pub readonly allows_loss: Bool,
+
+  // routes[to][from] is none if no steps lead from `from` to `to`. It's only lossy if they all are.
   routes: List<List<Route?>>,
 }
   claim @exits.size == @size and @routes.size == @size and are_exits(@exits)
   claim every to in 0..@size { are_best(@exits, @routes[to], to, 0) }
 
-pub fn Order.new(exits: [List<Step>]) -> Order {
+pub fn Order.new(exits: [List<Step>], allows_loss: Bool = true) -> Order {
   proved require are_exits(exits)
-  claim result.exits == exits
+  claim result.exits == exits and result.allows_loss == allows_loss
 
   routes = List.filled_by(exits.size, to => routes_to(exits, to))
-  Order { size: exits.size, exits, routes }
+  Order { size: exits.size, exits, allows_loss, routes }
 }
 
-// Whether some steps lead from one kind to the other. Every kind widens to itself.
+// Whether steps that may be taken lead from one kind to the other. Every kind widens to itself.
 pub fn Order.widens(self, from: Size, to: Size) -> Bool {
+  require from < @size, to < @size
+
+  @routes[to][from] is some(best) and (@allows_loss or best.losses == 0)
+}
+
+// Whether any steps do, even those that may not be taken. Every kind counts as narrower than
+// itself.
+pub fn Order.is_narrower(self, from: Size, to: Size) -> Bool {
   require from < @size, to < @size
 
   @routes[to][from] is not none
@@ -40,7 +51,7 @@ pub fn Order.widens(self, from: Size, to: Size) -> Bool {
 
 // Returns the steps of the route that has the fewest lossy steps, and then the fewest steps.
 pub fn Order.route(self, from: Size, to: Size) -> List<Step> {
-  require from < @size, to < @size, @widens(from, to)
+  require from < @size, to < @size, @is_narrower(from, to)
   claim is_route(@exits, result, from, to)
   claim @routes[to][from] is some(best)
     and best.losses == losses(result)
@@ -75,7 +86,7 @@ pub fn Order.narrowest(self, operands: [Size]) -> List<Size> {
     invariant @are_narrowest(operands, found, kind)
 
     // Anything narrower has a lower number, so it's been seen already.
-    if @is_common(operands, kind) and not found.any(narrower => @widens(narrower, kind)) {
+    if @is_common(operands, kind) and not found.any(narrower => @is_narrower(narrower, kind)) {
       found.push(kind)
     }
   }
@@ -146,6 +157,14 @@ pub spec fn is_route(exits: [List<Step>], steps: [Step], from: Int, to: Int) -> 
 
 // `widens`, for any numbers at all.
 pub spec fn Order.reaches(self, from: Int, to: Int) -> Bool {
+  0 <= from < @size
+    and 0 <= to < @size
+    and @routes[to][from] is some(best)
+    and (@allows_loss or best.losses == 0)
+}
+
+// `is_narrower`, for any numbers at all.
+pub spec fn Order.leads(self, from: Int, to: Int) -> Bool {
   0 <= from < @size and 0 <= to < @size and @routes[to][from] is not none
 }
 
@@ -153,16 +172,16 @@ pub spec fn Order.all_reach(self, operands: [Size], kind: Int) -> Bool {
   0 <= kind < @size and every operand in operands { @reaches(operand, kind) }
 }
 
-// All the operands widen to each kind in `found`, and none of those widens to another. Any kind
-// below `end` that they all widen to is one of those, or is wider than one.
+// All the operands widen to each kind in `found`, and none of those is narrower than another. Any
+// kind below `end` that they all widen to is one of those, or is wider than one.
 pub spec fn Order.are_narrowest(self, operands: [Size], found: [Size], end: Int) -> Bool {
   (every kind in found { kind < end and @all_reach(operands, kind) })
     and (every i in 0..found.size {
-      every j in 0..found.size { i == j or not @reaches(found[i], found[j]) }
+      every j in 0..found.size { i == j or not @leads(found[i], found[j]) }
     })
     and every kind in 0..end {
       if @all_reach(operands, kind) {
-        any narrow in found { @reaches(narrow, kind) }
+        any narrow in found { @leads(narrow, kind) }
       }
     }
 }

@@ -223,7 +223,7 @@ fn Table.narrowest_fits(
     if not @takes(plan, left, right) { continue }
 
     // Anything narrower has been seen already. This leaves out a second copy too.
-    if not found.any(narrower => @takes(plan, narrower.left, narrower.right)) { found.push(plan) }
+    if not found.any(narrower => @is_narrower_plan(narrower, plan)) { found.push(plan) }
   }
 
   found
@@ -242,6 +242,13 @@ fn Table.takes(self, plan: OverloadPlan, left: Size, right: Size) -> Bool {
   claim result == @plan_fits(plan, left, right)
 
   @order.widens(left, plan.left) and @order.widens(right, plan.right)
+}
+
+fn Table.is_narrower_plan(self, one: OverloadPlan, other: OverloadPlan) -> Bool {
+  proved require one.is_below(@kinds.size) and other.is_below(@kinds.size)
+  claim result == @plan_leads(one, other)
+
+  @order.is_narrower(one.left, other.left) and @order.is_narrower(one.right, other.right)
 }
 
 fn Table.overload_of(self, operator: Str, plan: OverloadPlan) -> Overload {

@@ -11,12 +11,12 @@ must terminate
 
 part rules, special_cases, overloads, audit, reports, terms
 part proofs/table, proofs/cases, proofs/chains, proofs/typed, proofs/audit
-part proofs/overloads, proofs/overload_order, proofs/keeping
+part proofs/overloads, proofs/overload_order, proofs/keeping, proofs/modes
 
 import ./order { Order, Step, are_exits, best_of_all_routes, is_route, losses, none_is_narrower }
-import ./order { widening_chains }
+import ./order { narrowness_chains, widening_chains }
 
-// In strict mode, no lossy widening is taken, and the ordinary rule ignores them.
+// In strict mode, no lossy widening is taken, though it still makes one kind narrower than another.
 pub type Mode = lenient | strict
 
 // How an operand becomes the kind that it's needed as. There are no steps if it already is that.
@@ -84,6 +84,9 @@ pub type Table {
 
   // The declared widenings and adaptations that the mode allows.
   pub readonly steps: List<Widening>,
+
+  // All of them, whether the mode allows them or not, and the order that they put the kinds in.
+  all_steps: ProofOnly<List<Widening>>,
   order: Order,
 
   // The adaptations that the mode allows, and all of them, whether they're lossy or not.
@@ -97,7 +100,8 @@ pub type Table {
   operations: Map<Text, Operation>,
 }
   claim is_numbering(@kinds, @numbers) and @order.size == @kinds.size
-  claim are_numbered(@steps, @order.exits, @kinds, @numbers)
+  claim are_numbered(@all_steps, @order.exits, @kinds, @numbers)
+  claim @order.allows_loss == (@mode == :lenient)
   claim every _, operation in @operations { operation.uses_kinds_below(@kinds.size) }
   claim every operator: Text { @operations.has(operator) == @rules.operators.has(operator) }
   claim every operator, operation in @operations {
@@ -107,10 +111,10 @@ pub type Table {
   claim every operator, operation in @operations {
     are_overloads_of(operation.overloads, operator, @rules, @kinds)
   }
-  claim @rules.literals.all_distinct(literal => literal.name)
+  claim @rules.literals.all_distinct(literal => literal.name) and @rules.has_typed_defaults()
   claim are_adaptations(@rules.literals, @adaptations, @rules, @mode, @kinds)
   claim are_adaptations(@rules.literals, @lenient_adaptations, @rules, :lenient, @kinds)
-  claim are_allowed(@steps, @rules, @mode)
+  claim are_allowed(@steps, @rules, @mode) and are_allowed(@all_steps, @rules, :lenient)
   claim @rules.steps_keep_typed()
     and every case in @rules.special_cases { @rules.keeps_typed(case) }
   claim are_pairs_of(@order, @ordinary)
@@ -132,14 +136,14 @@ pub fn Table.new(rules: Rules, mode: Mode) -> Table fails RulesError {
 
   kinds = rules.kinds_narrow_first()
   numbers = number_by_name(kinds)
-  steps = rules.steps().filter(step => mode == :lenient or not step.is_lossy)
-  exits = exits_of(steps, kinds, numbers)
+  all_steps = rules.steps()
+  steps = all_steps.filter(step => mode == :lenient or not step.is_lossy)
+  exits = exits_of(all_steps, kinds, numbers)
   adaptations = rules.adaptations(mode, kinds, numbers)
   lenient_adaptations = rules.adaptations(:lenient, kinds, numbers)
-  order = Order(exits)
+  order = Order(exits, allows_loss: mode == :lenient)
   ordinary = narrowest_of_each_pair(order)
-  lenient = Order(exits_of(rules.steps(), kinds, numbers))
-  var operations = rules.operations(proof_only(kinds), numbers, lenient)
+  var operations = rules.operations(proof_only(kinds), numbers, order)
 
   // This comes after the names are checked, so that a misspelled literal isn't taken as typed.
   rules.check_results()
@@ -150,6 +154,7 @@ pub fn Table.new(rules: Rules, mode: Mode) -> Table fails RulesError {
     kinds,
     numbers,
     steps,
+    all_steps: proof_only(all_steps),
     order,
     adaptations,
     lenient_adaptations,
@@ -391,6 +396,8 @@ fn Table.convert(self, from: Size, to: Size) -> Conversion fails Refusal {
 
   @check_route(from, to)
   route = @order.route(from, to)
+  prove every step in route { @all_steps.has(@widening_of(step)) }
+  prove every step in route { @order.allows_loss or not step.is_lossy }
   prove every step in route { @steps.has(@widening_of(step)) }
   steps = route.map(step => @widening_of(step))
   conversion = Conversion { from: @kind_at(from), to: @kind_at(to), steps }

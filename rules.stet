@@ -118,7 +118,7 @@ fn Rules.kinds_narrow_first(self) -> List<Text> fails RulesError {
   }
 
   claim if succeeds { @literals.all_distinct(literal => literal.name) }
-  claim if succeeds { @steps_keep_typed() }
+  claim if succeeds { @steps_keep_typed() and @has_typed_defaults() }
   claim if succeeds {
     every kind in @kinds { not @is_literal(kind) }
   }
@@ -165,6 +165,8 @@ fn Rules.check_literals(self) fails RulesError {
   claim if succeeds {
     every step in @widenings { not (@is_literal(step.to) and @kinds.has(step.from)) }
   }
+
+  claim if succeeds { @has_typed_defaults() }
 
   literals = Set.of(@literal_names())
   for literal in @literals {

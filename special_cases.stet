@@ -61,14 +61,14 @@ data Adaptation {
 type Adaptations = Map<Size, Adaptation>
 
 // Checks the operators and special cases, and works out each operator's exceptions. A conversion is
-// judged by the lenient order, so that the same rules are valid in both modes.
+// judged by all the declared steps, so that the same rules are valid in both modes.
 fn Rules.operations(
   self,
   kinds: ProofOnly<List<Text>>,
   numbers: Map<Text, Size>,
-  lenient: Order,
+  order: Order,
 ) -> Map<Text, Operation> fails RulesError {
-  proved require is_numbering(kinds, numbers) and lenient.size == kinds.size
+  proved require is_numbering(kinds, numbers) and order.size == kinds.size
   claim if succeeds {
     every operator: Text { result.has(operator) == @operators.has(operator) }
   }
@@ -98,7 +98,7 @@ fn Rules.operations(
 
     edit operation = by_operator.get(case.operator) else fail :undeclared_operator(case.operator)
     case.check_names(numbers)
-    case.add_to(edit operation.exceptions, kinds, numbers, lenient)
+    case.add_to(edit operation.exceptions, kinds, numbers, order)
   }
 
   by_operator
@@ -130,9 +130,9 @@ fn SpecialCase.add_to(
   edit exceptions: Exceptions,
   kinds: ProofOnly<List<Text>>,
   numbers: Map<Text, Size>,
-  lenient: Order,
+  order: Order,
 ) fails RulesError {
-  proved require is_numbering(kinds, numbers) and lenient.size == kinds.size
+  proved require is_numbering(kinds, numbers) and order.size == kinds.size
   proved require use_kinds_below(exceptions, kinds.size)
   claim use_kinds_below(exceptions, kinds.size)
   claim if succeeds {
@@ -149,7 +149,7 @@ fn SpecialCase.add_to(
       invariant has_added(before, exceptions, @effect, [left], @right[..column], kinds)
 
       pair = (declared_number(numbers, left), declared_number(numbers, right))
-      exception = @effect.exception(left, right, numbers, lenient)
+      exception = @effect.exception(left, right, numbers, order)
       if exceptions.get_or_insert(pair, exception) != exception {
         fail :conflicting_cases(@operator, left, right)
       }
@@ -162,9 +162,9 @@ fn Effect.exception(
   left: Str,
   right: Str,
   numbers: Map<Text, Size>,
-  lenient: Order,
+  order: Order,
 ) -> Exception fails RulesError {
-  proved require every _, number in numbers { number < lenient.size }
+  proved require every _, number in numbers { number < order.size }
 
   signature = match self {
     :gives(kind) => Signature { left, right, gives: kind }
@@ -174,8 +174,8 @@ fn Effect.exception(
   }
 
   :planned(Plan {
-    left: reachable_number(left, signature.left, numbers, lenient),
-    right: reachable_number(right, signature.right, numbers, lenient),
+    left: reachable_number(left, signature.left, numbers, order),
+    right: reachable_number(right, signature.right, numbers, order),
     gives: declared_number(numbers, signature.gives),
   })
 }
@@ -185,7 +185,10 @@ fn reachable_number(from: Str, to: Str, numbers: Map<Text, Size>, order: Order) 
   proved require every _, number in numbers { number < order.size }
 
   number = declared_number(numbers, to)
-  if not order.widens(declared_number(numbers, from), number) { fail :cannot_convert(from, to) }
+  if not order.is_narrower(declared_number(numbers, from), number) {
+    fail :cannot_convert(from, to)
+  }
+
   number
 }
 

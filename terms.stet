@@ -49,6 +49,22 @@ pub spec fn Rules.can_take(self, literal: Text, kind: Text, mode: Mode) -> Bool 
   }
 }
 
+// The conversion is made of any declared steps, which lead from its first kind to its last.
+pub spec fn Rules.is_route(self, conversion: Conversion) -> Bool {
+  steps = conversion.steps
+  if steps.size == 0 { return conversion.from == conversion.to }
+  steps[0].from == conversion.from
+    and steps[steps.size - 1].to == conversion.to
+    and (every at in 1..steps.size { steps[at].from == steps[at - 1].to })
+    and every step in steps { @declares(step) }
+}
+
+pub spec fn Rules.has_route(self, from: Text, to: Text) -> Bool {
+  opaque
+
+  any route: Conversion { route.from == from and route.to == to and @is_route(route) }
+}
+
 pub spec fn SpecialCase.names(self, left: Str, operator: Str, right: Str) -> Bool {
   @operator == operator and @left.has(left) and @right.has(right)
 }
@@ -86,14 +102,20 @@ pub spec fn Table.widens(self, from: Str, to: Str) -> Bool {
   @numbers.get(from) is some(a) and @numbers.get(to) is some(b) and @order.reaches(a, b)
 }
 
+// Both are kinds of this table, and declared steps lead from one to the other, even if the mode
+// doesn't allow them. That's what makes a kind narrower, and each counts as narrower than itself.
+pub spec fn Table.leads(self, from: Str, to: Str) -> Bool {
+  @numbers.get(from) is some(a) and @numbers.get(to) is some(b) and @order.leads(a, b)
+}
+
 pub spec fn Table.all_widen(self, operands: [Text], kind: Str) -> Bool {
   every operand in operands { @widens(operand, kind) }
 }
 
-// All the operands widen to this kind, and it widens to every other kind that they all do.
+// All the operands widen to this kind, and it's narrower than every other that they all do.
 pub spec fn Table.is_narrowest(self, operands: [Text], kind: Str) -> Bool {
   @all_widen(operands, kind) and every other in @kinds {
-    if @all_widen(operands, other) { @widens(kind, other) }
+    if @all_widen(operands, other) { @leads(kind, other) }
   }
 }
 
@@ -106,7 +128,7 @@ pub spec fn Table.has_narrowest(self, operands: [Text]) -> Bool {
 // All the operands widen to this kind, and to nothing that's narrower than it.
 pub spec fn Table.is_minimal(self, operands: [Text], kind: Str) -> Bool {
   @all_widen(operands, kind) and every other in @kinds {
-    if @all_widen(operands, other) and @widens(other, kind) { other == kind }
+    if @all_widen(operands, other) and @leads(other, kind) { other == kind }
   }
 }
 
@@ -201,7 +223,7 @@ pub spec fn Table.any_fits(self, left: Str, operator: Str, right: Str) -> Bool {
 
 // Every overload counts as narrower than itself.
 pub spec fn Table.is_narrower(self, one: Overload, other: Overload) -> Bool {
-  @widens(one.left, other.left) and @widens(one.right, other.right)
+  @leads(one.left, other.left) and @leads(one.right, other.right)
 }
 
 // The overload fits, and is narrower than every declared one that does.
@@ -327,6 +349,14 @@ pub spec fn Table.explains_overloads(
   }
 
   refusal == :no_overload and not @any_fits(as_left, operator, as_right)
+}
+
+// The tables were built from the same rules, this one in strict mode and the other in lenient.
+pub spec fn Table.is_strict_version_of(self, lenient: Table) -> Bool {
+  @mode == :strict
+    and lenient.mode == :lenient
+    and @rules == lenient.rules
+    and every kind: Text { @kinds.has(kind) == lenient.kinds.has(kind) }
 }
 
 // The tables have the same mode, kinds, widenings and literals.

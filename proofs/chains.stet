@@ -12,6 +12,7 @@ spec fn are_chains(
   numbers: Map<Text, Size>,
 ) -> Bool {
   is_numbering(kinds, numbers)
+    and order.allows_loss
     and are_numbered(links, order.exits, kinds, numbers)
     and every step: Widening { links.has(step) == rules.is_link(step, mode) }
 }
@@ -99,7 +100,7 @@ proof fn a_chain_is_a_route(
   to: Size,
 ) {
   require is_numbering(kinds, numbers), are_numbered(links, order.exits, kinds, numbers)
-  require steps.size > 0, every step in steps { links.has(step) }
+  require order.allows_loss, steps.size > 0, every step in steps { links.has(step) }
   require every at in 1..steps.size { steps[at].from == steps[at - 1].to }
   require is_number_of(from, steps[0].from, kinds),
     is_number_of(to, steps[steps.size - 1].to, kinds)

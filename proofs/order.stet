@@ -49,7 +49,8 @@ proof fn no_route_is_better(order: Order, steps: [Step], from: Size, to: Size) {
 
 pub proof fn best_of_all_routes(order: Order, steps: [Step], from: Size, to: Size) {
   require from < order.size, to < order.size, is_route(order.exits, steps, from, to)
-  claim order.widens(from, to)
+  claim order.is_narrower(from, to)
+  claim if order.allows_loss or losses(steps) == 0 { order.widens(from, to) }
   claim (losses(order.route(from, to)), order.route(from, to).size) <= (losses(steps), steps.size)
 
   no_route_is_better(order, steps, from, to)
@@ -65,7 +66,17 @@ pub proof fn widening_chains(order: Order, a: Size, b: Size, c: Size) {
   }
 }
 
-// Another common kind that widened to a found one would have a found one below it in turn.
+pub proof fn narrowness_chains(order: Order, a: Size, b: Size, c: Size) {
+  require order.leads(a, b), order.leads(b, c)
+  claim order.leads(a, c)
+  decreases order.size - a
+
+  if order.routes[b][a] is some(route) and route.first is some(step) {
+    narrowness_chains(order, step.to, b, c)
+  }
+}
+
+// Another common kind that was narrower than a found one would have a found one below it in turn.
 pub proof fn none_is_narrower(
   order: Order,
   operands: [Size],
@@ -74,11 +85,11 @@ pub proof fn none_is_narrower(
   other: Size,
 ) {
   require order.are_narrowest(operands, found, order.size), at < found.size
-  require order.all_reach(operands, other), order.reaches(other, found[at])
+  require order.all_reach(operands, other), order.leads(other, found[at])
   claim other == found[at]
 
-  if found.find_where(kind => order.reaches(kind, other)) is some(below) {
-    widening_chains(order, found[below], other, found[at])
+  if found.find_where(kind => order.leads(kind, other)) is some(below) {
+    narrowness_chains(order, found[below], other, found[at])
   }
 }
 

@@ -4,7 +4,10 @@ part of promotion
 
 spec fn widen_alike(one: Table, other: Table) -> Bool {
   every from: Text {
-    every to: Text { one.widens(from, to) == other.widens(from, to) }
+    every to: Text {
+      one.widens(from, to) == other.widens(from, to)
+        and one.leads(from, to) == other.leads(from, to)
+    }
   }
 }
 
@@ -24,10 +27,14 @@ proof fn all_widenings_carry_over(one: Table, other: Table) {
   claim widen_alike(one, other)
 
   prove every from: Text {
-    every to: Text { one.widens(from, to) == other.widens(from, to) }
+    every to: Text {
+      one.widens(from, to) == other.widens(from, to)
+        and one.leads(from, to) == other.leads(from, to)
+    }
   } by {
     a_widening_carries_over(one, other, from, to)  // It goes both ways.
     a_widening_carries_over(other, one, from, to)
+    narrowness_carries_over(one, other, from, to)
   }
 }
 

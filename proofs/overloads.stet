@@ -78,6 +78,11 @@ spec fn Table.plan_fits(self, plan: OverloadPlan, left: Size, right: Size) -> Bo
   @order.reaches(left, plan.left) and @order.reaches(right, plan.right)
 }
 
+// `is_narrower`, in numbers.
+spec fn Table.plan_leads(self, one: OverloadPlan, other: OverloadPlan) -> Bool {
+  @order.leads(one.left, other.left) and @order.leads(one.right, other.right)
+}
+
 spec fn Table.any_plan_fits(self, plans: [OverloadPlan], left: Size, right: Size) -> Bool {
   any plan in plans { @plan_fits(plan, left, right) }
 }
@@ -94,13 +99,12 @@ spec fn Table.are_narrowest_fits(
   (every plan in found { plans.has(plan) and @plan_fits(plan, left, right) })
     and (every later in 0..found.size {
       every at in 0..later {
-        comes_before(found[at], found[later])
-          and not @plan_fits(found[later], found[at].left, found[at].right)
+        comes_before(found[at], found[later]) and not @plan_leads(found[at], found[later])
       }
     })
     and every plan in plans {
       if @plan_fits(plan, left, right) {
-        any narrow in found { @plan_fits(plan, narrow.left, narrow.right) }
+        any narrow in found { @plan_leads(narrow, plan) }
       }
     }
 }
@@ -114,7 +118,7 @@ spec fn Table.plan_wins(
   right: Size,
 ) -> Bool {
   @plan_fits(plan, left, right) and every other in plans {
-    if @plan_fits(other, left, right) { @plan_fits(other, plan.left, plan.right) }
+    if @plan_fits(other, left, right) { @plan_leads(plan, other) }
   }
 }
 
@@ -227,6 +231,7 @@ proof fn an_overload_is_reached(table: Table, plans: [OverloadPlan], left: Size,
   if table.numbered_winner(plans, as_left, as_right) is some(winner) {
     widening_chains(table.order, left, as_left, winner.left)
     widening_chains(table.order, right, as_right, winner.right)
+    a_literal_reaches_its_choices(table, left)  // If it's kept, it may become its default.
   }
 }
 
@@ -242,12 +247,12 @@ proof fn no_fit_is_narrower(
 ) {
   require table.are_narrowest_fits(plans, left, right, found), at < found.size
   require plans.has(other), table.plan_fits(other, left, right)
-  require table.plan_fits(found[at], other.left, other.right)
+  require table.plan_leads(other, found[at])
   claim other.left == found[at].left and other.right == found[at].right
 
-  if found.find_where(plan => table.plan_fits(other, plan.left, plan.right)) is some(below) {
-    widening_chains(table.order, found[below].left, other.left, found[at].left)
-    widening_chains(table.order, found[below].right, other.right, found[at].right)
+  if found.find_where(plan => table.plan_leads(plan, other)) is some(below) {
+    narrowness_chains(table.order, found[below].left, other.left, found[at].left)
+    narrowness_chains(table.order, found[below].right, other.right, found[at].right)
   }
 }
 
@@ -493,7 +498,7 @@ proof fn a_minimal_fit_is_found(
 
   if plans.first_where(each => is_plan_of(each, overload, operator, table.kinds)) is some(plan) {
     prove table.plan_fits(plan, left, right)
-    if found.first_where(each => table.plan_fits(plan, each.left, each.right)) is some(narrow) {
+    if found.first_where(each => table.plan_leads(each, plan)) is some(narrow) {
       prove plans.has(narrow)
       if table.rules.overloads.first_where(each => is_plan_of(narrow, each, operator, table.kinds))
           is some(other) {

@@ -63,7 +63,7 @@ proof fn narrowest_by_name(table: Table, operands: [Text], numbers: [Size], foun
 
   prove every at in 0..found.size { table.is_minimal(operands, table.kinds[found[at]]) } by {
     prove every other in 0..table.kinds.size {
-      if table.order.all_reach(numbers, other) and table.order.reaches(other, found[at]) {
+      if table.order.all_reach(numbers, other) and table.order.leads(other, found[at]) {
         other == found[at]
       }
     } by {
@@ -86,9 +86,12 @@ spec fn Table.numbered(self, widening: Widening) -> Step {
 
 proof fn the_order_has_the_best_route(table: Table, other: Conversion, from: Size, to: Size) {
   require is_number_of(from, other.from, table.kinds), is_number_of(to, other.to, table.kinds)
-  require table.allows(other)
-  claim table.order.reaches(from, to)
+  require table.rules.is_route(other)
+  claim table.order.leads(from, to)
+  claim if table.allows(other) { table.order.reaches(from, to) }
   claim (losses(table.order.route(from, to)), table.order.route(from, to).size) <= cost(other)
+
+  prove every step in other.steps { table.all_steps.has(step) }
 
   steps = other.steps.map(widening => table.numbered(widening))
   prove every at in 0..steps.size {
@@ -138,6 +141,8 @@ pub proof fn a_literal_adapts(rules: Rules, mode: Mode, literal: Literal, kind: 
 proof fn a_step_widens(table: Table, step: Widening) {
   require table.steps.has(step)
   claim table.widens(step.from, step.to) and table.widens(step.to, step.to)
+
+  prove table.all_steps.has(step)
 }
 
 spec fn are_allowed(steps: [Widening], rules: Rules, mode: Mode) -> Bool {

@@ -11,6 +11,12 @@ spec fn Rules.steps_keep_typed(self) -> Bool {
   }
 }
 
+spec fn Rules.has_typed_defaults(self) -> Bool {
+  opaque
+
+  every literal in @literals { not @is_literal(literal.default_kind) }
+}
+
 // If the case's result is a literal, then every pair that it names is two literals.
 spec fn Rules.keeps_typed(self, case: SpecialCase) -> Bool {
   opaque
@@ -44,7 +50,7 @@ proof fn a_route_stays_typed(table: Table, steps: [Step], from: Size, to: Size) 
   decreases steps.size
 
   if steps.size > 0 {
-    prove table.steps.has(table.widening_of(steps[0]))
+    prove table.all_steps.has(table.widening_of(steps[0]))
     a_route_stays_typed(table, steps[1..], steps[0].to, to)
   }
 }

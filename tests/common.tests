@@ -39,8 +39,8 @@ test "strict mode refuses a loss, or goes wider to avoid it" {
   expect strict.kind == "fraction" and not strict.is_lossy()
 }
 
-test "a lossy widening that breaks a tie doesn't break it in strict mode" {
+test "a lossy widening that breaks a tie breaks it in strict mode too" {
   rules = Rules { ..samples.tied(), widenings: samples.tied().widenings + [lossy("long", "float")] }
   expect Table(rules, :lenient).common(["int", "unsigned"]).kind == "long"
-  expect Table(rules, :strict).common(["int", "unsigned"]) fails :ambiguous(["long", "float"])
+  expect Table(rules, :strict).common(["int", "unsigned"]).kind == "long"
 }

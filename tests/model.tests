@@ -66,6 +66,11 @@ pub fn Model.best_route(self, from: Str, to: Str) -> List<Widening>? {
 
 fn Model.widens(self, from: Str, to: Str) -> Bool { not @routes(from, to).is_empty() }
 
+// In both modes, this goes by all the declared widenings.
+fn Model.is_narrower_kind(self, one: Str, other: Str) -> Bool {
+  Model { rules: @rules, mode: :lenient }.widens(one, other)
+}
+
 // The kinds that all the operands widen to.
 pub fn Model.shared(self, operands: [Text]) -> List<Text> {
   @names().filter(kind => operands.all(operand => @widens(operand, kind)))
@@ -73,7 +78,9 @@ pub fn Model.shared(self, operands: [Text]) -> List<Text> {
 
 pub fn Model.common(self, operands: [Text]) -> Verdict {
   shared = @shared(operands)
-  match shared.filter(kind => not shared.any(other => other != kind and @widens(other, kind))) {
+  narrowest =
+    shared.filter(kind => not shared.any(other => other != kind and @is_narrower_kind(other, kind)))
+  match narrowest {
     [] => :no_common_kind
     [kind] => :answer(kind, operands.map(_ => kind))
     tied => :tie(@narrow_first().filter(kind => tied.has(kind)))
@@ -150,7 +157,7 @@ fn Model.readings(self, left: Str, right: Str) -> List<(Text, Text)> {
 }
 
 fn Model.is_narrower(self, one: Overload, other: Overload) -> Bool {
-  @widens(one.left, other.left) and @widens(one.right, other.right)
+  @is_narrower_kind(one.left, other.left) and @is_narrower_kind(one.right, other.right)
 }
 
 fn Model.tied_among(self, fitting: [Overload]) -> List<Overload> {

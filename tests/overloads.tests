@@ -32,11 +32,11 @@ test "an overload only fits by steps that the mode allows" {
   expect Table(sql(), :strict).combine("i64", "/", "i32") fails :no_overload
 }
 
-test "an overload is only narrower by steps that the mode allows" {
+test "an overload is narrower by any declared steps, even those that the mode doesn't allow" {
   overloads = [overload("i64", "*", "i64", "i64"), overload("f64", "*", "f64", "f64")]
   rules = Rules { ..sql(), overloads }
   expect Table(rules, :lenient).combine("i32", "*", "i32").kind == "i64"
-  expect Table(rules, :strict).combine("i32", "*", "i32") fails :ambiguous_overloads(overloads)
+  expect Table(rules, :strict).combine("i32", "*", "i32").kind == "i64"
 }
 
 test "a tie lists the overloads that have no narrower one" {
