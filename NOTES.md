@@ -39,7 +39,7 @@ None.
 - An overload that keeps leaves the first of two literals as it is, and always converts the second. The result can then adapt or settle to a kind that the overload wouldn't have taken.
 - `:compares` widens by the ordinary rule even if its operator has overloads, so its ties are between kinds, and the audit still lists them.
 - Names are compared exactly, and an operator that wasn't declared is refused.
-- `common` refuses an empty list.
+- `common` and `column` refuse an empty list, and name the first unknown kind in any other.
 - `kinds` lists the literals and then the typed kinds as they were declared, except that each comes after all that widen to it. Those are moved up to just before it, in the order of their widenings. Tables, ties and findings follow that order.
 - The audit reports a triple if just one of its groupings has a result. If neither has, it isn't reported.
 - The audit covers the ordinary rule and then each operator, so a tie of kinds that no special case mends is listed once for each that has no overloads, in both orders.

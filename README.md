@@ -35,13 +35,16 @@ demo/main.stet is a longer example, which `stet run demo/main.stet` builds and r
 |-|-|
 | `Table(rules, mode)` | The table, in `:lenient` or `:strict` mode. It fails with a `RulesError` for a mistake such as an undeclared name, a cycle, or two special cases or overloads that disagree. |
 | `combine(left, operator, right)` | A `Promotion`: the result's `kind`, and for each of the `operands` its `from`, `to` and `steps`. |
-| `common(operands)` | The same for any number of operands and no operator, as for the cells of a column. |
+| `common(operands)` | The same for any number of operands and no operator, as for the branches of an `if`. |
+| `column(cells)` | A `Column`: the cells' common `kind`, and `conversions`, a Map from each kind of cell to its `from`, `to` and `steps`. |
 | `conversion(from, to)` | The steps from one kind to another. |
 | `settle(kind)` | The step from a literal to its default kind, for the end of a formula. |
 | `results(operator)`, `results_text(operator)` | The full table, as data or for printing. Pass `none` for the ordinary rule. |
 | `audit()`, `audit_of(operator)` | The `ambiguities`, which are pairs with a tie between kinds, the `overload_ties`, and the `regroupings`, which are triples where `(a + b) + c` differs from `a + (b + c)`. |
 
-A question with no answer fails with a `Refusal`, such as `:no_common_kind` or `:ambiguous(kinds)`. Answers, findings and failures can all be printed.
+A question with no answer fails with a `Refusal`, such as `:no_common_kind` or `:ambiguous(kinds)`. Promotions, conversions, findings and failures can all be printed.
+
+**For a column, use `column`.** It gives the same kind, steps and refusals as `common`, and `answer.conversions.get(cell)` has any cell's steps. But it holds each route once, where `common` holds a copy for every cell. For a million cells with routes of 240 steps, `column` takes a few MB besides the cells, and `common` would take over 20 GB.
 
 ## How a result is chosen
 A special case comes first. If none applies, an operator that has [overloads](#overloads) uses them, and any other follows the ordinary rule.
@@ -152,10 +155,11 @@ These hold for any table that's built, and are stated in terms of the `Rules` th
 - `results` has the kind that `combine` or `common` gives for each pair.
 - Every loop ends, and no index, sum or other check in the package's own code can fail.
 
-**The ordinary rule,** which `common` always follows, and `combine` does if no special case applies and the operator has no overloads
+**The ordinary rule,** which `common` and `column` always follow, and `combine` does if no special case applies and the operator has no overloads
 - You get an answer exactly when there's one narrowest kind that all the operands widen to, and you get that kind. In both modes, a kind is narrower than another exactly when declared steps lead from it to that one.
 - If both modes follow this rule, and lenient mode's answer has no lossy step, strict mode gives the same kind. That it takes the same steps is only tested.
 - A tie is refused as `:ambiguous`, with all the tied kinds and no others. `:no_common_kind` means that there really is none.
+- `column` has a conversion to its kind for each kind of cell that you gave it, and no others.
 
 **Special cases**
 - A case applies just to the operands that it names, and to literals that adapt to them as described above. `combine` then does what its effect says, or refuses with `:no_route` if that needs a step that the mode doesn't allow.
@@ -173,10 +177,10 @@ These hold for any table that's built, and are stated in terms of the `Rules` th
 - Every step in an answer is one that you declared, and an operand's steps join up from its `from` to its `to`.
 - In strict mode no step is lossy. `is_lossy` says yes exactly when some step is.
 - If any allowed steps lead from one kind to another, `conversion` finds a route.
-- Every route from `conversion`, `combine` or `common` is a cheapest one between its two kinds: no other has fewer lossy steps, or as many and is shorter.
+- Every route from `conversion`, `combine`, `common` or `column` is a cheapest one between its two kinds: no other has fewer lossy steps, or as many and is shorter.
 
 **Literals**
-- If any operand is typed, the result of `combine` or `common` is never a literal.
+- If any operand is typed, the result of `combine`, `common` or `column` is never a literal.
 - Say that `whole` can take `float` without loss, and no case names `float + whole`. Then a case for `float + float` applies to it. If there's no such case, and `+` has no overloads, the result is `float`. That goes for any literal, typed kind and operator, in either order.
 - `settle` gives a literal's default, and leaves a typed kind alone.
 

@@ -40,6 +40,9 @@ pub fn Promotion.is_lossy(self) -> Bool {
   @operands.any(operand => operand.is_lossy())
 }
 
+// The kind that a column's cells have in common, and a conversion for each kind of cell in it.
+pub data Column { kind: Text, conversions: Map<Text, Conversion> }
+
 // Why a question has no answer.
 pub type Refusal =
   | unknown_kind(Text)
@@ -259,8 +262,8 @@ pub fn Table.combine(self, left: Str, operator: Str, right: Str) -> Promotion fa
   Promotion { kind: @kinds[plan.gives], operands }
 }
 
-// Returns the narrowest kind that all the operands widen to, as for a column's cells or an if's
-// branches. They're considered all at once, so their order doesn't matter.
+// Returns the narrowest kind that all the operands widen to, as for an if's branches. They're
+// considered all at once, so their order doesn't matter. For a column's cells, use `column`.
 pub fn Table.common(self, operands: [Text]) -> Promotion fails Refusal {
   claim if succeeds {
     result.operands.size == operands.size and every at, operand in result.operands {
@@ -299,6 +302,34 @@ pub fn Table.common(self, operands: [Text]) -> Promotion fails Refusal {
 
   kind = @only(narrowest)
   Promotion { kind: @kinds[kind], operands: numbers.map(number => @convert(number, kind)) }
+}
+
+// Gives the answer or the refusal that `common` would, but keeps one conversion for each kind of
+// cell, and not for each cell. So a longer column takes no more memory.
+pub fn Table.column(self, cells: [Text]) -> Column fails Refusal {
+  claim succeeds == (cells.size > 0 and @has_narrowest(cells))
+  claim if succeeds { @is_narrowest(cells, result.kind) }
+  claim if succeeds {
+    every kind: Text { result.conversions.has(kind) == cells.has(kind) }
+  }
+
+  claim if succeeds {
+    every kind, conversion in result.conversions {
+      conversion.from == kind
+        and conversion.to == result.kind
+        and @allows(conversion)
+        and @is_cheapest(conversion)
+    }
+  }
+
+  claim if cells.size > 0 and (every kind in cells { @kinds.has(kind) }) and fails Refusal(why) {
+    @explains(cells, why)
+  }
+
+  kinds = Set.of(cells).keys()
+  proof repeats_are_ignored(self, cells, kinds)
+  answer = @common(kinds)
+  Column { kind: answer.kind, conversions: Map.of(answer.operands, each => (each.from, each)) }
 }
 
 // Returns the steps that turn one kind into another, such as a cell's into its column's. Of all the

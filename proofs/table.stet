@@ -161,6 +161,17 @@ proof fn only_one_is_narrowest(table: Table, operands: [Text], kind: Text) {
   }
 }
 
+proof fn repeats_are_ignored(table: Table, cells: [Text], kinds: [Text]) {
+  require every kind: Text { cells.has(kind) == kinds.has(kind) }
+  claim every kind: Text { table.all_widen(cells, kind) == table.all_widen(kinds, kind) }
+  claim table.has_narrowest(cells) == table.has_narrowest(kinds)
+  claim every tied: List<Text> { table.are_tied(cells, tied) == table.are_tied(kinds, tied) }
+
+  // Without these, the proof needs the longer search.
+  prove every cell in cells { kinds.has(cell) }
+  prove every kind in kinds { cells.has(kind) }
+}
+
 // The kind that the widening starts from is listed before the one that it leads to.
 spec fn goes_up(widening: Widening, kinds: [Text]) -> Bool {
   every to in 0..kinds.size {

@@ -135,6 +135,8 @@ pub proof fn a_typed_operand_has_a_typed_result(
 pub proof fn a_typed_cell_has_a_typed_column(table: Table, operands: [Text], typed: Text) {
   require operands.has(typed), not table.rules.is_literal(typed)
   claim if table.common(operands) returns answer { not table.rules.is_literal(answer.kind) }
+  claim if table.column(operands) returns answer { not table.rules.is_literal(answer.kind) }
 
   if table.common(operands) returns answer { typed_widens_to_typed(table, typed, answer.kind) }
+  if table.column(operands) returns answer { typed_widens_to_typed(table, typed, answer.kind) }
 }

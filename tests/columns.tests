@@ -10,8 +10,38 @@ fn cells_ending_in(last: Str) -> List<Text> {
 }
 
 test "a column's answer has one route for each kind of cell" {
-  answer = Table(varchars(), :strict).common(cells_ending_in("varchar255"))
-  expect answer.kind == "varchar255" and answer.operands.size == 21
+  answer = Table(varchars(), :strict).column(cells_ending_in("varchar255"))
+  expect answer.kind == "varchar255" and answer.conversions.size == 21
+  expect answer.conversions.get("varchar5")?.steps == varchars().widenings[4..]
+  expect answer.conversions.get("varchar255")?.steps == []
+}
+
+test "a column with no answer says why" {
+  table = Table(varchars(), each(Mode.all))
+  expect table.column(cells_ending_in("varchar0")) fails :unknown_kind("varchar0")
+  expect table.column(["varchar5", "text", "blob", "text"]) fails :unknown_kind("text")
+  expect table.column([]) fails :no_operands
+}
+
+test "a column gets the kind, the steps or the refusal that `common` gives" (
+  seed: u64,
+  mode: Mode,
+) {
+  table = Table(random_rules(seed), mode)
+  names = table.kinds + ["unknown", "missing"]
+  var rng = random.new(~seed)
+  for size in 0..10 {
+    cells =
+      List.filled_by(size, _ => pick(if size % 3 == 0 { names } else { table.kinds }, edit rng))
+    expected = table.common(cells) catch refusal {
+      expect table.column(cells) fails Refusal(same) and same == refusal
+      continue
+    }
+
+    answer = table.column(cells)
+    expect answer.kind == expected.kind
+    expect cells.filter_map(cell => answer.conversions.get(cell)) == expected.operands
+  }
 }
 
 // So the answer's size can't depend on the number of cells.
@@ -20,10 +50,10 @@ test "more cells of the same kinds add nothing to a column's answer" (seed: u64,
   var rng = random.new(~seed)
   cells = List.filled_by(1 + rng.below(4), _ => pick(table.kinds, edit rng))
   longer = cells + List.filled_by(1 + rng.below(100), _ => pick(cells, edit rng))
-  answer = table.common(cells) catch refusal {
-    expect table.common(longer) fails Refusal(same) and same == refusal
+  answer = table.column(cells) catch refusal {
+    expect table.column(longer) fails Refusal(same) and same == refusal
     return
   }
 
-  expect table.common(longer) == answer
+  expect table.column(longer) == answer
 }

@@ -1,0 +1,39 @@
+// Runs the largest inputs through an optimized build, and panics if one is wrong or too slow.
+import promotion { Mode, Rules, Table, exact }
+
+fn check(name: Str, holds: Bool) {
+  if not holds { panic("{name} has the wrong answer") }
+}
+
+fn check_time(name: Str, start: MonotonicTime, limit: Duration) {
+  time = Clock.monotonic() - start
+  Console.print("{name} took {time}")
+  if time > limit { panic("{name} should take under {limit}") }
+}
+
+// Each of `varchar1` to the last widens to the next.
+fn varchars(count: Size) -> Rules {
+  kinds = List.filled_by(count, n => "varchar{n + 1}")
+  Rules { kinds, widenings: List.filled_by(count - 1, n => exact(kinds[n], kinds[n + 1])) }
+}
+
+fn check_column(mode: Mode) {
+  var cells = List.filled_by(999_999, n => "varchar{5 + n % 20}")
+  cells.push("varchar255")
+
+  start = Clock.monotonic()
+  table = Table(varchars(255), mode)
+  column = table.column(cells)
+  steps = cells.map(cell => column.conversions.get(cell)?.steps.size)
+  check_time("a million cells", start, 2s)
+  check("the column", column.kind == "varchar255" and steps[999_999] == 0)
+  for n in 0..999_999 { check("a cell", steps[n] == 250 - n % 20) }
+
+  cells[999_999] = "varchar0"
+  answer = table.column(cells).kind catch refusal { "{refusal}" }
+  check("the misspelled column", answer == "no kind is named varchar0")
+}
+
+fn main() {
+  for mode in Mode.all { check_column(mode) }
+}
