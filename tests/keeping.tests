@@ -79,6 +79,12 @@ test "if its default doesn't fit, it becomes the left side" {
   expect answer(table, "fraction", "round", "i32") == "f32 (fraction -> f32, i32)"
 }
 
+test "the first of two literals becomes the left side too, if its default doesn't fit" {
+  table = Table(narrow_sides(), each(Mode.all))
+  expect answer(table, "fraction", "round", "whole") == "f32 (fraction -> f32, whole -> i32)"
+  expect answer(table, "whole", "<<", "whole") == "i16 (whole -> u8 -> i16, whole -> i32)"
+}
+
 test "a default that only fits with a loss is kept in lenient mode alone" {
   var rules = machine([keeping("f64", "round", "i32")])
   rules.literals.push(Literal { name: "big", default_kind: "i64", adapts_to: ["f64"] })
