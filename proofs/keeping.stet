@@ -1,4 +1,4 @@
-// Why only their sides decide between overloads, whether they keep or not.
+// Why only their sides decide between overloads, and why what's kept still fits its side.
 
 part of promotion
 
@@ -68,4 +68,19 @@ pub proof fn keeping_changes_no_winner_or_tie(
   sides_decide_the_reading(one, other, left, operator, right)
   a_winner_is_narrowest(one, reading.0, operator, reading.1, ours)
   a_winner_is_narrowest(other, reading.0, operator, reading.1, theirs)
+}
+
+// If an overload that keeps wins, its result settles to a kind that widens to its left side.
+pub proof fn a_kept_result_settles_within_its_side(
+  table: Table,
+  left: Text,
+  operator: Text,
+  right: Text,
+  winner: Overload,
+) {
+  require table.is_overloaded(left, operator, right), winner.keeps_left
+  require table.winner_for(left, operator, right) == winner
+  claim table.combine(left, operator, right) returns answer
+    and table.settle(answer.kind) returns settled
+    and table.widens(settled.to, winner.left)
 }

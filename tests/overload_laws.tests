@@ -153,3 +153,14 @@ test "a typed right operand never decides the kind of a kept literal" (seed: u64
     }
   }
 }
+
+// An engine runs a formula once its literals are settled, so that's when it has to fit.
+test "whatever is kept settles to a kind that widens to the left side" (seed: u64, mode: Mode) {
+  for rules in lone_keepers(seed) {
+    (table, keeper) = (Table(rules, mode), rules.overloads[0])
+    for found in outcomes(table, keeper.operator) {
+      :answer(answer) = found else continue
+      expect table.conversion(table.settle(answer.kind).to, keeper.left) succeeds
+    }
+  }
+}
