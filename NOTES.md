@@ -19,6 +19,7 @@ None.
 13. Whether an overload keeps its left operand's kind never changes which overload wins, or which ones tie.
 14. If an overload that keeps wins, a typed left operand isn't converted, and the result has its kind.
 15. Where both modes follow the ordinary rule, and lenient mode's answer has no lossy step, strict mode gives me the same answer.
+16. If an overload that keeps wins, its result settles to a kind that widens to its left side.
 
 ## Other rules
 - Kinds have no sizes, so one is narrower than another only if declared steps lead from it to that one. In both modes that includes the lossy ones, and a literal's adaptations, even through kinds that the operands can't become. Two kinds that all operands reach are tied if nothing that they all reach is narrower than either, however many steps away each is.
@@ -36,7 +37,7 @@ None.
 - The same goes for an overload: a literal's route to its side needn't pass through the kind that it counted as.
 - Of two routes that cost the same, the one whose step was declared first wins, at the point where they part. A literal's adaptations count as declared before the widenings.
 - `:compares` leaves two literals as literals, and `:gives` does that for a literal that its case names. The caller settles them.
-- An overload that keeps leaves the first of two literals as it is, and always converts the second. The result can then adapt or settle to a kind that the overload wouldn't have taken.
+- An overload that keeps always converts the second of two literals. If the first stays a literal, the result can still adapt to its next neighbor, even to a kind that the overload wouldn't have taken.
 - `:compares` widens by the ordinary rule even if its operator has overloads, so its ties are between kinds, and the audit still lists them.
 - Names are compared exactly, and an operator that wasn't declared is refused.
 - `common` and `column` refuse an empty list, and name the first unknown kind in any other.

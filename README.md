@@ -142,8 +142,9 @@ fn main() {
 It fits, wins and ties by its two sides, as any overload does, and special cases still come first. When it wins, the left operand isn't widened and the result has its kind. The right operand goes to its side as usual.
 
 - A typed left operand that only fits with a loss loses nothing, since it isn't converted. In strict mode it doesn't fit.
+- A literal on the left of a typed operand becomes its default, since a typed operand never has a literal result. So `1 << n` is an `i32` here, even if `n` is a `u8`.
 - The first of two literals stays a literal, so `1 << 4` can still adapt.
-- A literal on the left of a typed operand can't stay one, since a typed operand never has a literal result. It becomes its default, if that widens to the overload's left side by steps that the mode allows. So in the example above, `1 << n` is an `i32` even if `n` is a `u8`. Otherwise it becomes that side, which in lenient mode may take a lossy step.
+- Both of those need the literal's default to widen to the overload's left side, by steps that the mode allows. If it doesn't, the literal becomes that side, which in lenient mode may take a lossy step. With only `i16 << i32`, both `1 << n` and `1 << 4` are `i16`.
 - A tie prints just the sides. In its data, each overload's `keeps_left` says whether it keeps, and `gives` is empty if it does.
 - An overload that sets both `gives` and `keeps_left` is refused with `:conflicting_overloads`.
 
@@ -169,7 +170,7 @@ These hold for any table that's built, and are stated in terms of the `Rules` th
 **Overloads,** where no special case applies
 - You get an answer exactly when one overload that fits is narrower than all the others that do. You get that one, with literals read as described above.
 - A tie has all the tied overloads, once each, and no others. `:no_overload` means that none fits.
-- If the winner keeps, the left operand isn't converted and the result has its kind. The exception is a literal on the left of a typed operand, which becomes a typed kind as described above.
+- If the winner keeps, the left operand isn't converted and the result has its kind. The exception is a literal on the left, which may become a typed kind as described above. Either way, the result settles to a kind that widens to the winner's left side.
 - Whether overloads keep doesn't change which one wins, or which ones tie.
 - Reordering or repeating overloads doesn't change whether one wins, the kinds that it converts the operands to, or its result.
 

@@ -181,15 +181,20 @@ fn Table.winning_plan(self, winner: OverloadPlan, left: Size, right: Size) -> Pl
   @literal_plan(plan, left, right) else plan
 }
 
-// The left operand's own kind, unless it's a literal beside a typed operand. That result has to be
-// typed, or a value worked out from a typed one could narrow with no loss reported.
+// The kind that the left operand is needed as, and that the result has, if the winner keeps it.
 fn Table.kept_kind(self, winner: OverloadPlan, left: Size, right: Size) -> Size {
   proved require left < @kinds.size and winner.is_below(@kinds.size)
 
-  if not @adaptations.has(left) or @adaptations.has(right) { return left }
+  if not @adaptations.has(left) { return left }
   proof default_by_name(self, left)
   typed = @default_of(left)
-  if @order.widens(typed, winner.left) { typed } else { winner.left }
+
+  // The literal would otherwise settle to a kind that the overload doesn't take.
+  if not @order.widens(typed, winner.left) { return winner.left }
+
+  // A value that's worked out from a typed one has to be typed, or it could narrow with no loss
+  // reported.
+  if @adaptations.has(right) { left } else { typed }
 }
 
 // Keeps the ordinary rule's answer if that's a literal and the overload is all in its default, so

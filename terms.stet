@@ -309,12 +309,13 @@ pub spec fn Table.kept_literal(self, winner: Overload, left: Text, right: Text) 
   if @rules.is_literal(kind) and is_uniform { kind } else { none }
 }
 
-// The kind that the left operand is needed as if the winner keeps it. That's its own, but for a
-// literal beside a typed operand, which takes its default if that fits, or else its side.
+// The kind that the left operand is needed as if the winner keeps it. A literal whose default
+// doesn't fit takes its side. Any other takes its default, unless it's beside another literal.
 pub spec fn Table.kept_left(self, winner: Overload, left: Text, right: Text) -> Text {
-  if not @rules.is_literal(left) or @rules.is_literal(right) { return left }
+  if not @rules.is_literal(left) { return left }
   typed = @rules.default_of(left)
-  if @widens(typed, winner.left) { typed } else { winner.left }
+  if not @widens(typed, winner.left) { return winner.left }
+  if @rules.is_literal(right) { left } else { typed }
 }
 
 // The kinds that overloads convert these operands to, and their result. It's none if none wins.

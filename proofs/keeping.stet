@@ -83,4 +83,7 @@ pub proof fn a_kept_result_settles_within_its_side(
   claim table.combine(left, operator, right) returns answer
     and table.settle(answer.kind) returns settled
     and table.widens(settled.to, winner.left)
+
+  prove if not table.rules.is_literal(left) { table.read_as(left, operator, right).0 == left }
+  prove table.overloaded_as(left, operator, right)?.gives == table.kept_left(winner, left, right)
 }

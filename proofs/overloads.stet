@@ -163,9 +163,10 @@ spec fn Table.numbered_literal(self, winner: Plan, left: Size, right: Size) -> P
 
 // `kept_left`, in numbers.
 spec fn Table.numbered_left(self, winner: OverloadPlan, left: Size, right: Size) -> Size {
-  if not @adaptations.has(left) or @adaptations.has(right) { return left }
+  if not @adaptations.has(left) { return left }
   typed = @default_of(left)
-  if @order.reaches(typed, winner.left) { typed } else { winner.left }
+  if not @order.reaches(typed, winner.left) { return winner.left }
+  if @adaptations.has(right) { left } else { typed }
 }
 
 spec fn Table.numbered_plan(self, winner: OverloadPlan, left: Size, right: Size) -> Plan {
@@ -576,7 +577,8 @@ pub proof fn typed_operands_get_the_narrowest_overload(
 }
 
 // An overload that keeps never converts a typed left operand, whatever is on its right, nor the
-// first of two literals. So that operand can't lose anything, even if it only fits with a loss.
+// first of two literals if its default fits. So that operand can't lose anything, even if it only
+// fits with a loss.
 pub proof fn a_kept_operand_is_left_alone(
   table: Table,
   left: Text,
@@ -586,7 +588,11 @@ pub proof fn a_kept_operand_is_left_alone(
 ) {
   require table.is_overloaded(left, operator, right),
     table.winner_for(left, operator, right) == winner
-  require winner.keeps_left, not table.rules.is_literal(left) or table.rules.is_literal(right)
+  require winner.keeps_left
+  require if table.rules.is_literal(left) {
+    table.rules.is_literal(right) and table.widens(table.rules.default_of(left), winner.left)
+  }
+
   claim table.combine(left, operator, right) returns answer
     and answer.kind == left
     and answer.operands[0].steps.size == 0

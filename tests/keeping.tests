@@ -54,10 +54,10 @@ test "a literal on the left has one kind, whether or not it can take the right o
   expect answer(table, "fraction", "round", "i32") == "f64 (fraction -> f64, i32)"
 }
 
-test "if it counted as itself, it becomes its side, and only stays a literal beside another" {
+test "if it counted as itself, it becomes its side, even beside another literal" {
   table = Table(Rules { ..shifts(), overloads: [keeping("i16", "<<", "i32")] }, each(Mode.all))
   expect answer(table, "whole", "<<", "i32") == "i16 (whole -> u8 -> i16, i32)"
-  expect answer(table, "whole", "<<", "whole") == "whole (whole, whole -> i32)"
+  expect answer(table, "whole", "<<", "whole") == "i16 (whole -> u8 -> i16, whole -> i32)"
 }
 
 test "a literal on the left of a typed operand becomes its default, if that fits" {
@@ -88,8 +88,11 @@ test "the first of two literals becomes the left side too, if its default doesn'
 test "a default that only fits with a loss is kept in lenient mode alone" {
   var rules = machine([keeping("f64", "round", "i32")])
   rules.literals.push(Literal { name: "big", default_kind: "i64", adapts_to: ["f64"] })
-  expect answer(Table(rules, :lenient), "big", "round", "i32") == "i64 (big -> i64, i32)"
-  expect answer(Table(rules, :strict), "big", "round", "i32") == "f64 (big -> f64, i32)"
+  (lenient, strict) = (Table(rules, :lenient), Table(rules, :strict))
+  expect answer(lenient, "big", "round", "i32") == "i64 (big -> i64, i32)"
+  expect answer(strict, "big", "round", "i32") == "f64 (big -> f64, i32)"
+  expect answer(lenient, "big", "round", "whole") == "big (big, whole -> i32)"
+  expect answer(strict, "big", "round", "whole") == "f64 (big -> f64, whole -> i32)"
 }
 
 test "a narrower overload that names its result wins" {

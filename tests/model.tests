@@ -123,10 +123,8 @@ fn Model.overloaded(self, overloads: [Overload], left: Str, right: Str) -> Verdi
     are_literals = not @rules.kinds.has(left) and not @rules.kinds.has(right)
     if winner.keeps_left {
       options: List<Text> = [left, @default_of(left) else left, winner.left]
-      kept = options.filter(kind => {
-        are_literals or (@rules.kinds.has(kind) and @widens(kind, winner.left))
-      })[0]
-
+      fitted = options.filter(kind => @widens(@default_of(kind) else kind, winner.left))
+      kept = fitted.filter(kind => are_literals or @rules.kinds.has(kind))[0]
       return :answer(kept, [kept, winner.right])
     }
 
