@@ -34,6 +34,41 @@ fn check_column(mode: Mode) {
   check("the misspelled column", answer == "no kind is named varchar0")
 }
 
+// A kind for each precision up to 76, and each scale up to that precision.
+fn decimals() -> Rules {
+  var rules = Rules { kinds: [], operators: ["+"] }
+  for precision in 1..=76 {
+    for scale in 0..=precision {
+      name = "d{precision}_{scale}"
+      rules.kinds.push(name)
+      if precision == 76 { continue }
+      rules.widenings.push(exact(name, "d{precision + 1}_{scale}"))
+      rules.widenings.push(exact(name, "d{precision + 1}_{scale + 1}"))
+    }
+  }
+
+  rules
+}
+
+fn timed_table(name: Str, rules: Rules, mode: Mode) -> Table {
+  start = Clock.monotonic()
+  table = Table(rules, mode)
+  check_time("building {name}", start, 10s)
+  table
+}
+
+fn check_decimals(mode: Mode) {
+  table = timed_table("the decimals", decimals(), mode)
+  check("d5_2 + d6_0", table.combine("d5_2", "+", "d6_0").kind == "d8_2")
+  check("d38_0 + d38_38", table.combine("d38_0", "+", "d38_38").kind == "d76_38")
+
+  refusal = table.combine("d76_0", "+", "d1_1").kind catch why { "{why}" }
+  check("d76_0 + d1_1", refusal == "there's no kind that all the operands widen to")
+}
+
 fn main() {
-  for mode in Mode.all { check_column(mode) }
+  for mode in Mode.all {
+    check_column(mode)
+    check_decimals(mode)
+  }
 }
