@@ -1,5 +1,6 @@
 // Runs the largest inputs through an optimized build, and panics if one is wrong or too slow.
 import promotion { Mode, Rules, Table, exact }
+import random
 
 fn check(name: Str, holds: Bool) {
   if not holds { panic("{name} has the wrong answer") }
@@ -66,7 +67,40 @@ fn check_decimals(mode: Mode) {
   check("d76_0 + d1_1", refusal == "there's no kind that all the operands widen to")
 }
 
+// Each kind widens to some that are drawn from the next `span`, where those exist.
+fn drawn(count: Size, exits: Size, span: Size) -> Rules {
+  var rules = Rules { kinds: List.filled_by(count, n => "k{n}") }, rng = random.new(1)
+  for from in 0..count {
+    for _ in 0..exits {
+      to = from + 1 + rng.below(span)
+      if to < count { rules.widenings.push(exact("k{from}", "k{to}")) }
+    }
+  }
+
+  rules
+}
+
+// Each of the first half widens to each of the second, so those all tie for any two of the first.
+fn tied(count: Size) -> Rules {
+  var rules = Rules { kinds: List.filled_by(count, n => "k{n}") }
+  for from in 0..count / 2 {
+    for to in count / 2..count { rules.widenings.push(exact("k{from}", "k{to}")) }
+  }
+
+  rules
+}
+
+// The limit isn't just for decimals, so this tries rules of other shapes.
+fn check_shapes() {
+  _ = timed_table("unrelated kinds", drawn(3000, exits: 0, span: 1), :strict)
+  _ = timed_table("a chain", drawn(3000, exits: 1, span: 1), :lenient)
+  _ = timed_table("a tree", drawn(3000, exits: 1, span: 100), :strict)
+  _ = timed_table("a tangle", drawn(3000, exits: 3, span: 30), :lenient)
+  _ = timed_table("wide ties", tied(700), :strict)
+}
+
 fn main() {
+  check_shapes()
   for mode in Mode.all {
     check_column(mode)
     check_decimals(mode)
