@@ -210,6 +210,8 @@ The proofs take the claims of Stet's libraries as given, such as that the sort i
 The choice of route and those orders are compared with a slow, plain model, as is every pair's answer and every audit. That's on random rules with up to six typed kinds, four literals and three operators, with and without overloads, some of which keep, in both modes.
 
 ## Size
-Building a table and auditing an operator both take time that grows with the cube of the number of kinds. With 100 kinds and four operators, building took 4 ms and a clean audit 16 ms. With 1,000 they took about 10 s each. If many kinds tie at once, building can grow with the fourth power: 800 kinds took 2 s as a chain, and over 20 s when half of them tied for every pair of the rest. `combine` takes under a microsecond if the routes are short. An audit holds all its findings in memory.
+A table has an entry for every pair of kinds, so its memory grows with their square, and at practical sizes so does the time to build it. With 100 kinds, building took 2 ms. The 3,002 decimal kinds up to precision 76 took 2 s and 770 MB. Many widenings or large ties cost more: 1,000 kinds with half a million widenings took 1 s, and 800 kinds took 1.5 s and 720 MB when half of them tied for every pair of the rest. test/sizes.sh times such tables, and a column of a million cells.
+
+Auditing an operator takes time that grows with the cube of the number of kinds. With four operators, a clean audit took 20 ms for 100 kinds, and over 10 s for 1,000. `combine` takes under a microsecond if the routes are short. An audit holds all its findings in memory.
 
 Overloads add little to building, but `combine` looks through all of its operator's, and an audit does that for every pair. With 100 kinds and 100 overloads, `combine` took 1 µs and the operator's audit 30 ms. With 10,000 overloads they took 80 µs and 2 s. With 1,000 kinds and 1,000 overloads, the audit took about 50 s. Large ties cost more: when up to 300 overloads tied for half the pairs of 300 kinds, the audit took 3 s and about 700 MB.

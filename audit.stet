@@ -222,6 +222,7 @@ fn Table.overload_tie(
 
   _ = @plan(operation, left, right) catch refusal {
     if refusal is :ambiguous_overloads(tied) {
+      proof a_tie_has_no_winner(self, @kinds[left], operator, @kinds[right], tied)
       return OverloadTie { operator, left: @kinds[left], right: @kinds[right], tied }
     }
   }

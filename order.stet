@@ -5,6 +5,8 @@
 
 part proofs/order
 
+import bitset { BitSet }
+
 pub data Step { from: Size, to: Size, is_lossy: Bool } where from < to
 
 // What the best route from one kind to another costs, and how it starts. The rest of it is the best
@@ -22,36 +24,64 @@ pub type Order {
 
   // routes[to][from] is none if no steps lead from `from` to `to`. It's only lossy if they all are.
   routes: List<List<Route?>>,
+
+  // For each kind, those that it widens to and those that it's narrower than. A table needs the
+  // narrowest kinds for every pair, and these let `narrowest` go through 64 kinds at a time.
+  targets: List<BitSet>,
+  wider: List<BitSet>,
 }
   claim @exits.size == @size and @routes.size == @size and are_exits(@exits)
   claim every to in 0..@size { are_best(@exits, @routes[to], to, 0) }
+  claim are_ends(@routes, @targets, @allows_loss) and are_ends(@routes, @wider, true)
 
 pub fn Order.new(exits: [List<Step>], allows_loss: Bool = true) -> Order {
   proved require are_exits(exits)
   claim result.exits == exits and result.allows_loss == allows_loss
 
   routes = List.filled_by(exits.size, to => routes_to(exits, to))
-  Order { size: exits.size, exits, allows_loss, routes }
+  (targets, wider) = (ends_of(routes, allows_loss), ends_of(routes, true))
+  Order { size: exits.size, exits, allows_loss, routes, targets, wider }
 }
 
 // Whether steps that may be taken lead from one kind to the other. Every kind widens to itself.
 pub fn Order.widens(self, from: Size, to: Size) -> Bool {
-  require from < @size, to < @size
+  proved require from < @size and to < @size
+  claim result == @reaches(from, to)
 
-  @routes[to][from] is some(best) and (@allows_loss or best.losses == 0)
+  @targets[from].has(to)
 }
 
 // Whether any steps do, even those that may not be taken. Every kind counts as narrower than
 // itself.
 pub fn Order.is_narrower(self, from: Size, to: Size) -> Bool {
-  require from < @size, to < @size
+  proved require from < @size and to < @size
+  claim result == @leads(from, to)
 
-  @routes[to][from] is not none
+  @wider[from].has(to)
+}
+
+// Returns those of the kinds that `from` widens to.
+pub fn Order.targets_among(self, kinds: [Size], from: Size) -> Set<Size> {
+  proved require from < @size and every kind in kinds { kind < @size }
+  claim every kind in 0..@size {
+    result.has(kind) == (kinds.has(kind) and @reaches(from, kind))
+  }
+
+  var found = Set<Size>()
+  for at, to in kinds {
+    invariant every kind in 0..@size {
+      found.has(kind) == (kinds[..at].has(kind) and @reaches(from, kind))
+    }
+
+    if @widens(from, to) { found.add(to) }
+  }
+
+  found
 }
 
 // Returns the steps of the route that has the fewest lossy steps, and then the fewest steps.
 pub fn Order.route(self, from: Size, to: Size) -> List<Step> {
-  require from < @size, to < @size, @is_narrower(from, to)
+  proved require @leads(from, to)
   claim is_route(@exits, result, from, to)
   claim @routes[to][from] is some(best)
     and best.losses == losses(result)
@@ -78,27 +108,63 @@ pub fn Order.route(self, from: Size, to: Size) -> List<Step> {
 // Returns each kind that all the operands widen to, unless a narrower one would do too. If there's
 // more than one, they're equally narrow.
 pub fn Order.narrowest(self, operands: [Size]) -> List<Size> {
-  proved require every operand in operands { operand < @size }
+  proved require operands.size > 0 and every operand in operands { operand < @size }
   claim @are_narrowest(operands, result, @size)
 
-  var found = List<Size>()
-  for kind in 0..@size {
-    invariant @are_narrowest(operands, found, kind)
+  var running = @common_targets(operands), found = List<Size>(), next = 0
 
-    // Anything narrower has a lower number, so it's been seen already.
-    if @is_common(operands, kind) and not found.any(narrower => @is_narrower(narrower, kind)) {
-      found.push(kind)
+  // Each kind is found at most once, so there are no more of them than this.
+  for count in 0..@size {
+    invariant count <= next <= @size and @are_narrowest(operands, found, next)
+    invariant every other: Int {
+      running.has(other)
+        == (@all_reach(operands, other) and every narrow in found { not @leads(narrow, other) })
     }
+
+    // The lowest that's left has no narrower one, which would have put it out of the running.
+    kind = running.first_from(next) else break
+    found.push(kind)
+    running.remove_all(@wider[kind])
+    next = kind + 1
   }
 
   found
 }
 
-fn Order.is_common(self, operands: [Size], kind: Size) -> Bool {
-  proved require kind < @size and every operand in operands { operand < @size }
-  claim result == @all_reach(operands, kind)
+fn Order.common_targets(self, operands: [Size]) -> BitSet {
+  proved require operands.size > 0 and every operand in operands { operand < @size }
+  claim every kind: Int { result.has(kind) == @all_reach(operands, kind) }
 
-  operands.all(operand => @widens(operand, kind))
+  var common = copy @targets[operands[0]]
+  for at in 1..operands.size {
+    invariant every kind: Int { common.has(kind) == @all_reach(operands[..at], kind) }
+
+    common.retain_all(@targets[operands[at]])
+  }
+
+  common
+}
+
+// For each kind, the kinds at the ends of its routes, or of just the exact ones.
+fn ends_of(routes: [List<Route?>], allows_loss: Bool) -> List<BitSet> {
+  proved require every row in routes { row.size == routes.size }
+  claim are_ends(routes, result, allows_loss)
+
+  List.filled_by(routes.size, from => ends_from(routes, from, allows_loss))
+}
+
+fn ends_from(routes: [List<Route?>], from: Size, allows_loss: Bool) -> BitSet {
+  proved require every row in routes { from < row.size }
+  claim are_ends_from(routes, from, result, allows_loss)
+
+  var ends = BitSet()
+  for to, row in routes {
+    invariant are_ends_from(routes[..to], from, ends, allows_loss)
+
+    if row[from] is some(best) and (allows_loss or best.losses == 0) { ends.add(to) }
+  }
+
+  ends
 }
 
 fn routes_to(exits: [List<Step>], to: Size) -> List<Route?> {

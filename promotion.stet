@@ -493,6 +493,7 @@ fn Rules.adaptations(self, mode: Mode, kinds: [Text], numbers: Map<Text, Size>) 
   links = @steps_from_literals(mode)
   chains = Order(exits_of(links, kinds, numbers))
   typed = @kinds.map(kind => declared_number(numbers, kind))
+  prove every kind in 0..kinds.size { typed.has(kind) == not @is_literal(kinds[kind]) }
 
   var adaptations = Adaptations()
   for at, literal in @literals {
@@ -500,11 +501,8 @@ fn Rules.adaptations(self, mode: Mode, kinds: [Text], numbers: Map<Text, Size>) 
 
     number = declared_number(numbers, literal.name)
     choices = @typed_targets(literal, mode).map(kind => declared_number(numbers, kind))
-    can_take = Set.of(typed.filter(kind => chains.widens(number, kind)))
-    prove are_taken_by(literal.name, can_take, self, mode, kinds) by {
-      chains_by_name(chains, links, self, mode, kinds, numbers, number)
-    }
-
+    can_take = chains.targets_among(typed, number)
+    proof taken_by_name(chains, links, self, mode, kinds, numbers, number, can_take)
     adaptations[number] = Adaptation { choices, can_take }
   }
 

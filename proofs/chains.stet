@@ -30,6 +30,27 @@ spec fn are_taken_by(
   }
 }
 
+proof fn taken_by_name(
+  order: Order,
+  links: [Widening],
+  rules: Rules,
+  mode: Mode,
+  kinds: [Text],
+  numbers: Map<Text, Size>,
+  from: Size,
+  taken: Set<Size>,
+) {
+  require are_chains(order, links, rules, mode, kinds, numbers)
+  require from < kinds.size, rules.is_literal(kinds[from])
+  require every to in 0..kinds.size {
+    taken.has(to) == (not rules.is_literal(kinds[to]) and order.reaches(from, to))
+  }
+
+  claim are_taken_by(kinds[from], taken, rules, mode, kinds)
+
+  chains_by_name(order, links, rules, mode, kinds, numbers, from)
+}
+
 proof fn chains_by_name(
   order: Order,
   links: [Widening],

@@ -38,6 +38,22 @@ spec fn Route.costs_at_most(self, lossy_steps: Int, length: Int) -> Bool {
   @losses < lossy_steps or (@losses == lossy_steps and @length <= length)
 }
 
+spec fn are_ends(routes: [List<Route?>], ends: [BitSet], allows_loss: Bool) -> Bool {
+  ends.size == routes.size
+    and every from in 0..ends.size { are_ends_from(routes, from, ends[from], allows_loss) }
+}
+
+// The set has just the kinds to which there's a route from this one that can be followed.
+spec fn are_ends_from(routes: [List<Route?>], from: Size, ends: BitSet, allows_loss: Bool) -> Bool {
+  every to: Int {
+    ends.has(to)
+      == (0 <= to < routes.size
+        and from < routes[to].size
+        and routes[to][from] is some(best)
+        and (allows_loss or best.losses == 0))
+  }
+}
+
 // No route is missed, and none is cheaper than the one that was found.
 proof fn no_route_is_better(order: Order, steps: [Step], from: Size, to: Size) {
   require from < order.size, to < order.size, is_route(order.exits, steps, from, to)
@@ -49,16 +65,16 @@ proof fn no_route_is_better(order: Order, steps: [Step], from: Size, to: Size) {
 
 pub proof fn best_of_all_routes(order: Order, steps: [Step], from: Size, to: Size) {
   require from < order.size, to < order.size, is_route(order.exits, steps, from, to)
-  claim order.is_narrower(from, to)
-  claim if order.allows_loss or losses(steps) == 0 { order.widens(from, to) }
+  claim order.leads(from, to)
+  claim if order.allows_loss or losses(steps) == 0 { order.reaches(from, to) }
   claim (losses(order.route(from, to)), order.route(from, to).size) <= (losses(steps), steps.size)
 
   no_route_is_better(order, steps, from, to)
 }
 
 pub proof fn widening_chains(order: Order, a: Size, b: Size, c: Size) {
-  require a < order.size, b < order.size, c < order.size, order.widens(a, b), order.widens(b, c)
-  claim order.widens(a, c)
+  require order.reaches(a, b), order.reaches(b, c)
+  claim order.reaches(a, c)
   decreases order.size - a
 
   if order.routes[b][a] is some(route) and route.first is some(step) {

@@ -542,6 +542,24 @@ proof fn a_tie_by_name(
   }
 }
 
+proof fn a_tie_has_no_winner(
+  table: Table,
+  left: Text,
+  operator: Text,
+  right: Text,
+  tied: [Overload],
+) {
+  spec reading = table.read_as(left, operator, right)
+
+  require table.are_tied_fits(tied, reading.0, operator, reading.1)
+
+  claim table.any_fits(reading.0, operator, reading.1)
+  claim table.narrowest_fit(reading.0, operator, reading.1) is none
+
+  prove table.is_minimal_fit(tied[0], reading.0, operator, reading.1)
+  prove table.is_minimal_fit(tied[1], reading.0, operator, reading.1)
+}
+
 // Two typed operands get an answer exactly when one overload that fits is narrower than all the
 // others that do, and they get that one. If it keeps, the left operand stays as it is.
 pub proof fn typed_operands_get_the_narrowest_overload(

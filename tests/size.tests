@@ -8,6 +8,29 @@ test "a route through hundreds of kinds is whole" {
   expect table.common(["k0", "k199"]).operands[0].steps == widenings
 }
 
+// The drawn rules have too few kinds to fill one word of a set of bits, and these fill three.
+test "two decimals have the larger scale and the more whole digits, if those fit" {
+  digits = List
+    .filled_by(16, wholes => List.filled_by(16 - wholes, scale => (wholes, scale)))
+    .flat_map(row => row)
+  kinds = digits.map(((wholes, scale)) => "{wholes}.{scale}")
+  widenings = digits.flat_map(((wholes, scale)) => {
+    ["{wholes + 1}.{scale}", "{wholes}.{scale + 1}"].map(to => exact("{wholes}.{scale}", to))
+  })
+
+  table = Table(Rules { kinds, widenings: widenings.filter(step => kinds.has(step.to)) }, :strict)
+  for row, left in digits {
+    for column, right in digits {
+      (wholes, scale) = (max(left.0, right.0), max(left.1, right.1))
+      if wholes + scale < 16 {
+        expect table.common([kinds[row], kinds[column]]).kind == "{wholes}.{scale}"
+      } else {
+        expect table.common([kinds[row], kinds[column]]) fails :no_common_kind
+      }
+    }
+  }
+}
+
 // Each literal adapts to the two before it, so there are far too many chains to try each one.
 test "a ban reaches through a hundred literals" {
   var rules = formulas()
