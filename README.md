@@ -23,7 +23,7 @@ fn main() {
   Console.print("{table.audit()}")
 }
 ```
-`~>` marks a lossy step, and with `:strict` the first sum is refused. The audit shows that these rules forgot `int + date`:
+`~>` marks a lossy step, and with `:strict` the first sum is refused. These rules forgot `int + date`, and since they allow `date + date`, that changes two groupings in the audit:
 ```text
 (date + whole) + date is date, but date + (whole + date) is refused
 (date + int) + date is date, but date + (int + date) is refused
@@ -51,7 +51,7 @@ A special case comes first. If none applies, an operator that has [overloads](#o
 
 **The ordinary rule.** The result is the narrowest kind that all the operands widen to, and a tie is refused. Each operand gets the route with the fewest lossy steps, and then the fewest steps.
 
-In both modes, one kind is **narrower** than another if declared widenings lead from it to that one, lossy or not. Strict mode only limits what an operand can become, so it may choose a wider kind or find none, but it gives any answer that lenient mode reaches with no loss. Say that `i32` and `u32` each widen exactly to `i64` and to `f64`, and `i64` to `f64` with a loss. Then `i32 + u32` is `i64` in both modes, and only lenient mode allows `i64 + f64`.
+In both modes, one kind is **narrower** than another if declared widenings lead from it to that one, lossy or not. Strict mode only limits what an operand can become, so it may choose a wider kind or find none. But where both modes follow this rule, it gives any answer that lenient mode reaches with no loss. Say that `i32` and `u32` each widen exactly to `i64` and to `f64`, and `i64` to `f64` with a loss. Then `i32 + u32` is `i64` in both modes, and only lenient mode allows `i64 + f64`.
 
 **Special cases** cover just the operator, kinds and order that they list, and not kinds that only widen to those. `case.mirrored()` gives the other order.
 
@@ -160,7 +160,7 @@ These hold for any table that's built, and are stated in terms of the `Rules` th
 - You get an answer exactly when there's one narrowest kind that all the operands widen to, and you get that kind. In both modes, a kind is narrower than another exactly when declared steps lead from it to that one.
 - If both modes follow this rule, and lenient mode's answer has no lossy step, strict mode gives the same kind. That it takes the same steps is only tested.
 - A tie is refused as `:ambiguous`, with all the tied kinds and no others. `:no_common_kind` means that there really is none.
-- `column` has a conversion to its kind for each kind of cell that you gave it, and no others.
+- `column` answers exactly when `common` does, with the same kind. It has a conversion to that kind for each kind of cell that you gave it, and no others.
 
 **Special cases**
 - A case applies just to the operands that it names, and to literals that adapt to them as described above. `combine` then does what its effect says, or refuses with `:no_route` if that needs a step that the mode doesn't allow.
@@ -190,7 +190,7 @@ These hold for any table that's built, and are stated in terms of the `Rules` th
 - It reports every pair that's refused for a tie, with all the tied kinds or overloads, and no other pair.
 - `is_clean` says yes exactly when there's no finding of any sort.
 
-The audit compares only kinds, under one operator at a time. So even if it's clean, one grouping may be lossy where the other isn't, and `(a + b) - c` may differ from `a + (b - c)`.
+The audit compares only kinds, under one operator at a time. So even if it's clean, one grouping may be lossy where the other isn't, and `(a + b) - c` may differ from `a + (b - c)`. It never compares `a + b` with `b + a` either, so it can be clean when you've declared `date + int` and forgotten `int + date`.
 
 ### Where it can still panic
 `stet add` counts 3 calls of `panic`. All are in `Table(rules, mode)`, as it sorts the kinds, and none is proved to be unreachable:
@@ -205,6 +205,7 @@ The proofs take the claims of Stet's libraries as given, such as that the sort i
 - Which of two equally cheap routes wins, and the kinds that a `:no_route` names.
 - The order of kinds, operators, tied kinds, tied overloads and findings, that no finding is repeated, and that `audit_of` has no other operator's findings.
 - That reordering overloads leaves the steps, the refusals and the audit exactly as they were, and that one operator's overloads leave those of the others alone. Tests compare the tables for random rules.
+- That `column` has exactly the steps and refusals of `common`, on random rules, and the times under [Size](#size) that test/sizes.sh checks. Memory is only measured by hand.
 - The refusal for an unknown name or an empty list, and all printed text, by examples.
 
 The choice of route and those orders are compared with a slow, plain model, as is every pair's answer and every audit. That's on random rules with up to six typed kinds, four literals and three operators, with and without overloads, some of which keep, in both modes.

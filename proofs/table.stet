@@ -172,6 +172,17 @@ proof fn repeats_are_ignored(table: Table, cells: [Text], kinds: [Text]) {
   prove every kind in kinds { cells.has(kind) }
 }
 
+// `column` answers just when `common` does, and with the same kind.
+pub proof fn a_column_has_the_common_kind(table: Table, cells: [Text]) {
+  claim if table.common(cells) returns answer {
+    table.column(cells) returns column and column.kind == answer.kind
+  } else {
+    not (table.column(cells) returns _)
+  }
+
+  if table.common(cells) returns answer { only_one_is_narrowest(table, cells, answer.kind) }
+}
+
 // The kind that the widening starts from is listed before the one that it leads to.
 spec fn goes_up(widening: Widening, kinds: [Text]) -> Bool {
   every to in 0..kinds.size {
