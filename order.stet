@@ -136,11 +136,7 @@ fn Order.common_targets(self, operands: [Size]) -> BitSet {
   claim every kind: Int { result.has(kind) == @all_reach(operands, kind) }
 
   var common = copy @targets[operands[0]]
-  for at in 1..operands.size {
-    invariant every kind: Int { common.has(kind) == @all_reach(operands[..at], kind) }
-
-    common.retain_all(@targets[operands[at]])
-  }
+  for at in 1..operands.size { common.retain_all(@targets[operands[at]]) }
 
   common
 }
@@ -159,8 +155,6 @@ fn ends_from(routes: [List<Route?>], from: Size, allows_loss: Bool) -> BitSet {
 
   var ends = BitSet()
   for to, row in routes {
-    invariant are_ends_from(routes[..to], from, ends, allows_loss)
-
     if row[from] is some(best) and (allows_loss or best.losses == 0) { ends.add(to) }
   }
 

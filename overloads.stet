@@ -186,7 +186,6 @@ fn Table.kept_kind(self, winner: OverloadPlan, left: Size, right: Size) -> Size 
   proved require left < @kinds.size and winner.is_below(@kinds.size)
 
   if not @adaptations.has(left) { return left }
-  proof default_by_name(self, left)
   typed = @default_of(left)
 
   // The literal would otherwise settle to a kind that the overload doesn't take.

@@ -17,7 +17,6 @@ proof fn a_widening_carries_over(one: Table, other: Table, from: Text, to: Text)
 
   if one.widens(from, to) {
     conversion = one.conversion(from, to)
-    prove every step: Widening { one.steps.has(step) == other.steps.has(step) }
     no_conversion_is_better(other, conversion)
   }
 }

@@ -75,7 +75,12 @@ proof fn narrowest_by_name(table: Table, operands: [Text], numbers: [Size], foun
     if table.is_minimal(operands, table.kinds[kind]) { found.has(kind) }
   }
 
-  if found.size >= 2 { prove table.is_minimal(operands, table.kinds[found[1]]) }
+  // A narrowest kind would be narrower than two minimal ones, and so would be both of them.
+  if found.size >= 2 {
+    prove table.is_minimal(operands, table.kinds[found[0]])
+    prove table.is_minimal(operands, table.kinds[found[1]])
+    prove every kind in table.kinds { not table.is_narrowest(operands, kind) }
+  }
 }
 
 spec fn Table.numbered(self, widening: Widening) -> Step {
@@ -169,7 +174,7 @@ proof fn repeats_are_ignored(table: Table, cells: [Text], kinds: [Text]) {
 
   // Without these, the proof needs the longer search.
   prove every cell in cells { kinds.has(cell) }
-  prove every kind in kinds { cells.has(kind) }
+  prove every kind in kinds { cells.has(kind) }  // It goes both ways.
 }
 
 // `column` answers just when `common` does, and with the same kind.
