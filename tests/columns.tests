@@ -1,8 +1,8 @@
 // Columns, which have many cells and few kinds.
-import promotion { Mode, Refusal, Table }
+import promotion { Mode, Refusal, Table, exact }
 import random
 import ./drawn { pick, random_rules }
-import ./samples { varchars }
+import ./samples { machine, varchars }
 
 // The cells go round and round from `varchar5` to `varchar24`, but for the last.
 fn cells_ending_in(last: Str) -> List<Text> {
@@ -21,6 +21,25 @@ test "a column with no answer says why" {
   expect table.column(cells_ending_in("varchar0")) fails :unknown_kind("varchar0")
   expect table.column(["varchar5", "text", "blob", "text"]) fails :unknown_kind("text")
   expect table.column([]) fails :no_operands
+}
+
+test "a column's literals adapt to a typed cell, and alone they stay a literal" {
+  table = Table(machine([]), each(Mode.all))
+  column = table.column(["whole", "i16", "fraction", "whole"])
+  expect column.kind == "f32"
+  expect column.conversions.values().map(conversion => conversion.text())
+    == ["whole -> fraction -> f32", "i16 -> f32", "fraction -> f32"]
+  expect table.column(["whole", "fraction", "whole"]).kind == "fraction"
+}
+
+test "a column's tie is refused, unless another cell decides" {
+  var rules = machine([])
+  rules.kinds.push("decimal")
+  rules.widenings.extend([exact("i32", "decimal"), exact("u32", "decimal")])
+  table = Table(rules, each(Mode.all))
+  expect table.column(["u32", "i32", "u32"]) fails Refusal(why)
+    and "{why}" == "these kinds are equally narrow: i64, decimal"
+  expect table.column(["u32", "i32", "u32", "decimal"]).kind == "decimal"
 }
 
 test "a column gets the kind, the steps or the refusal that `common` gives" (

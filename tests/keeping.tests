@@ -1,5 +1,5 @@
 // Overloads that keep their left operand's kind.
-import promotion { Literal, Mode, Overload, Rules, RulesError, Table }
+import promotion { Literal, Mode, Overload, Rules, RulesError, Table, lossy }
 import ./samples { keeping, machine, overload, shifts, special }
 
 fn answer(table: Table, left: Str, operator: Str, right: Str) -> Text {
@@ -93,6 +93,23 @@ test "a default that only fits with a loss is kept in lenient mode alone" {
   expect answer(strict, "big", "round", "i32") == "f64 (big -> f64, i32)"
   expect answer(lenient, "big", "round", "whole") == "big (big, whole -> i32)"
   expect answer(strict, "big", "round", "whole") == "f64 (big -> f64, whole -> i32)"
+}
+
+test "a literal that only becomes the left side with a loss is refused in strict mode" {
+  var rules = machine([keeping("f32", "round", "i32")])
+  rules.literals.push(Literal { name: "tenths", default_kind: "f64" })
+  rules.widenings.push(lossy("tenths", "f32"))
+  lenient = Table(rules, :lenient)
+  expect answer(lenient, "tenths", "round", "i32") == "f32 (tenths ~> f32, i32)"
+  expect answer(lenient, "tenths", "round", "whole") == "f32 (tenths ~> f32, whole -> i32)"
+  expect Table(rules, :strict).combine("tenths", "round", each("i32", "whole")) fails :no_overload
+}
+
+test "the right operand can decide which overload wins, and so a literal's kind" {
+  overloads = [keeping("i64", "<<", "i32"), keeping("u8", "<<", "u8")]
+  table = Table(machine(overloads), each(Mode.all))
+  expect answer(table, "whole", "<<", "u8") == "u8 (whole -> u8, u8)"
+  expect answer(table, "whole", "<<", "i16") == "i32 (whole -> i32, i16 -> i32)"
 }
 
 test "a narrower overload that names its result wins" {

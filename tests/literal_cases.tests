@@ -44,6 +44,16 @@ test "two literals fit the case for their defaults, and otherwise stay adaptable
   expect table.combine("whole", "+", "whole").kind == "whole"
 }
 
+test "a comparison leaves two literals as they are, and converts one beside a typed operand" {
+  var rules = samples.machine([])
+  rules.kinds.push("bool")
+  rules.operators.push("<")
+  rules.special_cases.push(special("i32", "<", "i32", :compares("bool")))
+  table = Table(rules, each(Mode.all))
+  expect table.combine("whole", "<", "whole").text() == "bool (whole, whole)"
+  expect table.combine("whole", "<", "i32").text() == "bool (whole -> i32, i32)"
+}
+
 test "a case that names a literal beats one that it would adapt to" {
   table = table_with([
     special("int", "/", "int", :converts(floats)),

@@ -31,6 +31,13 @@ test "a default doesn't break a tie" {
   expect table.common(["int", "big"]) fails :ambiguous(["long", "float"])
 }
 
+test "two literals meet at the narrowest kind, though neither defaults to it" {
+  var rules = samples.machine([])
+  rules.literals[0].adapts_to = ["f32"]
+  expect Table(rules, each(Mode.all)).combine("whole", "+", "fraction").text()
+    == "f32 (whole -> f32, fraction -> f32)"
+}
+
 test "a literal only adapts with a loss in lenient mode" {
   rules = Rules {
     kinds: ["decimal", "float"],

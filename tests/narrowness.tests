@@ -47,3 +47,23 @@ test "a tie leaves out a kind that's only wider with a loss" {
   expect answer(Table(rules, each(Mode.all)), "i32", "+", "u32")
     == "these kinds are equally narrow: i64, decimal"
 }
+
+test "a kind is narrower even by way of one that the operands can't become" {
+  rules = Rules {
+    kinds: ["a", "b", "near", "between", "far"],
+    widenings: [
+      exact("a", "near"),
+      exact("a", "far"),
+      exact("b", "near"),
+      exact("b", "far"),
+      lossy("near", "between"),
+      exact("between", "far"),
+    ],
+    operators: ["+"],
+  }
+
+  expect answer(Table(rules, each(Mode.all)), "a", "+", "b") == "near (a -> near, b -> near)"
+  expect answer(Table(rules, :lenient), "a", "+", "between")
+    == "between (a -> near ~> between, between)"
+  expect answer(Table(rules, :strict), "a", "+", "between") == "far (a -> far, between -> far)"
+}

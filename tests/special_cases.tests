@@ -78,6 +78,20 @@ test "cases may overlap only if they agree" {
   )
 }
 
+test "giving agrees with converting to the same kinds, and the audit misses a forgotten mirror" {
+  unchanged = Signature { left: "date", right: "int", gives: "date" }
+  special_cases = [
+    special("date", "+", "int", :gives("date")),
+    special("date", "+", "int", :converts(unchanged)),
+    special("date", "+", "date", :forbidden),
+  ]
+
+  table = Table(Rules { kinds: ["int", "date"], operators: ["+"], special_cases }, each(Mode.all))
+  expect table.combine("date", "+", "int").text() == "date (date, int)"
+  expect table.combine("int", "+", "date") fails :no_common_kind
+  expect table.audit().is_clean()
+}
+
 test "a case can only use what's declared" {
   expect table_with([special("int", "%", "int", :forbidden)]) fails :undeclared_operator("%")
   expect table_with([special("int", "+", "time", :forbidden)]) fails :undeclared_kind("time")
