@@ -17,7 +17,7 @@ test "the full table has a cell for every pair" {
 }
 
 test "a table with no ties and no special cases is clean" {
-  expect Table(Rules { ..samples.numbers(), operators: ["+"] }, each(Mode.all)).audit().is_clean()
+  expect Table(samples.numbers(), each(Mode.all)).audit().is_clean()
   expect Table(Rules { kinds: [] }, :strict).audit().is_clean()
 }
 

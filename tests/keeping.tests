@@ -1,16 +1,7 @@
 // Overloads that keep their left operand's kind.
 import promotion { Literal, Mode, Overload, Rules, RulesError, Table, lossy }
+import ./helpers { answer, outcomes, table_with }
 import ./samples { keeping, machine, overload, shifts, special }
-
-fn answer(table: Table, left: Str, operator: Str, right: Str) -> Text {
-  table.combine(left, operator, right).text() catch refusal { "{refusal}" }
-}
-
-fn table_with(extra: Overload, mode: Mode) -> Table {
-  var rules = shifts()
-  rules.overloads.push(extra)
-  Table(rules, mode)
-}
 
 test "the left operand keeps its kind, and the right one widens to its side" {
   table = Table(shifts(), each(Mode.all))
@@ -42,7 +33,7 @@ test "a literal on the right goes to its side, and the first of two literals sta
 }
 
 test "the second of two literals goes to its side, even if both sides are its default" {
-  table = table_with(keeping("i32", "<<", "i32"), each(Mode.all))
+  table = table_with(shifts(), each(Mode.all), overloads: [keeping("i32", "<<", "i32")])
   expect answer(table, "whole", "<<", "whole") == "whole (whole, whole -> i32)"
 }
 
@@ -113,13 +104,13 @@ test "the right operand can decide which overload wins, and so a literal's kind"
 }
 
 test "a narrower overload that names its result wins" {
-  table = table_with(overload("i16", "<<", "i32", "i32"), each(Mode.all))
+  table = table_with(shifts(), each(Mode.all), overloads: [overload("i16", "<<", "i32", "i32")])
   expect answer(table, "u8", "<<", "i32") == "i32 (u8 -> i16, i32)"
   expect answer(table, "i64", "<<", "i32") == "i64 (i64, i32)"
 }
 
 test "it ties by its sides, and the tie says which overloads keep" {
-  table = table_with(overload("i16", "<<", "i64", "i64"), each(Mode.all))
+  table = table_with(shifts(), each(Mode.all), overloads: [overload("i16", "<<", "i64", "i64")])
   tied = [overload("i16", "<<", "i64", "i64"), keeping("i64", "<<", "i32")]
   expect table.combine("i16", "<<", "i32") fails :ambiguous_overloads(tied)
   expect answer(table, "i16", "<<", "i32")
@@ -145,46 +136,40 @@ test "special cases come first, and the audit follows the kinds that are kept" {
 
 test "one that keeps disagrees with one that names any result" {
   rival = overload("i64", "<<", "i32", each("i64", "i32", "u8"))
-  mode = each(Mode.all)
-  expect table_with(rival, mode) fails :conflicting_overloads("<<", "i64", "i32")
-
-  rival_first = Rules { ..shifts(), overloads: [rival] + shifts().overloads }
-  expect Table(rival_first, mode) fails RulesError(error)
+  overloads = each(shifts().overloads + [rival], [rival] + shifts().overloads)
+  rules = Rules { ..shifts(), overloads }
+  expect Table(rules, each(Mode.all)) fails RulesError(error)
+    and error == :conflicting_overloads("<<", "i64", "i32")
     and "{error}" == "two overloads disagree about i64 << i32"
 }
 
 test "a second copy changes no answer" {
   mode = each(Mode.all)
-  (once, twice) = (Table(shifts(), mode), table_with(keeping("i64", "<<", "i32"), mode))
+  once = Table(shifts(), mode)
+  twice = table_with(shifts(), mode, overloads: [keeping("i64", "<<", "i32")])
   expect twice.audit() == once.audit()
-  for operator in once.operators() {
-    for left in once.kinds {
-      for right in once.kinds {
-        expect answer(twice, left, operator, right) == answer(once, left, operator, right)
-      }
-    }
-  }
+  for operator in once.operators() { expect outcomes(twice, operator) == outcomes(once, operator) }
 }
 
 test "its operator and sides are checked" {
   mode = each(Mode.all)
-  expect table_with(keeping("i64", ">>", "i32"), mode) fails :undeclared_operator(">>")
+  stray = keeping("i64", ">>", "i32")
+  expect table_with(shifts(), mode, overloads: [stray]) fails :undeclared_operator(">>")
 
   misspelled = each(keeping("money", "<<", "i32"), keeping("i64", "<<", "money"))
-  expect table_with(misspelled, mode) fails :undeclared_kind("money")
+  expect table_with(shifts(), mode, overloads: [misspelled]) fails :undeclared_kind("money")
 
   untyped = each(keeping("whole", "<<", "i32"), keeping("i64", "<<", "whole"))
-  expect table_with(untyped, mode) fails :not_typed("whole")
+  expect table_with(shifts(), mode, overloads: [untyped]) fails :not_typed("whole")
 }
 
 test "an overload has to keep or name a result, and can't do both" {
   mode = each(Mode.all)
   neither = Overload { operator: "<<", left: "u8", right: "u8" }
-  expect table_with(neither, mode) fails :undeclared_kind("")
-  expect table_with(
-    Overload { ..neither, gives: "u8", keeps_left: true },
-    mode,
-  ) fails :conflicting_overloads("<<", "u8", "u8")
+  expect table_with(shifts(), mode, overloads: [neither]) fails :undeclared_kind("")
+
+  both = Overload { ..neither, gives: "u8", keeps_left: true }
+  expect Table(machine([both]), mode) fails :conflicting_overloads("<<", "u8", "u8")
 }
 
 test "to give a kind whose name is empty isn't to keep" {

@@ -1,12 +1,9 @@
 // How a literal fits a special case when it reaches a typed kind by way of other literals.
 import promotion { Literal, Mode, Rules, SpecialCase, Table, exact, lossy }
 import ./drawn { random_rules }
+import ./helpers { answer, table_with }
 import ./model { Model }
 import ./samples { formulas, special }
-
-fn answer(table: Table, left: Str, operator: Str, right: Str) -> Text {
-  table.combine(left, operator, right).text()
-}
 
 test "a ban covers a literal that takes its kind through another literal" {
   table = Table(formulas(), each(Mode.all))
@@ -41,9 +38,8 @@ test "a chain may have several literals" {
 }
 
 test "a literal that takes its neighbor's kind through a chain counts as no other" {
-  var rules = formulas()
-  rules.special_cases.push(special("float", "*", "int", :gives("double")))
-  table = Table(rules, each(Mode.all))
+  case = special("float", "*", "int", :gives("double"))
+  table = table_with(formulas(), each(Mode.all), cases: [case])
   expect answer(table, "float", "*", "whole") == "float (float, whole -> fraction -> float)"
 }
 

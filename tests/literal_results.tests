@@ -1,12 +1,7 @@
 // Only a value that's written in the formula may be a literal, and so adapt to a narrower kind.
-import promotion { Mode, Signature, SpecialCase, Table }
+import promotion { Mode, Signature, SpecialCase }
+import ./helpers { answer, table_with }
 import ./samples { formulas, special }
-
-fn table_with(case: SpecialCase, mode: Mode) -> Table {
-  var rules = formulas()
-  rules.special_cases.push(case)
-  Table(rules, mode)
-}
 
 test "a case can't give a literal for typed operands, whatever its effect" {
   ints = Signature { left: "int", right: "int", gives: "whole" }
@@ -16,7 +11,7 @@ test "a case can't give a literal for typed operands, whatever its effect" {
     special("byte", "*", "byte", :converts(ints)),
   )
 
-  expect table_with(case, each(Mode.all)) fails :not_typed("whole")
+  expect table_with(formulas(), each(Mode.all), cases: [case]) fails :not_typed("whole")
 }
 
 test "one typed kind on either side is enough to refuse a literal result" {
@@ -27,21 +22,23 @@ test "one typed kind on either side is enough to refuse a literal result" {
     effect: :gives("whole"),
   }
 
-  expect table_with(each(case, case.mirrored()), each(Mode.all)) fails :not_typed("whole")
+  either = each(case, case.mirrored())
+  expect table_with(formulas(), each(Mode.all), cases: [either]) fails :not_typed("whole")
 }
 
 test "a case for two literals may give a literal" {
-  table = table_with(special("whole", "/", "whole", :gives("fraction")), each(Mode.all))
-  expect table.combine("whole", "/", "whole").text() == "fraction (whole, whole)"
+  case = special("whole", "/", "whole", :gives("fraction"))
+  table = table_with(formulas(), each(Mode.all), cases: [case])
+  expect answer(table, "whole", "/", "whole") == "fraction (whole, whole)"
 }
 
 test "a case with an empty side names no pair, so it may give a literal" {
   case = SpecialCase { operator: "*", left: [], right: ["int"], effect: :gives("whole") }
-  table = table_with(each(case, case.mirrored()), each(Mode.all))
+  table = table_with(formulas(), each(Mode.all), cases: [each(case, case.mirrored())])
   expect table.combine("int", "*", "int").kind == "int"
 }
 
 test "a misspelled operand isn't taken for a typed one" {
   case = special("hwole", "/", "whole", :gives("fraction"))
-  expect table_with(case, each(Mode.all)) fails :undeclared_kind("hwole")
+  expect table_with(formulas(), each(Mode.all), cases: [case]) fails :undeclared_kind("hwole")
 }

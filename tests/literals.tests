@@ -1,4 +1,5 @@
 import promotion { Literal, Mode, Rules, Table, exact, lossy }
+import ./helpers { table_with }
 import ./samples
 
 test "a literal takes the other operand's kind in one step, even one narrower than its default" {
@@ -49,16 +50,16 @@ test "a literal only adapts with a loss in lenient mode" {
   expect Table(rules, :strict).common(["float", "tenths"]) fails :no_common_kind
 }
 
-fn with_literal(literal: Literal) -> Table {
-  var rules = samples.numbers_and_literals()
-  rules.literals.push(literal)
-  Table(rules, :lenient)
-}
-
 test "a literal needs a name of its own, and a typed default" {
-  expect with_literal(Literal { name: "int", default_kind: "long" }) fails :duplicate_kind("int")
-  expect with_literal(Literal { name: "nil", default_kind: "void" }) fails :undeclared_kind("void")
-  expect with_literal(Literal { name: "zero", default_kind: "whole" }) fails :not_typed("whole")
+  rules = samples.numbers_and_literals()
+  twin = Literal { name: "int", default_kind: "long" }
+  expect table_with(rules, :lenient, literals: [twin]) fails :duplicate_kind("int")
+
+  nil = Literal { name: "nil", default_kind: "void" }
+  expect table_with(rules, :lenient, literals: [nil]) fails :undeclared_kind("void")
+
+  zero = Literal { name: "zero", default_kind: "whole" }
+  expect table_with(rules, :lenient, literals: [zero]) fails :not_typed("whole")
 }
 
 test "a typed kind can't widen to a literal" {

@@ -1,10 +1,7 @@
 // A lossy widening makes one kind narrower than another, even where it can't be taken.
 import promotion { Mode, Rules, Table, exact, lossy }
+import ./helpers { answer }
 import ./samples { machine, overload, special }
-
-fn answer(table: Table, left: Str, operator: Str, right: Str) -> Text {
-  table.combine(left, operator, right).text() catch refusal { "{refusal}" }
-}
 
 test "a sum, a column and a comparison that lose nothing have an answer in both modes" {
   special_cases = [special("i32", "<<", "u32", :compares("u8"))]

@@ -1,17 +1,8 @@
 // What has to hold for any overloads. These compare tables with each other, and not with the model.
-import promotion { Mode, Overload, Promotion, Refusal, Rules, Table }
+import promotion { Mode, Overload, Rules, Table }
 import random
 import ./drawn { keeping_rules, overloaded_rules }
-
-type Outcome = answer(Promotion) | refused(Refusal)
-
-fn outcome(table: Table, left: Str, operator: Str, right: Str) -> Outcome {
-  :answer(table.combine(left, operator, right) catch refusal { return :refused(refusal) })
-}
-
-fn outcomes(table: Table, operator: Str) -> List<Outcome> {
-  table.kinds.flat_map(left => table.kinds.map(right => outcome(table, left, operator, right)))
-}
+import ./helpers { outcomes }
 
 test "reordering or repeating overloads changes no answer or audit" (seed: u64, mode: Mode) {
   rules = each(overloaded_rules(seed), keeping_rules(seed))

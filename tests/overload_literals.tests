@@ -1,14 +1,7 @@
 // How literals are read when an operator has overloads.
-import promotion { Literal, Mode, Overload, Rules, Table, lossy }
+import promotion { Literal, Mode, Table, lossy }
+import ./helpers { answer, table_with }
 import ./samples { overload, sql }
-
-fn answer(table: Table, left: Str, operator: Str, right: Str) -> Text {
-  table.combine(left, operator, right).text()
-}
-
-fn table_with(overloads: [Overload], mode: Mode) -> Table {
-  Table(Rules { ..sql(), overloads }, mode)
-}
 
 test "a literal first counts as its neighbor's kind, if it can take that" {
   table = Table(sql(), each(Mode.all))
@@ -32,10 +25,11 @@ test "it last counts as itself" {
 test "the first reading that fits decides, even if it ties and a later one wouldn't" {
   mode = each(Mode.all)
   tied = [overload("i32", "*", "i32", "i32"), overload("f32", "*", "f32", "f32")]
-  expect table_with(tied, mode).combine("i16", "*", "whole") fails :ambiguous_overloads(tied)
+  uniform = table_with(sql(), mode, overloads: tied)
+  expect uniform.combine("i16", "*", "whole") fails :ambiguous_overloads(tied)
 
   crossed = [overload("i32", "*", "i64", "i64"), overload("i64", "*", "i32", "i64")]
-  table = table_with(crossed + [overload("i16", "*", "i16", "i16")], mode)
+  table = table_with(sql(), mode, overloads: crossed + [overload("i16", "*", "i16", "i16")])
   expect table.combine("whole", "*", "whole") fails :ambiguous_overloads(crossed)
 }
 
@@ -62,7 +56,8 @@ test "two literals become typed if a side or the result is another kind" {
   expect answer(table, "whole", "<", "whole") == "bool (whole -> i32, whole -> i32)"
 
   wide_side = each(overload("i64", "*", "i32", "i32"), overload("i32", "*", "i64", "i32"))
-  expect table_with([wide_side], mode).combine("whole", "*", "whole").kind == "i32"
+  wider = table_with(sql(), mode, overloads: [wide_side])
+  expect wider.combine("whole", "*", "whole").kind == "i32"
 }
 
 test "two literals become typed if the ordinary rule's answer is" {

@@ -1,15 +1,11 @@
-import promotion { Mode, Overload, Table }
+import promotion { Mode, Overload, RulesError, Table }
+import ./helpers { table_with }
 import ./samples { overload, special, sql }
-
-fn table_with(extra: Overload, mode: Mode) -> Table {
-  var rules = sql()
-  rules.overloads.push(extra)
-  Table(rules, mode)
-}
 
 test "an overload can only use what's declared" {
   mode = each(Mode.all)
-  expect table_with(overload("i32", "%", "i32", "i32"), mode) fails :undeclared_operator("%")
+  stray = overload("i32", "%", "i32", "i32")
+  expect table_with(sql(), mode, overloads: [stray]) fails :undeclared_operator("%")
 
   misspelled = each(
     overload("money", "*", "i32", "i32"),
@@ -17,7 +13,7 @@ test "an overload can only use what's declared" {
     overload("i32", "*", "i32", "money"),
   )
 
-  expect table_with(misspelled, mode) fails :undeclared_kind("money")
+  expect table_with(sql(), mode, overloads: [misspelled]) fails :undeclared_kind("money")
 }
 
 test "an overload can't take or give a literal" {
@@ -28,19 +24,25 @@ test "an overload can't take or give a literal" {
     overload("whole", "*", "whole", "whole"),
   )
 
-  expect table_with(untyped, each(Mode.all)) fails :not_typed("whole")
+  expect table_with(sql(), each(Mode.all), overloads: [untyped]) fails :not_typed("whole")
 }
 
 test "overloads with the same operator and sides have to agree" {
   mode = each(Mode.all)
-  rival = overload("date", "-", "date", "interval")
-  expect table_with(rival, mode) fails :conflicting_overloads("-", "date", "date")
+  span = overload("date", "-", "date", "interval")
+  expect table_with(sql(), mode, overloads: [span]) fails RulesError(error)
+    and error == :conflicting_overloads("-", "date", "date")
 
   days = overload("date", "+", "i32", "timestamp")
-  expect table_with(days, mode) fails :conflicting_overloads("+", "date", "i32")
-  expect table_with(Overload { ..days, operator: "-" }, mode) succeeds
-  expect table_with(Overload { ..days, left: "i32", right: "date" }, mode) succeeds
-  expect table_with(Overload { ..days, gives: "date" }, mode) succeeds
+  expect table_with(sql(), mode, overloads: [days]) fails :conflicting_overloads("+", "date", "i32")
+
+  agreeing = each(
+    Overload { ..days, operator: "-" },
+    Overload { ..days, left: "i32", right: "date" },
+    Overload { ..days, gives: "date" },
+  )
+
+  expect table_with(sql(), mode, overloads: [agreeing]) succeeds
 }
 
 test "a mistake in a special case is reported before one in an overload" {

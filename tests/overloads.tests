@@ -1,9 +1,6 @@
 import promotion { Mode, Rules, Signature, Table }
+import ./helpers { answer, outcomes, table_with }
 import ./samples { overload, special, sql }
-
-fn answer(table: Table, left: Str, operator: Str, right: Str) -> Text {
-  table.combine(left, operator, right).text() catch refusal { "{refusal}" }
-}
 
 test "the narrowest overload that fits wins, and the operands widen to its sides" {
   table = Table(sql(), each(Mode.all))
@@ -49,9 +46,8 @@ test "a tie lists the overloads that have no narrower one" {
 }
 
 test "overloads with one result still tie, and are listed in the order of their kinds" {
-  var rules = sql()
-  rules.overloads.extend([overload("i64", "*", "i32", "i64"), overload("i32", "*", "i64", "i64")])
-  table = Table(rules, each(Mode.all))
+  crossed = [overload("i64", "*", "i32", "i64"), overload("i32", "*", "i64", "i64")]
+  table = table_with(sql(), each(Mode.all), overloads: crossed)
   expect answer(table, "i32", "*", "i32")
     == "these overloads are equally narrow: i32 * i64, i64 * i32"
   expect answer(table, "i16", "*", "i64") == "i64 (i16 -> i32, i64)"
@@ -85,15 +81,8 @@ test "a case that compares widens by the ordinary rule, though its operator has 
 }
 
 test "a second copy of an overload changes no answer" {
-  var rules = sql()
-  rules.overloads.push(overload("date", "-", "date", "i32"))
   mode = each(Mode.all)
-  (once, twice) = (Table(sql(), mode), Table(rules, mode))
-  for operator in rules.operators {
-    for left in once.kinds {
-      for right in once.kinds {
-        expect answer(twice, left, operator, right) == answer(once, left, operator, right)
-      }
-    }
-  }
+  once = Table(sql(), mode)
+  twice = table_with(sql(), mode, overloads: [overload("date", "-", "date", "i32")])
+  for operator in once.operators() { expect outcomes(twice, operator) == outcomes(once, operator) }
 }

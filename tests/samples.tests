@@ -10,6 +10,7 @@ pub fn numbers() -> Rules {
       exact("int", "float"),
       lossy("long", "float"),
     ],
+    operators: ["+", "/", "<"],
   }
 }
 

@@ -1,13 +1,10 @@
 import promotion { Conversion, Effect, Mode, Promotion, Rules, Signature, SpecialCase, Table }
 import promotion { exact, lossy }
-import ./samples { special }
-
-fn table_with(special_cases: [SpecialCase], mode: Mode = :lenient) -> Table {
-  Table(Rules { ..samples.numbers(), operators: ["+", "/", "<"], special_cases }, mode)
-}
+import ./helpers { table_with }
+import ./samples { numbers, special }
 
 test "without a special case, an operator follows the ordinary rule" {
-  table = table_with([special("date", "+", "int", :gives("date"))])
+  table = table_with(numbers(), :lenient, cases: [special("date", "+", "int", :gives("date"))])
   expect table.operators() == ["+", "/", "<"]
   expect table.combine("byte", "+", "long") == table.common(["byte", "long"])
   expect table.combine("int", "plus", "int") fails :unknown_operator("plus")
@@ -15,7 +12,7 @@ test "without a special case, an operator follows the ordinary rule" {
 }
 
 test "a special case covers only its own operator, kinds and order" {
-  table = table_with([special("date", "+", "int", :gives("date"))])
+  table = table_with(numbers(), :lenient, cases: [special("date", "+", "int", :gives("date"))])
   expect table.combine("date", "+", "int") == Promotion {
     kind: "date",
     operands: [
@@ -32,7 +29,7 @@ test "a special case covers only its own operator, kinds and order" {
 test "a case can convert its operands, and be mirrored" {
   signature = Signature { left: "date", right: "int", gives: "date" }
   case = special("date", "+", "byte", :converts(signature))
-  table = table_with([case, case.mirrored()])
+  table = table_with(numbers(), :lenient, cases: [case, case.mirrored()])
   expect table.combine("date", "+", "byte").operands[1].steps == [exact("byte", "int")]
   expect table.combine("byte", "+", "date").operands[0].steps == [exact("byte", "int")]
 }
@@ -46,36 +43,35 @@ test "strict mode refuses a case's lossy conversion, and doesn't fall back on th
   floats = Signature { left: "float", right: "float", gives: "float" }
   whole: List<Text> = ["int", "long"]
   case = SpecialCase { operator: "/", left: whole, right: whole, effect: :converts(floats) }
-  lenient = table_with([case])
+  lenient = table_with(numbers(), :lenient, cases: [case])
   expect lenient.combine("int", "/", "long").operands[1].steps == [lossy("long", "float")]
 
-  strict = table_with([case], :strict)
+  strict = table_with(numbers(), :strict, cases: [case])
   expect strict.combine("int", "/", "int").kind == "float"
   expect strict.combine("int", "/", "long") fails :no_route("long", "float")
 }
 
 test "a comparison promotes its operands as usual, and has a result of its own" {
-  all = samples.numbers().kinds
-  table =
-    table_with([SpecialCase { operator: "<", left: all, right: all, effect: :compares("byte") }])
+  all = numbers().kinds
+  case = SpecialCase { operator: "<", left: all, right: all, effect: :compares("byte") }
+  table = table_with(numbers(), :lenient, cases: [case])
   answer = table.combine("int", "<", "long")
   expect answer.kind == "byte" and answer.operands == table.common(["int", "long"]).operands
   expect table.combine("int", "<", "date") fails :no_common_kind
 }
 
 test "a case can forbid a pair" {
-  table = table_with([special("date", "+", "date", :forbidden)])
+  table = table_with(numbers(), :lenient, cases: [special("date", "+", "date", :forbidden)])
   expect table.combine("date", "+", "date") fails :forbidden
 }
 
 test "cases may overlap only if they agree" {
   case = special("date", "+", "date", :gives("int"))
-  expect table_with([case, case.mirrored()]).combine("date", "+", "date").kind == "int"
-  expect table_with([case, special("date", "+", "date", :forbidden)]) fails :conflicting_cases(
-    "+",
-    "date",
-    "date",
-  )
+  table = table_with(numbers(), :lenient, cases: [case, case.mirrored()])
+  expect table.combine("date", "+", "date").kind == "int"
+
+  cases = [case, special("date", "+", "date", :forbidden)]
+  expect table_with(numbers(), :lenient, cases) fails :conflicting_cases("+", "date", "date")
 }
 
 test "giving agrees with converting to the same kinds, and the audit misses a forgotten mirror" {
@@ -93,21 +89,25 @@ test "giving agrees with converting to the same kinds, and the audit misses a fo
 }
 
 test "a case can only use what's declared" {
-  expect table_with([special("int", "%", "int", :forbidden)]) fails :undeclared_operator("%")
-  expect table_with([special("int", "+", "time", :forbidden)]) fails :undeclared_kind("time")
-  expect table_with([special("int", "<", "int", :compares("bool"))]) fails :undeclared_kind("bool")
+  stray = special("int", "%", "int", :forbidden)
+  expect table_with(numbers(), :lenient, cases: [stray]) fails :undeclared_operator("%")
+
+  time = special("int", "+", "time", :forbidden)
+  expect table_with(numbers(), :lenient, cases: [time]) fails :undeclared_kind("time")
+
+  less = special("int", "<", "int", :compares("bool"))
+  expect table_with(numbers(), :lenient, cases: [less]) fails :undeclared_kind("bool")
   expect Table(Rules { kinds: [], operators: ["+", "+"] }, :strict) fails :duplicate_operator("+")
 
   ints = Signature { left: "int", right: "int", gives: "int" }
-  expect table_with(
-    [special("int", "+", "long", :converts(ints))],
-    each(Mode.all),
-  ) fails :cannot_convert("long", "int")
+  cases = [special("int", "+", "long", :converts(ints))]
+  expect table_with(numbers(), each(Mode.all), cases) fails :cannot_convert("long", "int")
 }
 
 test "a case with an empty side covers nothing, but its names are still checked" {
   empty = SpecialCase { operator: "+", left: [], right: ["int"], effect: :forbidden }
-  expect table_with([empty]).results("+") == table_with([]).results("+")
+  expect table_with(numbers(), :lenient, cases: [empty]).results("+")
+    == Table(numbers(), :lenient).results("+")
 
   misspelled = each(
     SpecialCase { ..empty, right: ["time"] },
@@ -115,5 +115,5 @@ test "a case with an empty side covers nothing, but its names are still checked"
     SpecialCase { ..empty, effect: :gives("time") },
   )
 
-  expect table_with([misspelled]) fails :undeclared_kind("time")
+  expect table_with(numbers(), :lenient, cases: [misspelled]) fails :undeclared_kind("time")
 }
