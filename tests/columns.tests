@@ -2,7 +2,7 @@
 import promotion { Mode, Refusal, Table, exact }
 import random
 import ./drawn { pick, random_rules }
-import ./samples { machine, varchars }
+import ./samples { chain, machine }
 
 // The cells go round and round from `varchar5` to `varchar24`, but for the last.
 fn cells_ending_in(last: Str) -> List<Text> {
@@ -10,14 +10,15 @@ fn cells_ending_in(last: Str) -> List<Text> {
 }
 
 test "a column's answer has one route for each kind of cell" {
-  answer = Table(varchars(), :strict).column(cells_ending_in("varchar255"))
+  rules = chain("varchar", 255)
+  answer = Table(rules, :strict).column(cells_ending_in("varchar255"))
   expect answer.kind == "varchar255" and answer.conversions.size == 21
-  expect answer.conversions.get("varchar5")?.steps == varchars().widenings[4..]
+  expect answer.conversions.get("varchar5")?.steps == rules.widenings[4..]
   expect answer.conversions.get("varchar255")?.steps == []
 }
 
 test "a column with no answer says why" {
-  table = Table(varchars(), each(Mode.all))
+  table = Table(chain("varchar", 255), each(Mode.all))
   expect table.column(cells_ending_in("varchar0")) fails :unknown_kind("varchar0")
   expect table.column(["varchar5", "text", "blob", "text"]) fails :unknown_kind("text")
   expect table.column([]) fails :no_operands

@@ -25,34 +25,21 @@ fn spoiled_rules(seed: u64) -> Rules {
   rules
 }
 
-// Adds one or two overloads, each of which may or may not be a mistake.
-fn spoiled_overloads(seed: u64) -> Rules {
-  var rules = overloaded_rules(seed), rng = random.new(~seed)
+// Adds one or two overloads, each of which may or may not be a mistake. Now and then, one that
+// keeps names a result too.
+fn spoiled_overloads(seed: u64, keeps_left: Bool) -> Rules {
+  var rules = if keeps_left { keeping_rules(seed) } else { overloaded_rules(seed) }
+  var rng = random.new(~seed)
   names = Model { rules: copy rules, mode: :lenient }.names() + ["stray"] + rules.kinds.repeat(3)
   for _ in 0..=rng.below(2) {
     rules.overloads.push(Overload {
       operator: pick(["+", "+", "+", "<", "%"], edit rng),
       left: pick(names, edit rng),
       right: pick(names, edit rng),
-      gives: pick(names, edit rng),
+      gives: if not keeps_left or rng.below(8) == 0 { pick(names, edit rng) } else { "" },
+      keeps_left,
     })
   }
-
-  rng.shuffle(edit rules.overloads)
-  rules
-}
-
-// Adds an overload that keeps, and now and then names a result too.
-fn spoiled_keeping(seed: u64) -> Rules {
-  var rules = keeping_rules(seed), rng = random.new(~seed)
-  names = Model { rules: copy rules, mode: :lenient }.names() + ["stray"] + rules.kinds.repeat(3)
-  rules.overloads.push(Overload {
-    operator: pick(["+", "+", "+", "<", "%"], edit rng),
-    left: pick(names, edit rng),
-    right: pick(names, edit rng),
-    gives: if rng.below(8) == 0 { pick(names, edit rng) } else { "" },
-    keeps_left: true,
-  })
 
   rng.shuffle(edit rules.overloads)
   rules
@@ -219,13 +206,13 @@ fn check_refusal(rules: Rules) {
 
 test "rules are refused just if they have a mistake, and the error names one" (seed: u64) {
   check_refusal(spoiled_rules(seed))
-  check_refusal(spoiled_overloads(seed))
-  check_refusal(spoiled_keeping(seed))
+  check_refusal(spoiled_overloads(seed, keeps_left: false))
+  check_refusal(spoiled_overloads(seed, keeps_left: true))
 }
 
 test "no rules that are accepted turn a typed operand into a literal" (seed: u64, mode: Mode) {
   check_typed_results(spoiled_rules(seed), mode)
-  check_typed_results(spoiled_overloads(seed), mode)
+  check_typed_results(spoiled_overloads(seed, keeps_left: false), mode)
   check_typed_results(keeping_rules(seed), mode)
 }
 
@@ -244,7 +231,7 @@ fn check_typed_results(rules: Rules, mode: Mode) {
 test "the spoiled rules lead to every sort of error, and to none" {
   var seen = Set<Text>()
   all = List.filled_by(500, seed => spoiled_rules(u64(seed)))
-  for rules in all + List.filled_by(100, seed => spoiled_overloads(u64(seed))) {
+  for rules in all + List.filled_by(100, seed => spoiled_overloads(u64(seed), keeps_left: false)) {
     check_refusal(rules)
     seen.add(match error_of(rules, :strict) {
       none => "accepted"

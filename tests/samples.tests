@@ -120,10 +120,10 @@ pub fn machine(overloads: [Overload]) -> Rules {
   rules
 }
 
-// `varchar1` to `varchar255`, each of which widens to the next.
-pub fn varchars() -> Rules {
-  kinds = List.filled_by(255, n => "varchar{n + 1}")
-  Rules { kinds, widenings: List.filled_by(254, n => exact(kinds[n], kinds[n + 1])) }
+// The kinds `{prefix}1` to `{prefix}{count}`, each of which widens to the next.
+pub fn chain(prefix: Str, count: Size) -> Rules {
+  kinds = List.filled_by(count, n => "{prefix}{n + 1}")
+  Rules { kinds, widenings: List.filled_by(count - 1, n => exact(kinds[n], kinds[n + 1])) }
 }
 
 pub fn keeping(left: Str, operator: Str, right: Str) -> Overload {

@@ -1,11 +1,10 @@
 import promotion { Literal, Rules, Table, exact }
-import ./samples { formulas, overload }
+import ./samples { chain, formulas, overload }
 
 test "a route through hundreds of kinds is whole" {
-  kinds = List.filled_by(200, n => "k{n}")
-  widenings = List.filled_by(199, n => exact(kinds[n], kinds[n + 1]))
-  table = Table(Rules { kinds: kinds.reversed(), widenings }, :strict)
-  expect table.common(["k0", "k199"]).operands[0].steps == widenings
+  rules = chain("k", 200)
+  table = Table(Rules { ..rules, kinds: rules.kinds.reversed() }, :strict)
+  expect table.common(["k1", "k200"]).operands[0].steps == rules.widenings
 }
 
 // The drawn rules have too few kinds to fill one word of a set of bits, and these fill three.
@@ -54,13 +53,12 @@ test "an audit isn't cut short when it finds thousands of triples" {
   expect audit.regroupings.size == 60 * 59 * 2 * 2
 }
 
-// The kinds form a chain, and the further up it the left side is, the further down the right is.
+// The further up the chain the left side is, the further down the right is.
 test "a tie can have hundreds of overloads" {
-  kinds = List.filled_by(200, n => "k{n}")
-  widenings = List.filled_by(199, n => exact(kinds[n], kinds[n + 1]))
-  tied = List.filled_by(200, n => overload(kinds[n], "+", kinds[199 - n], "k0"))
-  table = Table(Rules { kinds, widenings, operators: ["+"], overloads: tied.reversed() }, :strict)
-  expect table.combine("k0", "+", "k0") fails :ambiguous_overloads(found) and found == tied
+  rules = chain("k", 200)
+  tied = List.filled_by(200, n => overload(rules.kinds[n], "+", rules.kinds[199 - n], "k1"))
+  table = Table(Rules { ..rules, operators: ["+"], overloads: tied.reversed() }, :strict)
+  expect table.combine("k1", "+", "k1") fails :ambiguous_overloads(found) and found == tied
 }
 
 test "a column can have many cells" {
