@@ -1,5 +1,5 @@
 // Overloads that keep their left operand's kind.
-import promotion { Literal, Mode, Overload, Rules, RulesError, Table, lossy }
+import promotion { Literal, Mode, Overload, RulesError, Table, lossy }
 import ./helpers { answer, outcomes, table_with }
 import ./samples { keeping, machine, overload, shifts, special }
 
@@ -37,43 +37,22 @@ test "the second of two literals goes to its side, even if both sides are its de
   expect answer(table, "whole", "<<", "whole") == "whole (whole, whole -> i32)"
 }
 
-test "a literal on the left has one kind, whether or not it can take the right operand's" {
+test "a literal on the left of a typed operand becomes its default, whatever that operand is" {
   table = Table(shifts(), each(Mode.all))
-  expect answer(table, "whole", "<<", "u8") == "i32 (whole -> i32, u8 -> i16 -> i32)"
+  expect answer(table, "whole", each("<<", "round"), "u8") == "i32 (whole -> i32, u8 -> i16 -> i32)"
   expect answer(table, "whole", "<<", "i32") == "i32 (whole -> i32, i32)"
   expect answer(table, "whole", "<<", "i16") == "i32 (whole -> i32, i16 -> i32)"
   expect answer(table, "fraction", "round", "i32") == "f64 (fraction -> f64, i32)"
 }
 
-test "if it counted as itself, it becomes its side, even beside another literal" {
-  table = Table(Rules { ..shifts(), overloads: [keeping("i16", "<<", "i32")] }, each(Mode.all))
+test "a literal whose default doesn't fit becomes the left side, even beside another literal" {
+  overloads = [keeping("i16", "<<", "i32"), keeping("f32", "round", "i32")]
+  table = Table(machine(overloads), each(Mode.all))
+  expect answer(table, "whole", "<<", "u8") == "i16 (whole -> u8 -> i16, u8 -> i16 -> i32)"
   expect answer(table, "whole", "<<", "i32") == "i16 (whole -> u8 -> i16, i32)"
   expect answer(table, "whole", "<<", "whole") == "i16 (whole -> u8 -> i16, whole -> i32)"
-}
-
-test "a literal on the left of a typed operand becomes its default, if that fits" {
-  table = Table(machine(shifts().overloads), each(Mode.all))
-  expect answer(table, "whole", each("<<", "round"), "u8") == "i32 (whole -> i32, u8 -> i16 -> i32)"
-  expect answer(table, "u8", "<<", "whole") == "u8 (u8, whole -> i32)"
-  expect answer(table, "whole", "<<", "whole") == "whole (whole, whole -> i32)"
-  expect answer(table, "fraction", "round", "whole") == "fraction (fraction, whole -> i32)"
-}
-
-// Neither literal's default widens to the left side of its operator.
-fn narrow_sides() -> Rules {
-  machine([keeping("i16", "<<", "i32"), keeping("f32", "round", "i32")])
-}
-
-test "if its default doesn't fit, it becomes the left side" {
-  table = Table(narrow_sides(), each(Mode.all))
-  expect answer(table, "whole", "<<", "u8") == "i16 (whole -> u8 -> i16, u8 -> i16 -> i32)"
   expect answer(table, "fraction", "round", "i32") == "f32 (fraction -> f32, i32)"
-}
-
-test "the first of two literals becomes the left side too, if its default doesn't fit" {
-  table = Table(narrow_sides(), each(Mode.all))
   expect answer(table, "fraction", "round", "whole") == "f32 (fraction -> f32, whole -> i32)"
-  expect answer(table, "whole", "<<", "whole") == "i16 (whole -> u8 -> i16, whole -> i32)"
 }
 
 test "a default that only fits with a loss is kept in lenient mode alone" {
@@ -125,8 +104,7 @@ test "it ties by its sides, and the tie says which overloads keep" {
 }
 
 test "special cases come first, and the audit follows the kinds that are kept" {
-  special_cases = [special("u8", "<<", "u8", :forbidden)]
-  table = Table(Rules { ..shifts(), special_cases }, each(Mode.all))
+  table = table_with(shifts(), each(Mode.all), cases: [special("u8", "<<", "u8", :forbidden)])
   expect table.combine("u8", "<<", each("u8", "whole")) fails :forbidden
   expect answer(table, "u8", "<<", "i16") == "u8 (u8, i16 -> i32)"
 
@@ -137,8 +115,7 @@ test "special cases come first, and the audit follows the kinds that are kept" {
 test "one that keeps disagrees with one that names any result" {
   rival = overload("i64", "<<", "i32", each("i64", "i32", "u8"))
   overloads = each(shifts().overloads + [rival], [rival] + shifts().overloads)
-  rules = Rules { ..shifts(), overloads }
-  expect Table(rules, each(Mode.all)) fails RulesError(error)
+  expect Table(machine(overloads), each(Mode.all)) fails RulesError(error)
     and error == :conflicting_overloads("<<", "i64", "i32")
     and "{error}" == "two overloads disagree about i64 << i32"
 }

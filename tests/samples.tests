@@ -90,10 +90,10 @@ pub fn sql() -> Rules {
   }
 }
 
-// A shift and a rounding, each with one overload that keeps its left operand's kind.
-pub fn shifts() -> Rules {
+// A processor's numbers, with these overloads. `i32` and `u32` each fit in both `i64` and `f64`.
+pub fn machine(overloads: [Overload]) -> Rules {
   Rules {
-    kinds: ["u8", "i16", "i32", "i64", "f32", "f64"],
+    kinds: ["u8", "i16", "i32", "i64", "f32", "f64", "u32"],
     widenings: [
       exact("u8", "i16"),
       exact("i16", "i32"),
@@ -102,22 +102,21 @@ pub fn shifts() -> Rules {
       exact("i32", "f64"),
       exact("f32", "f64"),
       lossy("i64", "f64"),
+      exact("u32", "i64"),
+      exact("u32", "f64"),
     ],
     literals: [
       Literal { name: "whole", default_kind: "i32", adapts_to: ["fraction", "u8"] },
       Literal { name: "fraction", default_kind: "f64", adapts_to: ["f32"] },
     ],
     operators: ["+", "<<", "round"],
-    overloads: [keeping("i64", "<<", "i32"), keeping("f64", "round", "i32")],
+    overloads,
   }
 }
 
-// The same kinds and a `u32`, which fits in both `i64` and `f64`, with these overloads instead.
-pub fn machine(overloads: [Overload]) -> Rules {
-  var rules = Rules { ..shifts(), overloads }
-  rules.kinds.push("u32")
-  rules.widenings.extend([exact("u32", "i64"), exact("u32", "f64")])
-  rules
+// The same, with a shift and a rounding that each keep their left operand's kind.
+pub fn shifts() -> Rules {
+  machine([keeping("i64", "<<", "i32"), keeping("f64", "round", "i32")])
 }
 
 // The kinds `{prefix}1` to `{prefix}{count}`, each of which widens to the next.
