@@ -39,7 +39,9 @@ fn main() {
   print_formula(strict, "int", "+", "float")
 
   Console.print("\nA column with three kinds of cell")
-  Console.print("  {strict.common(["int", "whole", "decimal"])}")
+  column = strict.column(["int", "whole", "decimal"])
+  conversions = column.conversions.values().map(conversion => conversion.text())
+  Console.print("  {column.kind} ({conversions.join(", ")})")
 
   Console.print("\nAudit\n  {table.audit()}")
 
