@@ -431,16 +431,9 @@ fn Table.convert(self, from: Size, to: Size) -> Conversion fails Refusal {
   prove every step in route { @order.allows_loss or not step.is_lossy }
   prove every step in route { @steps.has(@widening_of(step)) }
   steps = route.map(step => @widening_of(step))
-  conversion = Conversion { from: @kind_at(from), to: @kind_at(to), steps }
+  conversion = Conversion { from: @kinds[from], to: @kinds[to], steps }
   proof a_best_route_is_cheapest(self, conversion, from, to)
   conversion
-}
-
-// Indexing in `convert` itself makes `stet prove` stop with an internal error about its cache.
-fn Table.kind_at(self, number: Size) -> Text {
-  proved require number < @kinds.size
-
-  @kinds[number]
 }
 
 fn Table.widening_of(self, step: Step) -> Widening {
