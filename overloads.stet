@@ -152,23 +152,6 @@ fn Table.overloaded_plan(self, overloads: Overloads, left: Size, right: Size) ->
   }
 }
 
-// The kinds that the operands count as: the first reading that any overload fits, or else the last.
-fn Table.first_reading(self, plans: [OverloadPlan], left: Size, right: Size) -> (Size, Size) {
-  proved require left < @kinds.size and right < @kinds.size and are_below(plans, @kinds.size)
-  claim result == @numbered_reading(plans, left, right)
-
-  proof default_by_name(self, left)
-  proof default_by_name(self, right)
-  if @can_take(left, right) and @any_takes(plans, right, right) { return (right, right) }
-  if @can_take(right, left) and @any_takes(plans, left, left) { return (left, left) }
-  defaults = (@default_of(left), @default_of(right))
-  if @any_takes(plans, defaults.0, defaults.1) { defaults } else { (left, right) }
-}
-
-fn Table.can_take(self, operand: Size, other: Size) -> Bool {
-  @adaptations.get(operand) is some(literal) and literal.can_take.has(other)
-}
-
 fn Table.winning_plan(self, winner: OverloadPlan, left: Size, right: Size) -> Plan {
   proved require left < @kinds.size and right < @kinds.size and winner.is_below(@kinds.size)
 
@@ -185,15 +168,15 @@ fn Table.winning_plan(self, winner: OverloadPlan, left: Size, right: Size) -> Pl
 fn Table.kept_kind(self, winner: OverloadPlan, left: Size, right: Size) -> Size {
   proved require left < @kinds.size and winner.is_below(@kinds.size)
 
-  if not @adaptations.has(left) { return left }
-  typed = @default_of(left)
+  if not @adaptations.is_literal(left) { return left }
+  typed = @adaptations.default_of(left)
 
   // The literal would otherwise settle to a kind that the overload doesn't take.
   if not @order.widens(typed, winner.left) { return winner.left }
 
   // A value that's worked out from a typed one has to be typed, or it could narrow with no loss
   // reported.
-  if @adaptations.has(right) { left } else { typed }
+  if @adaptations.is_literal(right) { left } else { typed }
 }
 
 // Keeps the ordinary rule's answer if that's a literal and the overload is all in its default, so
@@ -202,7 +185,8 @@ fn Table.literal_plan(self, winner: Plan, left: Size, right: Size) -> Plan? {
   proved require left < @kinds.size and right < @kinds.size
 
   [kind] = @ordinary[left][right] else return none
-  typed = (try @adaptations.get(kind)).choices[0]
+  if not @adaptations.is_literal(kind) { return none }
+  typed = @adaptations.default_of(kind)
   if winner != Plan { left: typed, right: typed, gives: typed } { return none }
   Plan { left: kind, right: kind, gives: kind }
 }

@@ -9,7 +9,7 @@ pub module
 must only panic explicitly
 must terminate
 
-part rules, special_cases, overloads, audit, reports, terms
+part rules, literals, special_cases, overloads, audit, reports, terms
 part proofs/table, proofs/cases, proofs/chains, proofs/typed, proofs/audit
 part proofs/overloads, proofs/overload_order, proofs/keeping, proofs/modes
 
@@ -355,7 +355,7 @@ pub fn Table.settle(self, kind: Str) -> Conversion fails Refusal {
 
   number = @number_of(kind)
   proof a_literal_reaches_its_choices(self, number)
-  @convert(number, @default_of(number))
+  @convert(number, @adaptations.default_of(number))
 }
 
 // Reads one cell of an operator's table.
@@ -400,10 +400,6 @@ fn Table.check_route(self, from: Size, to: Size) fails Refusal {
   proved require from < @kinds.size and to < @kinds.size
 
   if not @order.widens(from, to) { fail :no_route(@kinds[from], @kinds[to]) }
-}
-
-fn Table.default_of(self, kind: Size) -> Size {
-  if @adaptations.get(kind) is some(literal) { literal.choices[0] } else { kind }
 }
 
 fn Table.number_of(self, kind: Str) -> Size fails Refusal {
@@ -469,35 +465,4 @@ fn exits_of(widenings: [Widening], kinds: [Text], numbers: Map<Text, Size>) -> L
   }
 
   exits
-}
-
-fn Rules.adaptations(self, mode: Mode, kinds: [Text], numbers: Map<Text, Size>) -> Adaptations
-    fails RulesError {
-  proved require is_numbering(kinds, numbers) and @literals.all_distinct(literal => literal.name)
-  proved require every name in kinds { @has_kind(name) }
-  proved require every kind in @kinds { not @is_literal(kind) }
-  proved require every step: Widening {
-    if @declares(step) { goes_up(step, kinds) }
-  }
-
-  claim if succeeds { are_adaptations(@literals, result, self, mode, kinds) }
-
-  // No step leaves a typed kind in this order, so none of its routes passes through one.
-  links = @steps_from_literals(mode)
-  chains = Order(exits_of(links, kinds, numbers))
-  typed = @kinds.map(kind => declared_number(numbers, kind))
-  prove every kind in 0..kinds.size { typed.has(kind) == not @is_literal(kinds[kind]) }
-
-  var adaptations = Adaptations()
-  for at, literal in @literals {
-    invariant are_adaptations(@literals[..at], adaptations, self, mode, kinds)
-
-    number = declared_number(numbers, literal.name)
-    choices = @typed_targets(literal, mode).map(kind => declared_number(numbers, kind))
-    can_take = chains.targets_among(typed, number)
-    proof taken_by_name(chains, links, self, mode, kinds, numbers, number, can_take)
-    adaptations[number] = Adaptation { choices, can_take }
-  }
-
-  adaptations
 }

@@ -22,19 +22,6 @@ pub fn exact(from: Str, to: Str) -> Widening { Widening { from, to, is_lossy: fa
 // A widening that may lose information, as from a 64-bit integer to a float.
 pub fn lossy(from: Str, to: Str) -> Widening { Widening { from, to, is_lossy: true } }
 
-// A sort of untyped literal, such as a whole number in a formula. Its name can be used wherever a
-// kind's can. It becomes its default, or any kind that it adapts to, in one exact step. If it only
-// roughly fits a kind, declare a lossy widening from it.
-pub data Literal {
-  name: Text,
-
-  // The typed kind that it has when nothing else decides.
-  default_kind: Text,
-
-  // Its other kinds. One of them may be another literal, so that `1 + 0.5` stays adaptable.
-  adapts_to: List<Text> = [],
-}
-
 pub type RulesError =
   | duplicate_kind(Text)
   | undeclared_kind(Text)
@@ -77,33 +64,6 @@ fn Rules.steps(self) -> List<Widening> {
   adaptations = @literals.flat_map(literal => literal.steps())
   adaptations + @widenings
 }
-
-fn Literal.steps(self) -> List<Widening> {
-  claim every step: Widening { result.has(step) == @declares(step) }
-
-  [exact(@name, @default_kind)] + @adapts_to.map(kind => exact(@name, kind))
-}
-
-fn Rules.steps_from_literals(self, mode: Mode) -> List<Widening> {
-  claim every step: Widening { result.has(step) == @is_link(step, mode) }
-
-  literals = Set.of(@literal_names())
-  @steps().filter(step => literals.has(step.from) and (mode == :lenient or not step.is_lossy))
-}
-
-// The typed kinds that a literal can become in one step, with its default first.
-fn Rules.typed_targets(self, literal: Literal, mode: Mode) -> List<Text> {
-  claim result == @choices(literal, mode)
-
-  literals = @literal_names()
-  prove every kind: Text { literals.has(kind) == @is_literal(kind) }
-  steps =
-    @widenings.filter(step => step.from == literal.name and (mode == :lenient or not step.is_lossy))
-  others = literal.adapts_to + steps.map(step => step.to)
-  [literal.default_kind] + others.filter(kind => not literals.has(kind))
-}
-
-fn Rules.literal_names(self) -> List<Text> { @literals.map(literal => literal.name) }
 
 // Checks the kinds, literals and widenings, and puts each kind after all that widen to it.
 fn Rules.kinds_narrow_first(self) -> List<Text> fails RulesError {
@@ -160,25 +120,8 @@ fn Rules.kinds_narrow_first(self) -> List<Text> fails RulesError {
 
 fn too_many_rules() -> never { panic("a table can't have over 2^30 kinds or steps") }
 
-// A typed value that became a literal could then adapt to a narrower kind, with no loss reported.
-fn Rules.check_literals(self) fails RulesError {
-  claim if succeeds {
-    every step in @widenings { not (@is_literal(step.to) and @kinds.has(step.from)) }
-  }
-
-  claim if succeeds { @has_typed_defaults() }
-
-  literals = Set.of(@literal_names())
-  for literal in @literals {
-    if literals.has(literal.default_kind) { fail :not_typed(literal.default_kind) }
-  }
-
-  for widening in @widenings {
-    if literals.has(widening.to) and @kinds.has(widening.from) { fail :not_typed(widening.to) }
-  }
-}
-
-// The same goes for a result that's worked out from a typed value.
+// A result that's worked out from a typed value has to be typed, or it could adapt to a narrower
+// kind with no loss reported.
 fn Rules.check_results(self) fails RulesError {
   claim succeeds == every case in @special_cases { @keeps_typed(case) }
 

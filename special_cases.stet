@@ -48,18 +48,6 @@ type Exception = planned(Plan) | compares(Size) | forbidden
 // One operator's exceptions, by the kinds of the left and right operands.
 type Exceptions = Map<(Size, Size), Exception>
 
-// The typed kinds that one literal may count as.
-data Adaptation {
-  // Those that it becomes in one step, with its default first.
-  choices: List<Size>,
-
-  // Those that it becomes in one step, or through any number of other literals.
-  can_take: Set<Size>,
-} where choices.size > 0
-
-// Each literal has an entry, and no typed kind does.
-type Adaptations = Map<Size, Adaptation>
-
 // Checks the operators and special cases, and works out each operator's exceptions. A conversion is
 // judged by all the declared steps, so that the same rules are valid in both modes.
 fn Rules.operations(
@@ -217,25 +205,11 @@ fn first_fit(
     }
 
   if exceptions.get((left, right)) is some(named) { return named }
-  for left_reading in readings(adaptations, left, right) {
-    for right_reading in readings(adaptations, right, left) {
+  for left_reading in adaptations.readings(left, right) {
+    for right_reading in adaptations.readings(right, left) {
       if exceptions.get((left_reading, right_reading)) is some(fitted) { return fitted }
     }
   }
 
   none
-}
-
-// The typed kinds that an operand may stand for beside another, in order of preference.
-fn readings(adaptations: Adaptations, operand: Size, other: Size) -> List<Size> {
-  claim result == numbered_readings(adaptations, operand, other)
-
-  literal = adaptations.get(operand) else return [operand]
-  if adaptations.has(other) { return [literal.choices[0]] }
-
-  // Trying the rest too would let a case for `int % float` capture `int % 2`.
-  if literal.can_take.has(other) { return [other] }
-
-  // Trying all that it can take would let a ban on `byte % float` refuse `byte % 700`.
-  literal.choices
 }

@@ -148,25 +148,31 @@ spec fn Table.numbered_reading(
 ) -> (Size, Size) {
   opaque
 
-  if @can_take(left, right) and @any_plan_fits(plans, right, right) { return (right, right) }
-  if @can_take(right, left) and @any_plan_fits(plans, left, left) { return (left, left) }
-  defaults = (@default_of(left), @default_of(right))
+  if @adaptations.can_take(left, right) and @any_plan_fits(plans, right, right) {
+    return (right, right)
+  }
+
+  if @adaptations.can_take(right, left) and @any_plan_fits(plans, left, left) {
+    return (left, left)
+  }
+
+  defaults = (@adaptations.default_of(left), @adaptations.default_of(right))
   if @any_plan_fits(plans, defaults.0, defaults.1) { defaults } else { (left, right) }
 }
 
 spec fn Table.numbered_literal(self, winner: Plan, left: Size, right: Size) -> Plan? {
   [kind] = try (try @ordinary.get(left)).get(right) else return none
-  typed = (try @adaptations.get(kind)).choices[0]
+  typed = (try @adaptations.by_literal.get(kind)).choices[0]
   if winner != Plan { left: typed, right: typed, gives: typed } { return none }
   Plan { left: kind, right: kind, gives: kind }
 }
 
 // `kept_left`, in numbers.
 spec fn Table.numbered_left(self, winner: OverloadPlan, left: Size, right: Size) -> Size {
-  if not @adaptations.has(left) { return left }
-  typed = @default_of(left)
+  if not @adaptations.by_literal.has(left) { return left }
+  typed = @adaptations.default_of(left)
   if not @order.reaches(typed, winner.left) { return winner.left }
-  if @adaptations.has(right) { left } else { typed }
+  if @adaptations.by_literal.has(right) { left } else { typed }
 }
 
 spec fn Table.numbered_plan(self, winner: OverloadPlan, left: Size, right: Size) -> Plan {
@@ -211,14 +217,18 @@ proof fn an_operand_reaches_its_reading(
 
 proof fn can_take_by_name(table: Table, operand: Size, other: Size) {
   require operand < table.kinds.size, other < table.kinds.size
-  claim table.can_take(operand, other)
+  claim table.adaptations.can_take(operand, other)
     == table.rules.can_take(table.kinds[operand], table.kinds[other], table.mode)
 }
 
 proof fn default_by_name(table: Table, kind: Size) {
   require kind < table.kinds.size
-  claim is_number_of(table.default_of(kind), table.rules.default_of(table.kinds[kind]), table.kinds)
-  claim table.adaptations.has(kind) == table.rules.is_literal(table.kinds[kind])
+  claim is_number_of(
+    table.adaptations.default_of(kind),
+    table.rules.default_of(table.kinds[kind]),
+    table.kinds,
+  )
+  claim table.adaptations.is_literal(kind) == table.rules.is_literal(table.kinds[kind])
 }
 
 proof fn an_overload_is_reached(table: Table, plans: [OverloadPlan], left: Size, right: Size) {
@@ -312,7 +322,13 @@ proof fn a_reading_by_name(
   a_fit_by_name(table, operator, plans, right, right)  // The first reading's other side.
 
   // The second reading.
-  a_fit_by_name(table, operator, plans, table.default_of(left), table.default_of(right))
+  a_fit_by_name(
+    table,
+    operator,
+    plans,
+    table.adaptations.default_of(left),
+    table.adaptations.default_of(right),
+  )
 }
 
 proof fn winning_by_name(
