@@ -194,7 +194,7 @@ The audit compares only kinds, under one operator at a time. So even if it's cle
 
 ### Where it can still panic
 `stet add` counts 3 calls of `panic`. All are in `Table(rules, mode)`, as it sorts the kinds, and none is proved to be unreachable:
-- `too_many_rules`, in rules.stet, for more than 2^30 kinds or steps.
+- `too_many_rules`, in building.stet, for more than 2^30 kinds or steps.
 - One in `kinds_narrow_first`, in the same file, in case Stet's graph library reports a cycle through a node that doesn't exist.
 - One inside that library. Its docs warn of a panic on an edge to a missing node, and the graph is built by a call that refuses such an edge.
 

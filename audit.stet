@@ -109,11 +109,6 @@ pub fn Table.audit_of(self, operator: Str?) -> Audit fails Refusal {
   @findings(operator, @operation_of(operator))
 }
 
-fn Table.operation_of(self, operator: Str?) -> Operation fails Refusal {
-  name = operator else return Operation {}
-  @operations.get(name) else fail :unknown_operator(name)
-}
-
 fn Table.findings(self, operator: Str?, operation: Operation) -> Audit {
   proved require @is_operation_of(operator, operation)
 
@@ -274,10 +269,4 @@ fn Table.result_of(self, operation: Operation, left: Size, right: Size) -> Size?
 
   plan = @plan(operation, left, right) catch _ { return none }
   plan.gives
-}
-
-fn Table.name_of(self, kind: Size?) -> Text? {
-  proved require if kind is some(number) { number < @kinds.size }
-
-  @kinds[try kind]
 }

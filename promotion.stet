@@ -9,7 +9,7 @@ pub module
 must only panic explicitly
 must terminate
 
-part rules, literals, special_cases, overloads, audit, reports, terms
+part rules, building, plans, literals, special_cases, overloads, audit, reports, terms
 part proofs/table, proofs/cases, proofs/chains, proofs/typed, proofs/audit
 part proofs/overloads, proofs/overload_order, proofs/keeping, proofs/modes
 
@@ -70,9 +70,6 @@ Refusal is Shown {
     }
   }
 }
-
-// How one operator departs from the ordinary rule. It's empty if it always follows that.
-data Operation { exceptions: Exceptions = Exceptions(), overloads: Overloads? = none }
 
 pub type Table {
   pub readonly mode: Mode,
@@ -356,113 +353,4 @@ pub fn Table.settle(self, kind: Str) -> Conversion fails Refusal {
   number = @number_of(kind)
   proof a_literal_reaches_its_choices(self, number)
   @convert(number, @adaptations.default_of(number))
-}
-
-// Reads one cell of an operator's table.
-fn Table.plan(self, operation: Operation, left: Size, right: Size) -> Plan fails Refusal {
-  proved require left < @kinds.size and right < @kinds.size
-  proved require operation.uses_kinds_below(@kinds.size)
-
-  exception = @exception_for(operation.exceptions, left, right) else {
-    overloads = operation.overloads else return @ordinary_plan(left, right)
-    return @overloaded_plan(overloads, left, right)
-  }
-
-  match exception {
-    :planned(plan) => {
-      @check_route(left, plan.left)
-      @check_route(right, plan.right)
-      plan
-    }
-    :compares(kind) => Plan { ..@ordinary_plan(left, right), gives: kind }
-    :forbidden => fail :forbidden
-  }
-}
-
-fn Table.ordinary_plan(self, left: Size, right: Size) -> Plan fails Refusal {
-  proved require left < @kinds.size and right < @kinds.size
-
-  kind = @only(@ordinary[left][right])
-  Plan { left: kind, right: kind, gives: kind }
-}
-
-fn Table.only(self, narrowest: [Size]) -> Size fails Refusal {
-  proved require every kind in narrowest { kind < @kinds.size }
-
-  match narrowest {
-    [] => fail :no_common_kind
-    [kind] => kind
-    tied => fail :ambiguous(@names_of(tied))
-  }
-}
-
-fn Table.check_route(self, from: Size, to: Size) fails Refusal {
-  proved require from < @kinds.size and to < @kinds.size
-
-  if not @order.widens(from, to) { fail :no_route(@kinds[from], @kinds[to]) }
-}
-
-fn Table.number_of(self, kind: Str) -> Size fails Refusal {
-  @numbers.get(kind) else fail :unknown_kind(kind)
-}
-
-fn Table.names_of(self, kinds: [Size]) -> List<Text> {
-  proved require every kind in kinds { kind < @kinds.size }
-
-  kinds.map(kind => @kinds[kind])
-}
-
-fn Table.convert(self, from: Size, to: Size) -> Conversion fails Refusal {
-  proved require from < @kinds.size and to < @kinds.size
-  claim succeeds == @order.reaches(from, to)
-  claim if succeeds { @is_cheapest(result) }
-
-  claim if succeeds {
-    result.from == @kinds[from] and result.to == @kinds[to] and @allows(result)
-  }
-
-  @check_route(from, to)
-  route = @order.route(from, to)
-  prove every step in route { @all_steps.has(@widening_of(step)) }
-  prove every step in route { @order.allows_loss or not step.is_lossy }
-  prove every step in route { @steps.has(@widening_of(step)) }
-  steps = route.map(step => @widening_of(step))
-  conversion = Conversion { from: @kinds[from], to: @kinds[to], steps }
-  proof a_best_route_is_cheapest(self, conversion, from, to)
-  conversion
-}
-
-fn Table.widening_of(self, step: Step) -> Widening {
-  proved require step.to < @kinds.size
-
-  Widening { from: @kinds[step.from], to: @kinds[step.to], is_lossy: step.is_lossy }
-}
-
-fn narrowest_of_each_pair(order: Order) -> List<List<List<Size>>> {
-  claim are_pairs_of(order, result)
-
-  List.filled_by(order.size, left => {
-    List.filled_by(order.size, right => order.narrowest([left, right]))
-  })
-}
-
-// Lists the steps out of each kind, in the order that they were declared.
-fn exits_of(widenings: [Widening], kinds: [Text], numbers: Map<Text, Size>) -> List<List<Step>>
-    fails RulesError {
-  proved require every widening in widenings { goes_up(widening, kinds) }
-  proved require is_numbering(kinds, numbers)
-  claim if succeeds {
-    are_exits(result) and are_numbered(widenings, result, kinds, numbers)
-  }
-
-  var exits = List.filled(kinds.size, List<Step>())
-  for at, widening in widenings {
-    invariant are_exits(exits) and are_numbered(widenings[..at], exits, kinds, numbers)
-
-    from = declared_number(numbers, widening.from)
-    to = declared_number(numbers, widening.to)
-    exits[from].push(Step { from, to, is_lossy: widening.is_lossy })
-  }
-
-  exits
 }

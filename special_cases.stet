@@ -39,9 +39,6 @@ pub fn SpecialCase.mirrored(self) -> SpecialCase {
   SpecialCase { operator: @operator, left: @right, right: @left, effect }
 }
 
-// A Signature, with numbers for its kinds.
-data Plan { left: Size, right: Size, gives: Size }
-
 // What an Effect means for one pair of operands.
 type Exception = planned(Plan) | compares(Size) | forbidden
 
@@ -95,6 +92,19 @@ fn Rules.operations(
 // A case with an empty side covers no pair, so looking up its pairs wouldn't find a misspelling.
 fn SpecialCase.check_names(self, numbers: Map<Text, Size>) fails RulesError {
   for kind in @left + @right + @effect.kinds() { _ = declared_number(numbers, kind) }
+}
+
+// A result that's worked out from a typed value has to be typed, or it could adapt to a narrower
+// kind with no loss reported.
+fn Rules.check_results(self) fails RulesError {
+  claim succeeds == every case in @special_cases { @keeps_typed(case) }
+
+  literals = Set.of(@literal_names())
+  for case in @special_cases {
+    kind = case.effect.result_kind() else continue
+    if not literals.has(kind) or case.left.is_empty() or case.right.is_empty() { continue }
+    if (case.left + case.right).any(operand => not literals.has(operand)) { fail :not_typed(kind) }
+  }
 }
 
 fn Effect.kinds(self) -> List<Text> {

@@ -29,6 +29,13 @@ spec fn is_named(step: Step, widening: Widening, kinds: [Text]) -> Bool {
     and step.is_lossy == widening.is_lossy
 }
 
+// The map takes each name to its position, and has nothing else.
+spec fn is_numbering(names: [Text], numbers: Map<Text, Size>) -> Bool {
+  numbers.size == names.size
+    and (every number in 0..names.size { numbers.get(names[number]) is some(n) and n == number })
+    and every name, number in numbers { number < names.size and names[number] == name }
+}
+
 spec fn are_pairs_of(order: Order, ordinary: [List<List<Size>>]) -> Bool {
   ordinary.size == order.size and every left in 0..order.size {
     ordinary[left].size == order.size and every right in 0..order.size {
