@@ -91,8 +91,8 @@ fn Rules.adaptations(self, mode: Mode, kinds: [Text], numbers: Map<Text, Size>) 
     invariant are_adaptations(@literals[..at], adaptations, self, mode, kinds)
 
     number = declared_number(numbers, literal.name)
-    choices = @typed_targets(literal, mode).map(kind => declared_number(numbers, kind))
-    can_take = chains.targets_among(typed, number)
+    choices = @choices_of(literal, mode).map(kind => declared_number(numbers, kind))
+    can_take = chains.widens_to_among(typed, number)
     proof taken_by_name(chains, links, self, mode, kinds, numbers, number, can_take)
     adaptations.by_literal[number] = Adaptation { choices, can_take }
   }
@@ -114,7 +114,7 @@ fn Rules.steps_from_literals(self, mode: Mode) -> List<Widening> {
 }
 
 // The typed kinds that a literal can become in one step, with its default first.
-fn Rules.typed_targets(self, literal: Literal, mode: Mode) -> List<Text> {
+fn Rules.choices_of(self, literal: Literal, mode: Mode) -> List<Text> {
   claim result == @choices(literal, mode)
 
   literals = @literal_names()

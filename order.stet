@@ -1,4 +1,6 @@
-// Which kinds widen to which, and by what steps.
+// Two relations between kinds, and the steps behind them. A kind *widens* to another if steps that
+// may be taken lead there, which says what an operand can become. It's *narrower* than another if
+// any steps do, which says which kind to prefer. They only differ where lossy steps are ruled out.
 //
 // Kinds are only numbers here. They're numbered so that every step goes up, which rules out cycles
 // and lets one pass from the top find every route.
@@ -27,50 +29,50 @@ pub type Order {
 
   // For each kind, those that it widens to and those that it's narrower than. A table needs the
   // narrowest kinds for every pair, and these let `narrowest` go through 64 kinds at a time.
-  targets: List<BitSet>,
-  wider: List<BitSet>,
+  widens_to: List<BitSet>,
+  narrower_than: List<BitSet>,
 }
   claim @exits.size == @size and @routes.size == @size and are_exits(@exits)
   claim every to in 0..@size { are_best(@exits, @routes[to], to, 0) }
-  claim are_ends(@routes, @targets, @allows_loss) and are_ends(@routes, @wider, true)
+  claim are_ends(@routes, @widens_to, @allows_loss) and are_ends(@routes, @narrower_than, true)
 
 pub fn Order.new(exits: [List<Step>], allows_loss: Bool = true) -> Order {
   proved require are_exits(exits)
   claim result.exits == exits and result.allows_loss == allows_loss
 
   routes = List.filled_by(exits.size, to => routes_to(exits, to))
-  (targets, wider) = (ends_of(routes, allows_loss), ends_of(routes, true))
-  Order { size: exits.size, exits, allows_loss, routes, targets, wider }
+  (widens_to, narrower_than) = (ends_of(routes, allows_loss), ends_of(routes, true))
+  Order { size: exits.size, exits, allows_loss, routes, widens_to, narrower_than }
 }
 
 // Whether steps that may be taken lead from one kind to the other. Every kind widens to itself.
 pub fn Order.widens(self, from: Size, to: Size) -> Bool {
   proved require from < @size and to < @size
-  claim result == @reaches(from, to)
+  claim result == @spec_widens(from, to)
 
-  @targets[from].has(to)
+  @widens_to[from].has(to)
 }
 
 // Whether any steps do, even those that may not be taken. Every kind counts as narrower than
 // itself.
 pub fn Order.is_narrower(self, from: Size, to: Size) -> Bool {
   proved require from < @size and to < @size
-  claim result == @leads(from, to)
+  claim result == @spec_is_narrower(from, to)
 
-  @wider[from].has(to)
+  @narrower_than[from].has(to)
 }
 
 // Returns those of the kinds that `from` widens to.
-pub fn Order.targets_among(self, kinds: [Size], from: Size) -> Set<Size> {
+pub fn Order.widens_to_among(self, kinds: [Size], from: Size) -> Set<Size> {
   proved require from < @size and every kind in kinds { kind < @size }
   claim every kind in 0..@size {
-    result.has(kind) == (kinds.has(kind) and @reaches(from, kind))
+    result.has(kind) == (kinds.has(kind) and @spec_widens(from, kind))
   }
 
   var found = Set<Size>()
   for at, to in kinds {
     invariant every kind in 0..@size {
-      found.has(kind) == (kinds[..at].has(kind) and @reaches(from, kind))
+      found.has(kind) == (kinds[..at].has(kind) and @spec_widens(from, kind))
     }
 
     if @widens(from, to) { found.add(to) }
@@ -81,7 +83,7 @@ pub fn Order.targets_among(self, kinds: [Size], from: Size) -> Set<Size> {
 
 // Returns the steps of the route that has the fewest lossy steps, and then the fewest steps.
 pub fn Order.route(self, from: Size, to: Size) -> List<Step> {
-  proved require @leads(from, to)
+  proved require @spec_is_narrower(from, to)
   claim is_route(@exits, result, from, to)
   claim @routes[to][from] is some(best)
     and best.losses == losses(result)
@@ -111,32 +113,33 @@ pub fn Order.narrowest(self, operands: [Size]) -> List<Size> {
   proved require operands.size > 0 and every operand in operands { operand < @size }
   claim @are_narrowest(operands, result, @size)
 
-  var running = @common_targets(operands), found = List<Size>(), next = 0
+  var running = @all_widen_to(operands), found = List<Size>(), next = 0
 
   // Each kind is found at most once, so there are no more of them than this.
   for count in 0..@size {
     invariant count <= next <= @size and @are_narrowest(operands, found, next)
     invariant every other: Int {
       running.has(other)
-        == (@all_reach(operands, other) and every narrow in found { not @leads(narrow, other) })
+        == (@spec_all_widen(operands, other)
+          and every narrow in found { not @spec_is_narrower(narrow, other) })
     }
 
     // The lowest that's left has no narrower one, which would have put it out of the running.
     kind = running.first_from(next) else break
     found.push(kind)
-    running.remove_all(@wider[kind])
+    running.remove_all(@narrower_than[kind])
     next = kind + 1
   }
 
   found
 }
 
-fn Order.common_targets(self, operands: [Size]) -> BitSet {
+fn Order.all_widen_to(self, operands: [Size]) -> BitSet {
   proved require operands.size > 0 and every operand in operands { operand < @size }
-  claim every kind: Int { result.has(kind) == @all_reach(operands, kind) }
+  claim every kind: Int { result.has(kind) == @spec_all_widen(operands, kind) }
 
-  var common = copy @targets[operands[0]]
-  for at in 1..operands.size { common.retain_all(@targets[operands[at]]) }
+  var common = copy @widens_to[operands[0]]
+  for at in 1..operands.size { common.retain_all(@widens_to[operands[at]]) }
 
   common
 }
@@ -215,33 +218,33 @@ pub spec fn is_route(exits: [List<Step>], steps: [Step], from: Int, to: Int) -> 
     and every at in 1..steps.size { steps[at].from == steps[at - 1].to }
 }
 
-// `widens`, for any numbers at all.
-pub spec fn Order.reaches(self, from: Int, to: Int) -> Bool {
+// What `widens` has to answer, for any numbers at all.
+pub spec fn Order.spec_widens(self, from: Int, to: Int) -> Bool {
   0 <= from < @size
     and 0 <= to < @size
     and @routes[to][from] is some(best)
     and (@allows_loss or best.losses == 0)
 }
 
-// `is_narrower`, for any numbers at all.
-pub spec fn Order.leads(self, from: Int, to: Int) -> Bool {
+// What `is_narrower` has to answer, for any numbers at all.
+pub spec fn Order.spec_is_narrower(self, from: Int, to: Int) -> Bool {
   0 <= from < @size and 0 <= to < @size and @routes[to][from] is not none
 }
 
-pub spec fn Order.all_reach(self, operands: [Size], kind: Int) -> Bool {
-  0 <= kind < @size and every operand in operands { @reaches(operand, kind) }
+pub spec fn Order.spec_all_widen(self, operands: [Size], kind: Int) -> Bool {
+  0 <= kind < @size and every operand in operands { @spec_widens(operand, kind) }
 }
 
 // All the operands widen to each kind in `found`, and none of those is narrower than another. Any
 // kind below `end` that they all widen to is one of those, or is wider than one.
 pub spec fn Order.are_narrowest(self, operands: [Size], found: [Size], end: Int) -> Bool {
-  (every kind in found { kind < end and @all_reach(operands, kind) })
+  (every kind in found { kind < end and @spec_all_widen(operands, kind) })
     and (every i in 0..found.size {
-      every j in 0..found.size { i == j or not @leads(found[i], found[j]) }
+      every j in 0..found.size { i == j or not @spec_is_narrower(found[i], found[j]) }
     })
     and every kind in 0..end {
-      if @all_reach(operands, kind) {
-        any narrow in found { @leads(narrow, kind) }
+      if @spec_all_widen(operands, kind) {
+        any narrow in found { @spec_is_narrower(narrow, kind) }
       }
     }
 }

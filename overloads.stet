@@ -127,7 +127,7 @@ fn Table.overloaded_plan(self, overloads: Overloads, left: Size, right: Size) ->
   }
 
   (as_left, as_right) = @first_reading(overloads.plans, left, right)
-  proof an_overload_is_reached(self, overloads.plans, left, right)
+  proof operands_widen_to_their_overload(self, overloads.plans, left, right)
   narrowest = @narrowest_fits(overloads.plans, as_left, as_right)
   proof a_lone_fit_wins(self, overloads.plans, as_left, as_right, narrowest)
   proof if are_plans_of(overloads.plans, overloads.operator, @rules, @kinds) {
@@ -211,7 +211,7 @@ fn Table.narrowest_fits(
     if not @takes(plan, left, right) { continue }
 
     // Anything narrower has been seen already. This leaves out a second copy too.
-    if not found.any(narrower => @is_narrower_plan(narrower, plan)) { found.push(plan) }
+    if not found.any(narrower => @is_narrower_overload(narrower, plan)) { found.push(plan) }
   }
 
   found
@@ -232,9 +232,9 @@ fn Table.takes(self, plan: OverloadPlan, left: Size, right: Size) -> Bool {
   @order.widens(left, plan.left) and @order.widens(right, plan.right)
 }
 
-fn Table.is_narrower_plan(self, one: OverloadPlan, other: OverloadPlan) -> Bool {
+fn Table.is_narrower_overload(self, one: OverloadPlan, other: OverloadPlan) -> Bool {
   proved require one.is_below(@kinds.size) and other.is_below(@kinds.size)
-  claim result == @plan_leads(one, other)
+  claim result == @spec_is_narrower_overload(one, other)
 
   @order.is_narrower(one.left, other.left) and @order.is_narrower(one.right, other.right)
 }

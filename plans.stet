@@ -61,7 +61,7 @@ fn Table.check_route(self, from: Size, to: Size) fails Refusal {
 
 fn Table.convert(self, from: Size, to: Size) -> Conversion fails Refusal {
   proved require from < @kinds.size and to < @kinds.size
-  claim succeeds == @order.reaches(from, to)
+  claim succeeds == @order.spec_widens(from, to)
   claim if succeeds { @is_cheapest(result) }
 
   claim if succeeds {

@@ -14,7 +14,7 @@ part proofs/table, proofs/cases, proofs/chains, proofs/typed, proofs/audit
 part proofs/overloads, proofs/overload_order, proofs/keeping, proofs/modes
 
 import ./order { Order, Step, are_exits, best_of_all_routes, is_route, losses, none_is_narrower }
-import ./order { narrowness_chains, widening_chains }
+import ./order { narrowness_is_transitive, widening_is_transitive }
 
 // In strict mode, no lossy widening is taken, though it still makes one kind narrower than another.
 pub type Mode = lenient | strict
@@ -351,6 +351,6 @@ pub fn Table.settle(self, kind: Str) -> Conversion fails Refusal {
   }
 
   number = @number_of(kind)
-  proof a_literal_reaches_its_choices(self, number)
+  proof a_literal_widens_to_its_choices(self, number)
   @convert(number, @adaptations.default_of(number))
 }

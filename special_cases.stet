@@ -172,13 +172,13 @@ fn Effect.exception(
   }
 
   :planned(Plan {
-    left: reachable_number(left, signature.left, numbers, order),
-    right: reachable_number(right, signature.right, numbers, order),
+    left: wider_number(left, signature.left, numbers, order),
+    right: wider_number(right, signature.right, numbers, order),
     gives: declared_number(numbers, signature.gives),
   })
 }
 
-fn reachable_number(from: Str, to: Str, numbers: Map<Text, Size>, order: Order) -> Size
+fn wider_number(from: Str, to: Str, numbers: Map<Text, Size>, order: Order) -> Size
     fails RulesError {
   proved require every _, number in numbers { number < order.size }
 

@@ -99,13 +99,13 @@ pub spec fn Table.is_cheapest(self, conversion: Conversion) -> Bool {
 
 // Both are kinds of this table, and it allows some conversion from one to the other.
 pub spec fn Table.widens(self, from: Str, to: Str) -> Bool {
-  @numbers.get(from) is some(a) and @numbers.get(to) is some(b) and @order.reaches(a, b)
+  @numbers.get(from) is some(a) and @numbers.get(to) is some(b) and @order.spec_widens(a, b)
 }
 
-// Both are kinds of this table, and declared steps lead from one to the other, even if the mode
-// doesn't allow them. That's what makes a kind narrower, and each counts as narrower than itself.
+// The first kind is narrower than the second: declared steps lead there, even if the mode doesn't
+// allow them. Each kind counts as narrower than itself. `is_narrower` is for overloads.
 pub spec fn Table.leads(self, from: Str, to: Str) -> Bool {
-  @numbers.get(from) is some(a) and @numbers.get(to) is some(b) and @order.leads(a, b)
+  @numbers.get(from) is some(a) and @numbers.get(to) is some(b) and @order.spec_is_narrower(a, b)
 }
 
 pub spec fn Table.all_widen(self, operands: [Text], kind: Str) -> Bool {
@@ -221,7 +221,8 @@ pub spec fn Table.any_fits(self, left: Str, operator: Str, right: Str) -> Bool {
   any overload in @rules.overloads { @fits(overload, left, operator, right) }
 }
 
-// Every overload counts as narrower than itself.
+// This compares overloads, by both sides, and `leads` compares kinds. Every overload counts as
+// narrower than itself.
 pub spec fn Table.is_narrower(self, one: Overload, other: Overload) -> Bool {
   @leads(one.left, other.left) and @leads(one.right, other.right)
 }

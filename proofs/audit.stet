@@ -36,8 +36,8 @@ spec fn Table.numbered_result(self, operation: Operation, left: Size, right: Siz
   match exception {
     none if narrowest.size == 1 => narrowest[0]
     some(:compares(kind)) if narrowest.size == 1 => kind
-    some(:planned(plan)) if @order.reaches(left, plan.left) and @order.reaches(right, plan.right) =>
-      plan.gives
+    some(:planned(plan))
+      if @order.spec_widens(left, plan.left) and @order.spec_widens(right, plan.right) => plan.gives
     else => none
   }
 }
@@ -72,7 +72,7 @@ proof fn grid_by_name(table: Table, operator: Str?, operation: Operation, grid: 
         }
       }
     } by {
-      an_overload_is_reached(table, overloads.plans, left, right)
+      operands_widen_to_their_overload(table, overloads.plans, left, right)
     }
   }
 }

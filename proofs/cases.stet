@@ -116,16 +116,16 @@ proof fn a_choice_is_a_step(rules: Rules, mode: Mode, literal: Literal, kind: Te
     or (mode == :lenient and rules.declares(lossy(literal.name, kind)))
 }
 
-proof fn a_literal_reaches_its_choices(table: Table, number: Size) {
+proof fn a_literal_widens_to_its_choices(table: Table, number: Size) {
   require number < table.kinds.size
   claim if table.adaptations.by_literal.get(number) is some(adaptation) {
-    every target in adaptation.choices { table.order.reaches(number, target) }
+    every choice in adaptation.choices { table.order.spec_widens(number, choice) }
   }
 
-  if table.adaptations.by_literal.get(number)?.choices is some(targets)
+  if table.adaptations.by_literal.get(number)?.choices is some(choices)
       and table.rules.literals.first_where(each => each.name == table.kinds[number])
         is some(literal) {
-    prove every at in 0..targets.size { table.order.reaches(number, targets[at]) } by {
+    prove every at in 0..choices.size { table.order.spec_widens(number, choices[at]) } by {
       kind = table.rules.choices(literal, table.mode)[at]
       a_choice_is_a_step(table.rules, table.mode, literal, kind)
       if table.steps.has(exact(literal.name, kind)) {
@@ -236,24 +236,29 @@ proof fn pair_by_name(
   }
 }
 
-proof fn an_allowed_fit_is_reached(table: Table, exceptions: Exceptions, left: Size, right: Size) {
+proof fn operands_widen_to_an_allowed_case(
+  table: Table,
+  exceptions: Exceptions,
+  left: Size,
+  right: Size,
+) {
   require left < table.kinds.size, right < table.kinds.size
   claim if first_fitted_pair(exceptions, table.adaptations, left, right) is some((a, b)) {
-    table.order.reaches(left, a) and table.order.reaches(right, b)
+    table.order.spec_widens(left, a) and table.order.spec_widens(right, b)
   }
 
-  readings_are_reached(table, left, right)
-  readings_are_reached(table, right, left)  // Either operand may be the literal.
+  an_operand_widens_to_its_case_readings(table, left, right)
+  an_operand_widens_to_its_case_readings(table, right, left)  // Either operand may be the literal.
 }
 
-proof fn readings_are_reached(table: Table, operand: Size, other: Size) {
+proof fn an_operand_widens_to_its_case_readings(table: Table, operand: Size, other: Size) {
   require operand < table.kinds.size, other < table.kinds.size
   claim every kind in numbered_readings(table.adaptations, operand, other) {
-    table.order.reaches(operand, kind)
+    table.order.spec_widens(operand, kind)
   }
 
-  a_literal_reaches_its_choices(table, operand)
-  what_is_taken_is_reached(table, table.kinds[operand], table.kinds[other])
+  a_literal_widens_to_its_choices(table, operand)
+  a_literal_widens_to_what_it_can_take(table, table.kinds[operand], table.kinds[other])
 }
 
 proof fn an_exception_means_its_case(
@@ -295,7 +300,7 @@ proof fn exception_by_name(
       and means(exception, declared, a, b, table.kinds)
       and if table.rules.counted_as(table.kinds[left], operator, table.kinds[right], table.mode)
           is not none {
-            table.order.reaches(left, a) and table.order.reaches(right, b)
+            table.order.spec_widens(left, a) and table.order.spec_widens(right, b)
           }
   } else {
     effect is none
@@ -303,7 +308,7 @@ proof fn exception_by_name(
 
   pair_by_name(table, operator, exceptions, table.adaptations, table.mode, left, right)
   pair_by_name(table, operator, exceptions, table.lenient_adaptations, :lenient, left, right)
-  an_allowed_fit_is_reached(table, exceptions, left, right)
+  operands_widen_to_an_allowed_case(table, exceptions, left, right)
   if table.fitted_pair(exceptions, left, right) is some((a, b)) {
     an_exception_means_its_case(table, operator, exceptions, a, b)
   }
@@ -349,7 +354,7 @@ pub proof fn a_literal_leaves_its_neighbor_alone(
   }
 
   an_exact_chain_suits_any_mode(table.rules, literal, kind, table.mode)
-  what_is_taken_is_reached(table, literal, kind)
+  a_literal_widens_to_what_it_can_take(table, literal, kind)
   a_literal_counts_as_its_neighbor(table.rules, table.mode, literal, operator, kind)
   a_literal_counts_as_its_neighbor(table.rules, :lenient, literal, operator, kind)
 

@@ -43,7 +43,7 @@ proof fn taken_by_name(
   require are_chains(order, links, rules, mode, kinds, numbers)
   require from < kinds.size, rules.is_literal(kinds[from])
   require every to in 0..kinds.size {
-    taken.has(to) == (not rules.is_literal(kinds[to]) and order.reaches(from, to))
+    taken.has(to) == (not rules.is_literal(kinds[to]) and order.spec_widens(from, to))
   }
 
   claim are_taken_by(kinds[from], taken, rules, mode, kinds)
@@ -64,15 +64,15 @@ proof fn chains_by_name(
   require from < kinds.size, rules.is_literal(kinds[from])
   claim every to in 0..kinds.size {
     if not rules.is_literal(kinds[to]) {
-      order.reaches(from, to) == rules.can_take(kinds[from], kinds[to], mode)
+      order.spec_widens(from, to) == rules.can_take(kinds[from], kinds[to], mode)
     }
   } by {
-    if order.reaches(from, to) {
+    if order.spec_widens(from, to) {
       a_route_is_a_chain(order, links, rules, mode, kinds, numbers, from, to)
     } else {
       prove every chain: Conversion {
         if chain.from == kinds[from] and chain.to == kinds[to] and rules.is_chain(chain, mode) {
-          order.reaches(from, to)
+          order.spec_widens(from, to)
         }
       } by {
         a_chain_is_a_route(order, links, kinds, numbers, chain.steps, from, to)
@@ -92,7 +92,7 @@ proof fn a_route_is_a_chain(
   to: Size,
 ) {
   require are_chains(order, links, rules, mode, kinds, numbers)
-  require order.reaches(from, to), from != to, not rules.is_literal(kinds[to])
+  require order.spec_widens(from, to), from != to, not rules.is_literal(kinds[to])
   claim rules.can_take(kinds[from], kinds[to], mode)
 
   route = order.route(from, to)
@@ -125,7 +125,7 @@ proof fn a_chain_is_a_route(
   require every at in 1..steps.size { steps[at].from == steps[at - 1].to }
   require is_number_of(from, steps[0].from, kinds),
     is_number_of(to, steps[steps.size - 1].to, kinds)
-  claim order.reaches(from, to)
+  claim order.spec_widens(from, to)
   decreases steps.size
 
   first = order.exits[from].first_where(step => is_named(step, steps[0], kinds))
@@ -147,7 +147,7 @@ pub proof fn a_listed_kind_is_taken(rules: Rules, mode: Mode, literal: Literal, 
   })
 }
 
-proof fn what_is_taken_is_reached(table: Table, literal: Text, kind: Text) {
+proof fn a_literal_widens_to_what_it_can_take(table: Table, literal: Text, kind: Text) {
   require table.kinds.has(literal), table.kinds.has(kind)
   claim if table.rules.can_take(literal, kind, table.mode) { table.widens(literal, kind) }
 

@@ -9,12 +9,12 @@ pub proof fn narrowness_goes_by_all_declared_steps(table: Table, from: Text, to:
   claim table.leads(from, to) == table.rules.has_route(from, to)
 
   if table.numbers.get(from) is some(a) and table.numbers.get(to) is some(b) {
-    if table.order.leads(a, b) {
+    if table.order.spec_is_narrower(a, b) {
       a_route_is_declared(table, a, b)
     } else {
       prove every route: Conversion {
         if route.from == from and route.to == to and table.rules.is_route(route) {
-          table.order.leads(a, b)
+          table.order.spec_is_narrower(a, b)
         }
       } by {
         the_order_has_the_best_route(table, route, a, b)
@@ -24,7 +24,7 @@ pub proof fn narrowness_goes_by_all_declared_steps(table: Table, from: Text, to:
 }
 
 proof fn a_route_is_declared(table: Table, from: Size, to: Size) {
-  require table.order.leads(from, to)
+  require table.order.spec_is_narrower(from, to)
   claim table.rules.has_route(table.kinds[from], table.kinds[to])
 
   steps = table.order.route(from, to).map(step => table.widening_of(step))
@@ -49,7 +49,7 @@ proof fn narrowness_carries_over(one: Table, other: Table, from: Text, to: Text)
   }
 }
 
-proof fn what_strict_mode_reaches(strict: Table, lenient: Table, from: Text, to: Text) {
+proof fn narrowness_is_lenient_widening(strict: Table, lenient: Table, from: Text, to: Text) {
   require strict.is_strict_version_of(lenient)
   claim strict.leads(from, to) == lenient.widens(from, to)
   claim if strict.widens(from, to) { lenient.widens(from, to) }
@@ -87,7 +87,7 @@ proof fn a_lossless_answer_is_narrowest(
         and if strict.widens(from, to) { lenient.widens(from, to) }
     }
   } by {
-    what_strict_mode_reaches(strict, lenient, from, to)
+    narrowness_is_lenient_widening(strict, lenient, from, to)
   }
 
   only_one_is_narrowest(strict, operands, answer.kind)

@@ -65,30 +65,30 @@ proof fn no_route_is_better(order: Order, steps: [Step], from: Size, to: Size) {
 
 pub proof fn best_of_all_routes(order: Order, steps: [Step], from: Size, to: Size) {
   require from < order.size, to < order.size, is_route(order.exits, steps, from, to)
-  claim order.leads(from, to)
-  claim if order.allows_loss or losses(steps) == 0 { order.reaches(from, to) }
+  claim order.spec_is_narrower(from, to)
+  claim if order.allows_loss or losses(steps) == 0 { order.spec_widens(from, to) }
   claim (losses(order.route(from, to)), order.route(from, to).size) <= (losses(steps), steps.size)
 
   no_route_is_better(order, steps, from, to)
 }
 
-pub proof fn widening_chains(order: Order, a: Size, b: Size, c: Size) {
-  require order.reaches(a, b), order.reaches(b, c)
-  claim order.reaches(a, c)
+pub proof fn widening_is_transitive(order: Order, a: Size, b: Size, c: Size) {
+  require order.spec_widens(a, b), order.spec_widens(b, c)
+  claim order.spec_widens(a, c)
   decreases order.size - a
 
   if order.routes[b][a] is some(route) and route.first is some(step) {
-    widening_chains(order, step.to, b, c)
+    widening_is_transitive(order, step.to, b, c)
   }
 }
 
-pub proof fn narrowness_chains(order: Order, a: Size, b: Size, c: Size) {
-  require order.leads(a, b), order.leads(b, c)
-  claim order.leads(a, c)
+pub proof fn narrowness_is_transitive(order: Order, a: Size, b: Size, c: Size) {
+  require order.spec_is_narrower(a, b), order.spec_is_narrower(b, c)
+  claim order.spec_is_narrower(a, c)
   decreases order.size - a
 
   if order.routes[b][a] is some(route) and route.first is some(step) {
-    narrowness_chains(order, step.to, b, c)
+    narrowness_is_transitive(order, step.to, b, c)
   }
 }
 
@@ -101,11 +101,11 @@ pub proof fn none_is_narrower(
   other: Size,
 ) {
   require order.are_narrowest(operands, found, order.size), at < found.size
-  require order.all_reach(operands, other), order.leads(other, found[at])
+  require order.spec_all_widen(operands, other), order.spec_is_narrower(other, found[at])
   claim other == found[at]
 
-  if found.find_where(kind => order.leads(kind, other)) is some(below) {
-    narrowness_chains(order, found[below], other, found[at])
+  if found.find_where(kind => order.spec_is_narrower(kind, other)) is some(below) {
+    narrowness_is_transitive(order, found[below], other, found[at])
   }
 }
 

@@ -75,12 +75,12 @@ spec fn are_overloads_of(stored: Overloads?, operator: Str, rules: Rules, kinds:
 
 // `fits`, in numbers.
 spec fn Table.plan_fits(self, plan: OverloadPlan, left: Size, right: Size) -> Bool {
-  @order.reaches(left, plan.left) and @order.reaches(right, plan.right)
+  @order.spec_widens(left, plan.left) and @order.spec_widens(right, plan.right)
 }
 
-// `is_narrower`, in numbers.
-spec fn Table.plan_leads(self, one: OverloadPlan, other: OverloadPlan) -> Bool {
-  @order.leads(one.left, other.left) and @order.leads(one.right, other.right)
+// `Table.is_narrower`, in numbers.
+spec fn Table.spec_is_narrower_overload(self, one: OverloadPlan, other: OverloadPlan) -> Bool {
+  @order.spec_is_narrower(one.left, other.left) and @order.spec_is_narrower(one.right, other.right)
 }
 
 spec fn Table.any_plan_fits(self, plans: [OverloadPlan], left: Size, right: Size) -> Bool {
@@ -99,12 +99,13 @@ spec fn Table.are_narrowest_fits(
   (every plan in found { plans.has(plan) and @plan_fits(plan, left, right) })
     and (every later in 0..found.size {
       every at in 0..later {
-        comes_before(found[at], found[later]) and not @plan_leads(found[at], found[later])
+        comes_before(found[at], found[later])
+          and not @spec_is_narrower_overload(found[at], found[later])
       }
     })
     and every plan in plans {
       if @plan_fits(plan, left, right) {
-        any narrow in found { @plan_leads(narrow, plan) }
+        any narrow in found { @spec_is_narrower_overload(narrow, plan) }
       }
     }
 }
@@ -118,7 +119,7 @@ spec fn Table.plan_wins(
   right: Size,
 ) -> Bool {
   @plan_fits(plan, left, right) and every other in plans {
-    if @plan_fits(other, left, right) { @plan_leads(plan, other) }
+    if @plan_fits(other, left, right) { @spec_is_narrower_overload(plan, other) }
   }
 }
 
@@ -171,7 +172,7 @@ spec fn Table.numbered_literal(self, winner: Plan, left: Size, right: Size) -> P
 spec fn Table.numbered_left(self, winner: OverloadPlan, left: Size, right: Size) -> Size {
   if not @adaptations.by_literal.has(left) { return left }
   typed = @adaptations.default_of(left)
-  if not @order.reaches(typed, winner.left) { return winner.left }
+  if not @order.spec_widens(typed, winner.left) { return winner.left }
   if @adaptations.by_literal.has(right) { left } else { typed }
 }
 
@@ -193,10 +194,12 @@ spec fn Table.numbered_overload(self, plans: [OverloadPlan], left: Size, right: 
 
 // Each operand widens to the kind that the plan needs it as, and the result is one of the kinds.
 spec fn Table.can_follow(self, plan: Plan, left: Size, right: Size) -> Bool {
-  @order.reaches(left, plan.left) and @order.reaches(right, plan.right) and plan.gives < @kinds.size
+  @order.spec_widens(left, plan.left)
+    and @order.spec_widens(right, plan.right)
+    and plan.gives < @kinds.size
 }
 
-proof fn an_operand_reaches_its_reading(
+proof fn operands_widen_to_their_overload_reading(
   table: Table,
   plans: [OverloadPlan],
   left: Size,
@@ -205,14 +208,14 @@ proof fn an_operand_reaches_its_reading(
   require left < table.kinds.size, right < table.kinds.size
 
   spec reading = table.numbered_reading(plans, left, right)
-  claim table.order.reaches(left, reading.0) and table.order.reaches(right, reading.1)
+  claim table.order.spec_widens(left, reading.0) and table.order.spec_widens(right, reading.1)
 
-  a_literal_reaches_its_choices(table, left)  // It may count as its default.
-  a_literal_reaches_its_choices(table, right)
+  a_literal_widens_to_its_choices(table, left)  // It may count as its default.
+  a_literal_widens_to_its_choices(table, right)
   can_take_by_name(table, left, right)  // It may count as its neighbor's kind,
   can_take_by_name(table, right, left)  // and so may the other.
-  what_is_taken_is_reached(table, table.kinds[left], table.kinds[right])
-  what_is_taken_is_reached(table, table.kinds[right], table.kinds[left])
+  a_literal_widens_to_what_it_can_take(table, table.kinds[left], table.kinds[right])
+  a_literal_widens_to_what_it_can_take(table, table.kinds[right], table.kinds[left])
 }
 
 proof fn can_take_by_name(table: Table, operand: Size, other: Size) {
@@ -231,18 +234,23 @@ proof fn default_by_name(table: Table, kind: Size) {
   claim table.adaptations.is_literal(kind) == table.rules.is_literal(table.kinds[kind])
 }
 
-proof fn an_overload_is_reached(table: Table, plans: [OverloadPlan], left: Size, right: Size) {
+proof fn operands_widen_to_their_overload(
+  table: Table,
+  plans: [OverloadPlan],
+  left: Size,
+  right: Size,
+) {
   require left < table.kinds.size, right < table.kinds.size, are_below(plans, table.kinds.size)
   claim if table.numbered_overload(plans, left, right) is some(plan) {
     table.can_follow(plan, left, right)
   }
 
   (as_left, as_right) = table.numbered_reading(plans, left, right)
-  an_operand_reaches_its_reading(table, plans, left, right)
+  operands_widen_to_their_overload_reading(table, plans, left, right)
   if table.numbered_winner(plans, as_left, as_right) is some(winner) {
-    widening_chains(table.order, left, as_left, winner.left)
-    widening_chains(table.order, right, as_right, winner.right)
-    a_literal_reaches_its_choices(table, left)  // If it's kept, it may become its default.
+    widening_is_transitive(table.order, left, as_left, winner.left)
+    widening_is_transitive(table.order, right, as_right, winner.right)
+    a_literal_widens_to_its_choices(table, left)  // If it's kept, it may become its default.
   }
 }
 
@@ -258,12 +266,12 @@ proof fn no_fit_is_narrower(
 ) {
   require table.are_narrowest_fits(plans, left, right, found), at < found.size
   require plans.has(other), table.plan_fits(other, left, right)
-  require table.plan_leads(other, found[at])
+  require table.spec_is_narrower_overload(other, found[at])
   claim other.left == found[at].left and other.right == found[at].right
 
-  if found.find_where(plan => table.plan_leads(plan, other)) is some(below) {
-    narrowness_chains(table.order, found[below].left, other.left, found[at].left)
-    narrowness_chains(table.order, found[below].right, other.right, found[at].right)
+  if found.find_where(plan => table.spec_is_narrower_overload(plan, other)) is some(below) {
+    narrowness_is_transitive(table.order, found[below].left, other.left, found[at].left)
+    narrowness_is_transitive(table.order, found[below].right, other.right, found[at].right)
   }
 }
 
@@ -515,7 +523,7 @@ proof fn a_minimal_fit_is_found(
 
   if plans.first_where(each => is_plan_of(each, overload, operator, table.kinds)) is some(plan) {
     prove table.plan_fits(plan, left, right)
-    if found.first_where(each => table.plan_leads(each, plan)) is some(narrow) {
+    if found.first_where(each => table.spec_is_narrower_overload(each, plan)) is some(narrow) {
       prove plans.has(narrow)
       if table.rules.overloads.first_where(each => is_plan_of(narrow, each, operator, table.kinds))
           is some(other) {

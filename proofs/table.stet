@@ -65,12 +65,13 @@ proof fn narrowest_by_name(table: Table, operands: [Text], numbers: [Size], foun
   }
 
   prove every kind in 0..table.kinds.size {
-    table.all_widen(operands, table.kinds[kind]) == table.order.all_reach(numbers, kind)
+    table.all_widen(operands, table.kinds[kind]) == table.order.spec_all_widen(numbers, kind)
   }
 
   prove every at in 0..found.size { table.is_minimal(operands, table.kinds[found[at]]) } by {
     prove every other in 0..table.kinds.size {
-      if table.order.all_reach(numbers, other) and table.order.leads(other, found[at]) {
+      if table.order.spec_all_widen(numbers, other)
+          and table.order.spec_is_narrower(other, found[at]) {
         other == found[at]
       }
     } by {
@@ -99,8 +100,8 @@ spec fn Table.numbered(self, widening: Widening) -> Step {
 proof fn the_order_has_the_best_route(table: Table, other: Conversion, from: Size, to: Size) {
   require is_number_of(from, other.from, table.kinds), is_number_of(to, other.to, table.kinds)
   require table.rules.is_route(other)
-  claim table.order.leads(from, to)
-  claim if table.allows(other) { table.order.reaches(from, to) }
+  claim table.order.spec_is_narrower(from, to)
+  claim if table.allows(other) { table.order.spec_widens(from, to) }
   claim (losses(table.order.route(from, to)), table.order.route(from, to).size) <= cost(other)
 
   prove every step in other.steps { table.all_steps.has(step) }
@@ -117,7 +118,7 @@ proof fn the_order_has_the_best_route(table: Table, other: Conversion, from: Siz
 
 proof fn a_best_route_is_cheapest(table: Table, best: Conversion, from: Size, to: Size) {
   require is_number_of(from, best.from, table.kinds), is_number_of(to, best.to, table.kinds)
-  require table.order.reaches(from, to)
+  require table.order.spec_widens(from, to)
   require cost(best) == (losses(table.order.route(from, to)), table.order.route(from, to).size)
   claim table.is_cheapest(best)
 

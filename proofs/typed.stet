@@ -36,7 +36,7 @@ proof fn typed_widens_to_typed(table: Table, from: Text, to: Text) {
 
   if table.numbers.get(from) is some(a)
       and table.numbers.get(to) is some(b)
-      and table.order.reaches(a, b) {
+      and table.order.spec_widens(a, b) {
     a_route_stays_typed(table, table.order.route(a, b), a, b)
   }
 }

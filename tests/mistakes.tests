@@ -78,7 +78,7 @@ fn mistakes_in(rules: Rules) -> List<RulesError> {
 
   for step in steps {
     if rules.kinds.has(step.from) and literals.has(step.to) { found.push(:not_typed(step.to)) }
-    if leads(steps, step.to, step.from) { found.push(:cycle([step.from, step.to])) }
+    if is_narrower(steps, step.to, step.from) { found.push(:cycle([step.from, step.to])) }
     if steps.has(Widening { ..step, is_lossy: not step.is_lossy }) {
       found.push(:both_exact_and_lossy(step.from, step.to))
     }
@@ -124,8 +124,8 @@ fn mistakes_in_case(case: SpecialCase, rules: Rules, steps: [Widening]) -> List<
       }
 
       if case.effect is :converts(to) {
-        if not leads(steps, left, to.left) { found.push(:cannot_convert(left, to.left)) }
-        if not leads(steps, right, to.right) { found.push(:cannot_convert(right, to.right)) }
+        if not is_narrower(steps, left, to.left) { found.push(:cannot_convert(left, to.left)) }
+        if not is_narrower(steps, right, to.right) { found.push(:cannot_convert(right, to.right)) }
       }
 
       for other in rules.special_cases {
@@ -173,7 +173,7 @@ fn kinds_used(rules: Rules, steps: [Widening]) -> List<Text> {
 }
 
 // Unlike the model's search, this one ends even if there's a cycle.
-fn leads(steps: [Widening], from: Str, to: Str) -> Bool {
+fn is_narrower(steps: [Widening], from: Str, to: Str) -> Bool {
   var reached: List<Text> = [from]
   for _ in steps {
     for step in steps {

@@ -67,7 +67,7 @@ pub fn Model.best_route(self, from: Str, to: Str) -> List<Widening>? {
 fn Model.widens(self, from: Str, to: Str) -> Bool { not @routes(from, to).is_empty() }
 
 // In both modes, this goes by all the declared widenings.
-fn Model.is_narrower_kind(self, one: Str, other: Str) -> Bool {
+fn Model.is_narrower(self, one: Str, other: Str) -> Bool {
   Model { rules: @rules, mode: :lenient }.widens(one, other)
 }
 
@@ -79,7 +79,7 @@ pub fn Model.shared(self, operands: [Text]) -> List<Text> {
 pub fn Model.common(self, operands: [Text]) -> Verdict {
   shared = @shared(operands)
   narrowest =
-    shared.filter(kind => not shared.any(other => other != kind and @is_narrower_kind(other, kind)))
+    shared.filter(kind => not shared.any(other => other != kind and @is_narrower(other, kind)))
   match narrowest {
     [] => :no_common_kind
     [kind] => :answer(kind, operands.map(_ => kind))
@@ -117,7 +117,7 @@ fn Model.overloaded(self, overloads: [Overload], left: Str, right: Str) -> Verdi
     fitting =
       overloads.filter(each => @widens(as_left, each.left) and @widens(as_right, each.right))
     if fitting.is_empty() { continue }
-    winner = fitting.first_where(each => fitting.all(other => @is_narrower(each, other)))
+    winner = fitting.first_where(each => fitting.all(other => @is_narrower_overload(each, other)))
       else return :overload_tie(@tied_among(fitting))
 
     are_literals = not @rules.kinds.has(left) and not @rules.kinds.has(right)
@@ -154,8 +154,8 @@ fn Model.readings(self, left: Str, right: Str) -> List<(Text, Text)> {
   readings
 }
 
-fn Model.is_narrower(self, one: Overload, other: Overload) -> Bool {
-  @is_narrower_kind(one.left, other.left) and @is_narrower_kind(one.right, other.right)
+fn Model.is_narrower_overload(self, one: Overload, other: Overload) -> Bool {
+  @is_narrower(one.left, other.left) and @is_narrower(one.right, other.right)
 }
 
 fn Model.tied_among(self, fitting: [Overload]) -> List<Overload> {
@@ -164,7 +164,9 @@ fn Model.tied_among(self, fitting: [Overload]) -> List<Overload> {
   for left in kinds {
     for right in kinds {
       one = fitting.first_where(each => each.left == left and each.right == right) else continue
-      if not fitting.any(other => other != one and @is_narrower(other, one)) { tied.push(one) }
+      if not fitting.any(other => other != one and @is_narrower_overload(other, one)) {
+        tied.push(one)
+      }
     }
   }
 
