@@ -212,7 +212,7 @@ fn Table.overload_tie(
 
   proof exception_by_name(self, operator, operation.exceptions, left, right)
   proof if operation.overloads is some(overloads) {
-    an_overload_by_name(self, operator, overloads.plans, left, right)
+    overloaded_plan_by_name(self, operator, overloads.plans, left, right)
   }
 
   _ = @plan(operation, left, right) catch refusal {
@@ -257,7 +257,7 @@ fn Table.row(self, operation: Operation, left: Size) -> List<Size?> {
   proved require operation.uses_kinds_below(@kinds.size)
   proved require left < @kinds.size
   claim result.size == @kinds.size
-    and every right in 0..result.size { result[right] == @numbered_result(operation, left, right) }
+    and every right in 0..result.size { result[right] == @spec_result_of(operation, left, right) }
 
   List.filled_by(@kinds.size, right => @result_of(operation, left, right))
 }
@@ -265,7 +265,7 @@ fn Table.row(self, operation: Operation, left: Size) -> List<Size?> {
 fn Table.result_of(self, operation: Operation, left: Size, right: Size) -> Size? {
   proved require operation.uses_kinds_below(@kinds.size)
   proved require left < @kinds.size and right < @kinds.size
-  claim result == @numbered_result(operation, left, right)
+  claim result == @spec_result_of(operation, left, right)
 
   plan = @plan(operation, left, right) catch _ { return none }
   plan.gives

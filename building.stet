@@ -18,7 +18,7 @@ fn Rules.kinds_narrow_first(self) -> List<Text> fails RulesError {
   }
 
   claim if succeeds { @literals.all_distinct(literal => literal.name) }
-  claim if succeeds { @steps_keep_typed() and @has_typed_defaults() }
+  claim if succeeds { @steps_stay_typed() and @has_typed_defaults() }
   claim if succeeds {
     every kind in @kinds { not @is_literal(kind) }
   }

@@ -41,8 +41,8 @@ fn Adaptations.can_take(self, operand: Size, other: Size) -> Bool {
 }
 
 // The typed kinds that an operand may count as to fit a special case, in order of preference.
-fn Adaptations.readings(self, operand: Size, other: Size) -> List<Size> {
-  claim result == numbered_readings(self, operand, other)
+fn Adaptations.case_readings(self, operand: Size, other: Size) -> List<Size> {
+  claim result == spec_case_readings(self, operand, other)
 
   literal = @by_literal.get(operand) else return [operand]
   if @is_literal(other) { return [literal.default_kind()] }
@@ -55,17 +55,22 @@ fn Adaptations.readings(self, operand: Size, other: Size) -> List<Size> {
 }
 
 // What the operands count as for overloads: the first reading that any fits, or else the last.
-fn Table.first_reading(self, plans: [OverloadPlan], left: Size, right: Size) -> (Size, Size) {
+fn Table.overload_reading(self, plans: [OverloadPlan], left: Size, right: Size) -> (Size, Size) {
   proved require left < @kinds.size and right < @kinds.size and are_below(plans, @kinds.size)
-  claim result == @numbered_reading(plans, left, right)
+  claim result == @spec_overload_reading(plans, left, right)
 
   proof default_by_name(self, left)
   proof default_by_name(self, right)
-  literals = @adaptations
-  if literals.can_take(left, right) and @any_takes(plans, right, right) { return (right, right) }
-  if literals.can_take(right, left) and @any_takes(plans, left, left) { return (left, left) }
-  defaults = (literals.default_of(left), literals.default_of(right))
-  if @any_takes(plans, defaults.0, defaults.1) { defaults } else { (left, right) }
+  if @adaptations.can_take(left, right) and @any_overload_fits(plans, right, right) {
+    return (right, right)
+  }
+
+  if @adaptations.can_take(right, left) and @any_overload_fits(plans, left, left) {
+    return (left, left)
+  }
+
+  defaults = (@adaptations.default_of(left), @adaptations.default_of(right))
+  if @any_overload_fits(plans, defaults.0, defaults.1) { defaults } else { (left, right) }
 }
 
 // Works out what each literal may count as, by the steps that the mode allows.

@@ -113,7 +113,7 @@ fn Table.overloaded_plan(self, overloads: Overloads, left: Size, right: Size) ->
   proved require left < @kinds.size
     and right < @kinds.size
     and are_below(overloads.plans, @kinds.size)
-  claim @numbered_overload(overloads.plans, left, right)
+  claim @spec_overloaded_plan(overloads.plans, left, right)
     == if succeeds { some(result) } else { none }
   claim if succeeds { @can_follow(result, left, right) }
 
@@ -126,12 +126,12 @@ fn Table.overloaded_plan(self, overloads: Overloads, left: Size, right: Size) ->
     @explains_overloads(@kinds[left], overloads.operator, @kinds[right], why)
   }
 
-  (as_left, as_right) = @first_reading(overloads.plans, left, right)
+  (as_left, as_right) = @overload_reading(overloads.plans, left, right)
   proof operands_widen_to_their_overload(self, overloads.plans, left, right)
   narrowest = @narrowest_fits(overloads.plans, as_left, as_right)
   proof a_lone_fit_wins(self, overloads.plans, as_left, as_right, narrowest)
   proof if are_plans_of(overloads.plans, overloads.operator, @rules, @kinds) {
-    a_reading_by_name(self, overloads.operator, overloads.plans, left, right)
+    overload_reading_by_name(self, overloads.operator, overloads.plans, left, right)
     if narrowest.size >= 2 {
       a_tie_by_name(
         self,
@@ -161,7 +161,8 @@ fn Table.winning_plan(self, winner: OverloadPlan, left: Size, right: Size) -> Pl
   }
 
   plan = Plan { left: winner.left, right: winner.right, gives }
-  @literal_plan(plan, left, right) else plan
+  literal = @staying_literal(plan, left, right) else return plan
+  Plan { left: literal, right: literal, gives: literal }
 }
 
 // The kind that the left operand is needed as, and that the result has, if the winner keeps it.
@@ -179,16 +180,14 @@ fn Table.kept_kind(self, winner: OverloadPlan, left: Size, right: Size) -> Size 
   if @adaptations.is_literal(right) { left } else { typed }
 }
 
-// Keeps the ordinary rule's answer if that's a literal and the overload is all in its default, so
-// that `1 + 2` can still adapt. Only two literals can have a literal in common.
-fn Table.literal_plan(self, winner: Plan, left: Size, right: Size) -> Plan? {
+// The ordinary rule's answer, if that's a literal and the overload is all in its default. `1 + 2`
+// then stays a literal, and can still adapt. Only two literals can have a literal in common.
+fn Table.staying_literal(self, winner: Plan, left: Size, right: Size) -> Size? {
   proved require left < @kinds.size and right < @kinds.size
 
   [kind] = @ordinary[left][right] else return none
-  if not @adaptations.is_literal(kind) { return none }
-  typed = @adaptations.default_of(kind)
-  if winner != Plan { left: typed, right: typed, gives: typed } { return none }
-  Plan { left: kind, right: kind, gives: kind }
+  typed = (try @adaptations.by_literal.get(kind)).default_kind()
+  if winner == Plan { left: typed, right: typed, gives: typed } { kind } else { none }
 }
 
 // Returns each overload that fits, unless a narrower one does too. If there's more than one,
@@ -208,7 +207,7 @@ fn Table.narrowest_fits(
     // What's been found is right for the overloads so far.
     invariant @are_narrowest_fits(plans[..at], left, right, found)
 
-    if not @takes(plan, left, right) { continue }
+    if not @overload_fits(plan, left, right) { continue }
 
     // Anything narrower has been seen already. This leaves out a second copy too.
     if not found.any(narrower => @is_narrower_overload(narrower, plan)) { found.push(plan) }
@@ -217,17 +216,17 @@ fn Table.narrowest_fits(
   found
 }
 
-fn Table.any_takes(self, plans: [OverloadPlan], left: Size, right: Size) -> Bool {
+fn Table.any_overload_fits(self, plans: [OverloadPlan], left: Size, right: Size) -> Bool {
   proved require left < @kinds.size and right < @kinds.size and are_below(plans, @kinds.size)
-  claim result == @any_plan_fits(plans, left, right)
+  claim result == @spec_any_overload_fits(plans, left, right)
 
-  plans.any(plan => @takes(plan, left, right))
+  plans.any(plan => @overload_fits(plan, left, right))
 }
 
-fn Table.takes(self, plan: OverloadPlan, left: Size, right: Size) -> Bool {
+fn Table.overload_fits(self, plan: OverloadPlan, left: Size, right: Size) -> Bool {
   proved require left < @kinds.size and right < @kinds.size
   proved require plan.left < @kinds.size and plan.right < @kinds.size
-  claim result == @plan_fits(plan, left, right)
+  claim result == @spec_overload_fits(plan, left, right)
 
   @order.widens(left, plan.left) and @order.widens(right, plan.right)
 }

@@ -115,8 +115,8 @@ pub type Table {
   claim are_adaptations(@rules.literals, @adaptations, @rules, @mode, @kinds)
   claim are_adaptations(@rules.literals, @lenient_adaptations, @rules, :lenient, @kinds)
   claim are_allowed(@steps, @rules, @mode) and are_allowed(@all_steps, @rules, :lenient)
-  claim @rules.steps_keep_typed()
-    and every case in @rules.special_cases { @rules.keeps_typed(case) }
+  claim @rules.steps_stay_typed()
+    and every case in @rules.special_cases { @rules.result_stays_typed(case) }
   claim are_pairs_of(@order, @ordinary)
   claim if @mode == :strict {
     every step in @steps { not step.is_lossy }
@@ -248,7 +248,7 @@ pub fn Table.combine(self, left: Str, operator: Str, right: Str) -> Promotion fa
   spec narrowest = @ordinary[left_number][right_number]
   proof narrowest_by_name(self, [left, right], [left_number, right_number], narrowest)
   proof if operation.overloads is some(overloads) {
-    an_overload_by_name(self, operator, overloads.plans, left_number, right_number)
+    overloaded_plan_by_name(self, operator, overloads.plans, left_number, right_number)
   }
 
   plan = @plan(operation, left_number, right_number)
@@ -301,7 +301,7 @@ pub fn Table.common(self, operands: [Text]) -> Promotion fails Refusal {
   Promotion { kind: @kinds[kind], operands: numbers.map(number => @convert(number, kind)) }
 }
 
-// Gives the answer or the refusal that `common` would, but keeps one conversion for each kind of
+// Gives the answer or the refusal that `common` would, but holds one conversion for each kind of
 // cell, and not for each cell. So a longer column takes no more memory.
 pub fn Table.column(self, cells: [Text]) -> Column fails Refusal {
   claim succeeds == (cells.size > 0 and @has_narrowest(cells))

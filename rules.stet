@@ -14,7 +14,7 @@ pub data Rules {
 // A value of one kind can be converted to a wider one. Widenings chain, so only declare each link.
 pub data Widening { from: Text, to: Text, is_lossy: Bool }
 
-// A widening that keeps all of every value.
+// A widening that loses nothing of any value.
 pub fn exact(from: Str, to: Str) -> Widening { Widening { from, to, is_lossy: false } }
 
 // A widening that may lose information, as from a 64-bit integer to a float.

@@ -97,7 +97,7 @@ fn SpecialCase.check_names(self, numbers: Map<Text, Size>) fails RulesError {
 // A result that's worked out from a typed value has to be typed, or it could adapt to a narrower
 // kind with no loss reported.
 fn Rules.check_results(self) fails RulesError {
-  claim succeeds == every case in @special_cases { @keeps_typed(case) }
+  claim succeeds == every case in @special_cases { @result_stays_typed(case) }
 
   literals = Set.of(@literal_names())
   for case in @special_cases {
@@ -193,7 +193,7 @@ fn wider_number(from: Str, to: Str, numbers: Map<Text, Size>, order: Order) -> S
 // Finds the special case that applies to these operands. One that a literal only fits with a loss
 // still applies in strict mode, or the ordinary rule would silently answer in its place.
 fn Table.exception_for(self, exceptions: Exceptions, left: Size, right: Size) -> Exception? {
-  claim result == @fitted_exception(exceptions, left, right)
+  claim result == @spec_exception_for(exceptions, left, right)
 
   if exceptions.is_empty() { return none }
   first_fit(exceptions, @adaptations, left, right)
@@ -215,8 +215,8 @@ fn first_fit(
     }
 
   if exceptions.get((left, right)) is some(named) { return named }
-  for left_reading in adaptations.readings(left, right) {
-    for right_reading in adaptations.readings(right, left) {
+  for left_reading in adaptations.case_readings(left, right) {
+    for right_reading in adaptations.case_readings(right, left) {
       if exceptions.get((left_reading, right_reading)) is some(fitted) { return fitted }
     }
   }

@@ -300,7 +300,8 @@ pub spec fn Table.winner_for(self, left: Text, operator: Str, right: Text) -> Ov
   @narrowest_fit(as_left, operator, as_right)
 }
 
-// The ordinary rule's answer, if it's a literal whose default is the winner's sides and result.
+// The literal that `1 + 2` stays: the ordinary rule's answer, if it's a literal whose default is
+// the winner's sides and result. Despite its name, it has nothing to do with overloads that keep.
 pub spec fn Table.kept_literal(self, winner: Overload, left: Text, right: Text) -> Text? {
   opaque
 
@@ -396,7 +397,7 @@ pub spec fn Table.has_sides_of(self, other: Table) -> Bool {
 pub spec fn Table.kind_of(self, left: Text?, operator: Str?, right: Text?) -> Text? {
   operation = if operator is some(name) { try @operations.get(name) } else { Operation {} }
   @kinds.get(
-    try @numbered_result(operation, try @numbers.get(try left), try @numbers.get(try right))
+    try @spec_result_of(operation, try @numbers.get(try left), try @numbers.get(try right))
   )
 }
 

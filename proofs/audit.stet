@@ -26,11 +26,11 @@ spec fn Table.is_operation_of(self, operator: Str?, operation: Operation) -> Boo
 }
 
 // The kind that a pair's plan gives, or none if it's refused.
-spec fn Table.numbered_result(self, operation: Operation, left: Size, right: Size) -> Size? {
+spec fn Table.spec_result_of(self, operation: Operation, left: Size, right: Size) -> Size? {
   narrowest = try (try @ordinary.get(left)).get(right)
-  exception = @fitted_exception(operation.exceptions, left, right)
+  exception = @spec_exception_for(operation.exceptions, left, right)
   if exception is none and operation.overloads is some(overloads) {
-    return @numbered_overload(overloads.plans, left, right)?.gives
+    return @spec_overloaded_plan(overloads.plans, left, right)?.gives
   }
 
   match exception {
@@ -55,7 +55,7 @@ spec fn Table.kind_named(self, kind: Size?) -> Text? { @kinds.get(try kind) }
 spec fn Table.are_results(self, operation: Operation, grid: Grid) -> Bool {
   grid.size == @kinds.size and every left in 0..grid.size {
     grid[left].size == grid.size and every right in 0..grid.size {
-      grid[left][right] == @numbered_result(operation, left, right)
+      grid[left][right] == @spec_result_of(operation, left, right)
     }
   }
 }
@@ -67,7 +67,7 @@ proof fn grid_by_name(table: Table, operator: Str?, operation: Operation, grid: 
   if operation.overloads is some(overloads) {
     prove every left in 0..grid.size {
       every right in 0..grid.size {
-        if table.numbered_overload(overloads.plans, left, right) is some(plan) {
+        if table.spec_overloaded_plan(overloads.plans, left, right) is some(plan) {
           plan.gives < grid.size
         }
       }

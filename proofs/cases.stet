@@ -138,7 +138,7 @@ proof fn a_literal_widens_to_its_choices(table: Table, number: Size) {
 }
 
 // `stands_for`, in numbers.
-spec fn numbered_readings(adaptations: Adaptations, operand: Size, other: Size) -> [Size] {
+spec fn spec_case_readings(adaptations: Adaptations, operand: Size, other: Size) -> [Size] {
   literal = adaptations.by_literal.get(operand) else return [operand]
   if adaptations.by_literal.has(other) { return [literal.choices[0]] }
   if literal.can_take.has(other) { [other] } else { literal.choices }
@@ -156,8 +156,8 @@ spec fn first_fitted_pair(
   claim if result is some(pair) { exceptions.has(pair) }
 
   if exceptions.has((left, right)) { return (left, right) }
-  lefts = numbered_readings(adaptations, left, right)
-  rights = numbered_readings(adaptations, right, left)
+  lefts = spec_case_readings(adaptations, left, right)
+  rights = spec_case_readings(adaptations, right, left)
   as_left = try lefts.first_where(a => rights.any(b => exceptions.has((a, b))))
   (as_left, try rights.first_where(b => exceptions.has((as_left, b))))
 }
@@ -168,7 +168,7 @@ spec fn Table.fitted_pair(self, exceptions: Exceptions, left: Size, right: Size)
     else first_fitted_pair(exceptions, @lenient_adaptations, left, right)
 }
 
-spec fn Table.fitted_exception(
+spec fn Table.spec_exception_for(
   self,
   exceptions: Exceptions,
   left: Size,
@@ -181,7 +181,7 @@ spec fn Table.fitted_exception(
   exceptions.get(try @fitted_pair(exceptions, left, right))
 }
 
-proof fn readings_by_name(
+proof fn case_readings_by_name(
   table: Table,
   adaptations: Adaptations,
   mode: Mode,
@@ -191,7 +191,7 @@ proof fn readings_by_name(
   require are_adaptations(table.rules.literals, adaptations, table.rules, mode, table.kinds)
   require operand < table.kinds.size, other < table.kinds.size
   claim are_numbers_of(
-    numbered_readings(adaptations, operand, other),
+    spec_case_readings(adaptations, operand, other),
     table.rules.stands_for(table.kinds[operand], table.kinds[other], mode),
     table.kinds,
   )
@@ -219,8 +219,8 @@ proof fn pair_by_name(
     named is none
   }
 
-  readings_by_name(table, adaptations, mode, left, right)
-  readings_by_name(table, adaptations, mode, right, left)
+  case_readings_by_name(table, adaptations, mode, left, right)
+  case_readings_by_name(table, adaptations, mode, right, left)
   prove every a in 0..table.kinds.size {
     every b in 0..table.kinds.size {
       exceptions.has((a, b)) == table.rules.has_case(table.kinds[a], operator, table.kinds[b])
@@ -230,8 +230,8 @@ proof fn pair_by_name(
   // Without this, the proof needs the longer search.
   lefts = table.rules.stands_for(table.kinds[left], table.kinds[right], mode)
   rights = table.rules.stands_for(table.kinds[right], table.kinds[left], mode)
-  prove every at, a in numbered_readings(adaptations, left, right) {
-    numbered_readings(adaptations, right, left).any(b => exceptions.has((a, b)))
+  prove every at, a in spec_case_readings(adaptations, left, right) {
+    spec_case_readings(adaptations, right, left).any(b => exceptions.has((a, b)))
       == rights.any(b => table.rules.has_case(lefts[at], operator, b))
   }
 }
@@ -253,7 +253,7 @@ proof fn operands_widen_to_an_allowed_case(
 
 proof fn an_operand_widens_to_its_case_readings(table: Table, operand: Size, other: Size) {
   require operand < table.kinds.size, other < table.kinds.size
-  claim every kind in numbered_readings(table.adaptations, operand, other) {
+  claim every kind in spec_case_readings(table.adaptations, operand, other) {
     table.order.spec_widens(operand, kind)
   }
 
@@ -290,7 +290,7 @@ proof fn exception_by_name(
   require left < table.kinds.size, right < table.kinds.size
 
   spec effect = table.effect_on(table.kinds[left], operator, table.kinds[right])
-  claim if table.fitted_exception(exceptions, left, right) is some(exception) {
+  claim if table.spec_exception_for(exceptions, left, right) is some(exception) {
     effect is some(declared)
       and table.fitted_pair(exceptions, left, right) is some((a, b))
       and a < table.kinds.size
@@ -336,7 +336,7 @@ pub proof fn a_literal_obeys_its_neighbors_case(
 }
 
 // Unless a case names the literal beside this kind, or this kind beside itself, the typed operand
-// keeps its kind under any operator that has no overloads, on either side.
+// has the result's kind under any operator that has no overloads, on either side.
 pub proof fn a_literal_leaves_its_neighbor_alone(
   table: Table,
   literal: Text,

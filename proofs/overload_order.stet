@@ -63,7 +63,7 @@ proof fn a_fit_carries_over(one: Table, other: Table, left: Text, operator: Text
   }
 }
 
-proof fn a_kept_literal_carries_over(
+proof fn a_staying_literal_carries_over(
   one: Table,
   other: Table,
   winner: Overload,
@@ -105,6 +105,6 @@ pub proof fn the_order_of_overloads_is_ignored(
   (as_left, as_right) = one.read_as(left, operator, right)
   a_fit_carries_over(one, other, as_left, operator, as_right)
   if one.narrowest_fit(as_left, operator, as_right) is some(winner) {
-    a_kept_literal_carries_over(one, other, winner, left, right)
+    a_staying_literal_carries_over(one, other, winner, left, right)
   }
 }

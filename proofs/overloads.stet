@@ -74,7 +74,7 @@ spec fn are_overloads_of(stored: Overloads?, operator: Str, rules: Rules, kinds:
 }
 
 // `fits`, in numbers.
-spec fn Table.plan_fits(self, plan: OverloadPlan, left: Size, right: Size) -> Bool {
+spec fn Table.spec_overload_fits(self, plan: OverloadPlan, left: Size, right: Size) -> Bool {
   @order.spec_widens(left, plan.left) and @order.spec_widens(right, plan.right)
 }
 
@@ -83,8 +83,9 @@ spec fn Table.spec_is_narrower_overload(self, one: OverloadPlan, other: Overload
   @order.spec_is_narrower(one.left, other.left) and @order.spec_is_narrower(one.right, other.right)
 }
 
-spec fn Table.any_plan_fits(self, plans: [OverloadPlan], left: Size, right: Size) -> Bool {
-  any plan in plans { @plan_fits(plan, left, right) }
+// `any_fits`, in numbers.
+spec fn Table.spec_any_overload_fits(self, plans: [OverloadPlan], left: Size, right: Size) -> Bool {
+  any plan in plans { @spec_overload_fits(plan, left, right) }
 }
 
 // `found` has plans that fit, in order, and none of those is narrower than another. Any plan that
@@ -96,7 +97,7 @@ spec fn Table.are_narrowest_fits(
   right: Size,
   found: [OverloadPlan],
 ) -> Bool {
-  (every plan in found { plans.has(plan) and @plan_fits(plan, left, right) })
+  (every plan in found { plans.has(plan) and @spec_overload_fits(plan, left, right) })
     and (every later in 0..found.size {
       every at in 0..later {
         comes_before(found[at], found[later])
@@ -104,44 +105,40 @@ spec fn Table.are_narrowest_fits(
       }
     })
     and every plan in plans {
-      if @plan_fits(plan, left, right) {
+      if @spec_overload_fits(plan, left, right) {
         any narrow in found { @spec_is_narrower_overload(narrow, plan) }
       }
     }
 }
 
 // `is_narrowest_fit`, in numbers.
-spec fn Table.plan_wins(
+spec fn Table.spec_wins(
   self,
   plans: [OverloadPlan],
   plan: OverloadPlan,
   left: Size,
   right: Size,
 ) -> Bool {
-  @plan_fits(plan, left, right) and every other in plans {
-    if @plan_fits(other, left, right) { @spec_is_narrower_overload(plan, other) }
+  @spec_overload_fits(plan, left, right) and every other in plans {
+    if @spec_overload_fits(other, left, right) { @spec_is_narrower_overload(plan, other) }
   }
 }
 
-spec fn Table.numbered_winner(
-  self,
-  plans: [OverloadPlan],
-  left: Size,
-  right: Size,
-) -> OverloadPlan? {
+// `narrowest_fit`, in numbers.
+spec fn Table.spec_winner(self, plans: [OverloadPlan], left: Size, right: Size) -> OverloadPlan? {
   opaque
 
   claim if result is some(plan) {
-    plans.has(plan) and @plan_wins(plans, plan, left, right)
+    plans.has(plan) and @spec_wins(plans, plan, left, right)
   } else {
-    every plan in plans { not @plan_wins(plans, plan, left, right) }
+    every plan in plans { not @spec_wins(plans, plan, left, right) }
   }
 
-  plans.first_where(plan => @plan_wins(plans, plan, left, right))
+  plans.first_where(plan => @spec_wins(plans, plan, left, right))
 }
 
 // `read_as`, in numbers.
-spec fn Table.numbered_reading(
+spec fn Table.spec_overload_reading(
   self,
   plans: [OverloadPlan],
   left: Size,
@@ -149,47 +146,48 @@ spec fn Table.numbered_reading(
 ) -> (Size, Size) {
   opaque
 
-  if @adaptations.can_take(left, right) and @any_plan_fits(plans, right, right) {
+  if @adaptations.can_take(left, right) and @spec_any_overload_fits(plans, right, right) {
     return (right, right)
   }
 
-  if @adaptations.can_take(right, left) and @any_plan_fits(plans, left, left) {
+  if @adaptations.can_take(right, left) and @spec_any_overload_fits(plans, left, left) {
     return (left, left)
   }
 
   defaults = (@adaptations.default_of(left), @adaptations.default_of(right))
-  if @any_plan_fits(plans, defaults.0, defaults.1) { defaults } else { (left, right) }
+  if @spec_any_overload_fits(plans, defaults.0, defaults.1) { defaults } else { (left, right) }
 }
 
-spec fn Table.numbered_literal(self, winner: Plan, left: Size, right: Size) -> Plan? {
+// `kept_literal`, in numbers.
+spec fn Table.spec_staying_literal(self, winner: Plan, left: Size, right: Size) -> Size? {
   [kind] = try (try @ordinary.get(left)).get(right) else return none
   typed = (try @adaptations.by_literal.get(kind)).choices[0]
-  if winner != Plan { left: typed, right: typed, gives: typed } { return none }
-  Plan { left: kind, right: kind, gives: kind }
+  if winner == Plan { left: typed, right: typed, gives: typed } { kind } else { none }
 }
 
 // `kept_left`, in numbers.
-spec fn Table.numbered_left(self, winner: OverloadPlan, left: Size, right: Size) -> Size {
+spec fn Table.spec_kept_kind(self, winner: OverloadPlan, left: Size, right: Size) -> Size {
   if not @adaptations.by_literal.has(left) { return left }
   typed = @adaptations.default_of(left)
   if not @order.spec_widens(typed, winner.left) { return winner.left }
   if @adaptations.by_literal.has(right) { left } else { typed }
 }
 
-spec fn Table.numbered_plan(self, winner: OverloadPlan, left: Size, right: Size) -> Plan {
-  kept = @numbered_left(winner, left, right)
+spec fn Table.spec_winning_plan(self, winner: OverloadPlan, left: Size, right: Size) -> Plan {
+  kept = @spec_kept_kind(winner, left, right)
   gives = winner.gives else return Plan { left: kept, right: winner.right, gives: kept }
   plan = Plan { left: winner.left, right: winner.right, gives }
-  @numbered_literal(plan, left, right) else plan
+  literal = @spec_staying_literal(plan, left, right) else return plan
+  Plan { left: literal, right: literal, gives: literal }
 }
 
 // `overloaded_as`, in numbers.
-spec fn Table.numbered_overload(self, plans: [OverloadPlan], left: Size, right: Size) -> Plan? {
+spec fn Table.spec_overloaded_plan(self, plans: [OverloadPlan], left: Size, right: Size) -> Plan? {
   opaque
 
-  (as_left, as_right) = @numbered_reading(plans, left, right)
-  winner = try @numbered_winner(plans, as_left, as_right)
-  @numbered_plan(winner, left, right)
+  (as_left, as_right) = @spec_overload_reading(plans, left, right)
+  winner = try @spec_winner(plans, as_left, as_right)
+  @spec_winning_plan(winner, left, right)
 }
 
 // Each operand widens to the kind that the plan needs it as, and the result is one of the kinds.
@@ -207,7 +205,7 @@ proof fn operands_widen_to_their_overload_reading(
 ) {
   require left < table.kinds.size, right < table.kinds.size
 
-  spec reading = table.numbered_reading(plans, left, right)
+  spec reading = table.spec_overload_reading(plans, left, right)
   claim table.order.spec_widens(left, reading.0) and table.order.spec_widens(right, reading.1)
 
   a_literal_widens_to_its_choices(table, left)  // It may count as its default.
@@ -241,13 +239,13 @@ proof fn operands_widen_to_their_overload(
   right: Size,
 ) {
   require left < table.kinds.size, right < table.kinds.size, are_below(plans, table.kinds.size)
-  claim if table.numbered_overload(plans, left, right) is some(plan) {
+  claim if table.spec_overloaded_plan(plans, left, right) is some(plan) {
     table.can_follow(plan, left, right)
   }
 
-  (as_left, as_right) = table.numbered_reading(plans, left, right)
+  (as_left, as_right) = table.spec_overload_reading(plans, left, right)
   operands_widen_to_their_overload_reading(table, plans, left, right)
-  if table.numbered_winner(plans, as_left, as_right) is some(winner) {
+  if table.spec_winner(plans, as_left, as_right) is some(winner) {
     widening_is_transitive(table.order, left, as_left, winner.left)
     widening_is_transitive(table.order, right, as_right, winner.right)
     a_literal_widens_to_its_choices(table, left)  // If it's kept, it may become its default.
@@ -265,7 +263,7 @@ proof fn no_fit_is_narrower(
   other: OverloadPlan,
 ) {
   require table.are_narrowest_fits(plans, left, right, found), at < found.size
-  require plans.has(other), table.plan_fits(other, left, right)
+  require plans.has(other), table.spec_overload_fits(other, left, right)
   require table.spec_is_narrower_overload(other, found[at])
   claim other.left == found[at].left and other.right == found[at].right
 
@@ -283,10 +281,9 @@ proof fn a_lone_fit_wins(
   found: [OverloadPlan],
 ) {
   require are_in_order(plans), table.are_narrowest_fits(plans, left, right, found)
-  claim table.numbered_winner(plans, left, right)
-    == if found.size == 1 { some(found[0]) } else { none }
+  claim table.spec_winner(plans, left, right) == if found.size == 1 { some(found[0]) } else { none }
 
-  if table.numbered_winner(plans, left, right) is some(winner) {
+  if table.spec_winner(plans, left, right) is some(winner) {
     prove found.size > 0
     if found.size > 1 {
       no_fit_is_narrower(table, plans, left, right, found, 1, winner)
@@ -303,11 +300,11 @@ proof fn a_fit_by_name(
 ) {
   require are_plans_of(plans, operator, table.rules, table.kinds)
   require left < table.kinds.size, right < table.kinds.size
-  claim table.any_plan_fits(plans, left, right)
+  claim table.spec_any_overload_fits(plans, left, right)
     == table.any_fits(table.kinds[left], operator, table.kinds[right])
 }
 
-proof fn a_reading_by_name(
+proof fn overload_reading_by_name(
   table: Table,
   operator: Text,
   plans: [OverloadPlan],
@@ -317,7 +314,7 @@ proof fn a_reading_by_name(
   require are_plans_of(plans, operator, table.rules, table.kinds)
   require left < table.kinds.size, right < table.kinds.size
 
-  spec numbered = table.numbered_reading(plans, left, right)
+  spec numbered = table.spec_overload_reading(plans, left, right)
   spec named = table.read_as(table.kinds[left], operator, table.kinds[right])
   claim is_number_of(numbered.0, named.0, table.kinds)
     and is_number_of(numbered.1, named.1, table.kinds)
@@ -351,7 +348,7 @@ proof fn winning_by_name(
   require are_plans_of(plans, operator, table.rules, table.kinds)
   require left < table.kinds.size, right < table.kinds.size
   require is_plan_of(plan, overload, operator, table.kinds)
-  claim table.plan_wins(plans, plan, left, right)
+  claim table.spec_wins(plans, plan, left, right)
     == table.is_narrowest_fit(overload, table.kinds[left], operator, table.kinds[right])
 }
 
@@ -379,13 +376,13 @@ proof fn a_winner_by_name(
   require left < table.kinds.size, right < table.kinds.size
 
   spec named = table.narrowest_fit(table.kinds[left], operator, table.kinds[right])
-  claim if table.numbered_winner(plans, left, right) is some(plan) {
+  claim if table.spec_winner(plans, left, right) is some(plan) {
     named is some(overload) and is_plan_of(plan, overload, operator, table.kinds)
   } else {
     named is none
   }
 
-  if table.numbered_winner(plans, left, right) is some(plan) {
+  if table.spec_winner(plans, left, right) is some(plan) {
     if table.rules.overloads.first_where(each => is_plan_of(plan, each, operator, table.kinds))
         is some(overload) {
       winning_by_name(table, operator, plans, left, right, plan, overload)
@@ -407,7 +404,7 @@ proof fn a_winner_by_name(
   }
 }
 
-proof fn a_kept_literal_by_name(
+proof fn staying_literal_by_name(
   table: Table,
   plan: Plan,
   winner: Overload,
@@ -420,8 +417,8 @@ proof fn a_kept_literal_by_name(
   require left < table.kinds.size, right < table.kinds.size
 
   spec named = table.kept_literal(winner, table.kinds[left], table.kinds[right])
-  claim if table.numbered_literal(plan, left, right) is some(kept) {
-    named is some(literal) and is_number_of(kept.gives, literal, table.kinds)
+  claim if table.spec_staying_literal(plan, left, right) is some(kind) {
+    named is some(literal) and is_number_of(kind, literal, table.kinds)
   } else {
     named is none
   }
@@ -435,7 +432,7 @@ proof fn a_kept_literal_by_name(
 }
 
 // The plan that the code finds is the one for the declared overload that wins.
-proof fn an_overload_by_name(
+proof fn overloaded_plan_by_name(
   table: Table,
   operator: Text,
   plans: [OverloadPlan],
@@ -446,7 +443,7 @@ proof fn an_overload_by_name(
   require left < table.kinds.size, right < table.kinds.size
 
   spec named = table.overloaded_as(table.kinds[left], operator, table.kinds[right])
-  claim if table.numbered_overload(plans, left, right) is some(plan) {
+  claim if table.spec_overloaded_plan(plans, left, right) is some(plan) {
     named is some(to)
       and is_number_of(plan.left, to.left, table.kinds)
       and is_number_of(plan.right, to.right, table.kinds)
@@ -455,18 +452,18 @@ proof fn an_overload_by_name(
     named is none
   }
 
-  (as_left, as_right) = table.numbered_reading(plans, left, right)
-  a_reading_by_name(table, operator, plans, left, right)
+  (as_left, as_right) = table.spec_overload_reading(plans, left, right)
+  overload_reading_by_name(table, operator, plans, left, right)
   a_winner_by_name(table, operator, plans, as_left, as_right)
 
   // What's kept depends on which of these are literals.
   default_by_name(table, left)
-  default_by_name(table, right)  // A literal is only kept beside another.
-  if table.numbered_winner(plans, as_left, as_right) is some(plan)
+  default_by_name(table, right)  // A literal only stays one beside another.
+  if table.spec_winner(plans, as_left, as_right) is some(plan)
       and table.narrowest_fit(table.kinds[as_left], operator, table.kinds[as_right])
         is some(winner) {
     if plan.gives is some(gives) {
-      a_kept_literal_by_name(
+      staying_literal_by_name(
         table,
         Plan { left: plan.left, right: plan.right, gives },
         winner,
@@ -522,7 +519,7 @@ proof fn a_minimal_fit_is_found(
   claim any plan in found { is_plan_of(plan, overload, operator, table.kinds) }
 
   if plans.first_where(each => is_plan_of(each, overload, operator, table.kinds)) is some(plan) {
-    prove table.plan_fits(plan, left, right)
+    prove table.spec_overload_fits(plan, left, right)
     if found.first_where(each => table.spec_is_narrower_overload(each, plan)) is some(narrow) {
       prove plans.has(narrow)
       if table.rules.overloads.first_where(each => is_plan_of(narrow, each, operator, table.kinds))
@@ -614,7 +611,7 @@ pub proof fn typed_operands_get_the_narrowest_overload(
   prove table.read_as(left, operator, right) == (left, right)
 
   if table.narrowest_fit(left, operator, right) is some(winner) {
-    a_typed_operand_keeps_no_literal(table, winner, left, right)
+    no_literal_stays_beside_a_typed_operand(table, winner, left, right)
   }
 }
 

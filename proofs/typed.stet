@@ -3,7 +3,7 @@
 part of promotion
 
 // No step leads from a typed kind to a literal.
-spec fn Rules.steps_keep_typed(self) -> Bool {
+spec fn Rules.steps_stay_typed(self) -> Bool {
   opaque
 
   every step: Widening {
@@ -18,7 +18,7 @@ spec fn Rules.has_typed_defaults(self) -> Bool {
 }
 
 // If the case's result is a literal, then every pair that it names is two literals.
-spec fn Rules.keeps_typed(self, case: SpecialCase) -> Bool {
+spec fn Rules.result_stays_typed(self, case: SpecialCase) -> Bool {
   opaque
 
   if case.effect.result_kind() is some(kind) and @is_literal(kind) {
@@ -82,7 +82,12 @@ proof fn a_typed_operands_case_is_typed(table: Table, left: Text, operator: Str,
   a_typed_operand_counts_as_itself(table.rules, :lenient, left, operator, right)
 }
 
-proof fn a_typed_operand_keeps_no_literal(table: Table, winner: Overload, left: Text, right: Text) {
+proof fn no_literal_stays_beside_a_typed_operand(
+  table: Table,
+  winner: Overload,
+  left: Text,
+  right: Text,
+) {
   require not table.rules.is_literal(left) or not table.rules.is_literal(right)
   claim table.kept_literal(winner, left, right) is none
 
@@ -99,7 +104,7 @@ proof fn a_typed_operands_overload_is_typed(table: Table, left: Text, operator: 
 
   (as_left, as_right) = table.read_as(left, operator, right)
   if table.narrowest_fit(as_left, operator, as_right) is some(winner) {
-    a_typed_operand_keeps_no_literal(table, winner, left, right)
+    no_literal_stays_beside_a_typed_operand(table, winner, left, right)
   }
 }
 
@@ -124,7 +129,7 @@ pub proof fn a_typed_operand_has_a_typed_result(
       exception_by_name(table, name, operation.exceptions, a, b)
       a_typed_operands_case_is_typed(table, left, name, right)
       if operation.overloads is some(overloads) {
-        an_overload_by_name(table, name, overloads.plans, a, b)
+        overloaded_plan_by_name(table, name, overloads.plans, a, b)
         a_typed_operands_overload_is_typed(table, left, name, right)
       }
     }

@@ -190,8 +190,8 @@ test "the random rules lead to every sort of verdict" {
   expect seen.size == 5
 }
 
-test "the overloaded rules lead to every sort of verdict, and keep some literals" {
-  var seen = Set<Text>(), kept_literals = 0
+test "the overloaded rules lead to every sort of verdict, and some literals stay literals" {
+  var seen = Set<Text>(), staying_literals = 0
   for seed in 0..100 {
     model = Model { rules: overloaded_rules(u64(seed)), mode: :strict }
     if not model.rules.overloads.any(each => each.operator == "+") { continue }
@@ -200,16 +200,16 @@ test "the overloaded rules lead to every sort of verdict, and keep some literals
         verdict = model.combine(left, "+", right)
         seen.add("{verdict}".cut('(').0)
         if left != right and model.default_of(kind_of(verdict) else "") is not none {
-          kept_literals += 1
+          staying_literals += 1
         }
       }
     }
   }
 
-  expect seen.size == 7 and kept_literals >= 20
+  expect seen.size == 7 and staying_literals >= 20
 }
 
-test "the rules that keep have ties that mix both sorts, and literals that can't be kept" {
+test "the rules that keep have ties that mix both sorts, and literals that become typed" {
   var mixed_ties = 0, made_typed = 0
   for seed in 0..100 {
     rules = Rules { ..keeping_rules(u64(seed)), special_cases: [] }
