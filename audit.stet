@@ -112,113 +112,70 @@ pub fn Table.audit_of(self, operator: Str?) -> Audit fails Refusal {
 fn Table.findings(self, operator: Str?, operation: Operation) -> Audit {
   proved require @is_operation_of(operator, operation)
 
-  Audit {
-    ambiguities: @ambiguities(operator, operation),
-    regroupings: @regroupings(operator, operation),
-    overload_ties: @overload_ties(operator, operation),
-  }
+  Audit { ..@ties(operator, operation), regroupings: @regroupings(operator, operation) }
 }
 
-fn Table.ambiguities(self, operator: Str?, operation: Operation) -> List<Ambiguity> {
+// Visits each pair once, and finds the ties of both sorts. The audit has no regroupings yet.
+fn Table.ties(self, operator: Str?, operation: Operation) -> Audit {
   proved require @is_operation_of(operator, operation)
-  claim every found in result { @confirms_tie(found) }
-  claim @covers_ties(operator, result)
+  claim @confirms_ties_in(result)
+  claim @covers_ties(operator, result.ambiguities)
+  claim if operator is some(name) { @covers_overload_ties(name, result.overload_ties) }
 
-  var found = List<Ambiguity>()
+  var found = Audit { ambiguities: [], regroupings: [] }
   for left in 0..@kinds.size {
     for right in 0..@kinds.size {
-      invariant every each in found { @confirms_tie(each) }
+      invariant @confirms_ties_in(found)
       invariant @covers_ties_before(operator, found, (left, right))
 
-      if @ambiguity(operator, operation, left, right) is some(tie) { found.push(tie) }
+      match @tie(operator, operation, left, right) {
+        some(:of_kinds(tie)) => found.ambiguities.push(tie)
+        some(:of_overloads(tie)) => found.overload_ties.push(tie)
+        none => {}
+      }
     }
   }
 
   found
 }
 
-fn Table.ambiguity(
-  self,
-  operator: Str?,
-  operation: Operation,
-  left: Size,
-  right: Size,
-) -> Ambiguity? {
+type Tie = of_kinds(Ambiguity) | of_overloads(OverloadTie)
+
+// The finding for this pair, if it's refused for a tie.
+fn Table.tie(self, operator: Str?, operation: Operation, left: Size, right: Size) -> Tie? {
   proved require @is_operation_of(operator, operation)
   proved require left < @kinds.size and right < @kinds.size
-  claim (result is not none) == @is_tie(@kinds[left], operator, @kinds[right])
-  claim if result is some(found) {
-    found.operator == operator
-      and found.left == @kinds[left]
-      and found.right == @kinds[right]
-      and @confirms_tie(found)
+
+  spec left_kind = @kinds[left]
+  spec right_kind = @kinds[right]
+  claim (result is some(:of_kinds(_))) == @is_tie(left_kind, operator, right_kind)
+  claim if result is some(:of_kinds(found)) {
+    found.is_about(left_kind, operator, right_kind) and @confirms_tie(found)
   }
 
-  proof narrowest_by_name(
-    self,
-    [@kinds[left], @kinds[right]],
-    [left, right],
-    @ordinary[left][right],
-  )
+  claim (result is some(:of_overloads(_)))
+    == (operator is some(name) and @is_overload_tie(left_kind, name, right_kind))
+  claim if result is some(:of_overloads(found)) {
+    found.is_about(left_kind, operator, right_kind) and @confirms_overload_tie(found)
+  }
+
+  proof narrowest_by_name(self, [left_kind, right_kind], [left, right], @ordinary[left][right])
   proof if operator is some(name) {
     exception_by_name(self, name, operation.exceptions, left, right)
+    if operation.overloads is some(overloads) {
+      overloaded_plan_by_name(self, name, overloads.plans, left, right)
+    }
   }
 
   _ = @plan(operation, left, right) catch refusal {
     if refusal is :ambiguous(tied) {
-      return Ambiguity { operator, left: @kinds[left], right: @kinds[right], tied }
+      return :of_kinds(Ambiguity { operator, left: @kinds[left], right: @kinds[right], tied })
     }
-  }
 
-  none
-}
-
-fn Table.overload_ties(self, operator: Str?, operation: Operation) -> List<OverloadTie> {
-  proved require @is_operation_of(operator, operation)
-  claim every found in result { @confirms_overload_tie(found) }
-  claim if operator is some(name) { @covers_overload_ties(name, result) }
-
-  name = operator else return []
-  if operation.overloads is none { return [] }
-  var found = List<OverloadTie>()
-  for left in 0..@kinds.size {
-    for right in 0..@kinds.size {
-      invariant every each in found { @confirms_overload_tie(each) }
-      invariant @covers_overload_ties_before(name, found, (left, right))
-
-      if @overload_tie(name, operation, left, right) is some(tie) { found.push(tie) }
-    }
-  }
-
-  found
-}
-
-fn Table.overload_tie(
-  self,
-  operator: Str,
-  operation: Operation,
-  left: Size,
-  right: Size,
-) -> OverloadTie? {
-  proved require @is_operation_of(operator, operation)
-  proved require left < @kinds.size and right < @kinds.size
-  claim (result is not none) == @is_overload_tie(@kinds[left], operator, @kinds[right])
-  claim if result is some(found) {
-    found.operator == operator
-      and found.left == @kinds[left]
-      and found.right == @kinds[right]
-      and @confirms_overload_tie(found)
-  }
-
-  proof exception_by_name(self, operator, operation.exceptions, left, right)
-  proof if operation.overloads is some(overloads) {
-    overloaded_plan_by_name(self, operator, overloads.plans, left, right)
-  }
-
-  _ = @plan(operation, left, right) catch refusal {
-    if refusal is :ambiguous_overloads(tied) {
-      proof a_tie_has_no_winner(self, @kinds[left], operator, @kinds[right], tied)
-      return OverloadTie { operator, left: @kinds[left], right: @kinds[right], tied }
+    if refusal is :ambiguous_overloads(tied) and operator is some(name) {
+      proof a_tie_has_no_winner(self, left_kind, name, right_kind, tied)
+      found = OverloadTie { operator: name, left: @kinds[left], right: @kinds[right], tied }
+      return :of_overloads(found)
     }
   }
 

@@ -77,40 +77,36 @@ proof fn grid_by_name(table: Table, operator: Str?, operation: Operation, grid: 
   }
 }
 
-// The findings have each of this operator's ties whose pair of numbers comes before `end`.
-spec fn Table.covers_ties_before(
-  self,
-  operator: Str?,
-  findings: [Ambiguity],
-  end: (Int, Int),
-) -> Bool {
+spec fn Table.confirms_ties_in(self, audit: Audit) -> Bool {
+  (every found in audit.ambiguities { @confirms_tie(found) })
+    and every found in audit.overload_ties { @confirms_overload_tie(found) }
+}
+
+// The audit has each of this operator's ties whose pair of numbers comes before `end`.
+spec fn Table.covers_ties_before(self, operator: Str?, audit: Audit, end: (Int, Int)) -> Bool {
   every left in 0..@kinds.size {
     every right in 0..@kinds.size {
-      if (left, right) < end and @is_tie(@kinds[left], operator, @kinds[right]) {
-        any found in findings {
-          found.operator == operator and found.left == @kinds[left] and found.right == @kinds[right]
-        }
-      }
+      if (left, right) < end { @covers_pair(audit, @kinds[left], operator, @kinds[right]) }
     }
   }
 }
 
-// The same, for ties between overloads.
-spec fn Table.covers_overload_ties_before(
-  self,
-  operator: Str,
-  findings: [OverloadTie],
-  end: (Int, Int),
-) -> Bool {
-  every left in 0..@kinds.size {
-    every right in 0..@kinds.size {
-      if (left, right) < end and @is_overload_tie(@kinds[left], operator, @kinds[right]) {
-        any found in findings {
-          found.operator == operator and found.left == @kinds[left] and found.right == @kinds[right]
-        }
-      }
+// If the pair is a tie of either sort, the audit has it.
+spec fn Table.covers_pair(self, audit: Audit, left: Text, operator: Str?, right: Text) -> Bool {
+  (if @is_tie(left, operator, right) {
+    any found in audit.ambiguities { found.is_about(left, operator, right) }
+  })
+    and if operator is some(name) and @is_overload_tie(left, name, right) {
+      any found in audit.overload_ties { found.is_about(left, operator, right) }
     }
-  }
+}
+
+spec fn Ambiguity.is_about(self, left: Text, operator: Str?, right: Text) -> Bool {
+  @operator == operator and @left == left and @right == right
+}
+
+spec fn OverloadTie.is_about(self, left: Text, operator: Str?, right: Text) -> Bool {
+  operator is some(name) and @operator == name and @left == left and @right == right
 }
 
 spec fn Table.is_about(
