@@ -26,25 +26,29 @@ data Adaptation {
 
 fn Adaptation.default_kind(self) -> Size { @choices[0] }
 
-// Each literal has an entry, and no typed kind does.
-data Adaptations { by_literal: Map<Size, Adaptation> = Map() }
+// There's an entry for each kind, which is none for a typed one.
+data Adaptations { by_kind: List<Adaptation?> }
 
-fn Adaptations.is_literal(self, kind: Size) -> Bool { @by_literal.has(kind) }
+fn Adaptations.of(self, kind: Size) -> read Adaptation? {
+  if kind < @by_kind.size and @by_kind[kind] is some(literal) { literal } else { none }
+}
+
+fn Adaptations.is_literal(self, kind: Size) -> Bool { @of(kind) is not none }
 
 // A literal's default, or a typed kind itself.
 fn Adaptations.default_of(self, kind: Size) -> Size {
-  if @by_literal.get(kind) is some(literal) { literal.default_kind() } else { kind }
+  if @of(kind) is some(literal) { literal.default_kind() } else { kind }
 }
 
 fn Adaptations.can_take(self, operand: Size, other: Size) -> Bool {
-  @by_literal.get(operand) is some(literal) and literal.can_take.has(other)
+  @of(operand) is some(literal) and literal.can_take.has(other)
 }
 
 // The typed kinds that an operand may count as to fit a special case, in order of preference.
 fn Adaptations.case_readings(self, operand: Size, other: Size) -> List<Size> {
   claim result == spec_case_readings(self, operand, other)
 
-  literal = @by_literal.get(operand) else return [operand]
+  literal = @of(operand) else return [operand]
   if @is_literal(other) { return [literal.default_kind()] }
 
   // Trying the rest too would let a case for `int % float` capture `int % 2`.
@@ -91,15 +95,16 @@ fn Rules.adaptations(self, mode: Mode, kinds: [Text], numbers: Map<Text, Size>) 
   typed = @kinds.map(kind => declared_number(numbers, kind))
   prove every kind in 0..kinds.size { typed.has(kind) == not @is_literal(kinds[kind]) }
 
-  var adaptations = Adaptations {}
+  var adaptations = Adaptations { by_kind: List<Adaptation?>.filled(kinds.size, none) }
   for at, literal in @literals {
+    invariant adaptations.by_kind.size == kinds.size
     invariant are_adaptations(@literals[..at], adaptations, self, mode, kinds)
 
     number = declared_number(numbers, literal.name)
     choices = @choices_of(literal, mode).map(kind => declared_number(numbers, kind))
     can_take = chains.widens_to_among(typed, number)
     proof taken_by_name(chains, links, self, mode, kinds, numbers, number, can_take)
-    adaptations.by_literal[number] = Adaptation { choices, can_take }
+    adaptations.by_kind[number] = Adaptation { choices, can_take }
   }
 
   adaptations

@@ -186,7 +186,7 @@ fn Table.staying_literal(self, winner: Plan, left: Size, right: Size) -> Size? {
   proved require left < @kinds.size and right < @kinds.size
 
   [kind] = @ordinary[left][right] else return none
-  typed = (try @adaptations.by_literal.get(kind)).default_kind()
+  typed = (try @adaptations.of(kind)).default_kind()
   if winner == Plan { left: typed, right: typed, gives: typed } { kind } else { none }
 }
 

@@ -91,7 +91,7 @@ spec fn are_adaptations(
   opaque
 
   every number in 0..kinds.size {
-    if adaptations.by_literal.get(number) is some(adaptation) {
+    if adaptations.of(number) is some(adaptation) {
       (any literal in literals { literal.name == kinds[number] })
         and are_taken_by(kinds[number], adaptation.can_take, rules, mode, kinds)
         and every literal in literals {
@@ -118,11 +118,11 @@ proof fn a_choice_is_a_step(rules: Rules, mode: Mode, literal: Literal, kind: Te
 
 proof fn a_literal_widens_to_its_choices(table: Table, number: Size) {
   require number < table.kinds.size
-  claim if table.adaptations.by_literal.get(number) is some(adaptation) {
+  claim if table.adaptations.of(number) is some(adaptation) {
     every choice in adaptation.choices { table.order.spec_widens(number, choice) }
   }
 
-  if table.adaptations.by_literal.get(number)?.choices is some(choices)
+  if table.adaptations.of(number)?.choices is some(choices)
       and table.rules.literals.first_where(each => each.name == table.kinds[number])
         is some(literal) {
     prove every at in 0..choices.size { table.order.spec_widens(number, choices[at]) } by {
@@ -139,8 +139,8 @@ proof fn a_literal_widens_to_its_choices(table: Table, number: Size) {
 
 // `stands_for`, in numbers.
 spec fn spec_case_readings(adaptations: Adaptations, operand: Size, other: Size) -> [Size] {
-  literal = adaptations.by_literal.get(operand) else return [operand]
-  if adaptations.by_literal.has(other) { return [literal.choices[0]] }
+  literal = adaptations.of(operand) else return [operand]
+  if adaptations.of(other) is not none { return [literal.choices[0]] }
   if literal.can_take.has(other) { [other] } else { literal.choices }
 }
 

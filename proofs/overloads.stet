@@ -161,16 +161,16 @@ spec fn Table.spec_overload_reading(
 // `kept_literal`, in numbers.
 spec fn Table.spec_staying_literal(self, winner: Plan, left: Size, right: Size) -> Size? {
   [kind] = try (try @ordinary.get(left)).get(right) else return none
-  typed = (try @adaptations.by_literal.get(kind)).choices[0]
+  typed = (try @adaptations.of(kind)).choices[0]
   if winner == Plan { left: typed, right: typed, gives: typed } { kind } else { none }
 }
 
 // `kept_left`, in numbers.
 spec fn Table.spec_kept_kind(self, winner: OverloadPlan, left: Size, right: Size) -> Size {
-  if not @adaptations.by_literal.has(left) { return left }
+  if @adaptations.of(left) is none { return left }
   typed = @adaptations.default_of(left)
   if not @order.spec_widens(typed, winner.left) { return winner.left }
-  if @adaptations.by_literal.has(right) { left } else { typed }
+  if @adaptations.of(right) is not none { left } else { typed }
 }
 
 spec fn Table.spec_winning_plan(self, winner: OverloadPlan, left: Size, right: Size) -> Plan {
