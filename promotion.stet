@@ -352,5 +352,6 @@ pub fn Table.settle(self, kind: Str) -> Conversion fails Refusal {
 
   number = @number_of(kind)
   proof a_literal_widens_to_its_choices(self, number)
+  proof default_by_name(self, number)
   @convert(number, @adaptations.default_of(number))
 }
