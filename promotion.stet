@@ -9,7 +9,8 @@ pub module
 must only panic explicitly
 must terminate
 
-part rules, building, plans, literals, special_cases, overloads, audit, reports, terms
+part rules, building, plans, literals, special_cases, overloads, audit, reports
+part terms, theorems
 part proofs/table, proofs/cases, proofs/chains, proofs/typed, proofs/audit
 part proofs/overloads, proofs/overload_order, proofs/keeping, proofs/modes
 

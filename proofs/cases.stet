@@ -314,59 +314,6 @@ proof fn exception_by_name(
   }
 }
 
-// If a literal can take its neighbor's kind without loss, and no case names the two, then they're
-// treated as two operands of that kind are: by the same case, or by none.
-pub proof fn a_literal_obeys_its_neighbors_case(
-  table: Table,
-  literal: Text,
-  operator: Text,
-  kind: Text,
-) {
-  require table.knows(kind, operator, literal), table.rules.can_take(literal, kind, :strict)
-  claim if not table.rules.has_case(kind, operator, literal) {
-    table.effect_on(kind, operator, literal) == table.effect_on(kind, operator, kind)
-  }
-
-  claim if not table.rules.has_case(literal, operator, kind) {
-    table.effect_on(literal, operator, kind) == table.effect_on(kind, operator, kind)
-  }
-
-  a_literal_counts_as_its_neighbor(table.rules, table.mode, literal, operator, kind)
-  a_literal_counts_as_its_neighbor(table.rules, :lenient, literal, operator, kind)
-}
-
-// Unless a case names the literal beside this kind, or this kind beside itself, the typed operand
-// has the result's kind under any operator that has no overloads, on either side.
-pub proof fn a_literal_leaves_its_neighbor_alone(
-  table: Table,
-  literal: Text,
-  operator: Text,
-  kind: Text,
-) {
-  require table.knows(kind, operator, literal), table.rules.can_take(literal, kind, :strict)
-  require not table.rules.has_case(kind, operator, kind), not table.rules.has_overloads(operator)
-  claim if not table.rules.has_case(kind, operator, literal) {
-    table.kind_of(kind, operator, literal) == kind
-  }
-
-  claim if not table.rules.has_case(literal, operator, kind) {
-    table.kind_of(literal, operator, kind) == kind
-  }
-
-  an_exact_chain_suits_any_mode(table.rules, literal, kind, table.mode)
-  a_literal_widens_to_what_it_can_take(table, literal, kind)
-  a_literal_counts_as_its_neighbor(table.rules, table.mode, literal, operator, kind)
-  a_literal_counts_as_its_neighbor(table.rules, :lenient, literal, operator, kind)
-
-  if not table.rules.has_case(kind, operator, literal) {
-    ordinary_result(table, kind, operator, literal, kind)
-  }
-
-  if not table.rules.has_case(literal, operator, kind) {
-    ordinary_result(table, literal, operator, kind, kind)
-  }
-}
-
 proof fn a_literal_counts_as_its_neighbor(
   rules: Rules,
   mode: Mode,
@@ -397,18 +344,4 @@ proof fn ordinary_result(table: Table, left: Text, operator: Text, right: Text, 
     narrowest_by_name(table, [left, right], [a, b], table.ordinary[a][b])
     only_one_is_narrowest(table, [left, right], kind)
   }
-}
-
-// Operands that a special case covers in lenient mode are never left to the ordinary rule or
-// to overloads.
-pub proof fn strict_mode_drops_no_case(
-  lenient: Table,
-  strict: Table,
-  left: Text,
-  operator: Text,
-  right: Text,
-) {
-  require lenient.mode == :lenient, strict.mode == :strict, lenient.rules == strict.rules
-  require lenient.effect_on(left, operator, right) is not none
-  claim not strict.has_no_case(left, operator, right)
 }

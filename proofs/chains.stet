@@ -134,19 +134,6 @@ proof fn a_chain_is_a_route(
   }
 }
 
-// A literal can take its default, and each typed kind that it lists, in either mode.
-pub proof fn a_listed_kind_is_taken(rules: Rules, mode: Mode, literal: Literal, kind: Text) {
-  require rules.literals.has(literal), not rules.is_literal(kind)
-  require kind == literal.default_kind or literal.adapts_to.has(kind)
-  claim rules.can_take(literal.name, kind, mode)
-
-  a_chain_is_taken(rules, mode, Conversion {
-    from: literal.name,
-    to: kind,
-    steps: [exact(literal.name, kind)],
-  })
-}
-
 proof fn a_literal_widens_to_what_it_can_take(table: Table, literal: Text, kind: Text) {
   require table.kinds.has(literal), table.kinds.has(kind)
   claim if table.rules.can_take(literal, kind, table.mode) { table.widens(literal, kind) }

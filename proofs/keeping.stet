@@ -1,4 +1,4 @@
-// Why only their sides decide between overloads, and why what's kept still fits its side.
+// Why only their sides decide between overloads, and not whether they keep.
 
 part of promotion
 
@@ -41,49 +41,4 @@ proof fn a_winner_is_narrowest(
       and table.narrowest_fit(left, operator, right) is some(winner) {
     only_one_overload_is_narrowest(table, left, operator, right, winner, overload)
   }
-}
-
-// Whichever overloads keep, the one with these sides wins in both tables or in neither. It's among
-// those that a tie would list in both or in neither, too.
-pub proof fn keeping_changes_no_winner_or_tie(
-  one: Table,
-  other: Table,
-  left: Text,
-  operator: Text,
-  right: Text,
-  ours: Overload,
-  theirs: Overload,
-) {
-  require one.has_sides_of(other), ours.has_sides_of(theirs)
-  require one.rules.overloads.has(ours), other.rules.overloads.has(theirs)
-  claim (one.winner_for(left, operator, right) == ours)
-    == (other.winner_for(left, operator, right) == theirs)
-
-  spec reading = one.read_as(left, operator, right)
-  claim other.read_as(left, operator, right) == reading
-  claim one.is_minimal_fit(ours, reading.0, operator, reading.1)
-    == other.is_minimal_fit(theirs, reading.0, operator, reading.1)
-
-  all_widenings_carry_over(one, other)
-  sides_decide_the_reading(one, other, left, operator, right)
-  a_winner_is_narrowest(one, reading.0, operator, reading.1, ours)
-  a_winner_is_narrowest(other, reading.0, operator, reading.1, theirs)
-}
-
-// If an overload that keeps wins, its result settles to a kind that widens to its left side.
-pub proof fn a_kept_result_settles_within_its_side(
-  table: Table,
-  left: Text,
-  operator: Text,
-  right: Text,
-  winner: Overload,
-) {
-  require table.is_overloaded(left, operator, right), winner.keeps_left
-  require table.winner_for(left, operator, right) == winner
-  claim table.combine(left, operator, right) returns answer
-    and table.settle(answer.kind) returns settled
-    and table.widens(settled.to, winner.left)
-
-  prove if not table.rules.is_literal(left) { table.read_as(left, operator, right).0 == left }
-  prove table.overloaded_as(left, operator, right)?.gives == table.kept_left(winner, left, right)
 }

@@ -2,27 +2,6 @@
 
 part of promotion
 
-// In either mode, one kind is narrower than another just if declared steps lead from it to that
-// one.
-pub proof fn narrowness_goes_by_all_declared_steps(table: Table, from: Text, to: Text) {
-  require table.kinds.has(from), table.kinds.has(to)
-  claim table.leads(from, to) == table.rules.has_route(from, to)
-
-  if table.numbers.get(from) is some(a) and table.numbers.get(to) is some(b) {
-    if table.order.spec_is_narrower(a, b) {
-      a_route_is_declared(table, a, b)
-    } else {
-      prove every route: Conversion {
-        if route.from == from and route.to == to and table.rules.is_route(route) {
-          table.order.spec_is_narrower(a, b)
-        }
-      } by {
-        the_order_has_the_best_route(table, route, a, b)
-      }
-    }
-  }
-}
-
 proof fn a_route_is_declared(table: Table, from: Size, to: Size) {
   require table.order.spec_is_narrower(from, to)
   claim table.rules.has_route(table.kinds[from], table.kinds[to])
@@ -91,39 +70,4 @@ proof fn a_lossless_answer_is_narrowest(
   }
 
   only_one_is_narrowest(strict, operands, answer.kind)
-}
-
-// If the ordinary rule answers with no lossy step in lenient mode, strict mode gives the same kind.
-pub proof fn strict_mode_keeps_a_lossless_common_kind(
-  strict: Table,
-  lenient: Table,
-  operands: [Text],
-) {
-  require strict.is_strict_version_of(lenient)
-  claim if lenient.common(operands) returns answer and not answer.is_lossy() {
-    strict.common(operands) returns same and same.kind == answer.kind
-  }
-
-  if lenient.common(operands) returns answer and not answer.is_lossy() {
-    a_lossless_answer_is_narrowest(strict, lenient, operands, answer)
-  }
-}
-
-// The same goes for an operator, where both modes follow the ordinary rule.
-pub proof fn strict_mode_keeps_a_lossless_result(
-  strict: Table,
-  lenient: Table,
-  left: Text,
-  operator: Text,
-  right: Text,
-) {
-  require strict.is_strict_version_of(lenient)
-  require strict.is_ordinary(left, operator, right), lenient.is_ordinary(left, operator, right)
-  claim if lenient.combine(left, operator, right) returns answer and not answer.is_lossy() {
-    strict.combine(left, operator, right) returns same and same.kind == answer.kind
-  }
-
-  if lenient.combine(left, operator, right) returns answer and not answer.is_lossy() {
-    a_lossless_answer_is_narrowest(strict, lenient, [left, right], answer)
-  }
 }

@@ -81,30 +81,3 @@ proof fn a_staying_literal_carries_over(
     only_one_is_narrowest(other, [left, right], kind)
   }
 }
-
-// Reordering or repeating overloads never changes whether one wins, the kinds that the operands are
-// converted to, or the result.
-pub proof fn the_order_of_overloads_is_ignored(
-  one: Table,
-  other: Table,
-  left: Text,
-  operator: Text,
-  right: Text,
-) {
-  require one.is_reordering_of(other)
-  claim one.overloaded_as(left, operator, right) == other.overloaded_as(left, operator, right)
-
-  all_widenings_carry_over(one, other)
-  a_taking_carries_over(one, other, left, right)
-  a_taking_carries_over(one, other, right, left)  // Either operand may be the literal.
-  a_fit_carries_over(one, other, left, operator, left)
-  a_fit_carries_over(one, other, right, operator, right)
-  a_fit_carries_over(one, other, one.rules.default_of(left), operator, one.rules.default_of(right))
-  prove one.read_as(left, operator, right) == other.read_as(left, operator, right)
-
-  (as_left, as_right) = one.read_as(left, operator, right)
-  a_fit_carries_over(one, other, as_left, operator, as_right)
-  if one.narrowest_fit(as_left, operator, as_right) is some(winner) {
-    a_staying_literal_carries_over(one, other, winner, left, right)
-  }
-}

@@ -580,65 +580,3 @@ proof fn a_tie_has_no_winner(
   prove table.is_minimal_fit(tied[0], reading.0, operator, reading.1)
   prove table.is_minimal_fit(tied[1], reading.0, operator, reading.1)
 }
-
-// Two typed operands get an answer exactly when one overload that fits is narrower than all the
-// others that do, and they get that one. If it keeps, the left operand stays as it is.
-pub proof fn typed_operands_get_the_narrowest_overload(
-  table: Table,
-  left: Text,
-  operator: Text,
-  right: Text,
-) {
-  require table.is_overloaded(left, operator, right)
-  require not table.rules.is_literal(left), not table.rules.is_literal(right)
-  claim (table.combine(left, operator, right) returns _) == any overload in table.rules.overloads {
-    table.is_narrowest_fit(overload, left, operator, right)
-  }
-
-  claim every overload in table.rules.overloads {
-    if table.is_narrowest_fit(overload, left, operator, right) {
-      table.combine(left, operator, right) returns answer
-        and answer.kind == (if overload.keeps_left { left } else { overload.gives })
-        and answer.operands[0].to == (if overload.keeps_left { left } else { overload.left })
-        and answer.operands[1].to == overload.right
-    }
-  } by {
-    if table.narrowest_fit(left, operator, right) is some(winner) {
-      only_one_overload_is_narrowest(table, left, operator, right, winner, overload)
-    }
-  }
-
-  prove table.read_as(left, operator, right) == (left, right)
-
-  if table.narrowest_fit(left, operator, right) is some(winner) {
-    no_literal_stays_beside_a_typed_operand(table, winner, left, right)
-  }
-}
-
-// An overload that keeps never converts a typed left operand, whatever is on its right, nor the
-// first of two literals if its default fits. So that operand can't lose anything, even if it only
-// fits with a loss.
-pub proof fn a_kept_operand_is_left_alone(
-  table: Table,
-  left: Text,
-  operator: Text,
-  right: Text,
-  winner: Overload,
-) {
-  require table.is_overloaded(left, operator, right),
-    table.winner_for(left, operator, right) == winner
-  require winner.keeps_left
-  require if table.rules.is_literal(left) {
-    table.rules.is_literal(right) and table.widens(table.rules.default_of(left), winner.left)
-  }
-
-  claim table.combine(left, operator, right) returns answer
-    and answer.kind == left
-    and answer.operands[0].steps.size == 0
-    and answer.operands[1].to == winner.right
-
-  if table.combine(left, operator, right) returns answer {
-    prove answer.operands[0].to == left
-    prove table.allows(Conversion { from: left, to: left, steps: [] })
-  }
-}

@@ -131,26 +131,6 @@ proof fn a_best_route_is_cheapest(table: Table, best: Conversion, from: Size, to
   }
 }
 
-// If any of the table's steps lead from one kind to another, then `conversion` finds a route, and
-// it has no more lossy steps than that one. If it has as many, it's no longer.
-pub proof fn no_conversion_is_better(table: Table, other: Conversion) {
-  require table.kinds.has(other.from), table.kinds.has(other.to), table.allows(other)
-  claim table.widens(other.from, other.to)
-  claim cost(table.conversion(other.from, other.to)) <= cost(other)
-
-  if table.numbers.get(other.from) is some(from) and table.numbers.get(other.to) is some(to) {
-    the_order_has_the_best_route(table, other, from, to)
-  }
-}
-
-// Beside a kind that it can take, a literal takes it, and the typed operand isn't widened.
-pub proof fn a_literal_adapts(rules: Rules, mode: Mode, literal: Literal, kind: Text) {
-  require rules.literals.has(literal), kind == literal.default_kind or literal.adapts_to.has(kind)
-  claim if Table(rules, mode) returns table { table.is_narrowest([kind, literal.name], kind) }
-
-  if Table(rules, mode) returns table { a_step_widens(table, exact(literal.name, kind)) }
-}
-
 proof fn a_step_widens(table: Table, step: Widening) {
   require table.steps.has(step)
   claim table.widens(step.from, step.to) and table.widens(step.to, step.to)
@@ -183,17 +163,6 @@ proof fn repeats_are_ignored(table: Table, cells: [Text], kinds: [Text]) {
   // Without these, the proof needs the longer search.
   prove every cell in cells { kinds.has(cell) }
   prove every kind in kinds { cells.has(kind) }  // It goes both ways.
-}
-
-// `column` answers just when `common` does, and with the same kind.
-pub proof fn a_column_has_the_common_kind(table: Table, cells: [Text]) {
-  claim if table.common(cells) returns answer {
-    table.column(cells) returns column and column.kind == answer.kind
-  } else {
-    not (table.column(cells) returns _)
-  }
-
-  if table.common(cells) returns answer { only_one_is_narrowest(table, cells, answer.kind) }
 }
 
 // The kind that the widening starts from is listed before the one that it leads to.

@@ -107,41 +107,3 @@ proof fn a_typed_operands_overload_is_typed(table: Table, left: Text, operator: 
     no_literal_stays_beside_a_typed_operand(table, winner, left, right)
   }
 }
-
-// If either operand is typed, the result is never a literal, under any operator or none.
-pub proof fn a_typed_operand_has_a_typed_result(
-  table: Table,
-  left: Text,
-  operator: Str?,
-  right: Text,
-) {
-  require not table.rules.is_literal(left) or not table.rules.is_literal(right)
-  claim if table.kind_of(left, operator, right) is some(kind) { not table.rules.is_literal(kind) }
-
-  if table.numbers.get(left) is some(a) and table.numbers.get(right) is some(b) {
-    narrowest_by_name(table, [left, right], [a, b], table.ordinary[a][b])
-    if table.ordinary[a][b] is [common] {
-      typed = if table.rules.is_literal(left) { right } else { left }
-      typed_widens_to_typed(table, typed, table.kinds[common])
-    }
-
-    if operator is some(name) and table.operations.get(name) is some(operation) {
-      exception_by_name(table, name, operation.exceptions, a, b)
-      a_typed_operands_case_is_typed(table, left, name, right)
-      if operation.overloads is some(overloads) {
-        overloaded_plan_by_name(table, name, overloads.plans, a, b)
-        a_typed_operands_overload_is_typed(table, left, name, right)
-      }
-    }
-  }
-}
-
-// The same goes for any number of operands.
-pub proof fn a_typed_cell_has_a_typed_column(table: Table, operands: [Text], typed: Text) {
-  require operands.has(typed), not table.rules.is_literal(typed)
-  claim if table.common(operands) returns answer { not table.rules.is_literal(answer.kind) }
-  claim if table.column(operands) returns answer { not table.rules.is_literal(answer.kind) }
-
-  if table.common(operands) returns answer { typed_widens_to_typed(table, typed, answer.kind) }
-  if table.column(operands) returns answer { typed_widens_to_typed(table, typed, answer.kind) }
-}
