@@ -11,8 +11,9 @@ must terminate
 
 part rules, building, plans, literals, special_cases, overloads, audit, reports
 part terms, theorems
-part proofs/table, proofs/cases, proofs/chains, proofs/typed, proofs/audit
-part proofs/overloads, proofs/overload_order, proofs/keeping, proofs/modes
+part proofs/table, proofs/modes, proofs/literals, proofs/chains, proofs/typed, proofs/cases
+part proofs/overload_specs, proofs/overloads, proofs/overload_ties, proofs/overload_order
+part proofs/keeping, proofs/audit
 
 import ./order { Order, Step, are_exits, best_of_all_routes, is_route, losses, none_is_narrower }
 import ./order { narrowness_is_transitive, widening_is_transitive }

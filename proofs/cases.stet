@@ -24,10 +24,6 @@ spec fn means(
   }
 }
 
-spec fn is_number_of(number: Size, kind: Str, kinds: [Text]) -> Bool {
-  number < kinds.size and kinds[number] == kind
-}
-
 spec fn Table.are_exceptions_of(self, operator: Str, exceptions: Exceptions) -> Bool {
   @operations.get(operator) is some(stored) and identical(stored.exceptions, exceptions)
 }
@@ -79,71 +75,6 @@ spec fn has_added(
   }
 }
 
-// Each of these literals has its choices of kind, in order, and the kinds that it can take. Nothing
-// else has any.
-spec fn are_adaptations(
-  literals: [Literal],
-  adaptations: Adaptations,
-  rules: Rules,
-  mode: Mode,
-  kinds: [Text],
-) -> Bool {
-  opaque
-
-  every number in 0..kinds.size {
-    if adaptations.of(number) is some(adaptation) {
-      (any literal in literals { literal.name == kinds[number] })
-        and are_taken_by(kinds[number], adaptation.can_take, rules, mode, kinds)
-        and every literal in literals {
-          if literal.name == kinds[number] {
-            are_numbers_of(adaptation.choices, rules.choices(literal, mode), kinds)
-          }
-        }
-    } else {
-      every literal in literals { literal.name != kinds[number] }
-    }
-  }
-}
-
-spec fn are_numbers_of(numbers: [Size], names: [Text], kinds: [Text]) -> Bool {
-  numbers.size == names.size
-    and every at in 0..numbers.size { is_number_of(numbers[at], names[at], kinds) }
-}
-
-proof fn a_choice_is_a_step(rules: Rules, mode: Mode, literal: Literal, kind: Text) {
-  require rules.literals.has(literal), rules.choices(literal, mode).has(kind)
-  claim rules.declares(exact(literal.name, kind))
-    or (mode == :lenient and rules.declares(lossy(literal.name, kind)))
-}
-
-proof fn a_literal_widens_to_its_choices(table: Table, number: Size) {
-  require number < table.kinds.size
-  claim if table.adaptations.of(number) is some(adaptation) {
-    every choice in adaptation.choices { table.order.spec_widens(number, choice) }
-  }
-
-  if table.adaptations.of(number)?.choices is some(choices)
-      and table.rules.literals.first_where(each => each.name == table.kinds[number])
-        is some(literal) {
-    prove every at in 0..choices.size { table.order.spec_widens(number, choices[at]) } by {
-      kind = table.rules.choices(literal, table.mode)[at]
-      a_choice_is_a_step(table.rules, table.mode, literal, kind)
-      if table.steps.has(exact(literal.name, kind)) {
-        a_step_widens(table, exact(literal.name, kind))
-      } else {
-        a_step_widens(table, lossy(literal.name, kind))
-      }
-    }
-  }
-}
-
-// `stands_for`, in numbers.
-spec fn spec_case_readings(adaptations: Adaptations, operand: Size, other: Size) -> [Size] {
-  literal = adaptations.of(operand) else return [operand]
-  if adaptations.of(other) is not none { return [literal.choices[0]] }
-  if literal.can_take.has(other) { [other] } else { literal.choices }
-}
-
 // `Rules.counted_as`, in numbers.
 spec fn first_fitted_pair(
   exceptions: Exceptions,
@@ -179,22 +110,6 @@ spec fn Table.spec_exception_for(
   claim if exceptions.size == 0 { result is none }
 
   exceptions.get(try @fitted_pair(exceptions, left, right))
-}
-
-proof fn case_readings_by_name(
-  table: Table,
-  adaptations: Adaptations,
-  mode: Mode,
-  operand: Size,
-  other: Size,
-) {
-  require are_adaptations(table.rules.literals, adaptations, table.rules, mode, table.kinds)
-  require operand < table.kinds.size, other < table.kinds.size
-  claim are_numbers_of(
-    spec_case_readings(adaptations, operand, other),
-    table.rules.stands_for(table.kinds[operand], table.kinds[other], mode),
-    table.kinds,
-  )
 }
 
 proof fn pair_by_name(
@@ -249,16 +164,6 @@ proof fn operands_widen_to_an_allowed_case(
 
   an_operand_widens_to_its_case_readings(table, left, right)
   an_operand_widens_to_its_case_readings(table, right, left)  // Either operand may be the literal.
-}
-
-proof fn an_operand_widens_to_its_case_readings(table: Table, operand: Size, other: Size) {
-  require operand < table.kinds.size, other < table.kinds.size
-  claim every kind in spec_case_readings(table.adaptations, operand, other) {
-    table.order.spec_widens(operand, kind)
-  }
-
-  a_literal_widens_to_its_choices(table, operand)
-  a_literal_widens_to_what_it_can_take(table, table.kinds[operand], table.kinds[other])
 }
 
 proof fn an_exception_means_its_case(
@@ -331,17 +236,4 @@ proof fn a_literal_counts_as_its_neighbor(
     or rules.counted_as(literal, operator, kind, mode) == alike
 
   an_exact_chain_suits_any_mode(rules, literal, kind, mode)
-}
-
-proof fn ordinary_result(table: Table, left: Text, operator: Text, right: Text, kind: Text) {
-  require table.is_ordinary(left, operator, right), table.is_narrowest([left, right], kind)
-  claim table.kind_of(left, operator, right) == kind
-
-  if table.operations.get(operator) is some(operation)
-      and table.numbers.get(left) is some(a)
-      and table.numbers.get(right) is some(b) {
-    exception_by_name(table, operator, operation.exceptions, a, b)
-    narrowest_by_name(table, [left, right], [a, b], table.ordinary[a][b])
-    only_one_is_narrowest(table, [left, right], kind)
-  }
 }

@@ -36,6 +36,15 @@ spec fn is_numbering(names: [Text], numbers: Map<Text, Size>) -> Bool {
     and every name, number in numbers { number < names.size and names[number] == name }
 }
 
+spec fn is_number_of(number: Size, kind: Str, kinds: [Text]) -> Bool {
+  number < kinds.size and kinds[number] == kind
+}
+
+spec fn are_numbers_of(numbers: [Size], names: [Text], kinds: [Text]) -> Bool {
+  numbers.size == names.size
+    and every at in 0..numbers.size { is_number_of(numbers[at], names[at], kinds) }
+}
+
 spec fn are_pairs_of(order: Order, ordinary: [List<List<Size>>]) -> Bool {
   ordinary.size == order.size and every left in 0..order.size {
     ordinary[left].size == order.size and every right in 0..order.size {
@@ -44,15 +53,9 @@ spec fn are_pairs_of(order: Order, ordinary: [List<List<Size>>]) -> Bool {
   }
 }
 
-spec fn Table.are_numbers_of(self, operands: [Text], numbers: [Size]) -> Bool {
-  numbers.size == operands.size and every at in 0..numbers.size {
-    numbers[at] < @kinds.size and @kinds[numbers[at]] == operands[at]
-  }
-}
-
 // What it means, in names, for the order to find no narrowest kind, one or several.
 proof fn narrowest_by_name(table: Table, operands: [Text], numbers: [Size], found: [Size]) {
-  require table.are_numbers_of(operands, numbers)
+  require are_numbers_of(numbers, operands, table.kinds)
   require table.order.are_narrowest(numbers, found, table.order.size)
   claim if found.size == 0 {
     every kind in table.kinds { not table.all_widen(operands, kind) }
@@ -171,5 +174,18 @@ spec fn goes_up(widening: Widening, kinds: [Text]) -> Bool {
     if kinds[to] == widening.to {
       any from in 0..to { kinds[from] == widening.from }
     }
+  }
+}
+
+proof fn ordinary_result(table: Table, left: Text, operator: Text, right: Text, kind: Text) {
+  require table.is_ordinary(left, operator, right), table.is_narrowest([left, right], kind)
+  claim table.kind_of(left, operator, right) == kind
+
+  if table.operations.get(operator) is some(operation)
+      and table.numbers.get(left) is some(a)
+      and table.numbers.get(right) is some(b) {
+    exception_by_name(table, operator, operation.exceptions, a, b)
+    narrowest_by_name(table, [left, right], [a, b], table.ordinary[a][b])
+    only_one_is_narrowest(table, [left, right], kind)
   }
 }
