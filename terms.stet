@@ -1,6 +1,14 @@
 // The terms that the package's claims are written in. They're never compiled.
+//
+// A caller's claims may use them, so the names stay, though these four can mislead:
+// - `leads` means that one kind is narrower than another.
+// - `is_narrower` compares overloads, and not kinds.
+// - `kept_literal` is about `1 + 2` staying a literal, and only `kept_left` is about keeping.
+// - `can_take` is about a literal becoming a kind. An overload that takes its operands `fits`.
 
 part of promotion
+
+// ---- What was declared ----
 
 // The step is one of the widenings, or one of a literal's adaptations.
 pub spec fn Rules.declares(self, step: Widening) -> Bool {
@@ -17,46 +25,23 @@ pub spec fn Rules.is_literal(self, name: Str) -> Bool {
 
 pub spec fn Rules.has_kind(self, name: Str) -> Bool { @kinds.has(name) or @is_literal(name) }
 
-// The typed kinds that a literal can become in one step, in the order that they're tried.
-pub spec fn Rules.choices(self, literal: Literal, mode: Mode) -> [Text] {
-  declared =
-    @widenings.filter(step => step.from == literal.name and (mode == :lenient or not step.is_lossy))
-  others = literal.adapts_to + declared.map(step => step.to)
-  [literal.default_kind] + others.filter(kind => not @is_literal(kind))
+pub spec fn Table.knows(self, left: Str, operator: Str, right: Str) -> Bool {
+  @rules.operators.has(operator) and @kinds.has(left) and @kinds.has(right)
 }
 
-// The step was declared, starts from a literal, and is allowed in this mode.
-pub spec fn Rules.is_link(self, step: Widening, mode: Mode) -> Bool {
-  @declares(step) and @is_literal(step.from) and (mode == :lenient or not step.is_lossy)
+// ---- Steps ----
+
+// Each step starts where the last ended, and they lead from the first kind to the last.
+spec fn Conversion.joins_up(self) -> Bool {
+  if @steps.size == 0 { return @from == @to }
+  @steps[0].from == @from
+    and @steps[@steps.size - 1].to == @to
+    and every at in 1..@steps.size { @steps[at].from == @steps[at - 1].to }
 }
 
-// The conversion is made of one or more such steps, which lead from its first kind to its last.
-pub spec fn Rules.is_chain(self, chain: Conversion, mode: Mode) -> Bool {
-  steps = chain.steps
-  steps.size > 0
-    and steps[0].from == chain.from
-    and steps[steps.size - 1].to == chain.to
-    and (every at in 1..steps.size { steps[at].from == steps[at - 1].to })
-    and every step in steps { @is_link(step, mode) }
-}
-
-// The literal becomes this typed kind in one step, or through any number of other literals.
-pub spec fn Rules.can_take(self, literal: Text, kind: Text, mode: Mode) -> Bool {
-  opaque
-
-  not @is_literal(kind) and any chain: Conversion {
-    chain.from == literal and chain.to == kind and @is_chain(chain, mode)
-  }
-}
-
-// The conversion is made of any declared steps, which lead from its first kind to its last.
+// The conversion is made of any declared steps, which join up.
 pub spec fn Rules.is_route(self, conversion: Conversion) -> Bool {
-  steps = conversion.steps
-  if steps.size == 0 { return conversion.from == conversion.to }
-  steps[0].from == conversion.from
-    and steps[steps.size - 1].to == conversion.to
-    and (every at in 1..steps.size { steps[at].from == steps[at - 1].to })
-    and every step in steps { @declares(step) }
+  conversion.joins_up() and every step in conversion.steps { @declares(step) }
 }
 
 pub spec fn Rules.has_route(self, from: Text, to: Text) -> Bool {
@@ -65,21 +50,11 @@ pub spec fn Rules.has_route(self, from: Text, to: Text) -> Bool {
   any route: Conversion { route.from == from and route.to == to and @is_route(route) }
 }
 
-pub spec fn SpecialCase.names(self, left: Str, operator: Str, right: Str) -> Bool {
-  @operator == operator and @left.has(left) and @right.has(right)
-}
-
-// The conversion uses only this table's steps, each starting where the last ended, and they lead
-// from its first kind to its last. If the table is strict, none of them is lossy.
+// The conversion is made of this table's steps, which join up. If it's strict, none is lossy.
 pub spec fn Table.allows(self, conversion: Conversion) -> Bool {
-  steps = conversion.steps
-  if steps.size == 0 { return conversion.from == conversion.to }
-  steps[0].from == conversion.from
-    and steps[steps.size - 1].to == conversion.to
-    and (every at in 1..steps.size { steps[at].from == steps[at - 1].to })
-    and every step in steps {
-      @steps.has(step) and not (@mode == :strict and step.is_lossy)
-    }
+  conversion.joins_up() and every step in conversion.steps {
+    @steps.has(step) and not (@mode == :strict and step.is_lossy)
+  }
 }
 
 spec fn cost(conversion: Conversion) -> (Int, Int) {
@@ -96,6 +71,8 @@ pub spec fn Table.is_cheapest(self, conversion: Conversion) -> Bool {
     }
   }
 }
+
+// ---- Widening, narrowness and the ordinary rule ----
 
 // Both are kinds of this table, and it allows some conversion from one to the other.
 pub spec fn Table.widens(self, from: Str, to: Str) -> Bool {
@@ -150,6 +127,46 @@ pub spec fn Table.explains(self, operands: [Text], refusal: Refusal) -> Bool {
   refusal == :no_common_kind and every kind in @kinds { not @all_widen(operands, kind) }
 }
 
+// ---- Literals ----
+
+// A literal's default, or a typed kind itself.
+pub spec fn Rules.default_of(self, kind: Text) -> Text {
+  @literals.first_where(literal => literal.name == kind)?.default_kind else kind
+}
+
+// The typed kinds that a literal can become in one step, in the order that they're tried.
+pub spec fn Rules.choices(self, literal: Literal, mode: Mode) -> [Text] {
+  declared =
+    @widenings.filter(step => step.from == literal.name and (mode == :lenient or not step.is_lossy))
+  others = literal.adapts_to + declared.map(step => step.to)
+  [literal.default_kind] + others.filter(kind => not @is_literal(kind))
+}
+
+// The step was declared, starts from a literal, and is allowed in this mode.
+pub spec fn Rules.is_link(self, step: Widening, mode: Mode) -> Bool {
+  @declares(step) and @is_literal(step.from) and (mode == :lenient or not step.is_lossy)
+}
+
+// The conversion is made of one or more such steps, which join up.
+pub spec fn Rules.is_chain(self, chain: Conversion, mode: Mode) -> Bool {
+  chain.steps.size > 0 and chain.joins_up() and every step in chain.steps { @is_link(step, mode) }
+}
+
+// The literal becomes this typed kind in one step, or through any number of other literals.
+pub spec fn Rules.can_take(self, literal: Text, kind: Text, mode: Mode) -> Bool {
+  opaque
+
+  not @is_literal(kind) and any chain: Conversion {
+    chain.from == literal and chain.to == kind and @is_chain(chain, mode)
+  }
+}
+
+// ---- Special cases ----
+
+pub spec fn SpecialCase.names(self, left: Str, operator: Str, right: Str) -> Bool {
+  @operator == operator and @left.has(left) and @right.has(right)
+}
+
 pub spec fn Rules.has_case(self, left: Str, operator: Str, right: Str) -> Bool {
   any case in @special_cases { case.names(left, operator, right) }
 }
@@ -183,10 +200,6 @@ pub spec fn Table.counted_as(self, left: Text, operator: Str, right: Text) -> (T
     else @rules.counted_as(left, operator, right, :lenient)
 }
 
-pub spec fn Table.knows(self, left: Str, operator: Str, right: Str) -> Bool {
-  @rules.operators.has(operator) and @kinds.has(left) and @kinds.has(right)
-}
-
 // The effect of the declared special case that applies to these operands, if there is one.
 pub spec fn Table.effect_on(self, left: Text, operator: Str, right: Text) -> Effect? {
   opaque
@@ -195,6 +208,8 @@ pub spec fn Table.effect_on(self, left: Text, operator: Str, right: Text) -> Eff
   (as_left, as_right) = try @counted_as(left, operator, right)
   @rules.special_cases.first_where(case => case.names(as_left, operator, as_right))?.effect
 }
+
+// ---- Which rule applies to a pair, and what it gives ----
 
 // The operator and the kinds were declared, and no declared special case applies to them.
 pub spec fn Table.has_no_case(self, left: Text, operator: Str, right: Text) -> Bool {
@@ -212,6 +227,22 @@ pub spec fn Table.is_ordinary(self, left: Text, operator: Str, right: Text) -> B
 pub spec fn Table.is_overloaded(self, left: Text, operator: Str, right: Text) -> Bool {
   @has_no_case(left, operator, right) and @rules.has_overloads(operator)
 }
+
+// The ordinary rule decides what these operands widen to.
+pub spec fn Table.widens_as_usual(self, left: Text, operator: Str?, right: Text) -> Bool {
+  name = operator else return true
+  @is_ordinary(left, name, right) or @effect_on(left, name, right) is some(:compares(_))
+}
+
+// The kind that `combine` gives, or none if it refuses. With no operator, it's the ordinary rule's.
+pub spec fn Table.kind_of(self, left: Text?, operator: Str?, right: Text?) -> Text? {
+  operation = if operator is some(name) { try @operations.get(name) } else { Operation {} }
+  @kinds.get(
+    try @spec_result_of(operation, try @numbers.get(try left), try @numbers.get(try right))
+  )
+}
+
+// ---- Overloads ----
 
 pub spec fn Table.fits(self, overload: Overload, left: Str, operator: Str, right: Str) -> Bool {
   overload.operator == operator and @widens(left, overload.left) and @widens(right, overload.right)
@@ -275,11 +306,6 @@ pub spec fn Table.are_tied_fits(
     and every overload in @rules.overloads {
       if @is_minimal_fit(overload, left, operator, right) { tied.has(overload) }
     }
-}
-
-// A literal's default, or a typed kind itself.
-pub spec fn Rules.default_of(self, kind: Text) -> Text {
-  @literals.first_where(literal => literal.name == kind)?.default_kind else kind
 }
 
 // What the operands count as for overloads: the first reading that any fits, or else the last.
@@ -354,6 +380,8 @@ pub spec fn Table.explains_overloads(
   refusal == :no_overload and not @any_fits(as_left, operator, as_right)
 }
 
+// ---- Comparing two tables ----
+
 // The tables were built from the same rules, this one in strict mode and the other in lenient.
 pub spec fn Table.is_strict_version_of(self, lenient: Table) -> Bool {
   @mode == :strict
@@ -393,19 +421,7 @@ pub spec fn Table.has_sides_of(self, other: Table) -> Bool {
     }
 }
 
-// The kind that `combine` gives, or none if it refuses. With no operator, it's the ordinary rule's.
-pub spec fn Table.kind_of(self, left: Text?, operator: Str?, right: Text?) -> Text? {
-  operation = if operator is some(name) { try @operations.get(name) } else { Operation {} }
-  @kinds.get(
-    try @spec_result_of(operation, try @numbers.get(try left), try @numbers.get(try right))
-  )
-}
-
-// The ordinary rule decides what these operands widen to.
-pub spec fn Table.widens_as_usual(self, left: Text, operator: Str?, right: Text) -> Bool {
-  name = operator else return true
-  @is_ordinary(left, name, right) or @effect_on(left, name, right) is some(:compares(_))
-}
+// ---- The audit ----
 
 // The operands have kinds in common, but none of those is the narrowest, and no case settles it.
 pub spec fn Table.is_tie(self, left: Text, operator: Str?, right: Text) -> Bool {
